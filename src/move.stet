@@ -1,0 +1,81 @@
+// A move is one stride, placed on the floor of a house.
+import ./gait { Gait, Pace, Paw }
+import ./house { Ground, House, Lane, middle_lane, spine_row }
+import ./trail { Heading, Spot }
+
+// `from` is the edge between two columns: a move out starts in column `from`, and a move home
+// starts in the column before it.
+pub data Move { from: Int, lane: Lane, heading: Heading, pace: Pace }
+
+// The column of the stride's nth tile, counting from 1.
+pub fn Move.column(self, tile: Int) -> Int {
+  if @heading is :out { @from + tile - 1 } else { @from - tile }
+}
+
+// The edge where the next move starts.
+pub fn Move.end(self) -> Int {
+  if @heading is :out { @from + @pace.tiles() } else { @from - @pace.tiles() }
+}
+
+// The dog's left is up the screen on the way out, and down it on the way home.
+pub fn Move.spot_of(self, paw: Paw) -> Spot {
+  side = if paw.is_left == (@heading is :out) { -1 } else { 1 }
+  Spot { x: @column(@pace.place_of(paw)), y: spine_row(@lane) + side }
+}
+
+// The same stretch of floor at the same pace, the other way.
+pub fn Move.reversed(self) -> Move {
+  Move { ..self, from: @end(), heading: if @heading is :out { :home } else { :out } }
+}
+
+pub type Refusal = no_room | must_walk | must_bound(Ground) | would_tread(Ground) | would_skid
+
+// Why the dog won't make this move, if he won't.
+pub fn Move.refusal(self, house: House) -> Refusal? {
+  if @is_obstructed(house) { return :no_room }
+
+  for tile in 1..=@pace.tiles() {
+    ground = house.ground(Spot { x: @column(tile), y: spine_row(@lane) })
+    if ground.passage is :low and @pace.gait is not :walk { return :must_walk }
+    if ground.passage is :hurdle and @pace.gait is not :bound { return :must_bound(ground) }
+  }
+
+  for paw in Paw.all {
+    ground = house.ground(@spot_of(paw))
+    if ground.passage is :hurdle { return :would_tread(ground) }
+    if ground.passage is :slippery and @pace.gait is :bound { return :would_skid }
+  }
+
+  none
+}
+
+fn Move.is_obstructed(self, house: House) -> Bool {
+  for tile in 1..=@pace.tiles() {
+    for y in spine_row(@lane) - 1..=spine_row(@lane) + 1 {
+      if house.ground(Spot { x: @column(tile), y }).passage is :solid { return true }
+    }
+  }
+
+  false
+}
+
+// The dog swerves by himself, if furniture or a doorpost stands in an outer lane.
+pub fn Move.swerved(self, house: House) -> Move {
+  if (@lane - middle_lane).abs() < 2 or not @is_obstructed(house) { return self }
+  Move { ..self, lane: if @lane < middle_lane { @lane + 1 } else { @lane - 1 } }
+}
+
+// The paw that lands in this one's print, when the dog comes back at the same pace.
+spec fn twin(gait: Gait, paw: Paw) -> Paw {
+  match paw {
+    :left_front => if gait is :trot { :right_front } else { :right_hind }
+    :right_front => if gait is :trot { :left_front } else { :left_hind }
+    :left_hind => if gait is :trot { :right_hind } else { :right_front }
+    :right_hind => if gait is :trot { :left_hind } else { :left_front }
+  }
+}
+
+// Every pattern looks the same when it's turned around, which is what lets a trail be retraced.
+pub proof fn reverse_lands_in_the_same_spots(move: Move, paw: Paw) {
+  claim move.reversed().spot_of(paw) == move.spot_of(twin(move.pace.gait, paw))
+}

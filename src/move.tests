@@ -1,0 +1,72 @@
+import ./gait { Stride }
+import ./houses { cottage }
+
+fn out(from: Int, lane: Lane, gait: Gait, stride: Stride = :short) -> Move {
+  Move { from, lane, heading: :out, pace: Pace { gait, stride } }
+}
+
+test "left and right change sides on the way home" {
+  move = out(10, 2, :trot)
+  expect move.spot_of(:left_hind) == Spot { x: 11, y: 4 }
+  expect move.spot_of(:right_hind) == Spot { x: 15, y: 6 }
+  expect move.end() == 17
+  expect move.reversed().spot_of(:left_hind) == Spot { x: 15, y: 6 }
+  expect move.reversed().end() == 10
+}
+
+test "only a bound clears the toy train, and only if no paw lands on it" {
+  // The train is in column 68.
+  expect out(65, 2, :walk).refusal(cottage) is none
+  expect out(66, 2, :walk).refusal(cottage) == :must_bound(:toy_train)
+  expect out(66, 2, :trot).refusal(cottage) == :must_bound(:toy_train)
+  expect out(66, 2, :bound).refusal(cottage) is none
+  expect out(63, 2, :bound).refusal(cottage) == :would_tread(:toy_train)
+  expect out(63, 2, :bound, :medium).refusal(cottage) is none
+}
+
+test "the dog walks under the table, or goes around it" {
+  expect out(90, 2, :trot).refusal(cottage) == :must_walk
+  expect out(90, 2, :walk).refusal(cottage) is none
+  expect out(90, 0, :trot).refusal(cottage) == :no_room
+  expect out(88, 4, :trot).refusal(cottage) is none
+}
+
+test "a bound would skid on the kitchen tiles" {
+  expect out(111, 2, :bound).refusal(cottage) == :would_skid
+  expect out(111, 2, :trot).refusal(cottage) is none
+}
+
+test "the dog swerves through a doorway, but can't pass the far wall" {
+  expect out(19, 0, :walk).swerved(cottage).lane == 1
+  expect out(19, 4, :walk).swerved(cottage).lane == 3
+  expect out(22, 0, :walk).swerved(cottage).lane == 0
+  expect out(cottage.length() - 3, 2, :walk).refusal(cottage) is none
+  expect out(cottage.length() - 2, 2, :walk).refusal(cottage) == :no_room
+}
+
+// Every move goes forward, so one open move from each place is enough to get him to either end.
+test "the dog is never stuck, wherever he stands" {
+  place = houses.all[each(0..houses.all.size)]
+  heading = each(Heading.out, Heading.home)
+  lane = Lane(each(0..5))
+  last = if heading is :out { place.length() - Gait.walk.shortest } else { place.length() }
+  for from in 0..=last {
+    can_move = Gait.all.any(gait => Stride.all.any(stride => {
+      Move { from, lane, heading, pace: Pace { gait, stride } }.swerved(place).refusal(place)
+        is none
+    }))
+
+    expect (from, can_move) == (from, true)
+  }
+}
+
+test "a move that's open one way is open the other way" {
+  place = houses.all[each(0..houses.all.size)]
+  (gait, stride) = (each(Gait.all), each(Stride.all))
+  for from in 0..place.length() {
+    for lane in 0..=4 {
+      move = out(from, lane, gait, stride)
+      expect (move.refusal(place) is none) == (move.reversed().refusal(place) is none)
+    }
+  }
+}
