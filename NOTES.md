@@ -15,7 +15,8 @@
 2. Stepping on a print or a dark rug adds nothing. The family counts each marked spot once.
 3. Each step takes one mud from the paw that stepped, until it's clean, and none from the others.
    A clean paw leaves no print.
-4. Whatever trail I leave on the way out, I can follow it home without making a new print.
+4. Whatever trail I leave on the way out, I can follow it home without making a new print, except
+   in a gap where a clean paw landed.
 5. The markers ahead of the dog tell the truth about where his paws will land, and what that costs.
 6. The dog is never stuck: there's always some stride that takes him nearer home.
 7. A snack counts once, and only if I'm out before the family is home. An extra print never helps

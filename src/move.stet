@@ -1,7 +1,7 @@
 // A move is one stride, placed on the floor of a house.
 import ./gait { Gait, Pace, Paw }
 import ./house { Ground, House, Lane, middle_lane, spine_row }
-import ./trail { Heading, Spot }
+import ./trail { Heading, Mark, Spot, Trail }
 
 // `from` is the edge between two columns: a move out starts in column `from`, and a move home
 // starts in the column before it.
@@ -63,6 +63,21 @@ fn Move.is_obstructed(self, house: House) -> Bool {
 pub fn Move.swerved(self, house: House) -> Move {
   if (@lane - middle_lane).abs() < 2 or not @is_obstructed(house) { return self }
   Move { ..self, lane: if @lane < middle_lane { @lane + 1 } else { @lane - 1 } }
+}
+
+pub data Landing { paw: Paw, spot: Spot, mark: Mark }
+
+// Puts down the paws that land on this beat.
+pub fn Move.land(self, beat: Int, house: House, edit trail: Trail) -> List<Landing> {
+  var landings = List<Landing>()
+  for paw in Paw.all {
+    if @pace.gait.beat_of(paw) != beat { continue }
+    spot = @spot_of(paw)
+    mark = trail.step(paw, spot, @heading, house.ground(spot).is_dark)
+    landings.push(Landing { paw, spot, mark })
+  }
+
+  landings
 }
 
 // The paw that lands in this one's print, when the dog comes back at the same pace.

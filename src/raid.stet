@@ -1,0 +1,116 @@
+// One raid on one house, from the back door to the kitchen and back, a tick at a time.
+//
+// The player's choices are always about the next move. One that has begun is finished as it is.
+import ./gait { Pace, beats_per_stride }
+import ./house { House, Lane, Snack, middle_lane, spine_row }
+import ./move { Landing, Move }
+import ./trail { Heading, Spot, Trail }
+
+pub const tick = 50ms
+
+// He dashes out, and comes home a little more carefully.
+table ticks_per_beat(heading: Heading) -> Int {
+  :out  => 6
+  :home => 8
+}
+
+// A move that's under way, and the paws that have landed so far.
+pub data Flight { move: Move, ticks: Size = 0, landings: List<Landing> = [] }
+
+pub fn Flight.total_ticks(self) -> Int { ticks_per_beat(@move.heading) * beats_per_stride }
+
+pub fn Flight.beats_done(self) -> Int { @ticks / ticks_per_beat(@move.heading) }
+
+pub type Ending = got_home | caught
+
+pub type Raid {
+  pub readonly house: Frozen<House>,
+  pub readonly trail: Trail,
+  pub readonly loot: Map<Spot, Snack> = Map(),
+  pub readonly time_left: Duration,
+  pub readonly flight: Flight? = none,
+  // Where the dog stands, or will once the flight is over.
+  pub readonly edge: Int = 0,
+  pub readonly lane: Lane = middle_lane,
+  // The choices for the next move.
+  pub pace: Pace = Pace { gait: :trot, stride: :medium },
+  pub readonly heading: Heading = :out,
+  pub readonly is_running: Bool = false,
+  aim: Lane = middle_lane,
+  // The clock waits for his first move.
+  pub readonly has_begun: Bool = false,
+  pub readonly ending: Ending? = none,
+}
+
+pub fn Raid.new(house: House) -> Raid {
+  Raid { house: Frozen.of(house), trail: Trail.new(house.mud), time_left: house.time }
+}
+
+// He can shift by one lane in each stride.
+pub fn Raid.steer_up(edit self) {
+  if @aim > 0 and @aim >= @lane { @aim -= 1 }
+}
+
+pub fn Raid.steer_down(edit self) {
+  if @aim < 4 and @aim <= @lane { @aim += 1 }
+}
+
+pub fn Raid.go_or_sit(edit self) { @is_running = not @is_running }
+
+// He sits after turning, so that the player can line up the first stride home.
+pub fn Raid.turn(edit self) {
+  if @heading is :home { return }
+  (@heading, @is_running, @aim) = (:home, false, @lane)
+}
+
+pub fn Raid.next_move(self) -> Move {
+  Move { from: @edge, lane: @aim, heading: @heading, pace: @pace }.swerved(@house)
+}
+
+// Whether he's outside again, or will be once the flight is over.
+pub fn Raid.is_at_the_end(self) -> Bool { @heading is :home and @edge <= 0 }
+
+// Lets one tick pass.
+pub fn Raid.advance(edit self) {
+  if @ending is not none { return }
+
+  if @has_begun { @time_left -= tick }
+  @fly()
+
+  if @flight is none and @is_at_the_end() {
+    @ending = :got_home
+  } else if @time_left <= 0s {
+    @ending = :caught
+  } else if @flight is none and @is_running {
+    @take_off()
+  }
+}
+
+// He sits down in front of a move that he can't make.
+fn Raid.take_off(edit self) {
+  move = @next_move()
+  if move.refusal(@house) is not none {
+    @is_running = false
+    return
+  }
+
+  @flight = Flight { move }
+  (@edge, @lane, @aim, @has_begun) = (move.end(), move.lane, move.lane, true)
+}
+
+fn Raid.fly(edit self) {
+  edit flight = @flight else return
+  move = flight.move
+  flight.ticks += 1
+  if flight.ticks % ticks_per_beat(move.heading) == 0 {
+    flight.landings.append(move.land(flight.beats_done(), @house, edit @trail))
+  }
+
+  // He snaps up whatever his nose has reached.
+  for tile in 1..=move.pace.tiles() * flight.ticks / flight.total_ticks() {
+    spot = Spot { x: move.column(tile), y: spine_row(move.lane) }
+    if @house.snacks.get(spot) is some(snack) { @loot[spot] = snack }
+  }
+
+  if flight.ticks >= flight.total_ticks() { @flight = none }
+}

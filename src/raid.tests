@@ -1,0 +1,167 @@
+import ./gait { Gait, Paw, Stride }
+import ./house { Room }
+import ./houses { cottage }
+import ./trail { Mud }
+
+// One room of bare boards, but for a rug and two snacks in the middle lane.
+fn test_house(mud: Size = 50, time: Duration = 1m) -> House {
+  bare = "........................\n"
+  rug = "...............######...\n"
+  plan = bare.repeat(4) + rug + "....b......c...######...\n" + rug + bare.repeat(4)
+  paws = Mud { left_front: mud, right_front: mud, left_hind: mud, right_hind: mud }
+  House.new("Test", paws, time, [Room { name: "Room", plan }])
+}
+
+fn Raid.wait(edit self, time: Duration) {
+  for _ in 0..time.ms() / tick.ms() { @advance() }
+}
+
+// Makes one move from a standstill, and sits again.
+fn Raid.make(edit self, gait: Gait, stride: Stride) {
+  @pace = Pace { gait, stride }
+  @go_or_sit()
+  @advance()
+  if @is_running { @go_or_sit() }
+  while @flight is not none and @ending is none { @advance() }
+}
+
+test "a walk puts its paws down one at a time" {
+  var raid = Raid.new(test_house())
+  raid.pace = Pace { gait: :walk, stride: :medium }
+  raid.go_or_sit()
+  raid.advance()
+  for count, paw in [Paw.left_hind, :left_front, :right_hind, :right_front] {
+    expect raid.trail.count() == count and raid.trail.mud.on(paw) == 50
+    raid.wait(300ms)
+    expect raid.trail.mud.on(paw) == 49
+  }
+
+  expect raid.trail.prints.map((spot, print) => (spot.x, spot.y, print.paw.label))
+    == [(0, 4, "LH"), (1, 4, "LF"), (2, 6, "RH"), (3, 6, "RF")]
+}
+
+test "a change of gait waits for the next stride" {
+  var raid = Raid.new(test_house())
+  raid.go_or_sit()
+  raid.wait(200ms)
+  raid.pace.gait = :bound
+  expect raid.flight?.move.pace.gait == :trot and raid.edge == 8
+  raid.wait(1200ms)
+  expect raid.flight?.move.pace.gait == :bound and raid.edge == 19
+}
+
+test "he shifts by one lane in a stride, however often he's steered" {
+  var raid = Raid.new(test_house())
+  for _ in 0..3 { raid.steer_up() }
+  expect raid.next_move().lane == 1
+  for _ in 0..5 { raid.steer_down() }
+  expect raid.next_move().lane == 3
+}
+
+test "the rug takes no prints, and clean paws leave none" {
+  var raid = Raid.new(test_house())
+  for _ in 0..2 { raid.make(:trot, :short) }
+  raid.make(:bound, :short)
+  expect raid.trail.count() == 8 and raid.trail.mud.left_front == 47
+
+  var nearly_clean = Raid.new(test_house(mud: 1))
+  for _ in 0..2 { nearly_clean.make(:trot, :short) }
+  expect nearly_clean.trail.count() == 4
+}
+
+test "the same strides lead home without a print, and others don't" {
+  var raid = Raid.new(test_house())
+  raid.make(:walk, :long)
+  raid.make(:trot, :medium)
+  raid.turn()
+
+  var careless = copy raid
+  raid.make(:trot, :medium)
+  raid.make(:walk, :long)
+  expect raid.ending == :got_home and raid.trail.count() == 8
+
+  careless.make(:bound, :short)
+  careless.make(:bound, :short)
+  expect careless.ending == :got_home and careless.trail.count() == 11
+}
+
+test "a snack is taken once, and only from his own lane" {
+  var raid = Raid.new(test_house())
+  raid.make(:trot, :medium)
+  raid.steer_up()
+  raid.make(:trot, :medium)
+  expect raid.loot.values() == [:biscuit]
+  raid.turn()
+  raid.steer_down()
+  for _ in 0..2 { raid.make(:trot, :medium) }
+  expect raid.loot.values() == [:biscuit, :cheese]
+}
+
+test "he sits down in front of what he can't cross" {
+  var raid = Raid.new(cottage)
+  raid.go_or_sit()
+  raid.wait(30s)
+  expect raid.edge == 64 and not raid.is_running
+  expect raid.next_move().refusal(cottage) == :must_bound(:toy_train)
+}
+
+test "the clock starts with his first move, and runs while he sits" {
+  var raid = Raid.new(test_house())
+  raid.wait(5m)
+  expect raid.time_left == 1m
+  raid.make(:walk, :short)
+  raid.wait(58750ms)
+  expect raid.ending is none
+  raid.advance()
+  expect raid.ending == :caught and raid.time_left == 0s
+}
+
+test "getting out on the last tick is in time" {
+  (time, ending) = each((2850ms, Ending.got_home), (2800ms, Ending.caught))
+  var raid = Raid.new(test_house(time: time))
+  raid.make(:walk, :short)
+  raid.turn()
+  raid.make(:walk, :short)
+  expect raid.ending == ending
+}
+
+test "a paw that ran clean leaves a gap in the trail, which a muddier paw can mark" {
+  var raid = Raid.new(test_house())
+  raid.trail = Trail.new(Mud { left_front: 9, right_front: 9, left_hind: 0, right_hind: 9 })
+  raid.make(:walk, :medium)
+  expect raid.trail.count() == 3
+  raid.turn()
+  raid.make(:walk, :medium)
+  expect raid.trail.count() == 4 and raid.trail.prints.get(Spot { x: 0, y: 4 })?.paw == :right_front
+}
+
+type Order { gait: Gait, stride: Stride, steer: Steer }
+type Steer = up | straight | down
+
+test "retracing a trail marks only the gaps that a clean paw left" (orders: List<Order>) {
+  var raid = Raid.new(cottage), moves = List<Move>(), gaps = Set<Spot>()
+  for order in orders.first_items(35) {
+    if order.steer is :up { raid.steer_up() }
+    if order.steer is :down { raid.steer_down() }
+    raid.pace = Pace { gait: order.gait, stride: order.stride }
+    (move, mud) = (raid.next_move(), raid.trail.mud)
+    raid.make(order.gait, order.stride)
+    if raid.edge == move.from { continue }
+
+    moves.push(move)
+    for paw in Paw.all {
+      if mud.on(paw) == 0 { gaps.add(move.spot_of(paw)) }
+    }
+  }
+
+  raid.turn()
+  for move in moves.reversed() {
+    if move.lane < raid.lane { raid.steer_up() }
+    if move.lane > raid.lane { raid.steer_down() }
+    raid.make(move.pace.gait, move.pace.stride)
+  }
+
+  raid.advance()
+  expect raid.ending == :got_home
+  expect raid.trail.prints.all((spot, print) => print.heading is :out or gaps.has(spot))
+}
