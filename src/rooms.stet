@@ -24,11 +24,11 @@ pub const hall = Room {
     .............BBBBB.....PP.......
     .......................PP.......
     ...############.................
-    ...############....C............
+    ...############.....CCC.........
     ...############.................
     ................................
     ................................
-    ...................C............
+    ................................
     .....................#########..
     .....BBBBBBB.........#########..
     .....BBBBBBB.........#########..

@@ -1,14 +1,47 @@
 // A Session runs the view with no terminal.
+const up = "\x1b[A"
+const right = "\x1b[C"
+const left = "\x1b[D"
 
-// Returns the text on the screen after these keys are typed.
-fn screen_after(keys: Str) -> Text {
-  var app = App.new(), session = ui.Session.new((40, 10))
-  session.send_keys(keys)
-  frame = session.render((edit provider) => with ui.View = edit provider { show(edit app) })
-  frame.text()
+type Player { app: App = App.new(), session: ui.Session = ui.Session.new((80, 24)) }
+
+fn Player.screen(edit self) -> Text {
+  @session.render((edit provider) => with ui.View = edit provider { show(edit @app) }).text()
 }
 
-test "the keys choose the gait and the stride" {
-  expect screen_after("").contains("Trot, medium stride")
-  expect screen_after("1\x1b[C").contains("LHLF· · ·")
+fn Player.press(edit self, keys: Str) {
+  @session.send_keys(keys)
+  _ = @screen()
+}
+
+fn Player.wait(edit self, time: Duration) {
+  for _ in 0..time.ms() / raids.tick.ms() {
+    @session.advance(raids.tick)
+    _ = @screen()
+  }
+}
+
+test "the keys choose the gait, the stride and the lane" {
+  var player = Player {}
+  player.press("1{right}{up}")
+  move = player.app.raid.next_move()
+  expect move.pace.gait == :walk and move.pace.stride == :long and move.lane == 1
+}
+
+test "the arrow that points ahead lengthens the stride, on the way home too" {
+  var player = Player {}
+  player.press(" ")
+  player.wait(1s)
+  player.press("t{left}")
+  expect player.app.raid.pace.stride == :long
+}
+
+test "the floor shows each print, with its toes ahead" {
+  var player = Player {}
+  player.press("1{up} ")
+  player.wait(1s)
+  player.press(" ")
+  player.wait(1s)
+  expect player.screen().contains("●:●:") and player.screen().contains("Mudroom")
+  expect player.screen().count("●:") == player.app.raid.trail.count()
 }
