@@ -1,6 +1,7 @@
 // What the screen shows, and what each key does.
 import extra/term_ui as ui
 import ./app { App }
+import ./dashboard
 import ./raid as raids { Raid }
 import ./scene { Camera }
 
@@ -9,12 +10,15 @@ import ./scene { Camera }
 pub fn show(edit app: App) {
   if ui.every("tick", raids.tick) { app.advance() }
 
+  dashboard.header(app.raid)
+  dashboard.map(app.raid)
   ui.canvas(height: :fixed(scene.height), (edit frame) => {
     camera = Camera { left: scene.dog_column(app.raid) - frame.columns * app.lead / 100 }
     scene.draw(edit frame, app.raid, camera)
   })
 
-  ui.label("{app.raid.pace.gait.title}, {app.raid.pace.stride.name} stride")
+  dashboard.gaits(app.raid)
+  dashboard.mud(app.raid)
   raid_keys(edit app.raid)
   if ui.is_pressed(:char('q'), help: "quit") { ui.quit() }
   ui.key_help()

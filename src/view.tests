@@ -45,3 +45,22 @@ test "the floor shows each print, with its toes ahead" {
   expect player.screen().contains("●:●:") and player.screen().contains("Mudroom")
   expect player.screen().count("●:") == player.app.raid.trail.count()
 }
+
+test "the dashboard shows the clock, the count and each paw's mud" {
+  var player = Player {}
+  expect player.screen().contains("Prints 0   Family home in 2:00")
+  player.press("1{up} ")
+  player.wait(400ms)
+  screen = player.screen()
+  expect screen.contains("Prints 1") and screen.contains("[1 Walk]")
+  expect screen.contains("LF ██████████ 40") and screen.contains("LH ████████·· 29")
+}
+
+test "the gait cards turn around with the dog" {
+  var player = Player {}
+  expect player.screen().contains("│ LHLF· · ") and player.screen().contains("→ long")
+  player.press(" ")
+  player.wait(1s)
+  player.press("t")
+  expect player.screen().contains("· · LFLH │") and player.screen().contains("← long")
+}

@@ -1,0 +1,112 @@
+// What's drawn around the floor: the clock, a map of the house, the gaits and the mud.
+import extra/term_ui as ui
+import extra/tui { Run, Style }
+import ./gait { Gait, Pace, Paw, Stride }
+import ./raid { Raid }
+import ./scene
+
+pub const accent = Style { color: :yellow, bold: true }
+pub const muted = Style { dim: true }
+pub const good = Style { color: :green, bold: true }
+pub const bad = Style { color: :red, bold: true }
+
+// The clock turns red from here on.
+const last_moments = 20s
+
+// The clock rounds up, so that it shows 0:00 only once the family is home.
+pub fn clock(time: Duration) -> Text {
+  seconds = time.ms().ceil_div(1000)
+  "{seconds / 60}:{(seconds % 60).zero_pad(2)}"
+}
+
+pub fn header(raid: Raid) {
+  ui.row(gap: 3, padding: (1, 0), () => {
+    ui.label(raid.house.name, style: accent)
+    ui.spacer()
+    ui.label("Snacks {raid.loot.values().sum(snack => snack.worth)}")
+    ui.label("Prints {raid.trail.count()}")
+    style = if raid.time_left <= last_moments { bad } else { Style { bold: true } }
+    ui.label("Family home in {clock(raid.time_left)}", style: style)
+  })
+}
+
+// The whole house on one line, with its doorways, the snacks that are left, and the dog.
+pub fn map(raid: Raid) {
+  ui.canvas(height: :fixed(1), (edit frame) => {
+    (width, length) = (frame.columns - 2, raid.house.length())
+    frame.put(1, 0, "─".repeat(max(width, 0)), muted)
+    for sign in raid.house.signs { frame.put(1 + (sign.x - 1) * width / length, 0, "┼", muted) }
+    for spot, _ in raid.house.snacks {
+      if not raid.loot.has(spot) {
+        frame.put(1 + spot.x * width / length, 0, "*", Style { color: :yellow })
+      }
+    }
+
+    column = max(scene.dog_column(raid), 0) * width / (2 * length)
+    frame.put(1 + column, 0, if raid.heading is :out { "►" } else { "◄" }, good)
+  })
+}
+
+// A card for each gait, which shows its pattern as it would lie on the floor.
+pub fn gaits(raid: Raid) {
+  ui.row(() => {
+    for number, gait in Gait.all { gait_card(raid, gait, number + 1) }
+    stride_card(raid)
+  })
+}
+
+fn gait_card(raid: Raid, gait: Gait, key: Int) {
+  is_chosen = gait == raid.pace.gait
+  is_out = raid.heading is :out
+  style = if is_chosen { accent } else { muted }
+  pace = Pace { gait, stride: raid.pace.stride }
+  width = 2 * Pace { gait, stride: :long }.tiles() + 4
+  title = if is_chosen { "[{key} {gait.title}]" } else { "{key} {gait.title}" }
+  ui.panel(title, width: :fixed(width), padding: (1, 0), border_style: style, () => {
+    for is_top in [true, false] {
+      var tiles = pace.track(is_top == is_out).map(paw => paw?.label else "· ")
+      if not is_out { tiles.reverse() }
+      ui.label(tiles.join(""), style: style, align: if is_out { :left } else { :right })
+      if is_top { ui.label("") }
+    }
+  })
+}
+
+fn stride_card(raid: Raid) {
+  ui.panel("Stride", width: :fill, padding: (1, 0), border_style: muted, () => {
+    for stride in Stride.all {
+      chosen = raid.pace.stride
+      is_longer = stride.extra_tiles > chosen.extra_tiles
+      key = if stride == chosen {
+        "●"
+      } else if is_longer == (raid.heading is :out) {
+        "→"
+      } else {
+        "←"
+      }
+
+      ui.label("{key} {stride.name}", style: if stride == chosen { accent } else { muted })
+    }
+  })
+}
+
+const mud_bar_width = 10
+
+pub fn mud(raid: Raid) {
+  most = Paw.all.map(paw => raid.house.mud.on(paw)).max() else panic("a dog has paws")
+  var runs: List<Run> = [Run { text: " Mud" }]
+  for paw in Paw.all {
+    amount = raid.trail.mud.on(paw)
+    runs.push(Run { text: "  {paw.label} ", style: Style { bold: true } })
+    if amount == 0 {
+      runs.push(Run { text: "clean".pad_end(mud_bar_width + 3), style: good })
+    } else {
+      filled = (amount * mud_bar_width).ceil_div(most)
+      runs.push(Run { text: "█".repeat(filled), style: Style { color: :rgb(160, 110, 62) } })
+      runs.push(Run { text: "·".repeat(mud_bar_width - filled), style: muted })
+      runs.push(Run { text: " {amount}".pad_end(3) })
+    }
+  }
+
+  ui.styled_text(runs, wraps: false)
+}
