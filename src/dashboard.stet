@@ -1,7 +1,8 @@
 // What's drawn around the floor: the clock, a map of the house, the gaits and the mud.
 import extra/term_ui as ui
 import extra/tui { Run, Style }
-import ./gait { Gait, Pace, Paw, Stride }
+import ./gait { Gait, Pace, Paw, Stride, beats_per_stride }
+import ./move { Refusal }
 import ./raid { Raid }
 import ./scene
 
@@ -45,6 +46,55 @@ pub fn map(raid: Raid) {
     column = max(scene.dog_column(raid), 0) * width / (2 * length)
     frame.put(1 + column, 0, if raid.heading is :out { "►" } else { "◄" }, good)
   })
+}
+
+// The beats of this stride, and what the next one will do. Choices count until the last beat.
+pub fn status(raid: Raid) {
+  ui.row(gap: 2, padding: (1, 0), () => {
+    if raid.flight is some(flight) {
+      beats = flight.beats_done() + 1
+      ui.label("●".repeat(beats) + "○".repeat(beats_per_stride - beats), style: accent)
+    } else {
+      ui.label("○".repeat(beats_per_stride), style: muted)
+    }
+
+    advice = advice_for(raid)
+    ui.label(advice.text, style: advice.style)
+    ui.spacer()
+    if not raid.is_running and raid.ending is none { ui.label("Space to go", style: accent) }
+  })
+}
+
+fn advice_for(raid: Raid) -> Run {
+  if raid.is_at_the_end() {
+    return Run { text: "Out through the back door!", style: good }
+  }
+
+  if raid.next_move().refusal(raid.house) is some(refusal) {
+    return Run { text: reason_for(refusal), style: bad }
+  }
+
+  landings = raid.forecast()
+  added = landings.count(landing => landing.mark is :new_print)
+  if added > 0 {
+    style = if raid.heading is :out { Style {} } else { bad }
+    Run { text: "Next stride: {added.with_noun("new print", "new prints")}", style }
+  } else if landings.all(landing => landing.mark is :reused) {
+    Run { text: "Next stride: all four in your own pawprints", style: good }
+  } else {
+    Run { text: "Next stride: no new prints", style: good }
+  }
+}
+
+fn reason_for(refusal: Refusal) -> Text {
+  match refusal {
+    :no_room => "That's the far wall. Take a smaller step, or turn with t."
+    :must_walk => "The table is low. Walk under it, or steer around."
+    :must_bound(ground) => "Only a bound clears the {ground.name.replace("_", " ")}."
+    :would_tread(ground) =>
+      "You'd land on the {ground.name.replace("_", " ")}. Change stride, or walk closer."
+    :would_skid => "A bound would skid on the tiles. Trot or walk."
+  }
 }
 
 // A card for each gait, which shows its pattern as it would lie on the floor.

@@ -27,6 +27,8 @@ pub type Raid {
   pub readonly house: Frozen<House>,
   pub readonly trail: Trail,
   pub readonly loot: Map<Spot, Snack> = Map(),
+  // The prints that a muddy paw has landed in again.
+  pub readonly reused: Set<Spot> = Set(),
   pub readonly time_left: Duration,
   pub readonly flight: Flight? = none,
   // Where the dog stands, or will once the flight is over.
@@ -70,6 +72,19 @@ pub fn Raid.next_move(self) -> Move {
 // Whether he's outside again, or will be once the flight is over.
 pub fn Raid.is_at_the_end(self) -> Bool { @heading is :home and @edge <= 0 }
 
+// What each paw will do in the next move, once the flight is over.
+pub fn Raid.forecast(self) -> List<Landing> {
+  var trail = copy @trail, landings = List<Landing>()
+  if @flight is some(flight) {
+    for beat in flight.beats_done() + 1..=beats_per_stride {
+      _ = flight.move.land(beat, @house, edit trail)
+    }
+  }
+
+  for beat in 1..=beats_per_stride { landings.append(@next_move().land(beat, @house, edit trail)) }
+  landings
+}
+
 // Lets one tick pass.
 pub fn Raid.advance(edit self) {
   if @ending is not none { return }
@@ -103,7 +118,10 @@ fn Raid.fly(edit self) {
   move = flight.move
   flight.ticks += 1
   if flight.ticks % ticks_per_beat(move.heading) == 0 {
-    flight.landings.append(move.land(flight.beats_done(), @house, edit @trail))
+    for landing in move.land(flight.beats_done(), @house, edit @trail) {
+      if landing.mark is :reused { @reused.add(landing.spot) }
+      flight.landings.push(landing)
+    }
   }
 
   // He snaps up whatever his nose has reached.

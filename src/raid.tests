@@ -165,3 +165,47 @@ test "retracing a trail marks only the gaps that a clean paw left" (orders: List
   expect raid.ending == :got_home
   expect raid.trail.prints.all((spot, print) => print.heading is :out or gaps.has(spot))
 }
+
+type Input = gait(Gait) | stride(Stride) | steer_up | steer_down | go_or_sit | turn | wait(u8)
+
+fn Raid.apply(edit self, input: Input) {
+  match input {
+    :gait(gait) => @pace.gait = gait
+    :stride(stride) => @pace.stride = stride
+    :steer_up => @steer_up()
+    :steer_down => @steer_down()
+    :go_or_sit => @go_or_sit()
+    :turn => @turn()
+    :wait(ticks) => @wait(tick * Int(ticks))
+  }
+}
+
+test "the forecast comes true, whenever it's made" (inputs: List<Input>, mud: u8, ticks: u8) {
+  var raid = Raid.new(test_house(mud: Size(mud % 8), time: 1h))
+  raid.go_or_sit()
+  raid.wait(tick * Int(ticks % 50))
+  for input in inputs.first_items(40) { raid.apply(input) }
+  if raid.is_at_the_end() or raid.next_move().refusal(raid.house) is not none { return }
+
+  forecast = raid.forecast()
+  raid.is_running = false
+  while raid.flight is not none { raid.advance() }
+
+  before = raid.trail
+  raid.make(raid.pace.gait, raid.pace.stride)
+  expect forecast.size == 4
+  expect raid.trail.prints.keys()[before.count()..]
+    == forecast.filter(landing => landing.mark is :new_print).map(landing => landing.spot)
+  for landing in forecast {
+    expect (landing.mark is :clean) == (before.mud.on(landing.paw) == 0)
+    if landing.mark is :reused { expect raid.reused.has(landing.spot) }
+  }
+}
+
+test "a forecast after a turn in midair counts on prints that aren't made yet" {
+  var raid = Raid.new(test_house())
+  raid.go_or_sit()
+  raid.advance()
+  raid.turn()
+  expect raid.trail.count() == 0 and raid.forecast().all(landing => landing.mark is :reused)
+}

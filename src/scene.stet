@@ -2,15 +2,18 @@
 //
 // A tile is two cells wide. A "column" here is a column of cells, counted from the back door.
 import extra/tui { Color, Frame, Style }
+import ./gait { Paw }
 import ./house as plans { Ground, House, Snack }
-import ./raid { Raid }
-import ./trail { Print, Spot }
+import ./move { Move }
+import ./raid { Flight, Raid }
+import ./trail { Mark, Print, Spot }
 
 // The floor, with a wall above and below it.
 pub const height = plans.rows + 2
 
 const fur: Color = :rgb(232, 138, 40)
 const dark_fur: Color = :rgb(150, 74, 20)
+const reused_green: Color = :rgb(10, 130, 50)
 const alarm: Color = :rgb(205, 20, 20)
 
 // `left` is the column at the frame's left edge.
@@ -26,7 +29,8 @@ pub fn dog_column(raid: Raid) -> Int {
 pub fn draw(edit frame: Frame, raid: Raid, camera: Camera) {
   draw_house(edit frame, raid.house, camera)
   for spot, print in raid.trail.prints {
-    put_on_floor(edit frame, raid.house, camera, spot, print_glyph(print), print_color(print))
+    color = if raid.reused.has(spot) { reused_green } else { print_color(print) }
+    put_on_floor(edit frame, raid.house, camera, spot, print_glyph(print), color)
   }
 
   for spot, snack in raid.house.snacks {
@@ -34,6 +38,8 @@ pub fn draw(edit frame: Frame, raid: Raid, camera: Camera) {
   }
 
   draw_dog(edit frame, raid, camera)
+  if raid.flight is some(flight) { draw_splashes(edit frame, flight, camera) }
+  if raid.ending is none and not raid.is_at_the_end() { draw_markers(edit frame, raid, camera) }
 }
 
 pub fn Camera.put(self, edit frame: Frame, spot: Spot, text: Str, style: Style) {
@@ -165,6 +171,63 @@ fn draw_snack(edit frame: Frame, camera: Camera, spot: Spot, snack: Snack) {
   style = Style { color: :rgb(50, 24, 8), background: snack_color(snack), bold: true }
   label = "{snack.name} {snack.worth}"
   camera.put(edit frame, Spot { ..spot, x: spot.x - label.size / 4 }, label, style)
+}
+
+// A new print is the price of going out, and a mistake on the way home.
+table mark_color(mark: Mark, is_out: Bool) -> Color {
+  :new_print        | true  => :rgb(150, 96, 40)
+  :new_print        | false => alarm
+  :reused           | _     => reused_green
+  :hidden or :clean | _     => :rgb(50, 110, 190)
+}
+
+fn marker_style(background: Color) -> Style {
+  Style { color: :rgb(255, 255, 255), background, bold: true }
+}
+
+// Lights up each landing for the beat that it's made on.
+fn draw_splashes(edit frame: Frame, flight: Flight, camera: Camera) {
+  is_out = flight.move.heading is :out
+  for landing in flight.landings {
+    if flight.move.pace.gait.beat_of(landing.paw) != flight.beats_done() { continue }
+    glyph = if is_out { "●:" } else { ":●" }
+    camera.put(edit frame, landing.spot, glyph, marker_style(mark_color(landing.mark, is_out)))
+  }
+}
+
+// Shows where each paw will land in the next move, in capitals if that makes a new print. Rings
+// show the move after that, if nothing is changed.
+fn draw_markers(edit frame: Frame, raid: Raid, camera: Camera) {
+  next = raid.next_move()
+  if next.refusal(raid.house) is not none {
+    for paw in Paw.all {
+      camera.put(edit frame, next.spot_of(paw), "><", marker_style(:rgb(110, 110, 120)))
+    }
+
+    return
+  }
+
+  for landing in raid.forecast() {
+    label = if landing.mark is :new_print {
+      "{landing.paw.label}"
+    } else {
+      landing.paw.label.lower_ascii()
+    }
+
+    style = marker_style(mark_color(landing.mark, next.heading is :out))
+    camera.put(edit frame, landing.spot, label, style)
+  }
+
+  after = Move { ..next, from: next.end() }.swerved(raid.house)
+  if after.refusal(raid.house) is not none { return }
+  for paw in Paw.all {
+    spot = after.spot_of(paw)
+    if raid.trail.prints.has(spot) {
+      put_on_floor(edit frame, raid.house, camera, spot, "◉", reused_green)
+    } else {
+      put_on_floor(edit frame, raid.house, camera, spot, "○", :rgb(140, 130, 130))
+    }
+  }
 }
 
 // The dog faces right in these, and a space lets the floor show through. The three lines are his

@@ -17,6 +17,7 @@ pub fn show(edit app: App) {
     scene.draw(edit frame, app.raid, camera)
   })
 
+  dashboard.status(app.raid)
   dashboard.gaits(app.raid)
   dashboard.mud(app.raid)
   raid_keys(edit app.raid)

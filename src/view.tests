@@ -64,3 +64,19 @@ test "the gait cards turn around with the dog" {
   player.press("t")
   expect player.screen().contains("· · LFLH │") and player.screen().contains("← long")
 }
+
+test "markers are in capitals only where they would make a print" {
+  var player = Player {}
+  player.press("1")
+  expect player.screen().contains("LHlf") and player.screen().contains("rhrf")
+  expect player.screen().contains("Next stride: 1 new print ")
+}
+
+test "the status line says why the dog has stopped" {
+  var player = Player {}
+  player.press(" ")
+  player.wait(12s)
+  screen = player.screen()
+  expect screen.contains("Only a bound clears the toy train.") and screen.contains("Space to go")
+  expect screen.contains("><")
+}
