@@ -24,7 +24,7 @@ pub fn header(raid: Raid) {
   ui.row(gap: 3, padding: (1, 0), () => {
     ui.label(raid.house.name, style: accent)
     ui.spacer()
-    ui.label("Snacks {raid.loot.values().sum(snack => snack.worth)}")
+    ui.label("Snacks {raid.loot_worth()}")
     ui.label("Prints {raid.trail.count()}")
     style = if raid.time_left <= last_moments { bad } else { Style { bold: true } }
     ui.label("Family home in {clock(raid.time_left)}", style: style)

@@ -50,6 +50,8 @@ pub type House {
   // The mud that the dog brings in, and how long he has.
   pub readonly mud: Mud,
   pub readonly time: Duration,
+  // The score that earns three stars.
+  pub readonly par: Size,
   pub readonly snacks: Map<Spot, Snack> = Map(),
   pub readonly signs: List<Sign> = [],
   columns: List<List<Ground>> = [],
@@ -57,8 +59,8 @@ pub type House {
 
 // Joins the rooms, with a doorway before each. It panics at a mistake in a plan, which stops the
 // build, since houses are constants.
-pub fn House.new(name: Str, mud: Mud, time: Duration, rooms: [Room]) -> House {
-  var house = House { name, mud, time }
+pub fn House.new(name: Str, mud: Mud, time: Duration, par: Size, rooms: [Room]) -> House {
+  var house = House { name, mud, time, par }
   for room in rooms { house.add_room(room) }
   house
 }

@@ -6,8 +6,9 @@ import ./trail { Mud }
 pub const cottage = House.new(
   "The Cottage",
   Mud { left_front: 40, right_front: 37, left_hind: 30, right_hind: 33 },
-  2m,
-  [rooms.mudroom, rooms.hall, rooms.playroom, rooms.dining_room, rooms.kitchen],
+  time: 3m,
+  par: 55,
+  rooms: [rooms.mudroom, rooms.hall, rooms.playroom, rooms.dining_room, rooms.kitchen],
 )
 
 pub const all: List<House> = [cottage]

@@ -48,6 +48,8 @@ pub fn Raid.new(house: House) -> Raid {
   Raid { house: Frozen.of(house), trail: Trail.new(house.mud), time_left: house.time }
 }
 
+pub fn Raid.loot_worth(self) -> Int { @loot.values().sum(snack => snack.worth) }
+
 // He can shift by one lane in each stride.
 pub fn Raid.steer_up(edit self) {
   if @aim > 0 and @aim >= @lane { @aim -= 1 }

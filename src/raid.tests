@@ -9,7 +9,7 @@ fn test_house(mud: Size = 50, time: Duration = 1m) -> House {
   rug = "...............######...\n"
   plan = bare.repeat(4) + rug + "....b......c...######...\n" + rug + bare.repeat(4)
   paws = Mud { left_front: mud, right_front: mud, left_hind: mud, right_hind: mud }
-  House.new("Test", paws, time, [Room { name: "Room", plan }])
+  House.new("Test", paws, time, 10, [Room { name: "Room", plan }])
 }
 
 fn Raid.wait(edit self, time: Duration) {

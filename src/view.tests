@@ -48,7 +48,7 @@ test "the floor shows each print, with its toes ahead" {
 
 test "the dashboard shows the clock, the count and each paw's mud" {
   var player = Player {}
-  expect player.screen().contains("Prints 0   Family home in 2:00")
+  expect player.screen().contains("Prints 0   Family home in 3:00")
   player.press("1{up} ")
   player.wait(400ms)
   screen = player.screen()
@@ -79,4 +79,29 @@ test "the status line says why the dog has stopped" {
   screen = player.screen()
   expect screen.contains("Only a bound clears the toy train.") and screen.contains("Space to go")
   expect screen.contains("><")
+}
+
+// Two trots into the mudroom, and the same two back. Five of the eight steps out land on rugs.
+fn after_a_short_raid() -> Player {
+  var player = Player {}
+  player.press(" ")
+  player.wait(2s)
+  player.press("t ")
+  player.wait(3700ms)
+  player
+}
+
+test "the family counts the prints, and then gives its verdict" {
+  var player = after_a_short_raid()
+  expect player.screen().contains("0 prints so far")
+  player.wait(1s)
+  screen = player.screen()
+  expect screen.contains("Nothing missing ☆☆☆") and screen.contains("Score    -3")
+  expect screen.contains("LF 1, RF 1, LH 1, RH 0; 0 made on the way home")
+}
+
+test "r starts again with a clean floor" {
+  var player = after_a_short_raid()
+  player.press("r")
+  expect player.screen().contains("Prints 0   Family home in 3:00")
 }

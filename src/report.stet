@@ -1,0 +1,67 @@
+// The family's count, below the floor.
+import extra/term_ui as ui
+import ./app { App }
+import ./dashboard { accent, bad, good, muted }
+import ./gait { Paw }
+import ./house { Snack }
+import ./raid { Raid }
+import ./verdict { Verdict }
+
+// As tall as the dashboard that it replaces.
+const height = 7
+
+pub fn stars(count: Int) -> Text { "★".repeat(count) + "☆".repeat(3 - count) }
+
+pub fn show(app: App, result: Verdict) {
+  raid = app.raid
+  title = if app.is_counting {
+    "The family is home"
+  } else {
+    "{result.rank.title} {stars(result.rank.stars)}"
+  }
+
+  ui.panel(title, height: :fixed(height), padding: (1, 0), border_style: accent, () => {
+    if app.is_counting {
+      counted = raid.trail.prints.count((spot, _) => spot.x <= app.inspected)
+      ui.label("\"Who did THIS?\"", align: :center)
+      ui.label("")
+      ui.label("{counted.with_noun("print", "prints")} so far", style: accent, align: :center)
+    } else {
+      ui.label(result.rank.remark)
+      line("Snacks", if result.rank is :caught { 0 } else { result.snacks }, snack_list(raid))
+      line("Prints", -result.prints, print_list(raid))
+      ui.row(gap: 2, () => {
+        ui.label(
+          "Score  {"{result.score}".pad_start(4)}",
+          style: if result.score > 0 { good } else { bad },
+        )
+        ui.label("par is {raid.house.par}", style: muted)
+      })
+
+      ui.label("You stepped back into {raid.reused.size} of your own prints.", style: muted)
+    }
+  })
+}
+
+fn line(name: Str, amount: Int, detail: Str) {
+  ui.row(gap: 2, () => {
+    ui.label("{name} {"{amount}".pad_start(4)}")
+    ui.label(detail, style: muted)
+  })
+}
+
+fn snack_list(raid: Raid) -> Text {
+  var parts = List<Text>()
+  for snack in Snack.all {
+    count = raid.loot.count((_, taken) => taken == snack)
+    if count > 0 { parts.push("{snack.name} ×{count}") }
+  }
+
+  parts.join(", ")
+}
+
+fn print_list(raid: Raid) -> Text {
+  prints = raid.trail.prints
+  by_paw = Paw.all.map(paw => "{paw.label} {prints.count((_, print) => print.paw == paw)}")
+  "{by_paw.join(", ")}; {prints.count((_, print) => print.heading is :home)} made on the way home"
+}

@@ -1,0 +1,52 @@
+import ./gait { Gait, Pace, Stride }
+import ./house { House }
+import ./houses
+
+test "the ranks begin at a profit, at half of par and at par" {
+  ranks = [0, 1, 29, 30, 59, 60].map(score => judge(:got_home, 10 + score, 10, 60).rank)
+  expect ranks == [:bath_time, :suspected, :suspected, :framed, :framed, :perfect]
+  expect judge(:got_home, 0, 0, 60).rank == :hungry
+  expect judge(:caught, 140, 9, 60) == Verdict { snacks: 140, prints: 9, score: -9, rank: :caught }
+}
+
+// Plays a route without stopping but to turn. Each word is a move: the first letters of its gait
+// and its stride, and then its lane.
+fn play(house: House, route: Str) -> Raid {
+  var raid = Raid.new(house)
+  for word in route.words() {
+    if word == "turn" {
+      raid.turn()
+      continue
+    }
+
+    gait = Gait.all.first_where(gait => gait.name[0] == word[0]) else panic("no such gait")
+    stride =
+      Stride.all.first_where(stride => stride.name[0] == word[1]) else panic("no such stride")
+    lane = word[2..].to_int() else panic("no such lane")
+    raid.pace = Pace { gait, stride }
+    if lane < raid.lane { raid.steer_up() }
+    if lane > raid.lane { raid.steer_down() }
+    if not raid.is_running { raid.go_or_sit() }
+
+    from = raid.edge
+    while raid.edge == from and raid.is_running and raid.ending is none { raid.advance() }
+  }
+
+  while raid.ending is none { raid.advance() }
+  raid
+}
+
+// The routes and their counts come from a search that was written apart from the game.
+test "the cottage's par can be beaten in time" {
+  route = """
+    bm2 bl2 bl1 tl2 bl3 bl3 bl2 bl1 wl1 wl2 bs3 ts2 tl1 ws0 wl1 ts0 wl1 turn
+    ws2 wl3 wl4 ws3 wm2 tl3 ts2 bs3 wl2 wl1 bl1 bl2 bl3 bl3 tl2 ws1 bm1 ws2 bs3 ws2 wl1
+    """
+  expect of(play(houses.cottage, route))
+    == Verdict { snacks: 135, prints: 57, score: 78, rank: :perfect }
+}
+
+test "a dog who stays in the house is caught" {
+  expect of(Raid.new(houses.cottage)) is none
+  expect of(play(houses.cottage, "tm2"))?.rank == :caught
+}
