@@ -46,6 +46,25 @@ test "the cottage's par can be beaten in time" {
     == Verdict { snacks: 135, prints: 57, score: 78, rank: :perfect }
 }
 
+test "the terrace's par can be beaten in time" {
+  route = """
+    bl3 tl2 tl3 bm3 bl3 bm2 bs1 bs1 bl1 bm1 bs1 bl0 wm0 tl1 wl2 wl3 ws4 ws3 wm2 tl3 ts2 wl3 turn
+    ws2 ws1 tm0 tl0 ws1 wl2 wl3 wl2 tl1 wm0 bl0 bs1 bm1 bl1 bs1 bs1 bm2 bl3 bm3 tl3 tl2 bl3
+    """
+  expect of(play(houses.terrace, route))
+    == Verdict { snacks: 160, prints: 71, score: 89, rank: :perfect }
+}
+
+test "the manor's par can be beaten in time" {
+  route = """
+    bm2 bl3 tl2 bs2 ws3 bs2 bl3 bl2 bl2 bl1 bs1 bm2 bl1 bl2 bl1 bl1 bl1 wl2 wl3 wl3 tl3 ws2 ws1
+    ws0 ws1 wl2 tl1 tl2 wl1 tl0 turn ws1 tl2 wl3 tl4 tl4 tl4 tl3 bs3 wl3 wl2 bl1 bl1 bl1 bl2 bl1
+    bm2 bs1 bl1 bl2 bl2 bs3 bs2 wl3 bs2 tl2 bl3 bs2 ts1
+    """
+  expect of(play(houses.manor, route))
+    == Verdict { snacks: 210, prints: 91, score: 119, rank: :perfect }
+}
+
 test "a dog who stays in the house is caught" {
   expect of(Raid.new(houses.cottage)) is none
   expect of(play(houses.cottage, "tm2"))?.rank == :caught
