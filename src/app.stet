@@ -1,6 +1,7 @@
-// The state of the interface. This module knows nothing about the screen.
+// The state of the interface. This module knows nothing about how it's drawn.
 import ./houses
 import ./raid { Raid }
+import ./verdict { Verdict }
 
 // How far across the screen the dog is kept, in percent, so that he can see what's ahead.
 const lead_out = 20
@@ -10,30 +11,60 @@ const pan_per_tick = 5
 // How fast the family walks through the house, in tiles.
 const inspected_per_tick = 2
 
+pub type Screen =
+  | menu
+  | playing
+  | paused
+  | counting(Verdict)  // The family is following the trail from the back door.
+  | judged(Verdict)
+
 pub data App {
+  screen: Screen = :menu,
+  house_number: Size = 0,
   raid: Raid,
   lead: Int = lead_out,
-  // Once the raid is over, the family follows the trail from the back door. `inspected` is the
-  // column that they're looking at.
-  is_counting: Bool = true,
+  // The column of tiles that the family is looking at.
   inspected: Int = 0,
+  // The best raid that he got home from, by the house's number.
+  best: Map<Size, Verdict> = Map(),
 }
 
-pub fn App.new() -> App { App { raid: Raid.new(houses.cottage) } }
+pub fn App.new() -> App { App { raid: Raid.new(houses.all[0]) } }
+
+// The list of houses wraps around.
+pub fn App.choose_house(edit self, offset: Int) {
+  @house_number = (@house_number + offset).floor_mod(houses.all.size)
+}
+
+pub fn App.start(edit self) {
+  (@screen, @lead, @inspected) = (:playing, lead_out, 0)
+  @raid = Raid.new(houses.all[@house_number])
+}
 
 // Lets one tick pass.
 pub fn App.advance(edit self) {
-  if @raid.ending is none {
-    @raid.advance()
-    if @raid.heading is :home { @lead = min(@lead + pan_per_tick, lead_home) }
-  } else if @is_counting {
-    @inspected += inspected_per_tick
-    @is_counting = @raid.trail.prints.any((spot, _) => spot.x > @inspected)
+  match @screen {
+    :playing => {
+      @raid.advance()
+      if @raid.heading is :home { @lead = min(@lead + pan_per_tick, lead_home) }
+      if verdict.of(@raid) is some(result) { @finish(result) }
+    }
+    :counting(result) => {
+      @inspected += inspected_per_tick
+      if @raid.trail.prints.all((spot, _) => spot.x <= @inspected) { @screen = :judged(result) }
+    }
+    :menu | :paused | :judged(_) => {}
   }
+}
+
+fn App.finish(edit self, result: Verdict) {
+  @screen = :counting(result)
+  if result.rank is :caught { return }
+  if @best.get(@house_number) is some(best) and best.score >= result.score { return }
+  @best[@house_number] = result
 }
 
 // Moves the view along the trail, and stops at either end of the house.
 pub fn App.look_along(edit self, tiles: Int) {
-  @is_counting = false
   @inspected = (@inspected + tiles).clamp(0, @raid.house.length())
 }

@@ -1,6 +1,6 @@
 // The family's count, below the floor.
 import extra/term_ui as ui
-import ./app { App }
+import extra/tui { Style }
 import ./dashboard { accent, bad, good, muted }
 import ./gait { Paw }
 import ./house { Snack }
@@ -12,40 +12,38 @@ const height = 7
 
 pub fn stars(count: Int) -> Text { "★".repeat(count) + "☆".repeat(3 - count) }
 
-pub fn show(app: App, result: Verdict) {
-  raid = app.raid
-  title = if app.is_counting {
-    "The family is home"
-  } else {
-    "{result.rank.title} {stars(result.rank.stars)}"
-  }
-
-  ui.panel(title, height: :fixed(height), padding: (1, 0), border_style: accent, () => {
-    if app.is_counting {
-      counted = raid.trail.prints.count((spot, _) => spot.x <= app.inspected)
-      ui.label("\"Who did THIS?\"", align: :center)
-      ui.label("")
-      ui.label("{counted.with_noun("print", "prints")} so far", style: accent, align: :center)
-    } else {
-      ui.label(result.rank.remark)
-      line("Snacks", if result.rank is :caught { 0 } else { result.snacks }, snack_list(raid))
-      line("Prints", -result.prints, print_list(raid))
-      ui.row(gap: 2, () => {
-        ui.label(
-          "Score  {"{result.score}".pad_start(4)}",
-          style: if result.score > 0 { good } else { bad },
-        )
-        ui.label("par is {raid.house.par}", style: muted)
-      })
-
-      ui.label("You stepped back into {raid.reused.size} of your own prints.", style: muted)
-    }
+// The family has looked as far as the column `inspected`.
+pub fn count_so_far(raid: Raid, inspected: Int) {
+  counted = raid.trail.prints.count((spot, _) => spot.x <= inspected)
+  panel("The family is home", () => {
+    ui.label("")
+    ui.label("\"Who did THIS?\"", align: :center)
+    ui.label("{counted.with_noun("print", "prints")} so far", style: accent, align: :center)
   })
 }
 
-fn line(name: Str, amount: Int, detail: Str) {
+pub fn show(raid: Raid, result: Verdict) {
+  panel("{result.rank.title} {stars(result.rank.stars)}", () => {
+    ui.label(result.rank.remark)
+    line("Snacks", if result.rank is :caught { 0 } else { result.snacks }, snack_list(raid))
+    line("Prints", -result.prints, print_list(raid))
+    line(
+      "Score ",
+      result.score,
+      "par is {raid.house.par}",
+      if result.score > 0 { good } else { bad },
+    )
+    ui.label("You stepped back into {raid.reused.size} of your own prints.", style: muted)
+  })
+}
+
+fn panel(title: Str, children: fn()) {
+  ui.panel(title, height: :fixed(height), padding: (1, 0), border_style: accent, children)
+}
+
+fn line(name: Str, amount: Int, detail: Str, style: Style = Style {}) {
   ui.row(gap: 2, () => {
-    ui.label("{name} {"{amount}".pad_start(4)}")
+    ui.label("{name} {"{amount}".pad_start(4)}", style: style)
     ui.label(detail, style: muted)
   })
 }

@@ -6,11 +6,12 @@ import ./gait { Paw }
 import ./house as plans { Ground, House, Snack }
 import ./move { Move }
 import ./raid { Flight, Raid }
-import ./trail { Mark, Print, Spot }
+import ./trail { Heading, Mark, Print, Spot }
 
 // The floor, with a wall above and below it.
 pub const height = plans.rows + 2
 
+const white: Color = :rgb(255, 255, 255)
 const fur: Color = :rgb(232, 138, 40)
 const dark_fur: Color = :rgb(150, 74, 20)
 const reused_green: Color = :rgb(10, 130, 50)
@@ -30,7 +31,7 @@ pub fn draw(edit frame: Frame, raid: Raid, camera: Camera) {
   draw_house(edit frame, raid.house, camera)
   for spot, print in raid.trail.prints {
     color = if raid.reused.has(spot) { reused_green } else { print_color(print) }
-    put_on_floor(edit frame, raid.house, camera, spot, print_glyph(print), color)
+    put_on_floor(edit frame, raid.house, camera, spot, print_glyph(print.heading), color)
   }
 
   for spot, snack in raid.house.snacks {
@@ -88,7 +89,7 @@ fn look_of(house: House, spot: Spot) -> Look {
     :dining_table => (table_glyph(house, spot), :rgb(112, 68, 34), :rgb(200, 160, 112))
     :toy_train =>
       (if spot.y % 4 == 1 { "██" } else { "╞╡" }, :rgb(40, 90, 200), :rgb(238, 222, 190))
-    :cat => (cat_glyph(house, spot), :rgb(255, 255, 255), :rgb(84, 84, 96))
+    :cat => (cat_glyph(house, spot), white, :rgb(84, 84, 96))
     :wall => ("██", :rgb(88, 80, 92), :rgb(88, 80, 92))
     :sofa => (if spot.x % 3 == 0 { "▌▒" } else { "▒▒" }, :rgb(36, 96, 104), :rgb(70, 150, 156))
     :shelves => (if is_odd { "▌║" } else { "│▐" }, :rgb(214, 170, 100), :rgb(104, 62, 34))
@@ -143,8 +144,8 @@ fn draw_house(edit frame: Frame, house: House, camera: Camera) {
 }
 
 // A pad, with the toes ahead of it.
-fn print_glyph(print: Print) -> Str {
-  if print.heading is :out { "●:" } else { ":●" }
+fn print_glyph(heading: Heading) -> Str {
+  if heading is :out { "●:" } else { ":●" }
 }
 
 // Prints get paler as the mud runs out. Those made on the way home could have been avoided.
@@ -174,24 +175,23 @@ fn draw_snack(edit frame: Frame, camera: Camera, spot: Spot, snack: Snack) {
 }
 
 // A new print is the price of going out, and a mistake on the way home.
-table mark_color(mark: Mark, is_out: Bool) -> Color {
-  :new_print        | true  => :rgb(150, 96, 40)
-  :new_print        | false => alarm
+table mark_color(mark: Mark, heading: Heading) -> Color {
+  :new_print        | :out  => :rgb(150, 96, 40)
+  :new_print        | :home => alarm
   :reused           | _     => reused_green
   :hidden or :clean | _     => :rgb(50, 110, 190)
 }
 
-fn marker_style(background: Color) -> Style {
-  Style { color: :rgb(255, 255, 255), background, bold: true }
+pub fn marker_style(mark: Mark, heading: Heading) -> Style {
+  Style { color: white, background: mark_color(mark, heading), bold: true }
 }
 
 // Lights up each landing for the beat that it's made on.
 fn draw_splashes(edit frame: Frame, flight: Flight, camera: Camera) {
-  is_out = flight.move.heading is :out
+  heading = flight.move.heading
   for landing in flight.landings {
     if flight.move.pace.gait.beat_of(landing.paw) != flight.beats_done() { continue }
-    glyph = if is_out { "●:" } else { ":●" }
-    camera.put(edit frame, landing.spot, glyph, marker_style(mark_color(landing.mark, is_out)))
+    camera.put(edit frame, landing.spot, print_glyph(heading), marker_style(landing.mark, heading))
   }
 }
 
@@ -201,7 +201,10 @@ fn draw_markers(edit frame: Frame, raid: Raid, camera: Camera) {
   next = raid.next_move()
   if next.refusal(raid.house) is not none {
     for paw in Paw.all {
-      camera.put(edit frame, next.spot_of(paw), "><", marker_style(:rgb(110, 110, 120)))
+      camera.put(edit frame, next.spot_of(paw), "><", Style {
+        color: white,
+        background: :rgb(110, 110, 120),
+      })
     }
 
     return
@@ -214,7 +217,7 @@ fn draw_markers(edit frame: Frame, raid: Raid, camera: Camera) {
       landing.paw.label.lower_ascii()
     }
 
-    style = marker_style(mark_color(landing.mark, next.heading is :out))
+    style = marker_style(landing.mark, next.heading)
     camera.put(edit frame, landing.spot, label, style)
   }
 

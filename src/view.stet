@@ -1,54 +1,95 @@
 // What the screen shows, and what each key does.
 import extra/term_ui as ui
+import extra/tui { Run, Style }
 import ./app { App }
 import ./dashboard
+import ./pages
 import ./raid as raids { Raid }
 import ./report
 import ./scene { Camera }
-import ./verdict
 
+const min_columns = 80
+const min_rows = 24
 const tiles_per_look = 6
 
 // This runs again after every key or timer, so change the state only inside a handler, such as
 // `if ui.is_pressed(…)` or `if ui.every(…)`.
 pub fn show(edit app: App) {
-  if ui.every("tick", raids.tick) { app.advance() }
+  ui.with_size((columns, rows) => {
+    // No time passes while the player can't see.
+    if columns < min_columns or rows < min_rows {
+      ui.text("Make the window at least {min_columns} by {min_rows} to play, or press q to quit.")
+      if ui.is_pressed(:char('q')) { ui.quit() }
+    } else {
+      ui.spacer()
+      show_screen(edit app)
+      ui.spacer()
+    }
+  })
+}
 
-  dashboard.header(app.raid)
-  dashboard.map(app.raid)
-  if verdict.of(app.raid) is some(result) {
-    floor(app.raid, 2 * app.inspected, 50)
-    report.show(app, result)
-    report_keys(edit app)
-  } else {
-    floor(app.raid, scene.dog_column(app.raid), app.lead)
-    dashboard.status(app.raid)
-    dashboard.gaits(app.raid)
-    dashboard.mud(app.raid)
-    raid_keys(edit app.raid)
+fn show_screen(edit app: App) {
+  if app.screen is :playing | :counting(_) and ui.every("tick", raids.tick) { app.advance() }
+
+  match app.screen {
+    :menu => {
+      pages.menu(app)
+      menu_keys(edit app)
+    }
+    :playing => {
+      floor(app.raid, scene.dog_column(app.raid), app.lead)
+      dashboard.status(app.raid)
+      dashboard.gaits(app.raid)
+      dashboard.mud(app.raid)
+      raid_keys(edit app)
+    }
+    :paused => {
+      pages.pause()
+      if ui.is_pressed(:char('p')) or ui.is_pressed(:escape) { app.screen = :playing }
+      leaving_keys(edit app, ("p", "carry on"))
+    }
+    :counting(result) => {
+      floor(app.raid, 2 * app.inspected, 50)
+      report.count_so_far(app.raid, app.inspected)
+      if ui.is_pressed(:enter) { app.screen = :judged(result) }
+      leaving_keys(edit app, ("Enter", "skip"))
+    }
+    :judged(result) => {
+      floor(app.raid, 2 * app.inspected, 50)
+      report.show(app.raid, result)
+      if ui.is_pressed(:left) { app.look_along(-tiles_per_look) }
+      if ui.is_pressed(:right) { app.look_along(tiles_per_look) }
+      leaving_keys(edit app, ("← →", "look along the trail"))
+    }
   }
-
-  if ui.is_pressed(:char('r'), help: "start again") { app = App.new() }
-  if ui.is_pressed(:char('q'), help: "quit") { ui.quit() }
-  ui.key_help()
 }
 
 // Draws the floor so that `column` is this many percent of the way across the screen.
 fn floor(raid: Raid, column: Int, percent: Int) {
+  dashboard.header(raid)
+  dashboard.map(raid)
   ui.canvas(height: :fixed(scene.height), (edit frame) => {
     scene.draw(edit frame, raid, Camera { left: column - frame.columns * percent / 100 })
   })
 }
 
-fn report_keys(edit app: App) {
-  if app.is_counting and ui.is_pressed(:enter, help: "skip") { app.is_counting = false }
-  if ui.is_pressed(:left, help: "look back") { app.look_along(-tiles_per_look) }
-  if ui.is_pressed(:right, help: "look on") { app.look_along(tiles_per_look) }
+fn menu_keys(edit app: App) {
+  if ui.is_pressed(:up) { app.choose_house(-1) }
+  if ui.is_pressed(:down) { app.choose_house(1) }
+  if ui.is_pressed(:enter) or ui.is_pressed(:char(' ')) { app.start() }
+  if ui.is_pressed(:char('q')) { ui.quit() }
+  key_help([("↑ ↓", "choose"), ("Enter", "play"), ("q", "quit")])
 }
 
-fn raid_keys(edit raid: Raid) {
-  if ui.is_pressed(:char(' '), help: "go or sit") { raid.go_or_sit() }
-  if ui.is_pressed(:char('t'), help: "turn") { raid.turn() }
+fn raid_keys(edit app: App) {
+  // q is beside the gait keys, so it takes a second press to give up a raid.
+  if ui.is_pressed(:char('p')) or ui.is_pressed(:char('q')) or ui.is_pressed(:escape) {
+    app.screen = :paused
+  }
+
+  edit raid = app.raid
+  if ui.is_pressed(:char(' ')) { raid.go_or_sit() }
+  if ui.is_pressed(:char('t')) { raid.turn() }
   if ui.is_pressed(:up) { raid.steer_up() }
   if ui.is_pressed(:down) { raid.steer_down() }
   if ui.is_pressed(:char('1')) { raid.pace.gait = :walk }
@@ -56,12 +97,40 @@ fn raid_keys(edit raid: Raid) {
   if ui.is_pressed(:char('3')) { raid.pace.gait = :bound }
 
   // An arrow pushes the paws its own way, so the two swap at the turn.
-  is_out = raid.heading is :out
-  if ui.is_pressed(if is_out { :right } else { :left }) {
-    raid.pace.stride = raid.pace.stride.longer()
+  (ahead, behind): (tui.Key, tui.Key) = if raid.heading is :out {
+    (:right, :left)
+  } else {
+    (:left, :right)
   }
 
-  if ui.is_pressed(if is_out { :left } else { :right }) {
-    raid.pace.stride = raid.pace.stride.shorter()
+  if ui.is_pressed(ahead) { raid.pace.stride = raid.pace.stride.longer() }
+  if ui.is_pressed(behind) { raid.pace.stride = raid.pace.stride.shorter() }
+
+  key_help([
+    ("1 2 3", "gait"),
+    ("← →", "stride"),
+    ("↑ ↓", "lane"),
+    ("Space", "go/sit"),
+    ("t", "turn"),
+    ("p", "pause"),
+  ])
+}
+
+// `first` is the help for the screen's own key.
+fn leaving_keys(edit app: App, first: (Str, Str)) {
+  if ui.is_pressed(:char('r')) { app.start() }
+  if ui.is_pressed(:char('m')) { app.screen = :menu }
+  if ui.is_pressed(:char('q')) { ui.quit() }
+  key_help([first, ("r", "try again"), ("m", "menu"), ("q", "quit")])
+}
+
+// Unlike `ui.key_help`, this can put several keys under one word.
+fn key_help(entries: [(Str, Str)]) {
+  var runs = List<Run>()
+  for (keys, action) in entries {
+    runs.push(Run { text: " {keys} ", style: Style { bold: true } })
+    runs.push(Run { text: "{action}  ", style: dashboard.muted })
   }
+
+  ui.styled_text(runs, wraps: false, align: :center)
 }

@@ -1,5 +1,6 @@
 // A Session runs the view with no terminal.
 const up = "\x1b[A"
+const down = "\x1b[B"
 const right = "\x1b[C"
 const left = "\x1b[D"
 
@@ -21,15 +22,21 @@ fn Player.wait(edit self, time: Duration) {
   }
 }
 
-test "the keys choose the gait, the stride and the lane" {
+fn at_the_door() -> Player {
   var player = Player {}
+  player.press("\r")
+  player
+}
+
+test "the keys choose the gait, the stride and the lane" {
+  var player = at_the_door()
   player.press("1{right}{up}")
   move = player.app.raid.next_move()
   expect move.pace.gait == :walk and move.pace.stride == :long and move.lane == 1
 }
 
 test "the arrow that points ahead lengthens the stride, on the way home too" {
-  var player = Player {}
+  var player = at_the_door()
   player.press(" ")
   player.wait(1s)
   player.press("t{left}")
@@ -37,7 +44,7 @@ test "the arrow that points ahead lengthens the stride, on the way home too" {
 }
 
 test "the floor shows each print, with its toes ahead" {
-  var player = Player {}
+  var player = at_the_door()
   player.press("1{up} ")
   player.wait(1s)
   player.press(" ")
@@ -47,7 +54,7 @@ test "the floor shows each print, with its toes ahead" {
 }
 
 test "the dashboard shows the clock, the count and each paw's mud" {
-  var player = Player {}
+  var player = at_the_door()
   expect player.screen().contains("Prints 0   Family home in 3:00")
   player.press("1{up} ")
   player.wait(400ms)
@@ -57,7 +64,7 @@ test "the dashboard shows the clock, the count and each paw's mud" {
 }
 
 test "the gait cards turn around with the dog" {
-  var player = Player {}
+  var player = at_the_door()
   expect player.screen().contains("│ LHLF· · ") and player.screen().contains("→ long")
   player.press(" ")
   player.wait(1s)
@@ -66,14 +73,14 @@ test "the gait cards turn around with the dog" {
 }
 
 test "markers are in capitals only where they would make a print" {
-  var player = Player {}
+  var player = at_the_door()
   player.press("1")
   expect player.screen().contains("LHlf") and player.screen().contains("rhrf")
   expect player.screen().contains("Next stride: 1 new print ")
 }
 
 test "the status line says why the dog has stopped" {
-  var player = Player {}
+  var player = at_the_door()
   player.press(" ")
   player.wait(12s)
   screen = player.screen()
@@ -83,7 +90,7 @@ test "the status line says why the dog has stopped" {
 
 // Two trots into the mudroom, and the same two back. Five of the eight steps out land on rugs.
 fn after_a_short_raid() -> Player {
-  var player = Player {}
+  var player = at_the_door()
   player.press(" ")
   player.wait(2s)
   player.press("t ")
@@ -104,4 +111,63 @@ test "r starts again with a clean floor" {
   var player = after_a_short_raid()
   player.press("r")
   expect player.screen().contains("Prints 0   Family home in 3:00")
+}
+
+test "the menu chooses a house, and remembers the best raid on each" {
+  var player = after_a_short_raid()
+  player.press("m")
+  expect player.screen().contains("par 55   best -3")
+
+  // Turning at the door leaves no prints, which is better.
+  player.press("\rt")
+  player.wait(1s)
+  player.press("r ")
+  player.wait(2s)
+  player.press("t ")
+  player.wait(4s)
+  player.press("m")
+  expect player.screen().contains("par 55   best 0") and player.screen().count("best") == 1
+
+  player.press("{down}{down}{down}{up}\r")
+  expect player.screen().contains("The Manor") and player.screen().contains("2:30")
+}
+
+test "a pause stops the clock and hides the floor" {
+  var player = at_the_door()
+  player.press(" ")
+  player.wait(1s)
+  player.press(each("p", "q"))
+  before = player.app.raid.time_left
+  player.wait(5s)
+  expect player.app.raid.time_left == before and not player.session.has_quit()
+  expect not player.screen().contains("Mudroom")
+  player.press("p")
+  player.wait(1s)
+  expect player.app.raid.time_left == before - 1s
+}
+
+test "the game waits while the window is too small" {
+  var player = at_the_door()
+  player.press(" ")
+  player.wait(1s)
+  player.session.resize(each((79, 24), (80, 23), (0, 0)))
+  _ = player.screen()
+  before = player.app.raid.time_left
+  player.wait(5s)
+  expect player.app.raid.time_left == before
+  player.session.resize((200, 60))
+  _ = player.screen()
+  player.wait(1s)
+  expect player.app.raid.time_left == before - 1s
+}
+
+test "every screen fits, whatever is pressed" (choices: List<(u8, u8)>) {
+  var player = at_the_door()
+  for (key, ticks) in choices.first_items(30) {
+    events = player.session.active_events()
+    player.session.send_event(events[key % events.size])
+    _ = player.screen()
+    for _ in 0..ticks { player.app.advance() }
+    expect not player.screen().contains("…")
+  }
 }

@@ -1,6 +1,6 @@
 // Types into the built program, PROGRAM, on a terminal of its own, and checks what it draws.
 //
-// Keep this to starting, a key or two and quitting. Test whole screens with a ui.Session.
+// Keep this to one very short raid. Test whole screens with a ui.Session.
 import exec
 import net
 import settings
@@ -28,9 +28,19 @@ fn main() {
   :started(child) = exec.start(program, options) else panic("it didn't start")
   terminal = Exec.stream(child, :input) else panic("it has no terminal")
   var screen = tui.Pane.new(80, 24, 0)
+  wait_for(terminal, edit screen, "Choose a house")
+  terminal.add("\r".bytes)
   wait_for(terminal, edit screen, "[2 Trot]")
   terminal.add("3".bytes)
   wait_for(terminal, edit screen, "[3 Bound]")
+
+  // A few steps in and back, in real time.
+  terminal.add(" ".bytes)
+  wait_for(terminal, edit screen, "2:59")
+  terminal.add("t".bytes)
+  wait_for(terminal, edit screen, "Space to go")
+  terminal.add(" ".bytes)
+  wait_for(terminal, edit screen, "Nothing missing")
   terminal.add("q".bytes)
 
   // Read to the end, since it can't end while the terminal's buffer is full.
