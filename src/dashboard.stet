@@ -26,8 +26,14 @@ pub fn header(raid: Raid) {
     ui.spacer()
     ui.label("Snacks {raid.loot_worth()}")
     ui.label("Prints {raid.trail.count()}")
-    style = if raid.time_left <= last_moments { bad } else { Style { bold: true } }
-    ui.label("Family home in {clock(raid.time_left)}", style: style)
+    match raid.ending {
+      some(:got_home) => ui.label("Out with {clock(raid.time_left)} to spare", style: good)
+      some(:caught) => ui.label("Too late!", style: bad)
+      none => {
+        style = if raid.time_left <= last_moments { bad } else { Style { bold: true } }
+        ui.label("Family home in {clock(raid.time_left)}", style: style)
+      }
+    }
   })
 }
 

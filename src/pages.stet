@@ -13,6 +13,7 @@ pub fn menu(app: App) {
   page(() => {
     ui.label("●:    ●:     HOME IN MY OWN PAWPRINTS     ●:    ●:", style: accent, align: :center)
     ui.label("   ●:    ●:                                  ●:    ●:", style: muted, align: :center)
+    ui.label("")
     how_to_play()
     ui.panel("Choose a house", padding: (1, 0), border_style: accent, () => {
       for number, house in houses.all {

@@ -12,6 +12,9 @@ const min_columns = 80
 const min_rows = 24
 const tiles_per_look = 6
 
+// The view stops this many columns past the kitchen.
+const wall_shown = 4
+
 // This runs again after every key or timer, so change the state only inside a handler, such as
 // `if ui.is_pressed(…)` or `if ui.every(…)`.
 pub fn show(edit app: App) {
@@ -49,13 +52,13 @@ fn show_screen(edit app: App) {
       leaving_keys(edit app, ("p", "carry on"))
     }
     :counting(result) => {
-      floor(app.raid, 2 * app.inspected, 50)
+      inspected_floor(app)
       report.count_so_far(app.raid, app.inspected)
       if ui.is_pressed(:enter) { app.screen = :judged(result) }
       leaving_keys(edit app, ("Enter", "skip"))
     }
     :judged(result) => {
-      floor(app.raid, 2 * app.inspected, 50)
+      inspected_floor(app)
       report.show(app.raid, result)
       if ui.is_pressed(:left) { app.look_along(-tiles_per_look) }
       if ui.is_pressed(:right) { app.look_along(tiles_per_look) }
@@ -64,13 +67,21 @@ fn show_screen(edit app: App) {
   }
 }
 
-// Draws the floor so that `column` is this many percent of the way across the screen.
+// Draws the floor so that `column` is this many percent of the way across the screen, unless
+// that would look past the far wall.
 fn floor(raid: Raid, column: Int, percent: Int) {
   dashboard.header(raid)
   dashboard.map(raid)
   ui.canvas(height: :fixed(scene.height), (edit frame) => {
-    scene.draw(edit frame, raid, Camera { left: column - frame.columns * percent / 100 })
+    at_far_wall = 2 * raid.house.length() + wall_shown - frame.columns
+    left = min(column - frame.columns * percent / 100, at_far_wall)
+    scene.draw(edit frame, raid, Camera { left })
   })
+}
+
+// The family crosses the screen as it crosses the house, so the view moves the whole way.
+fn inspected_floor(app: App) {
+  floor(app.raid, 2 * app.inspected, 15 + 80 * app.inspected / app.raid.house.length())
 }
 
 fn menu_keys(edit app: App) {

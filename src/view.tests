@@ -103,6 +103,7 @@ test "the family counts the prints, and then gives its verdict" {
   expect player.screen().contains("0 prints so far")
   player.wait(1s)
   screen = player.screen()
+  expect screen.contains("Out with 2:55 to spare")
   expect screen.contains("Nothing missing ☆☆☆") and screen.contains("Score    -3")
   expect screen.contains("LF 1, RF 1, LH 1, RH 0; 0 made on the way home")
 }
@@ -170,4 +171,22 @@ test "every screen fits, whatever is pressed" (choices: List<(u8, u8)>) {
     for _ in 0..ticks { player.app.advance() }
     expect not player.screen().contains("…")
   }
+}
+
+test "a dog who is caught loses his snacks, and sets no best score" {
+  var player = at_the_door()
+  player.press(" ")
+  for _ in 0..4000 { player.app.advance() }
+  screen = player.screen()
+  expect screen.contains("Too late!") and screen.contains("Caught in the act")
+  player.press("m")
+  expect not player.screen().contains("best")
+}
+
+test "the trail can be looked along, from the garden to the far wall" {
+  var player = after_a_short_raid()
+  player.press("\r{right.repeat(40)}")
+  expect player.screen().contains("roast 30") and player.screen().contains("sausage 15")
+  player.press(left.repeat(40))
+  expect player.screen().contains("Mudroom")
 }
