@@ -46,6 +46,9 @@ pub table Gait.beat_of(self, paw: Paw) -> Int {
   :bound | :left_hind or :right_hind   => 3
 }
 
+// So each paw steps exactly once in a stride.
+claim every gait: Gait, paw: Paw { 1 <= gait.beat_of(paw) <= beats_per_stride }
+
 pub data Pace { gait: Gait, stride: Stride }
 
 pub fn Pace.tiles(self) -> Int { @gait.shortest + @stride.extra_tiles }

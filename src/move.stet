@@ -69,6 +69,33 @@ pub data Landing { paw: Paw, spot: Spot, mark: Mark }
 
 // Puts down the paws that land on this beat.
 pub fn Move.land(self, beat: Int, house: House, edit trail: Trail) -> List<Landing> {
+  // Only those paws lose mud.
+  claim every paw: Paw {
+    trail.mud.on(paw)
+      == if @pace.gait.beat_of(paw) == beat {
+        max((old trail).mud.on(paw) - 1, 0)
+      } else {
+        (old trail).mud.on(paw)
+      }
+  }
+
+  // A print is either as it was, or was made by one of those paws, at its place and off the rugs.
+  claim every spot: Spot {
+    trail.prints.get(spot) == (old trail).prints.get(spot)
+      or (not (old trail).prints.has(spot)
+        and trail.prints.get(spot) is some(print)
+        and @pace.gait.beat_of(print.paw) == beat
+        and spot == @spot_of(print.paw)
+        and not house.ground(spot).is_dark)
+  }
+
+  // No muddy step is missed.
+  claim every paw: Paw {
+    if @pace.gait.beat_of(paw) == beat and (old trail).mud.on(paw) > 0 {
+      house.ground(@spot_of(paw)).is_dark or trail.prints.has(@spot_of(paw))
+    }
+  }
+
   var landings = List<Landing>()
   for paw in Paw.all {
     if @pace.gait.beat_of(paw) != beat { continue }

@@ -43,6 +43,8 @@ pub type Raid {
   pub readonly has_begun: Bool = false,
   pub readonly ending: Ending? = none,
 }
+  // He only has snacks that were in the house, and each of them once.
+  claim every spot, snack in @loot { @house.snacks.get(spot) == snack }
 
 pub fn Raid.new(house: House) -> Raid {
   Raid { house: Frozen.of(house), trail: Trail.new(house.mud), time_left: house.time }
@@ -89,6 +91,12 @@ pub fn Raid.forecast(self) -> List<Landing> {
 
 // Lets one tick pass.
 pub fn Raid.advance(edit self) {
+  claim every spot, print in (old @trail).prints { @trail.prints.get(spot) == print }
+  claim if @ending == :got_home and old @ending is none { @heading is :home and @edge <= 0 }
+  claim if @ending == :caught and old @ending is none { @time_left <= 0s }
+  claim if @time_left <= 0s { @ending is not none }
+  claim if old @ending is not none { identical(self, old self) }
+
   if @ending is not none { return }
 
   if @has_begun { @time_left -= tick }

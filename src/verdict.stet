@@ -38,6 +38,9 @@ pub fn judge(ending: Ending, snacks: Int, prints: Size, par: Int) -> Verdict {
 
 // There's none until the raid is over.
 pub fn of(raid: Raid) -> Verdict? {
+  claim (result is none) == (raid.ending is none)
+  claim if result is some(given) { given.prints == raid.trail.prints.size }
+
   judge(try raid.ending, raid.loot_worth(), raid.trail.count(), raid.house.par)
 }
 
