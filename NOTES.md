@@ -21,3 +21,17 @@
 6. The dog is never stuck: there's always some stride that takes him nearer home.
 7. A snack counts once, and only if I'm out before the family is home. An extra print never helps
    my score.
+
+## Other rules that a player would notice
+
+- The clock starts with the dog's first stride. It stops during a pause, which hides the floor, and
+  while the window is too small. Getting out on its last tick is in time.
+- Every stride takes four beats: 1.2 seconds on the way out, and 1.6 on the way home.
+- The dog sits down after turning, and in front of a stride that he can't make. He swerves by
+  himself around doorposts and furniture along the walls.
+- He may turn anywhere, not only in the kitchen. He can't step sideways or on the spot.
+- Any paw can reuse any print. Prints in the garden don't count.
+- Nothing adds mud during a raid. Each house sets how much each paw starts with.
+- A profit earns one star, and half of par, rounded down, earns two.
+- Best scores last until the program quits. A raid in which he's caught doesn't set one.
+- During a raid, q and Esc pause, as p does, so that a slip of the finger doesn't quit.
