@@ -98,7 +98,7 @@ fn reason_for(refusal: Refusal) -> Text {
     :must_walk => "The table is low. Walk under it, or steer around."
     :must_bound(ground) => "Only a bound clears the {ground.name.replace("_", " ")}."
     :would_tread(ground) =>
-      "You'd land on the {ground.name.replace("_", " ")}. Change stride, or walk closer."
+      "You'd hit the {ground.name.replace("_", " ")}. Change stride, or walk closer."
     :would_skid => "A bound would skid on the tiles. Trot or walk."
   }
 }

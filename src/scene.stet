@@ -43,11 +43,11 @@ pub fn draw(edit frame: Frame, raid: Raid, camera: Camera) {
   if raid.ending is none and not raid.is_at_the_end() { draw_markers(edit frame, raid, camera) }
 }
 
-pub fn Camera.put(self, edit frame: Frame, spot: Spot, text: Str, style: Style) {
+fn Camera.put(self, edit frame: Frame, spot: Spot, text: Str, style: Style) {
   frame.put(2 * spot.x - @left, spot.y + 1, text, style)
 }
 
-pub fn put_on_floor(
+fn put_on_floor(
   edit frame: Frame,
   house: House,
   camera: Camera,

@@ -190,3 +190,22 @@ test "the trail can be looked along, from the garden to the far wall" {
   player.press(left.repeat(40))
   expect player.screen().contains("Mudroom")
 }
+
+test "the longest hints fit beside the reminder to go" {
+  var player = at_the_door()
+  player.press(" ")
+  player.wait(12s)
+  player.press("3")
+  expect player.screen().contains("You'd hit the toy train. Change stride, or walk closer.")
+
+  // A walk of four tiles ends at the train, which a bound then clears. He walks the rest.
+  player.press("1 ")
+  player.wait(1s)
+  player.press("3")
+  player.wait(1s)
+  player.press("1")
+  for _ in 0..600 { player.app.advance() }
+  screen = player.screen()
+  expect screen.contains("That's the far wall. Take a smaller step, or turn with t.")
+  expect screen.contains("Space to go")
+}
