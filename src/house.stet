@@ -30,7 +30,7 @@ pub table Ground | symbol: Char | passage: Passage | is_dark: Bool {
   plant          | 'P'          | :solid           | false
 }
 
-// In a plan, a snack's symbol also stands for the tiles that it lies on.
+// In a plan, a snack lies on the same ground as the tile before it.
 pub table Snack | symbol: Char | worth: Size {
   biscuit       | 'b'          | 5
   cheese        | 'c'          | 10
@@ -79,7 +79,7 @@ fn House.add_room(edit self, room: Room) {
     for y, line in lines {
       if Snack.all.first_where(snack => snack.symbol == line[x]) is some(snack) {
         @snacks[Spot { x: @columns.size, y }] = snack
-        column.push(:tiles)
+        column.push(@columns[@columns.size - 1][y])
       } else {
         ground = Ground.all.first_where(ground => ground.symbol == line[x])
         column.push(ground else panic("the plan of {room.name} has an unknown symbol"))

@@ -25,3 +25,11 @@ test "every snack is in the kitchen, on a row that the dog's nose can follow" {
     expect [0, 1, 2, 3, 4].any(lane => spot.y == plans.spine_row(lane))
   }
 }
+
+test "a snack under a table leaves no hole in it" {
+  under_table = terrace.snacks.filter_map((spot, snack) => {
+    if terrace.ground(spot) is :dining_table { some(snack) } else { none }
+  })
+
+  expect under_table == [:ham]
+}
