@@ -14,6 +14,15 @@ pub const bad = Style { color: :red, bold: true }
 // The clock turns red from here on.
 const last_moments = 20s
 
+// Keeps what's read at a glance in the middle of a wide window.
+pub fn centered(width: Size, children: fn()) {
+  ui.row(() => {
+    ui.spacer()
+    ui.column(width: :fixed(width), children)
+    ui.spacer()
+  })
+}
+
 // The clock rounds up, so that it shows 0:00 only once the family is home.
 pub fn clock(time: Duration) -> Text {
   seconds = time.ms().ceil_div(1000)
@@ -158,7 +167,7 @@ pub fn mud(raid: Raid) {
       runs.push(Run { text: "clean".pad_end(mud_bar_width + 3), style: good })
     } else {
       filled = (amount * mud_bar_width).ceil_div(most)
-      runs.push(Run { text: "█".repeat(filled), style: Style { color: :rgb(160, 110, 62) } })
+      runs.push(Run { text: "█".repeat(filled), style: Style { color: :rgb(168, 120, 44) } })
       runs.push(Run { text: "·".repeat(mud_bar_width - filled), style: muted })
       runs.push(Run { text: " {amount}".pad_end(3) })
     }

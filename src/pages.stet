@@ -2,7 +2,7 @@
 import extra/term_ui as ui
 import extra/tui { Run, Style }
 import ./app { App }
-import ./dashboard { accent, clock, muted }
+import ./dashboard { accent, centered, clock, muted }
 import ./houses
 import ./report
 import ./scene
@@ -10,7 +10,7 @@ import ./scene
 const width = 78
 
 pub fn menu(app: App) {
-  page(() => {
+  centered(width, () => {
     ui.label("●:    ●:     HOME IN MY OWN PAWPRINTS     ●:    ●:", style: accent, align: :center)
     ui.label("   ●:    ●:                                  ●:    ●:", style: muted, align: :center)
     ui.label("")
@@ -36,18 +36,10 @@ pub fn menu(app: App) {
 
 // The floor is hidden, since the clock has stopped.
 pub fn pause() {
-  page(() => {
+  centered(width, () => {
     ui.label("Paused", style: accent, align: :center)
     ui.label("")
     how_to_play()
-  })
-}
-
-fn page(children: fn()) {
-  ui.row(() => {
-    ui.spacer()
-    ui.column(width: :fixed(width), children)
-    ui.spacer()
   })
 }
 

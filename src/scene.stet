@@ -77,7 +77,7 @@ fn look_of(house: House, spot: Spot) -> Look {
       (
         joint,
         :rgb(206, 184, 146),
-        if spot.y % 2 == 0 { :rgb(238, 222, 190) } else { :rgb(230, 212, 177) },
+        if spot.y % 2 == 0 { :rgb(244, 226, 194) } else { :rgb(237, 217, 183) },
       )
     }
     :rug => ("░░", if is_odd { :rgb(130, 56, 80) } else { :rgb(84, 44, 84) }, :rgb(48, 24, 44))
@@ -88,7 +88,7 @@ fn look_of(house: House, spot: Spot) -> Look {
     )
     :dining_table => (table_glyph(house, spot), :rgb(112, 68, 34), :rgb(200, 160, 112))
     :toy_train =>
-      (if spot.y % 4 == 1 { "██" } else { "╞╡" }, :rgb(40, 90, 200), :rgb(238, 222, 190))
+      (if spot.y % 4 == 1 { "██" } else { "╞╡" }, :rgb(40, 90, 200), :rgb(244, 226, 194))
     :cat => (cat_glyph(house, spot), white, :rgb(84, 84, 96))
     :wall => ("██", :rgb(88, 80, 92), :rgb(88, 80, 92))
     :sofa => (if spot.x % 3 == 0 { "▌▒" } else { "▒▒" }, :rgb(36, 96, 104), :rgb(70, 150, 156))

@@ -41,9 +41,12 @@ fn show_screen(edit app: App) {
     }
     :playing => {
       floor(app.raid, scene.dog_column(app.raid), app.lead)
-      dashboard.status(app.raid)
-      dashboard.gaits(app.raid)
-      dashboard.mud(app.raid)
+      dashboard.centered(min_columns, () => {
+        dashboard.status(app.raid)
+        dashboard.gaits(app.raid)
+        dashboard.mud(app.raid)
+      })
+
       raid_keys(edit app)
     }
     :paused => {
@@ -53,13 +56,13 @@ fn show_screen(edit app: App) {
     }
     :counting(result) => {
       inspected_floor(app)
-      report.count_so_far(app.raid, app.inspected)
+      dashboard.centered(min_columns, () => report.count_so_far(app.raid, app.inspected))
       if ui.is_pressed(:enter) { app.screen = :judged(result) }
       leaving_keys(edit app, ("Enter", "skip"))
     }
     :judged(result) => {
       inspected_floor(app)
-      report.show(app.raid, result)
+      dashboard.centered(min_columns, () => report.show(app.raid, result))
       if ui.is_pressed(:left) { app.look_along(-tiles_per_look) }
       if ui.is_pressed(:right) { app.look_along(tiles_per_look) }
       leaving_keys(edit app, ("← →", "look along the trail"))
