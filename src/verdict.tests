@@ -32,7 +32,7 @@ fn play(house: House, route: Str) -> Raid {
     while raid.edge == from and raid.is_running and raid.ending is none { raid.advance() }
   }
 
-  while raid.ending is none { raid.advance() }
+  while raid.has_begun and raid.ending is none { raid.advance() }
   raid
 }
 
