@@ -46,8 +46,23 @@ pub table Gait.beat_of(self, paw: Paw) -> Int {
   :bound | :left_hind or :right_hind   => 3
 }
 
-// So each paw steps exactly once in a stride.
+// No paw's beat falls outside the stride.
 claim every gait: Gait, paw: Paw { 1 <= gait.beat_of(paw) <= beats_per_stride }
+
+spec fn is_front(paw: Paw) -> Bool { paw is :left_front | :right_front }
+
+spec fn is_diagonal(one: Paw, other: Paw) -> Bool {
+  one.is_left != other.is_left and is_front(one) != is_front(other)
+}
+
+// Which paws land together is what makes each gait the one that it's named for.
+claim every gait: Gait, one: Paw, other: Paw {
+  (gait.beat_of(one) == gait.beat_of(other)) == match gait {
+    :walk => one == other
+    :trot => one == other or is_diagonal(one, other)
+    :bound => is_front(one) == is_front(other)
+  }
+}
 
 pub data Pace { gait: Gait, stride: Stride }
 
@@ -70,6 +85,13 @@ pub fn Pace.place_of(self, paw: Paw) -> Int {
     (:trot, :right_hind) => 6 + extra
     (:bound, :left_front | :right_front) => 5
     (:bound, :left_hind | :right_hind) => 6 + extra
+  }
+}
+
+// A paw that lands later never lands behind one that's already down.
+claim every pace: Pace, one: Paw, other: Paw {
+  if pace.gait.beat_of(one) < pace.gait.beat_of(other) {
+    pace.place_of(one) <= pace.place_of(other)
   }
 }
 

@@ -10,6 +10,13 @@ test "each gait has its own pattern" {
     == [".. .. .. .. LF .. .. LH .. .. .. ..", ".. .. .. .. RF .. .. RH .. .. .. .."]
 }
 
+test "the medium strides are the ones that README.md draws" {
+  expect picture(Pace { gait: :trot, stride: :medium })
+    == [".. LH .. .. .. LF .. ..", ".. .. RF .. .. .. RH .."]
+  expect picture(Pace { gait: :bound, stride: :medium })
+    == [".. .. .. .. LF .. LH .. .. .. ..", ".. .. .. .. RF .. RH .. .. .. .."]
+}
+
 test "no two paces leave the same marks, so a trail can be read" {
   one = Pace { gait: each(Gait.all), stride: each(Stride.all) }
   other = Pace { gait: each(Gait.all), stride: each(Stride.all) }

@@ -40,6 +40,43 @@ test "a walk puts its paws down one at a time" {
     == [(0, 4, "LH"), (1, 4, "LF"), (2, 6, "RH"), (3, 6, "RF")]
 }
 
+// Makes one move from a standstill, and says how many milliseconds into it each paw lost mud, and
+// when it ended.
+fn Raid.time_a_move(edit self, gait: Gait, stride: Stride) -> Text {
+  @pace = Pace { gait, stride }
+  @go_or_sit()
+  @advance()
+  @go_or_sit()
+
+  var events = List<Text>(), elapsed = 0s
+  while @flight is not none and @ending is none {
+    mud = @trail.mud
+    @advance()
+    elapsed += tick
+    paws = Paw.all.filter(paw => @trail.mud.on(paw) != mud.on(paw)).map(paw => paw.label)
+    if not paws.is_empty() { events.push("{paws.join("+")} {elapsed.ms()}") }
+  }
+
+  "{events.join(", ")}, end {elapsed.ms()}"
+}
+
+test "each gait keeps its own rhythm, out and home, whatever the stride" {
+  (gait, out, home) = each(
+    (
+      Gait.walk,
+      "LH 300, LF 600, RH 900, RF 1200, end 1200",
+      "LH 400, LF 800, RH 1200, RF 1600, end 1600",
+    ),
+    (Gait.trot, "RF+LH 300, LF+RH 900, end 1200", "RF+LH 400, LF+RH 1200, end 1600"),
+    (Gait.bound, "LF+RF 600, LH+RH 900, end 1200", "LF+RF 800, LH+RH 1200, end 1600"),
+  )
+  stride = each(Stride.all)
+  var raid = Raid.new(test_house())
+  expect raid.time_a_move(gait, stride) == out
+  raid.turn()
+  expect raid.time_a_move(gait, stride) == home
+}
+
 test "a change of gait waits for the next stride" {
   var raid = Raid.new(test_house())
   raid.go_or_sit()
