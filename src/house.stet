@@ -30,6 +30,8 @@ pub table Ground | symbol: Char | passage: Passage | is_dark: Bool {
   plant          | 'P'          | :solid           | false
 }
 
+claim every ground: Ground { ground.is_dark == (ground is :rug | :garden) }
+
 // In a plan, a snack lies on the same ground as the tile before it.
 pub table Snack | symbol: Char | worth: Size {
   biscuit       | 'b'          | 5

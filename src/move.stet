@@ -30,11 +30,66 @@ pub fn Move.reversed(self) -> Move {
 
 pub type Refusal = no_room | must_walk | must_bound(Ground) | would_tread(Ground) | would_skid
 
+// These name each ground, so that they don't share a slip in the `passage` column.
+spec fn is_furniture(ground: Ground) -> Bool {
+  ground is :wall | :sofa | :shelves | :counter | :plant
+}
+
+spec fn can_pass(gait: Gait, ground: Ground) -> Bool {
+  match ground {
+    :dining_table => gait is :walk
+    :cat | :toy_train => gait is :bound
+    else => true
+  }
+}
+
+spec fn can_land(gait: Gait, ground: Ground) -> Bool {
+  match ground {
+    :cat | :toy_train => false
+    :tiles => gait is not :bound
+    else => true
+  }
+}
+
+// Which tile of the stride is in column x, counting from 1.
+spec fn Move.tile_at(self, x: Int) -> Int {
+  if @heading is :out { x - @from + 1 } else { @from - x }
+}
+
+spec fn Move.covers(self, x: Int) -> Bool { 1 <= @tile_at(x) <= @pace.tiles() }
+
+// He's three tiles wide.
+spec fn Move.has_room(self, house: House) -> Bool {
+  every spot: Spot {
+    if @covers(spot.x) and 2 * @lane <= spot.y <= 2 * @lane + 2 {
+      not is_furniture(house.ground(spot))
+    }
+  }
+}
+
+spec fn Move.passes_safely(self, house: House) -> Bool {
+  every spot: Spot {
+    if @covers(spot.x) and spot.y == 2 * @lane + 1 { can_pass(@pace.gait, house.ground(spot)) }
+  }
+}
+
+spec fn Move.lands_safely(self, house: House) -> Bool {
+  every paw: Paw { can_land(@pace.gait, house.ground(@spot_of(paw))) }
+}
+
 // Why the dog won't make this move, if he won't.
 pub fn Move.refusal(self, house: House) -> Refusal? {
+  claim (result is none) == (@has_room(house) and @passes_safely(house) and @lands_safely(house))
+
   if @is_obstructed(house) { return :no_room }
 
   for tile in 1..=@pace.tiles() {
+    invariant every spot: Spot {
+      if @covers(spot.x) and @tile_at(spot.x) < tile and spot.y == 2 * @lane + 1 {
+        can_pass(@pace.gait, house.ground(spot))
+      }
+    }
+
     ground = house.ground(Spot { x: @column(tile), y: spine_row(@lane) })
     if ground.passage is :low and @pace.gait is not :walk { return :must_walk }
     if ground.passage is :hurdle and @pace.gait is not :bound { return :must_bound(ground) }
@@ -50,7 +105,15 @@ pub fn Move.refusal(self, house: House) -> Refusal? {
 }
 
 fn Move.is_obstructed(self, house: House) -> Bool {
+  claim result == not @has_room(house)
+
   for tile in 1..=@pace.tiles() {
+    invariant every spot: Spot {
+      if 1 <= @tile_at(spot.x) < tile and 2 * @lane <= spot.y <= 2 * @lane + 2 {
+        not is_furniture(house.ground(spot))
+      }
+    }
+
     for y in spine_row(@lane) - 1..=spine_row(@lane) + 1 {
       if house.ground(Spot { x: @column(tile), y }).passage is :solid { return true }
     }
@@ -61,6 +124,16 @@ fn Move.is_obstructed(self, house: House) -> Bool {
 
 // The dog swerves by himself, if furniture or a doorpost stands in an outer lane.
 pub fn Move.swerved(self, house: House) -> Move {
+  claim result == Move { ..self, lane: result.lane }
+  claim result.lane
+    == if not @has_room(house) and @lane == 0 {
+      1
+    } else if not @has_room(house) and @lane == 4 {
+      3
+    } else {
+      @lane
+    }
+
   if (@lane - middle_lane).abs() < 2 or not @is_obstructed(house) { return self }
   Move { ..self, lane: if @lane < middle_lane { @lane + 1 } else { @lane - 1 } }
 }
@@ -120,4 +193,19 @@ spec fn twin(gait: Gait, paw: Paw) -> Paw {
 // Every pattern looks the same when it's turned around, which is what lets a trail be retraced.
 pub proof fn reverse_lands_in_the_same_spots(move: Move, paw: Paw) {
   claim move.reversed().spot_of(paw) == move.spot_of(twin(move.pace.gait, paw))
+}
+
+// Nothing in a house is one-way, so the way that he came is always open.
+// Nothing in a house is one-way, so the way that he came is always open.
+pub proof fn reverse_is_open_too(move: Move, back: Move, house: House) {
+  require back == move.reversed()
+
+  claim (back.refusal(house) is none) == (move.refusal(house) is none)
+
+  prove every x: Int { back.covers(x) == move.covers(x) }
+  prove back.has_room(house) == move.has_room(house)
+  prove back.passes_safely(house) == move.passes_safely(house)
+  prove every paw: Paw { back.spot_of(paw) == move.spot_of(twin(move.pace.gait, paw)) }
+  prove every paw: Paw { move.spot_of(paw) == back.spot_of(twin(move.pace.gait, paw)) }
+  prove back.lands_safely(house) == move.lands_safely(house)
 }

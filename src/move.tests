@@ -24,8 +24,25 @@ test "only a bound clears the toy train, and only if no paw lands on it" {
   expect out(63, 2, :bound, :medium).refusal(cottage) is none
 }
 
+test "only a bound clears a cat, and the next lane goes past it" {
+  // The cat lies along lane 1, in columns 42 to 44.
+  expect out(39, 1, :walk).refusal(cottage) is none
+  for from in 40..=44 {
+    for move in [out(from, 1, :walk), out(from, 1, :trot)] {
+      expect move.refusal(cottage) == :must_bound(:cat)
+      expect move.reversed().refusal(cottage) == :must_bound(:cat)
+    }
+
+    expect out(from, 1, :bound).refusal(cottage) is none
+    expect out(from, 2, :trot).refusal(cottage) is none
+  }
+
+  expect out(45, 1, :walk).refusal(cottage) is none
+}
+
 test "the dog walks under the table, or goes around it" {
   expect out(90, 2, :trot).refusal(cottage) == :must_walk
+  expect out(90, 2, :bound).refusal(cottage) == :must_walk
   expect out(90, 2, :walk).refusal(cottage) is none
   expect out(90, 0, :trot).refusal(cottage) == :no_room
   expect out(88, 4, :trot).refusal(cottage) is none
