@@ -1,10 +1,10 @@
 // One raid on one house, from the back door to the kitchen and back, a tick at a time.
 //
 // The player's choices are always about the next move. One that has begun is finished as it is.
-import ./gait { Pace, beats_per_stride }
+import ./gait { Pace, Paw, beats_per_stride }
 import ./house { House, Lane, Snack, middle_lane, spine_row }
 import ./move { Landing, Move }
-import ./trail { Heading, Spot, Trail }
+import ./trail { Heading, Print, Spot, Trail }
 
 pub const tick = 50ms
 
@@ -20,6 +20,11 @@ pub data Flight { move: Move, ticks: Size = 0, landings: List<Landing> = [] }
 pub fn Flight.total_ticks(self) -> Int { ticks_per_beat(@move.heading) * beats_per_stride }
 
 pub fn Flight.beats_done(self) -> Int { @ticks / ticks_per_beat(@move.heading) }
+
+// How many ticks into the flight a paw comes down. A beat is 0.3 seconds out, and 0.4 home.
+spec fn Flight.landing_tick(self, paw: Paw) -> Int {
+  @move.pace.gait.beat_of(paw) * if @move.heading is :out { 6 } else { 8 }
+}
 
 pub type Ending = got_home | caught
 
@@ -45,6 +50,13 @@ pub type Raid {
 }
   // He only has snacks that were in the house, and each of them once.
   claim every spot, snack in @loot { @house.snacks.get(spot) == snack }
+  claim if @flight is some(flight) { flight.ticks < flight.total_ticks() }
+  // The player's keys only make choices. All that happens, happens in `advance`.
+  claim every pub method except [advance] {
+    identical((@house, @trail, @loot), (old @house, old @trail, old @loot))
+      and (@flight, @edge, @lane) == (old @flight, old @edge, old @lane)
+      and (@time_left, @has_begun, @ending) == (old @time_left, old @has_begun, old @ending)
+  }
 
 pub fn Raid.new(house: House) -> Raid {
   Raid { house: Frozen.of(house), trail: Trail.new(house.mud), time_left: house.time }
@@ -89,8 +101,70 @@ pub fn Raid.forecast(self) -> List<Landing> {
   landings
 }
 
+// Whether the next tick is this paw's beat.
+spec fn Raid.is_about_to_land(self, paw: Paw) -> Bool {
+  @ending is none and @flight is some(flight) and flight.ticks + 1 == flight.landing_tick(paw)
+}
+
+// Whether the next tick brings this paw down, muddy, on that spot, and the mud will show there.
+spec fn Raid.is_about_to_mark(self, paw: Paw, spot: Spot) -> Bool {
+  @is_about_to_land(paw)
+    and @flight is some(flight)
+    and spot == flight.move.spot_of(paw)
+    and @trail.mud.on(paw) > 0
+    and not @house.ground(spot).is_dark
+}
+
+// Whether this paw has yet to land in the stride that's under way.
+spec fn Raid.is_in_the_air(self, paw: Paw) -> Bool {
+  @flight is some(flight) and flight.ticks < flight.landing_tick(paw)
+}
+
+// Whether a stride began on the last tick.
+spec fn Raid.has_just_left(self) -> Bool { @flight is some(flight) and flight.ticks == 0 }
+
 // Lets one tick pass.
 pub fn Raid.advance(edit self) {
+  // Each paw steps just once in a stride: all four leave the floor as it begins, and each is in
+  // the air until its own beat.
+  claim every paw: Paw {
+    if old @ending is none {
+      @is_in_the_air(paw)
+        == (@has_just_left()
+          or ((old self).is_in_the_air(paw) and not (old self).is_about_to_land(paw)))
+    }
+  }
+
+  claim every paw: Paw {
+    if @has_just_left() and old @ending is none {
+      (old self).is_in_the_air(paw) == (old self).is_about_to_land(paw)
+    }
+  }
+
+  // A stride runs its full time, unchanged.
+  claim if old @ending is none and old @flight is some(before) {
+    if before.ticks + 1 < before.total_ticks() {
+      @flight is some(after) and after.move == before.move and after.ticks == before.ticks + 1
+    } else {
+      @flight is none or @has_just_left()
+    }
+  }
+
+  // A paw loses one mud on its beat, and none between beats.
+  claim every paw: Paw {
+    @trail.mud.on(paw)
+      == max((old @trail).mud.on(paw) - if (old self).is_about_to_land(paw) { 1 } else { 0 }, 0)
+  }
+
+  // A new print belongs to a paw that has just landed there, and no such landing is missed.
+  claim every spot, print in @trail.prints {
+    (old @trail).prints.has(spot) or (old self).is_about_to_mark(print.paw, spot)
+  }
+
+  claim every paw: Paw, spot: Spot {
+    if (old self).is_about_to_mark(paw, spot) { @trail.prints.has(spot) }
+  }
+
   claim every spot, print in (old @trail).prints { @trail.prints.get(spot) == print }
   claim if @ending == :got_home and old @ending is none { @heading is :home and @edge <= 0 }
   claim if @ending == :caught and old @ending is none { @time_left <= 0s }
