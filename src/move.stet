@@ -12,13 +12,25 @@ pub fn Move.column(self, tile: Int) -> Int {
   if @heading is :out { @from + tile - 1 } else { @from - tile }
 }
 
+// Which tile of the stride is in column x, counting from 1.
+pub spec fn Move.tile_at(self, x: Int) -> Int {
+  if @heading is :out { x - @from + 1 } else { @from - x }
+}
+
 // The edge where the next move starts.
 pub fn Move.end(self) -> Int {
   if @heading is :out { @from + @pace.tiles() } else { @from - @pace.tiles() }
 }
 
 // The dog's left is up the screen on the way out, and down it on the way home.
+pub spec fn Move.lands_on(self, paw: Paw, spot: Spot) -> Bool {
+  @tile_at(spot.x) == @pace.place_of(paw)
+    and spot.y == 2 * @lane + if paw.is_left == (@heading is :out) { 0 } else { 2 }
+}
+
 pub fn Move.spot_of(self, paw: Paw) -> Spot {
+  claim @lands_on(paw, result)
+
   side = if paw.is_left == (@heading is :out) { -1 } else { 1 }
   Spot { x: @column(@pace.place_of(paw)), y: spine_row(@lane) + side }
 }
@@ -51,12 +63,10 @@ spec fn can_land(gait: Gait, ground: Ground) -> Bool {
   }
 }
 
-// Which tile of the stride is in column x, counting from 1.
-spec fn Move.tile_at(self, x: Int) -> Int {
-  if @heading is :out { x - @from + 1 } else { @from - x }
-}
-
 spec fn Move.covers(self, x: Int) -> Bool { 1 <= @tile_at(x) <= @pace.tiles() }
+
+// Whether his nose and his spine pass over this spot.
+pub spec fn Move.runs_over(self, spot: Spot) -> Bool { @covers(spot.x) and spot.y == 2 * @lane + 1 }
 
 // He's three tiles wide.
 spec fn Move.has_room(self, house: House) -> Bool {
@@ -69,7 +79,7 @@ spec fn Move.has_room(self, house: House) -> Bool {
 
 spec fn Move.passes_safely(self, house: House) -> Bool {
   every spot: Spot {
-    if @covers(spot.x) and spot.y == 2 * @lane + 1 { can_pass(@pace.gait, house.ground(spot)) }
+    if @runs_over(spot) { can_pass(@pace.gait, house.ground(spot)) }
   }
 }
 
@@ -85,9 +95,7 @@ pub fn Move.refusal(self, house: House) -> Refusal? {
 
   for tile in 1..=@pace.tiles() {
     invariant every spot: Spot {
-      if @covers(spot.x) and @tile_at(spot.x) < tile and spot.y == 2 * @lane + 1 {
-        can_pass(@pace.gait, house.ground(spot))
-      }
+      if @runs_over(spot) and @tile_at(spot.x) < tile { can_pass(@pace.gait, house.ground(spot)) }
     }
 
     ground = house.ground(Spot { x: @column(tile), y: spine_row(@lane) })
@@ -158,14 +166,15 @@ pub fn Move.land(self, beat: Int, house: House, edit trail: Trail) -> List<Landi
       or (not (old trail).prints.has(spot)
         and trail.prints.get(spot) is some(print)
         and @pace.gait.beat_of(print.paw) == beat
-        and spot == @spot_of(print.paw)
+        and print.mud == (old trail).mud.on(print.paw)
+        and @lands_on(print.paw, spot)
         and not house.ground(spot).is_dark)
   }
 
   // No muddy step is missed.
-  claim every paw: Paw {
-    if @pace.gait.beat_of(paw) == beat and (old trail).mud.on(paw) > 0 {
-      house.ground(@spot_of(paw)).is_dark or trail.prints.has(@spot_of(paw))
+  claim every paw: Paw, spot: Spot {
+    if @pace.gait.beat_of(paw) == beat and (old trail).mud.on(paw) > 0 and @lands_on(paw, spot) {
+      house.ground(spot).is_dark or trail.prints.has(spot)
     }
   }
 

@@ -50,8 +50,12 @@ pub type Raid {
 }
   // He only has snacks that were in the house, and each of them once.
   claim every spot, snack in @loot { @house.snacks.get(spot) == snack }
-  claim if @flight is some(flight) { flight.ticks < flight.total_ticks() }
-  // The player's keys only make choices. All that happens, happens in `advance`.
+  claim if @flight is some(flight) { flight.ticks < flight.total_ticks() and @has_begun }
+  // He only turns once.
+  claim every method {
+    if old @heading is :home { @heading is :home }
+  }
+  // The player's keys only make choices. Only `advance` acts on them.
   claim every pub method except [advance] {
     identical((@house, @trail, @loot), (old @house, old @trail, old @loot))
       and (@flight, @edge, @lane) == (old @flight, old @edge, old @lane)
@@ -59,6 +63,9 @@ pub type Raid {
   }
 
 pub fn Raid.new(house: House) -> Raid {
+  claim identical(result.house, Frozen.of(house)) and result.time_left == house.time
+  claim result.trail.mud == house.mud and result.trail.prints.is_empty() and result.loot.is_empty()
+
   Raid { house: Frozen.of(house), trail: Trail.new(house.mud), time_left: house.time }
 }
 
@@ -110,7 +117,7 @@ spec fn Raid.is_about_to_land(self, paw: Paw) -> Bool {
 spec fn Raid.is_about_to_mark(self, paw: Paw, spot: Spot) -> Bool {
   @is_about_to_land(paw)
     and @flight is some(flight)
-    and spot == flight.move.spot_of(paw)
+    and flight.move.lands_on(paw, spot)
     and @trail.mud.on(paw) > 0
     and not @house.ground(spot).is_dark
 }
@@ -166,10 +173,34 @@ pub fn Raid.advance(edit self) {
   }
 
   claim every spot, print in (old @trail).prints { @trail.prints.get(spot) == print }
-  claim if @ending == :got_home and old @ending is none { @heading is :home and @edge <= 0 }
+
+  // He keeps each snack, takes only those along his stride, and has them all by the end of it.
+  claim every spot, _ in old @loot { @loot.has(spot) }
+  claim every spot, _ in @loot {
+    (old @loot).has(spot) or (old @flight is some(flight) and flight.move.runs_over(spot))
+  }
+
+  claim if old @ending is none
+      and old @flight is some(flight)
+      and flight.ticks + 1 == flight.total_ticks() {
+    every spot, _ in @house.snacks {
+      if flight.move.runs_over(spot) { @loot.has(spot) }
+    }
+  }
+
+  // The clock runs from his first stride. The raid ends as soon as he's out or the time is up.
+  claim if old @ending is none {
+    @time_left == if old @has_begun { old @time_left - 50ms } else { old @time_left }
+  }
+
+  claim if old @ending is none {
+    (@ending == :got_home) == (@heading is :home and @edge <= 0 and @flight is none)
+  }
+
   claim if @ending == :caught and old @ending is none { @time_left <= 0s }
   claim if @time_left <= 0s { @ending is not none }
   claim if old @ending is not none { identical(self, old self) }
+  claim identical(@house, old @house)
 
   if @ending is not none { return }
 
@@ -208,11 +239,33 @@ fn Raid.fly(edit self) {
     }
   }
 
-  // He snaps up whatever his nose has reached.
-  for tile in 1..=move.pace.tiles() * flight.ticks / flight.total_ticks() {
-    spot = Spot { x: move.column(tile), y: spine_row(move.lane) }
-    if @house.snacks.get(spot) is some(snack) { @loot[spot] = snack }
+  snap_up(edit @loot, @house, move, move.pace.tiles() * flight.ticks / flight.total_ticks())
+  if flight.ticks >= flight.total_ticks() { @flight = none }
+}
+
+// He snaps up whatever his nose has reached, which is the first `reach` tiles of the move.
+fn snap_up(edit loot: Map<Spot, Snack>, house: House, move: Move, reach: Int) {
+  proved require reach <= move.pace.tiles()
+  claim every spot: Spot {
+    loot.get(spot)
+      == if move.runs_over(spot) and move.tile_at(spot.x) <= reach and house.snacks.has(spot) {
+        house.snacks.get(spot)
+      } else {
+        (old loot).get(spot)
+      }
   }
 
-  if flight.ticks >= flight.total_ticks() { @flight = none }
+  for tile in 1..=reach {
+    invariant every other: Spot {
+      loot.get(other)
+        == if move.runs_over(other) and move.tile_at(other.x) < tile and house.snacks.has(other) {
+          house.snacks.get(other)
+        } else {
+          (old loot).get(other)
+        }
+    }
+
+    spot = Spot { x: move.column(tile), y: spine_row(move.lane) }
+    if house.snacks.get(spot) is some(snack) { loot[spot] = snack }
+  }
 }

@@ -36,10 +36,26 @@ pub fn judge(ending: Ending, snacks: Int, prints: Size, par: Int) -> Verdict {
   Verdict { snacks, prints, score, rank }
 }
 
+spec fn worth_taken(raid: Raid) -> Int { raid.loot.values().sum(snack => snack.worth) }
+
+// A profit earns one star, half of par, rounded down, earns two, and par earns three.
+spec fn stars_for(score: Int, par: Int) -> Int {
+  if score <= 0 { return 0 }
+  1 + (if 2 * score + 1 >= par { 1 } else { 0 }) + (if score >= par { 1 } else { 0 })
+}
+
 // There's none until the raid is over.
 pub fn of(raid: Raid) -> Verdict? {
   claim (result is none) == (raid.ending is none)
   claim if result is some(given) { given.prints == raid.trail.prints.size }
+  claim if result is some(given) { given.snacks == worth_taken(raid) }
+  claim if result is some(given) {
+    given.score
+      == (if raid.ending == :got_home { worth_taken(raid) } else { 0 }) - raid.trail.prints.size
+  }
+
+  claim if result is some(given) { given.rank.stars == stars_for(given.score, raid.house.par) }
+  claim if result is some(given) { (given.rank is :caught) == (raid.ending == :caught) }
 
   judge(try raid.ending, raid.loot_worth(), raid.trail.count(), raid.house.par)
 }
