@@ -1,7 +1,7 @@
 // A move is one stride, placed on the floor of a house.
-import ./gait { Gait, Pace, Paw }
+import ./gait { Gait, Pace, Paw, beats_per_stride }
 import ./house { Ground, House, Lane, middle_lane, spine_row }
-import ./trail { Heading, Mark, Spot, Trail }
+import ./trail { Heading, Mark, Spot, Trail, mark_for }
 
 // `from` is the edge between two columns: a move out starts in column `from`, and a move home
 // starts in the column before it.
@@ -178,12 +178,88 @@ pub fn Move.land(self, beat: Int, house: House, edit trail: Trail) -> List<Landi
     }
   }
 
+  // The result has each of those paws once, with what it did.
+  claim every paw: Paw {
+    result.count(landing => landing.paw == paw)
+      == if @pace.gait.beat_of(paw) == beat { 1 } else { 0 }
+  }
+
+  claim every landing in result {
+    @pace.gait.beat_of(landing.paw) == beat and @leads_to(landing, house, old trail)
+  }
+
   var landings = List<Landing>()
   for paw in Paw.all {
     if @pace.gait.beat_of(paw) != beat { continue }
     spot = @spot_of(paw)
     mark = trail.step(paw, spot, @heading, house.ground(spot).is_dark)
     landings.push(Landing { paw, spot, mark })
+  }
+
+  landings
+}
+
+// Whether this paw would leave mud that shows on this spot.
+pub spec fn Move.muddies(self, paw: Paw, spot: Spot, house: House, trail: Trail) -> Bool {
+  @lands_on(paw, spot) and trail.mud.on(paw) > 0 and not house.ground(spot).is_dark
+}
+
+// Whether a landing is right for this move, if it's made on this trail.
+pub spec fn Move.leads_to(self, landing: Landing, house: House, trail: Trail) -> Bool {
+  @lands_on(landing.paw, landing.spot)
+    and landing.mark == mark_for(
+      trail.mud.on(landing.paw),
+      house.ground(landing.spot).is_dark,
+      trail.prints.has(landing.spot),
+    )
+}
+
+// Puts down the paws that land after the first `beats_done` beats.
+pub fn Move.finish(self, beats_done: Int, house: House, edit trail: Trail) -> List<Landing> {
+  require 0 <= beats_done <= beats_per_stride
+  claim every paw: Paw {
+    trail.mud.on(paw)
+      == max((old trail).mud.on(paw) - if @pace.gait.beat_of(paw) > beats_done { 1 } else { 0 }, 0)
+  }
+
+  claim every spot: Spot {
+    trail.prints.has(spot)
+      == ((old trail).prints.has(spot) or any paw: Paw {
+        @pace.gait.beat_of(paw) > beats_done and @muddies(paw, spot, house, old trail)
+      })
+  }
+
+  claim every paw: Paw {
+    result.count(landing => landing.paw == paw)
+      == if @pace.gait.beat_of(paw) > beats_done { 1 } else { 0 }
+  }
+
+  claim every landing in result { @leads_to(landing, house, old trail) }
+
+  var landings = List<Landing>()
+  for beat in beats_done + 1..=beats_per_stride {
+    invariant every paw: Paw {
+      trail.mud.on(paw) == max(
+        (old trail).mud.on(paw) - if beats_done < @pace.gait.beat_of(paw) < beat { 1 } else { 0 },
+        0,
+      )
+    }
+
+    invariant every spot: Spot {
+      trail.prints.has(spot)
+        == ((old trail).prints.has(spot) or any paw: Paw {
+          beats_done < @pace.gait.beat_of(paw) < beat and @muddies(paw, spot, house, old trail)
+        })
+    }
+
+    invariant every paw: Paw {
+      landings.count(landing => landing.paw == paw)
+        == if beats_done < @pace.gait.beat_of(paw) < beat { 1 } else { 0 }
+    }
+
+    invariant every landing in landings { @leads_to(landing, house, old trail) }
+
+    landings.append(@land(beat, house, edit trail))
   }
 
   landings

@@ -4,7 +4,7 @@
 import ./gait { Pace, Paw, beats_per_stride }
 import ./house { House, Lane, Snack, middle_lane, spine_row }
 import ./move { Landing, Move }
-import ./trail { Heading, Print, Spot, Trail }
+import ./trail { Heading, Spot, Trail, mark_for }
 
 pub const tick = 50ms
 
@@ -51,6 +51,7 @@ pub type Raid {
   // He only has snacks that were in the house, and each of them once.
   claim every spot, snack in @loot { @house.snacks.get(spot) == snack }
   claim if @flight is some(flight) { flight.ticks < flight.total_ticks() and @has_begun }
+  claim (@aim - @lane).abs() <= 1
   // He only turns once.
   claim every method {
     if old @heading is :home { @heading is :home }
@@ -89,23 +90,56 @@ pub fn Raid.turn(edit self) {
 }
 
 pub fn Raid.next_move(self) -> Move {
+  claim (result.from, result.heading, result.pace) == (@edge, @heading, @pace)
+  claim (result.lane - @lane).abs() <= 1
+
   Move { from: @edge, lane: @aim, heading: @heading, pace: @pace }.swerved(@house)
 }
 
 // Whether he's outside again, or will be once the flight is over.
 pub fn Raid.is_at_the_end(self) -> Bool { @heading is :home and @edge <= 0 }
 
-// What each paw will do in the next move, once the flight is over.
-pub fn Raid.forecast(self) -> List<Landing> {
-  var trail = copy @trail, landings = List<Landing>()
+// A paw's mud, once the flight is over.
+spec fn Raid.mud_to_come(self, paw: Paw) -> Int {
+  max(@trail.mud.on(paw) - if @is_in_the_air(paw) { 1 } else { 0 }, 0)
+}
+
+// Whether a spot has a print, once the flight is over.
+spec fn Raid.has_print_to_come(self, spot: Spot) -> Bool {
+  @trail.prints.has(spot) or any paw: Paw {
+    @is_in_the_air(paw)
+      and @flight is some(flight)
+      and flight.move.muddies(paw, spot, @house, @trail)
+  }
+}
+
+// The trail as it will be once the flight is over.
+pub fn Raid.trail_to_come(self) -> Trail {
+  claim every paw: Paw { result.mud.on(paw) == @mud_to_come(paw) }
+  claim every spot: Spot { result.prints.has(spot) == @has_print_to_come(spot) }
+
+  var trail = copy @trail
   if @flight is some(flight) {
-    for beat in flight.beats_done() + 1..=beats_per_stride {
-      _ = flight.move.land(beat, @house, edit trail)
-    }
+    _ = flight.move.finish(flight.beats_done(), @house, edit trail)
   }
 
-  for beat in 1..=beats_per_stride { landings.append(@next_move().land(beat, @house, edit trail)) }
-  landings
+  trail
+}
+
+// What each paw will do in the next move, once the flight is over.
+pub fn Raid.forecast(self) -> List<Landing> {
+  claim every paw: Paw { result.count(landing => landing.paw == paw) == 1 }
+  claim every landing in result {
+    @next_move().lands_on(landing.paw, landing.spot)
+      and landing.mark == mark_for(
+        @mud_to_come(landing.paw),
+        @house.ground(landing.spot).is_dark,
+        @has_print_to_come(landing.spot),
+      )
+  }
+
+  var trail = @trail_to_come()
+  @next_move().finish(0, @house, edit trail)
 }
 
 // Whether the next tick is this paw's beat.
@@ -117,9 +151,7 @@ spec fn Raid.is_about_to_land(self, paw: Paw) -> Bool {
 spec fn Raid.is_about_to_mark(self, paw: Paw, spot: Spot) -> Bool {
   @is_about_to_land(paw)
     and @flight is some(flight)
-    and flight.move.lands_on(paw, spot)
-    and @trail.mud.on(paw) > 0
-    and not @house.ground(spot).is_dark
+    and flight.move.muddies(paw, spot, @house, @trail)
 }
 
 // Whether this paw has yet to land in the stride that's under way.
@@ -155,6 +187,41 @@ pub fn Raid.advance(edit self) {
     } else {
       @flight is none or @has_just_left()
     }
+  }
+
+  // So the forecast comes true. What's to come changes only as a stride begins, which is always
+  // the next move, and an open one.
+  claim if old @ending is none and @has_just_left() {
+    @flight?.move == (old self).next_move() and (old self).next_move().refusal(@house) is none
+  }
+
+  claim every paw: Paw {
+    @mud_to_come(paw) == max(
+      (old self).mud_to_come(paw) - if old @ending is none and @has_just_left() { 1 } else { 0 },
+      0,
+    )
+  }
+
+  claim every spot: Spot {
+    (old self).has_print_to_come(spot)
+      == if old @ending is none and @has_just_left() {
+        @trail.prints.has(spot)
+      } else {
+        @has_print_to_come(spot)
+      }
+  }
+
+  // He runs on unless he sits or his way is barred, and only a stride moves him.
+  claim if @ending is none and @flight is none and old @is_running {
+    (old self).next_move().refusal(@house) is not none
+  }
+
+  claim if old @ending is none and @has_just_left() {
+    old @is_running
+      and @flight is some(flight)
+      and (@edge, @lane) == (flight.move.end(), flight.move.lane)
+  } else {
+    (@edge, @lane) == (old @edge, old @lane)
   }
 
   // A paw loses one mud on its beat, and none between beats.

@@ -12,6 +12,15 @@ pub data Print { paw: Paw, mud: Size, heading: Heading }
 // What one step did to the floor.
 pub type Mark = new_print | reused | hidden | clean
 
+pub spec fn mark_for(mud: Int, is_dark: Bool, is_printed: Bool) -> Mark {
+  match (mud > 0, is_dark, is_printed) {
+    (false, _, _) => :clean
+    (true, true, _) => :hidden
+    (true, false, true) => :reused
+    (true, false, false) => :new_print
+  }
+}
+
 pub data Mud { left_front: Size, right_front: Size, left_hind: Size, right_hind: Size }
 
 pub fn Mud.on(self, paw: Paw) -> Size {
@@ -46,6 +55,7 @@ pub fn Trail.step(edit self, paw: Paw, spot: Spot, heading: Heading, is_dark: Bo
   claim @mud.on(paw) == max((old @mud).on(paw) - 1, 0)
   claim every other: Paw { other == paw or @mud.on(other) == (old @mud).on(other) }
 
+  claim result == mark_for((old @mud).on(paw), is_dark, (old @prints).has(spot))
   claim (result == :new_print)
     == ((old @mud).on(paw) > 0 and not is_dark and not (old @prints).has(spot))
   claim @count() == (old self).count() + if result == :new_print { 1 } else { 0 }
