@@ -1,6 +1,8 @@
 // One raid on one house, from the back door to the kitchen and back, a tick at a time.
 //
 // The player's choices are always about the next move. One that has begun is finished as it is.
+part raid_rules
+
 import ./gait { Pace, Paw, beats_per_stride }
 import ./house { House, Lane, Snack, middle_lane, spine_row }
 import ./move { Landing, Move }
@@ -20,11 +22,6 @@ pub data Flight { move: Move, ticks: Size = 0, landings: List<Landing> = [] }
 pub fn Flight.total_ticks(self) -> Int { ticks_per_beat(@move.heading) * beats_per_stride }
 
 pub fn Flight.beats_done(self) -> Int { @ticks / ticks_per_beat(@move.heading) }
-
-// How many ticks into the flight a paw comes down. A beat is 0.3 seconds out, and 0.4 home.
-spec fn Flight.landing_tick(self, paw: Paw) -> Int {
-  @move.pace.gait.beat_of(paw) * if @move.heading is :out { 6 } else { 8 }
-}
 
 pub type Ending = got_home | caught
 
@@ -99,20 +96,6 @@ pub fn Raid.next_move(self) -> Move {
 // Whether he's outside again, or will be once the flight is over.
 pub fn Raid.is_at_the_end(self) -> Bool { @heading is :home and @edge <= 0 }
 
-// A paw's mud, once the flight is over.
-spec fn Raid.mud_to_come(self, paw: Paw) -> Int {
-  max(@trail.mud.on(paw) - if @is_in_the_air(paw) { 1 } else { 0 }, 0)
-}
-
-// Whether a spot has a print, once the flight is over.
-spec fn Raid.has_print_to_come(self, spot: Spot) -> Bool {
-  @trail.prints.has(spot) or any paw: Paw {
-    @is_in_the_air(paw)
-      and @flight is some(flight)
-      and flight.move.muddies(paw, spot, @house, @trail)
-  }
-}
-
 // The trail as it will be once the flight is over.
 pub fn Raid.trail_to_come(self) -> Trail {
   claim every paw: Paw { result.mud.on(paw) == @mud_to_come(paw) }
@@ -142,132 +125,28 @@ pub fn Raid.forecast(self) -> List<Landing> {
   @next_move().finish(0, @house, edit trail)
 }
 
-// Whether the next tick is this paw's beat.
-spec fn Raid.is_about_to_land(self, paw: Paw) -> Bool {
-  @ending is none and @flight is some(flight) and flight.ticks + 1 == flight.landing_tick(paw)
-}
-
-// Whether the next tick brings this paw down, muddy, on that spot, and the mud will show there.
-spec fn Raid.is_about_to_mark(self, paw: Paw, spot: Spot) -> Bool {
-  @is_about_to_land(paw)
-    and @flight is some(flight)
-    and flight.move.muddies(paw, spot, @house, @trail)
-}
-
-// Whether this paw has yet to land in the stride that's under way.
-spec fn Raid.is_in_the_air(self, paw: Paw) -> Bool {
-  @flight is some(flight) and flight.ticks < flight.landing_tick(paw)
-}
-
-// Whether a stride began on the last tick.
-spec fn Raid.has_just_left(self) -> Bool { @flight is some(flight) and flight.ticks == 0 }
-
 // Lets one tick pass.
 pub fn Raid.advance(edit self) {
-  // Each paw steps just once in a stride: all four leave the floor as it begins, and each is in
-  // the air until its own beat.
-  claim every paw: Paw {
-    if old @ending is none {
-      @is_in_the_air(paw)
-        == (@has_just_left()
-          or ((old self).is_in_the_air(paw) and not (old self).is_about_to_land(paw)))
-    }
-  }
+  claim if old @ending is not none { identical(self, old self) }
+  claim if old @ending is none { each_paw_steps_once(old self, self) }
+  claim if old @ending is none { only_landings_change_the_trail(old self, self) }
+  claim if old @ending is none { a_stride_runs_its_course(old self, self) }
+  claim if old @ending is none { the_forecast_comes_true(old self, self) }
+  claim if old @ending is none { he_takes_the_snacks_on_his_way(old self, self) }
+  claim if old @ending is none { the_clock_ends_the_raid(old self, self) }
+  claim if @time_left <= 0s { @ending is not none }
+  claim identical(@house, old @house) and (@heading, @pace) == (old @heading, old @pace)
 
-  claim every paw: Paw {
-    if @has_just_left() and old @ending is none {
-      (old self).is_in_the_air(paw) == (old self).is_about_to_land(paw)
-    }
-  }
-
-  // A stride runs its full time, unchanged.
-  claim if old @ending is none and old @flight is some(before) {
-    if before.ticks + 1 < before.total_ticks() {
-      @flight is some(after) and after.move == before.move and after.ticks == before.ticks + 1
-    } else {
-      @flight is none or @has_just_left()
-    }
-  }
-
-  // So the forecast comes true. What's to come changes only as a stride begins, which is always
-  // the next move, and an open one.
+  // He goes just when he's told to and the way is open, and makes the move that was shown.
   claim if old @ending is none and @has_just_left() {
-    @flight?.move == (old self).next_move() and (old self).next_move().refusal(@house) is none
+    old @is_running
+      and @flight?.move == (old self).next_move()
+      and (old self).next_move().refusal(@house) is none
   }
 
-  claim every paw: Paw {
-    @mud_to_come(paw) == max(
-      (old self).mud_to_come(paw) - if old @ending is none and @has_just_left() { 1 } else { 0 },
-      0,
-    )
-  }
-
-  claim every spot: Spot {
-    (old self).has_print_to_come(spot)
-      == if old @ending is none and @has_just_left() {
-        @trail.prints.has(spot)
-      } else {
-        @has_print_to_come(spot)
-      }
-  }
-
-  // He runs on unless he sits or his way is barred, and only a stride moves him.
   claim if @ending is none and @flight is none and old @is_running {
     (old self).next_move().refusal(@house) is not none
   }
-
-  claim if old @ending is none and @has_just_left() {
-    old @is_running
-      and @flight is some(flight)
-      and (@edge, @lane) == (flight.move.end(), flight.move.lane)
-  } else {
-    (@edge, @lane) == (old @edge, old @lane)
-  }
-
-  // A paw loses one mud on its beat, and none between beats.
-  claim every paw: Paw {
-    @trail.mud.on(paw)
-      == max((old @trail).mud.on(paw) - if (old self).is_about_to_land(paw) { 1 } else { 0 }, 0)
-  }
-
-  // A new print belongs to a paw that has just landed there, and no such landing is missed.
-  claim every spot, print in @trail.prints {
-    (old @trail).prints.has(spot) or (old self).is_about_to_mark(print.paw, spot)
-  }
-
-  claim every paw: Paw, spot: Spot {
-    if (old self).is_about_to_mark(paw, spot) { @trail.prints.has(spot) }
-  }
-
-  claim every spot, print in (old @trail).prints { @trail.prints.get(spot) == print }
-
-  // He keeps each snack, takes only those along his stride, and has them all by the end of it.
-  claim every spot, _ in old @loot { @loot.has(spot) }
-  claim every spot, _ in @loot {
-    (old @loot).has(spot) or (old @flight is some(flight) and flight.move.runs_over(spot))
-  }
-
-  claim if old @ending is none
-      and old @flight is some(flight)
-      and flight.ticks + 1 == flight.total_ticks() {
-    every spot, _ in @house.snacks {
-      if flight.move.runs_over(spot) { @loot.has(spot) }
-    }
-  }
-
-  // The clock runs from his first stride. The raid ends as soon as he's out or the time is up.
-  claim if old @ending is none {
-    @time_left == if old @has_begun { old @time_left - 50ms } else { old @time_left }
-  }
-
-  claim if old @ending is none {
-    (@ending == :got_home) == (@heading is :home and @edge <= 0 and @flight is none)
-  }
-
-  claim if @ending == :caught and old @ending is none { @time_left <= 0s }
-  claim if @time_left <= 0s { @ending is not none }
-  claim if old @ending is not none { identical(self, old self) }
-  claim identical(@house, old @house)
 
   if @ending is not none { return }
 

@@ -1,0 +1,127 @@
+// The terms that a raid's claims use, and the rules that each tick keeps. None of this ever runs.
+part of raid
+
+// How many ticks into the flight a paw comes down. A beat is 0.3 seconds out, and 0.4 home.
+spec fn Flight.landing_tick(self, paw: Paw) -> Int {
+  @move.pace.gait.beat_of(paw) * if @move.heading is :out { 6 } else { 8 }
+}
+
+spec fn Flight.is_on_its_last_tick(self) -> Bool {
+  @ticks + 1 == if @move.heading is :out { 24 } else { 32 }
+}
+
+// Whether the next tick is this paw's beat.
+spec fn Raid.is_about_to_land(self, paw: Paw) -> Bool {
+  @ending is none and @flight is some(flight) and flight.ticks + 1 == flight.landing_tick(paw)
+}
+
+// Whether the next tick brings this paw down, muddy, on that spot, and the mud will show there.
+spec fn Raid.is_about_to_mark(self, paw: Paw, spot: Spot) -> Bool {
+  @is_about_to_land(paw)
+    and @flight is some(flight)
+    and flight.move.muddies(paw, spot, @house, @trail)
+}
+
+// Whether this paw has yet to land in the stride that's under way.
+spec fn Raid.is_in_the_air(self, paw: Paw) -> Bool {
+  @flight is some(flight) and flight.ticks < flight.landing_tick(paw)
+}
+
+// Whether a stride began on the last tick.
+spec fn Raid.has_just_left(self) -> Bool { @flight is some(flight) and flight.ticks == 0 }
+
+// A paw's mud, once the flight is over.
+spec fn Raid.mud_to_come(self, paw: Paw) -> Int {
+  max(@trail.mud.on(paw) - if @is_in_the_air(paw) { 1 } else { 0 }, 0)
+}
+
+// Whether a spot has a print, once the flight is over.
+spec fn Raid.has_print_to_come(self, spot: Spot) -> Bool {
+  @trail.prints.has(spot) or any paw: Paw {
+    @is_in_the_air(paw)
+      and @flight is some(flight)
+      and flight.move.muddies(paw, spot, @house, @trail)
+  }
+}
+
+// All four paws leave the floor as a stride begins, and each is in the air until its own beat. No
+// stride begins with a paw of the last one still to land.
+spec fn each_paw_steps_once(before: Raid, after: Raid) -> Bool {
+  every paw: Paw {
+    stays_up = before.is_in_the_air(paw) and not before.is_about_to_land(paw)
+    if after.has_just_left() {
+      after.is_in_the_air(paw) and not stays_up
+    } else {
+      after.is_in_the_air(paw) == stays_up
+    }
+  }
+}
+
+// A paw loses one mud on its beat, and none between beats. A new print belongs to a paw that has
+// just landed there, no such landing is missed, and the old prints stay as they were.
+spec fn only_landings_change_the_trail(before: Raid, after: Raid) -> Bool {
+  every paw: Paw {
+    after.trail.mud.on(paw)
+      == max(before.trail.mud.on(paw) - if before.is_about_to_land(paw) { 1 } else { 0 }, 0)
+  }
+    and every spot, print in after.trail.prints {
+      before.trail.prints.has(spot) or before.is_about_to_mark(print.paw, spot)
+    }
+    and every paw: Paw, spot: Spot {
+      if before.is_about_to_mark(paw, spot) { after.trail.prints.has(spot) }
+    }
+    and every spot, print in before.trail.prints { after.trail.prints.get(spot) == print }
+}
+
+// A stride takes its full time, unchanged, and nothing else moves him.
+spec fn a_stride_runs_its_course(before: Raid, after: Raid) -> Bool {
+  stays_put = (after.edge, after.lane) == (before.edge, before.lane)
+  if before.flight is some(flight) and not flight.is_on_its_last_tick() {
+    stays_put
+      and after.flight is some(later)
+      and later.move == flight.move
+      and later.ticks == flight.ticks + 1
+  } else if after.flight is some(next) {
+    next.ticks == 0 and (after.edge, after.lane) == (next.move.end(), next.move.lane)
+  } else {
+    stays_put
+  }
+}
+
+// The forecast rests on the mud and the prints that are to come. They hold still until the next
+// stride begins, and are just what that stride finds.
+spec fn the_forecast_comes_true(before: Raid, after: Raid) -> Bool {
+  if after.has_just_left() {
+    every paw: Paw { after.trail.mud.on(paw) == before.mud_to_come(paw) } and every spot: Spot {
+      after.trail.prints.has(spot) == before.has_print_to_come(spot)
+    }
+  } else {
+    every paw: Paw { after.mud_to_come(paw) == before.mud_to_come(paw) } and every spot: Spot {
+      after.has_print_to_come(spot) == before.has_print_to_come(spot)
+    }
+  }
+}
+
+// He keeps each snack, takes only those along his stride, and has all of those by the end of it.
+spec fn he_takes_the_snacks_on_his_way(before: Raid, after: Raid) -> Bool {
+  every spot, _ in before.loot { after.loot.has(spot) }
+    and every spot, _ in after.loot {
+      before.loot.has(spot) or (before.flight is some(flight) and flight.move.runs_over(spot))
+    }
+    and if before.flight is some(flight) and flight.is_on_its_last_tick() {
+      every spot, _ in before.house.snacks {
+        if flight.move.runs_over(spot) { after.loot.has(spot) }
+      }
+    }
+}
+
+// The clock runs from his first stride. The raid ends as soon as he's out or the time is up, and
+// if both happen on one tick, he's in time.
+spec fn the_clock_ends_the_raid(before: Raid, after: Raid) -> Bool {
+  is_out = after.heading is :home and after.edge <= 0 and after.flight is none
+  after.has_begun == (before.has_begun or after.has_just_left())
+    and after.time_left
+      == (if before.has_begun { before.time_left - 50ms } else { before.time_left })
+    and (after.ending == :got_home) == is_out
+    and (after.ending == :caught) == (after.time_left <= 0s and not is_out)
+}
