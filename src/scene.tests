@@ -1,0 +1,206 @@
+// Rule 5, as the player sees it. These tests read the whole game's screen cell by cell, play on,
+// and compare. They never ask for the forecast, and find tiles without the camera.
+import extra/term_ui as ui
+import ./app { App }
+import ./gait { Gait, Pace, Stride }
+import ./house { Room }
+import ./trail { Mud }
+import ./view
+
+const workshop = Room {
+  name: "Workshop",
+  plan: """
+    .............BBBB.......................
+    .............BBBB.......................
+    ........................................
+    ........................CCC.............
+    ###.......................TTT...........
+    ###......b................TTT......,,,,,
+    #####...#######...........TTT......,,,,,
+    ........#######....................,,,,,
+    ........#######....................,,,,,
+    ...................SSSS.................
+    ...................SSSS.................
+    """,
+}
+
+const muddy = Mud { left_front: 30, right_front: 30, left_hind: 30, right_hind: 30 }
+const drying = Mud { left_front: 5, right_front: 3, left_hind: 1, right_hind: 2 }
+
+fn in_the_workshop(mud: Mud) -> App {
+  App { screen: :playing, raid: Raid.new(House.new("Test", mud, 1h, 10, [workshop])) }
+}
+
+fn App.wait(edit self, ticks: Int) {
+  for _ in 0..ticks { @advance() }
+}
+
+type Cell { char: Char, style: Style }
+
+// The rows of the floor. `door` is the screen's column of the first tile.
+type Picture { floor: List<List<Cell>>, door: Int }
+
+// The window is wide enough for the workshop and its sign, wherever the dog is.
+fn App.picture(edit self) -> Picture {
+  var session = ui.Session.new((160, 24))
+  frame = session.render((edit provider) => with ui.View = edit provider { view.show(edit self) })
+  rows = frame.runs().map(runs => {
+    runs.flat_map(run => run.text.char_list().map(char => Cell { char, style: run.style }))
+  })
+
+  // The sign hangs above the first row, and has a space and a doorway before it.
+  wall = rows.find_where(row => row.any(cell => cell.char == 'W')) else panic("there's no sign")
+  sign = rows[wall].find_where(cell => cell.char == 'W') else panic("there's no sign")
+  Picture { floor: copy rows[wall + 1..wall + 1 + plans.rows], door: sign - 3 }
+}
+
+fn Picture.tile(self, spot: Spot) -> Text {
+  column = @door + 2 * spot.x
+  "{@floor[spot.y][column].char}{@floor[spot.y][column + 1].char}"
+}
+
+// What a player would call the color.
+fn hue(color: Color) -> Str {
+  :rgb(red, green, blue) = color else return "other"
+  if max(red, max(green, blue)) - min(red, min(green, blue)) < 30 { return "gray" }
+  if green > red and green > blue { return "green" }
+  if blue > red and blue > green { return "blue" }
+  if green < red / 4 { "red" } else { "brown" }
+}
+
+// Each marker on the floor, as in "LF brown at 3,4".
+fn Picture.markers(self) -> List<Text> {
+  var found = List<Text>()
+  for y, row in @floor {
+    for column in 0..row.size - 1 {
+      text = "{row[column].char}{row[column + 1].char}"
+      if ["lf", "rf", "lh", "rh", "><"].has(text.lower_ascii()) {
+        found.push("{text} {hue(row[column].style.background)} at {F64(column - @door) / 2.0},{y}")
+      }
+    }
+  }
+
+  found.sorted()
+}
+
+// The raid once he has finished his stride and sat down.
+fn Raid.landed(take self) -> Raid {
+  if @is_running { @go_or_sit() }
+  while @flight is not none { @advance() }
+  self
+}
+
+// The raid after one more stride, and that stride, or none if he doesn't make one.
+fn Raid.after_a_stride(self) -> (Raid, Move)? {
+  var later = @landed()
+  later.go_or_sit()
+  later.advance()
+  move = try later.flight?.move
+  (later.landed(), move)
+}
+
+// The markers that would have told the truth, judging by what the next stride really does.
+fn true_markers(raid: Raid) -> List<Text> {
+  before = raid.landed()
+  (after, move) = before.after_a_stride() else {
+    if before.ending is not none { return [] }
+
+    // The view ends two tiles into the far wall, and so do the crosses.
+    spots = Paw.all.map(paw => before.next_move().spot_of(paw))
+    shown = spots.filter(spot => spot.x < raid.house.length() + 2)
+    return shown.map(spot => ">< gray at {spot.x},{spot.y}").sorted()
+  }
+
+  Paw.all
+    .map(paw => {
+      spot = move.spot_of(paw)
+      had_print = before.trail.prints.has(spot)
+      look = if after.trail.prints.has(spot) and not had_print {
+        "{paw.label} {if move.heading is :out { "brown" } else { "red" }}"
+      } else if had_print and before.trail.mud.on(paw) > 0 {
+        "{paw.label.lower_ascii()} green"
+      } else {
+        "{paw.label.lower_ascii()} blue"
+      }
+
+      "{look} at {spot.x},{spot.y}"
+    })
+    .sorted()
+}
+
+fn App.expect_the_truth(edit self) {
+  picture = @picture()
+  expect picture.markers() == true_markers(@raid)
+}
+
+test "a marker stands on the very tile where its print appears" {
+  var app = in_the_workshop(muddy)
+  before = app.picture()
+  expect before.markers()
+    == ["LF brown at 5,4", "RH brown at 6,6", "lh blue at 1,4", "rf blue at 2,6"]
+  expect [1, 2, 3].map(x => before.tile(Spot { x, y: 4 })) == ["lh", "░░", "░░"]
+
+  app.raid.go_or_sit()
+  app.wait(1)
+  app.raid.go_or_sit()
+  app.wait(24)
+  after = app.picture()
+  expect after.tile(Spot { x: 5, y: 4 }) == "●:" and after.tile(Spot { x: 6, y: 6 }) == "●:"
+  expect after.tile(Spot { x: 1, y: 4 }) == "░░"
+}
+
+test "on the way home, a marker is green in a print, red on bare floor and blue on a rug" {
+  var app = in_the_workshop(muddy)
+  app.raid.go_or_sit()
+  app.wait(1)
+  app.raid.turn()
+  app.wait(24)
+  expect app.picture().markers()
+    == ["lf blue at 2,6", "lh green at 6,6", "rf green at 5,4", "rh blue at 1,4"]
+
+  app.raid.pace.gait = :walk
+  expect app.picture().markers()
+    == ["LH red at 7,6", "RF red at 4,4", "lf green at 6,6", "rh green at 5,4"]
+}
+
+// He turns as the second stride begins, halfway through it, or as it ends.
+test "the screen tells the truth after a turn from any pace to any other" {
+  (mud, ticks) = (each(muddy, drying), each(25, 38, 48))
+  var app = in_the_workshop(mud)
+  app.raid.pace = Pace { gait: each(Gait.all), stride: each(Stride.all) }
+  app.raid.go_or_sit()
+  app.wait(ticks)
+  app.expect_the_truth()
+  app.raid.turn()
+  for gait in Gait.all {
+    for stride in Stride.all {
+      app.raid.pace = Pace { gait, stride }
+      app.expect_the_truth()
+    }
+  }
+}
+
+type Steer = up | straight | down
+
+// The player makes these choices, and then lets him run for a while.
+type Order { gait: Gait, stride: Stride, steer: Steer, ticks: u8 }
+
+test "the screen tells the truth throughout a raid" (
+  out: List<Order>,
+  home: List<Order>,
+  is_drying: Bool,
+) {
+  var app = in_the_workshop(if is_drying { drying } else { muddy })
+  for orders in [out, home] {
+    for order in orders.first_items(8) {
+      app.raid.pace = Pace { gait: order.gait, stride: order.stride }
+      if order.steer is :up { app.raid.steer_up() }
+      if order.steer is :down { app.raid.steer_down() }
+      if not app.raid.is_running { app.raid.go_or_sit() }
+      app.wait(1 + order.ticks % 40)
+      app.expect_the_truth()
+    }
+
+    app.raid.turn()
+  }
+}
