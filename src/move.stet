@@ -22,6 +22,8 @@ pub fn Move.end(self) -> Int {
   if @heading is :out { @from + @pace.tiles() } else { @from - @pace.tiles() }
 }
 
+pub fn Move.leaves_the_house(self) -> Bool { @heading is :home and @end() <= 0 }
+
 // The dog's left is up the screen on the way out, and down it on the way home.
 pub spec fn Move.lands_on(self, paw: Paw, spot: Spot) -> Bool {
   @tile_at(spot.x) == @pace.place_of(paw)

@@ -195,8 +195,7 @@ fn draw_splashes(edit frame: Frame, flight: Flight, camera: Camera) {
   }
 }
 
-// Shows where each paw will land in the next move, in capitals if that makes a new print. Rings
-// show the move after that, if nothing is changed.
+// Shows where each paw will land in the next move, in capitals if that makes a new print.
 fn draw_markers(edit frame: Frame, raid: Raid, camera: Camera) {
   next = raid.next_move()
   if next.refusal(raid.house) is not none {
@@ -221,11 +220,19 @@ fn draw_markers(edit frame: Frame, raid: Raid, camera: Camera) {
     camera.put(edit frame, landing.spot, label, style)
   }
 
+  if not next.leaves_the_house() { draw_rings(edit frame, raid, next, camera) }
+}
+
+// Shows the move after `next`, if nothing is changed. A ring is filled where there will be a print.
+fn draw_rings(edit frame: Frame, raid: Raid, next: Move, camera: Camera) {
   after = Move { ..next, from: next.end() }.swerved(raid.house)
   if after.refusal(raid.house) is not none { return }
+
+  // `next` covers other columns, so only the flight can still make a print under a ring.
+  trail = raid.trail_to_come()
   for paw in Paw.all {
     spot = after.spot_of(paw)
-    if raid.trail.prints.has(spot) {
+    if trail.prints.has(spot) {
       put_on_floor(edit frame, raid.house, camera, spot, "◉", reused_green)
     } else {
       put_on_floor(edit frame, raid.house, camera, spot, "○", :rgb(140, 130, 130))

@@ -83,6 +83,19 @@ fn Picture.markers(self) -> List<Text> {
   found.sorted()
 }
 
+fn Picture.rings(self) -> List<Text> {
+  var found = List<Text>()
+  for y, row in @floor {
+    for column, cell in row {
+      if cell.char is '○' | '◉' {
+        found.push("{cell.char} {hue(cell.style.color)} at {F64(column - @door) / 2.0},{y}")
+      }
+    }
+  }
+
+  found.sorted()
+}
+
 // The raid once he has finished his stride and sat down.
 fn Raid.landed(take self) -> Raid {
   if @is_running { @go_or_sit() }
@@ -128,9 +141,22 @@ fn true_markers(raid: Raid) -> List<Text> {
     .sorted()
 }
 
+// The rings that would have told the truth, judging by the second stride if he just runs on.
+fn true_rings(raid: Raid) -> List<Text> {
+  (before, _) = raid.after_a_stride() else return []
+  (_, move) = before.after_a_stride() else return []
+  rings = Paw.all.map(paw => {
+    spot = move.spot_of(paw)
+    "{if before.trail.prints.has(spot) { "◉ green" } else { "○ gray" }} at {spot.x},{spot.y}"
+  })
+
+  rings.sorted()
+}
+
 fn App.expect_the_truth(edit self) {
   picture = @picture()
   expect picture.markers() == true_markers(@raid)
+  expect picture.rings() == true_rings(@raid)
 }
 
 test "a marker stands on the very tile where its print appears" {
@@ -161,6 +187,34 @@ test "on the way home, a marker is green in a print, red on bare floor and blue 
   app.raid.pace.gait = :walk
   expect app.picture().markers()
     == ["LH red at 7,6", "RF red at 4,4", "lf green at 6,6", "rh green at 5,4"]
+}
+
+test "the rings show the stride after the next" {
+  var app = in_the_workshop(muddy)
+  expect app.picture().rings()
+    == ["○ gray at 10,6", "○ gray at 13,4", "○ gray at 14,6", "○ gray at 9,4"]
+}
+
+test "there are no rings in the garden, since the stride before them ends the raid" {
+  var app = in_the_workshop(muddy)
+  app.raid.go_or_sit()
+  app.wait(1)
+  app.raid.turn()
+  app.wait(24)
+  picture = app.picture()
+  expect picture.markers().size == 4 and picture.rings() == []
+}
+
+test "a ring counts on a print that the stride under way has yet to make" {
+  var app = in_the_workshop(muddy)
+  app.raid.pace = Pace { gait: :bound, stride: :long }
+  app.raid.go_or_sit()
+  app.wait(1)
+  app.raid.turn()
+  app.raid.pace = Pace { gait: :walk, stride: :short }
+  expect app.raid.trail.count() == 0
+  expect app.picture().rings()
+    == ["◉ green at 7,4", "◉ green at 7,6", "○ gray at 6,4", "○ gray at 8,6"]
 }
 
 // He turns as the second stride begins, halfway through it, or as it ends.
