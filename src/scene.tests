@@ -37,12 +37,14 @@ fn App.wait(edit self, ticks: Int) {
 
 type Cell { char: Char, style: Style }
 
-// The rows of the floor. `door` is the screen's column of the first tile.
-type Picture { floor: List<List<Cell>>, door: Int }
+// `door` is the screen's column of the first tile, and `status` is the line below the floor.
+type Picture { floor: List<List<Cell>>, door: Int, status: List<Cell> }
 
-// The window is wide enough for the workshop and its sign, wherever the dog is.
+// This is wide enough to show the sign and all that's ahead of the dog, wherever he is.
+const window_width = 160
+
 fn App.picture(edit self) -> Picture {
-  var session = ui.Session.new((160, 24))
+  var session = ui.Session.new((window_width, 24))
   frame = session.render((edit provider) => with ui.View = edit provider { view.show(edit self) })
   rows = frame.runs().map(runs => {
     runs.flat_map(run => run.text.char_list().map(char => Cell { char, style: run.style }))
@@ -51,7 +53,11 @@ fn App.picture(edit self) -> Picture {
   // The sign hangs above the first row, and has a space and a doorway before it.
   wall = rows.find_where(row => row.any(cell => cell.char == 'W')) else panic("there's no sign")
   sign = rows[wall].find_where(cell => cell.char == 'W') else panic("there's no sign")
-  Picture { floor: copy rows[wall + 1..wall + 1 + plans.rows], door: sign - 3 }
+  Picture {
+    floor: copy rows[wall + 1..wall + 1 + plans.rows],
+    door: sign - 3,
+    status: rows[wall + height],
+  }
 }
 
 fn Picture.tile(self, spot: Spot) -> Text {
@@ -94,6 +100,12 @@ fn Picture.rings(self) -> List<Text> {
   }
 
   found.sorted()
+}
+
+// The status line, without the beats before it or the reminder after it.
+fn Picture.advice(self) -> Text {
+  line = @status.map(cell => "{cell.char}").join("")
+  line.replace("●", "").replace("○", "").replace("Space to go", "").trim()
 }
 
 // The raid once he has finished his stride and sat down.
@@ -153,10 +165,62 @@ fn true_rings(raid: Raid) -> List<Text> {
   rings.sorted()
 }
 
+// What the status line should say, or none if it should be giving a reason to stop.
+fn true_advice(raid: Raid) -> Text? {
+  before = raid.landed()
+  if before.ending is not none { return "Out through the back door!" }
+
+  (after, move) = try before.after_a_stride()
+  is_retraced =
+    Paw.all.all(paw => before.trail.prints.has(move.spot_of(paw)) and before.trail.mud.on(paw) > 0)
+  match after.trail.count() - before.trail.count() {
+    0 => if is_retraced {
+      "Next stride: all four in your own pawprints"
+    } else {
+      "Next stride: no new prints"
+    }
+    1 => "Next stride: 1 new print"
+    added => "Next stride: {added} new prints"
+  }
+}
+
+// Each print is on its own tile, unless a marker or a ring covers it. Nothing else looks like one,
+// but for the flash of a paw that has just landed.
+fn Picture.expect_the_prints(self, raid: Raid) {
+  for y in 0..plans.rows by 2 {
+    for x in 0..min(raid.house.length(), (window_width - @door) / 2) {
+      spot = Spot { x, y }
+      tile = @tile(spot)
+      is_covered =
+        ["lf", "rf", "lh", "rh", "><", "◉", "○"].any(mark => tile.lower_ascii().starts_with(mark))
+      is_flashing = raid.flight is some(flight)
+        and Paw.all.any(
+          paw => flight.move.spot_of(paw) == spot
+            and flight.move.pace.gait.beat_of(paw) == flight.beats_done()
+        )
+      if is_covered { continue }
+
+      heading = if is_flashing {
+        raid.flight?.move.heading
+      } else {
+        raid.trail.prints.get(spot)?.heading
+      }
+
+      expect (spot, tile == "●:", tile == ":●") == (spot, heading == :out, heading == :home)
+    }
+  }
+}
+
 fn App.expect_the_truth(edit self) {
   picture = @picture()
   expect picture.markers() == true_markers(@raid)
   expect picture.rings() == true_rings(@raid)
+  picture.expect_the_prints(@raid)
+  if true_advice(@raid) is some(advice) {
+    expect picture.advice() == advice
+  } else {
+    expect not picture.advice().is_empty() and not picture.advice().contains("Next stride")
+  }
 }
 
 test "a marker stands on the very tile where its print appears" {
@@ -217,6 +281,20 @@ test "a ring counts on a print that the stride under way has yet to make" {
     == ["◉ green at 7,4", "◉ green at 7,6", "○ gray at 6,4", "○ gray at 8,6"]
 }
 
+test "the status line says 'all four' only if all four paws land in prints" {
+  // The walk ends on bare boards, or with all but one paw on a rug.
+  (strides, in_prints, advice) =
+    each((3, 4, "all four in your own pawprints"), (2, 1, "no new prints"))
+  var app = in_the_workshop(muddy)
+  app.raid.pace = Pace { gait: :walk, stride: :short }
+  app.raid.go_or_sit()
+  app.wait(24 * strides)
+  app.raid.turn()
+  picture = app.picture()
+  expect picture.markers().count(marker => marker.contains("green")) == in_prints
+  expect picture.advice() == "Next stride: {advice}"
+}
+
 // He turns as the second stride begins, halfway through it, or as it ends.
 test "the screen tells the truth after a turn from any pace to any other" {
   (mud, ticks) = (each(muddy, drying), each(25, 38, 48))
@@ -252,6 +330,11 @@ test "the screen tells the truth throughout a raid" (
       if order.steer is :down { app.raid.steer_down() }
       if not app.raid.is_running { app.raid.go_or_sit() }
       app.wait(1 + order.ticks % 40)
+      if app.screen is not :playing {
+        expect app.picture().markers() == [] and app.picture().rings() == []
+        return
+      }
+
       app.expect_the_truth()
     }
 
