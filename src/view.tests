@@ -1,4 +1,7 @@
 // A Session runs the view with no terminal.
+import ./house { House, Room }
+import ./trail { Mud }
+
 const up = "\x1b[A"
 const down = "\x1b[B"
 const right = "\x1b[C"
@@ -106,6 +109,79 @@ test "the family counts the prints, and then gives its verdict" {
   expect screen.contains("Out with 2:55 to spare")
   expect screen.contains("Nothing missing ☆☆☆") and screen.contains("Score    -3")
   expect screen.contains("LF 1, RF 1, LH 1, RH 0; 0 made on the way home")
+}
+
+// Two trots cover this room, and take snacks worth 20. One paw lands on the rug, and the right hind
+// is clean after its first step.
+fn in_the_pantry(par: Size = 10) -> Player {
+  bare = "................\n"
+  plan = bare.repeat(4) + "#...............\n" + "..b..b.....c....\n" + bare.repeat(5)
+  mud = Mud { left_front: 20, right_front: 10, left_hind: 5, right_hind: 1 }
+  pantry = House.new("Pantry", mud, 10s, par, [Room { name: "Pantry", plan }])
+  var player = Player { app: App { screen: :playing, raid: Raid.new(pantry) } }
+  player.press(" ")
+  player.wait(2s)
+  player.press(" ")
+  player.wait(1s)
+  player
+}
+
+test "the report weighs the snacks against the prints, and gives the stars for that house's par" {
+  (par, title) = each(
+    (13, "The perfect crime ★★★"),
+    (14, "They blame the cat ★★☆"),
+    (27, "They blame the cat ★★☆"),
+    (28, "Under suspicion ★☆☆"),
+  )
+  var player = in_the_pantry(par)
+  expect player.screen().contains("Snacks 20   Prints 6")
+  player.press("t ")
+  player.wait(4s)
+  screen = player.screen()
+  expect screen.contains(title)
+  expect screen.contains("Snacks   20  biscuit ×2, cheese ×1 ")
+  expect screen.contains("Prints   -7  LF 2, RF 2, LH 2, RH 1; 1 made on the way home")
+  expect screen.contains("Score    13  par is {par}")
+  expect screen.contains("You stepped back into 5 of your own prints.")
+}
+
+test "the report of a dog who is caught with snacks counts only his prints" {
+  var player = in_the_pantry()
+  player.wait(8s)
+  screen = player.screen()
+  expect screen.contains("Caught in the act ☆☆☆")
+  expect screen.contains("Snacks    0  biscuit ×2, cheese ×1 ")
+  expect screen.contains("Prints   -6 ") and screen.contains("Score    -6 ")
+}
+
+test "the family counts each print as it gets to it" {
+  var player = in_the_pantry()
+  while player.app.screen is :playing { player.app.advance() }
+
+  var counts = List<Int>()
+  while player.app.screen is :counting(_) {
+    screen = player.screen()
+    counts.push(
+      [0, 1, 2, 3, 4, 5, 6].find_where(n => screen.contains(" {n} print")) else panic("no count")
+    )
+    player.app.advance()
+  }
+
+  // They take two tiles at a time, and the prints are in columns 2, 5, 6, 9, 10 and 13.
+  expect counts == [0, 1, 1, 3, 3, 5, 5]
+}
+
+test "a best score belongs to its own house, and a worse raid leaves it alone" {
+  var player = Player {}
+  player.press("{down}\rt")
+  player.wait(1s)
+  player.press("r ")
+  player.wait(1s)
+  player.press("t ")
+  player.wait(3s)
+  expect player.screen().contains("Score    -3")
+  player.press("m")
+  expect player.screen().contains("par 65   best 0 ") and player.screen().count("best") == 1
 }
 
 test "r starts again with a clean floor" {
