@@ -134,6 +134,17 @@ test "a snack is taken once, and only from his own lane" {
   expect raid.loot.values() == [:biscuit, :cheese]
 }
 
+test "a snack is taken as his nose reaches it" {
+  // The biscuit is on the sixth tile of eight.
+  var raid = Raid.new(test_house())
+  raid.go_or_sit()
+  raid.advance()
+  raid.wait(850ms)
+  expect raid.loot.is_empty()
+  raid.advance()
+  expect raid.loot.values() == [:biscuit]
+}
+
 test "he sits down in front of what he can't cross" {
   var raid = Raid.new(cottage)
   raid.go_or_sit()

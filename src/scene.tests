@@ -295,6 +295,62 @@ test "the status line says 'all four' only if all four paws land in prints" {
   expect picture.advice() == "Next stride: {advice}"
 }
 
+test "the dog sits in his lane, just behind the next stride, and the snack that he took is gone" {
+  var app = in_the_workshop(muddy)
+  before = app.picture()
+  expect [8, 9, 10, 11].map(x => before.tile(Spot { x, y: 5 })).join("") == "biscuit "
+  expect before.tile(Spot { x: 0, y: 5 }) == "█●"
+
+  app.raid.go_or_sit()
+  app.wait(25)
+  app.raid.steer_up()
+  app.wait(24)
+  app.raid.go_or_sit()
+  app.wait(24)
+  after = app.picture()
+  expect app.raid.edge == 24 and after.tile(Spot { x: 24, y: 3 }) == "█●"
+  expect after.tile(Spot { x: 9, y: 5 }) == "  "
+}
+
+test "a print turns green only if it's reused, and red only if it's made on the way home" {
+  // The left hind is clean after one step. It leaves a gap at 9,4, and comes home by 6,6.
+  var app = in_the_workshop(Mud { ..muddy, left_hind: 1 })
+  app.raid.go_or_sit()
+  app.wait(25)
+  app.raid.turn()
+  app.wait(24)
+  app.raid.go_or_sit()
+  app.wait(65)
+  picture = app.picture()
+  hues = app.raid.trail.prints.map((spot, _) => {
+    "{hue(picture.floor[spot.y][picture.door + 2 * spot.x].style.color)} at {spot.x},{spot.y}"
+  })
+
+  expect hues == ["green at 5,4", "brown at 6,6", "green at 13,4", "red at 9,4"]
+}
+
+// The long bound reaches farthest.
+test "all four markers stay in view in the smallest window" {
+  plan = "{".".repeat(80)}\n".repeat(plans.rows)
+  hall = House.new("Test", muddy, 1h, 10, [Room { name: "Hall", plan }])
+  var app = App { screen: :playing, raid: Raid.new(hall) }, session = ui.Session.new((80, 24))
+  app.raid.pace = Pace { gait: :bound, stride: :long }
+  for ticks in [4 * 24, 3 * 32] {
+    app.raid.go_or_sit()
+    for _ in 0..ticks {
+      app.advance()
+      frame =
+        session.render((edit provider) => with ui.View = edit provider { view.show(edit app) })
+      floor = frame.text().lines()[..2 + height].join("").lower_ascii()
+      expect ["lf", "rf", "lh", "rh"].all(label => floor.contains(label))
+    }
+
+    // The view takes 0.6 seconds to swing around.
+    app.raid.turn()
+    app.wait(12)
+  }
+}
+
 // He turns as the second stride begins, halfway through it, or as it ends.
 test "the screen tells the truth after a turn from any pace to any other" {
   (mud, ticks) = (each(muddy, drying), each(25, 38, 48))

@@ -1,5 +1,6 @@
 // A Session runs the view with no terminal.
 import ./house { House, Room }
+import ./houses
 import ./trail { Mud }
 
 const up = "\x1b[A"
@@ -25,6 +26,10 @@ fn Player.wait(edit self, time: Duration) {
   }
 }
 
+fn Player.row_of(edit self, text: Str) -> Int {
+  @screen().lines().find_where(line => line.contains(text)) else panic("{text} isn't shown")
+}
+
 fn at_the_door() -> Player {
   var player = Player {}
   player.press("\r")
@@ -36,6 +41,12 @@ test "the keys choose the gait, the stride and the lane" {
   player.press("1{right}{up}")
   move = player.app.raid.next_move()
   expect move.pace.gait == :walk and move.pace.stride == :long and move.lane == 1
+
+  player.press("2{left}{left}{down}{down}")
+  changed = player.app.raid.next_move()
+  expect changed.pace.gait == :trot and changed.pace.stride == :short and changed.lane == 3
+  player.press("3")
+  expect player.app.raid.next_move().pace.gait == :bound
 }
 
 test "the arrow that points ahead lengthens the stride, on the way home too" {
@@ -44,6 +55,18 @@ test "the arrow that points ahead lengthens the stride, on the way home too" {
   player.wait(1s)
   player.press("t{left}")
   expect player.app.raid.pace.stride == :long
+  player.press("{right}{right}")
+  expect player.app.raid.pace.stride == :short
+}
+
+test "he sits as he turns, and a second t does nothing" {
+  var player = at_the_door()
+  player.press(" ")
+  player.wait(2s)
+  player.press("t")
+  expect not player.app.raid.is_running
+  player.press("{up} t")
+  expect player.app.raid.is_running and player.app.raid.next_move().lane == 1
 }
 
 test "the floor shows each print, with its toes ahead" {
@@ -69,10 +92,12 @@ test "the dashboard shows the clock, the count and each paw's mud" {
 test "the gait cards turn around with the dog" {
   var player = at_the_door()
   expect player.screen().contains("│ LHLF· · ") and player.screen().contains("→ long")
+  expect player.row_of("│ LHLF· · ") < player.row_of("│ · · RHRF")
   player.press(" ")
   player.wait(1s)
   player.press("t")
   expect player.screen().contains("· · LFLH │") and player.screen().contains("← long")
+  expect player.row_of("· · LFLH │") > player.row_of("RFRH· ·  │")
 }
 
 test "markers are in capitals only where they would make a print" {
@@ -89,6 +114,20 @@ test "the status line says why the dog has stopped" {
   screen = player.screen()
   expect screen.contains("Only a bound clears the toy train.") and screen.contains("Space to go")
   expect screen.contains("><")
+}
+
+test "the status line names what is in the way" {
+  (symbol, key, reason) = each(
+    ("T", "2", "The table is low."),
+    ("C", "1", "Only a bound clears the cat."),
+    (",", "3", "A bound would skid on the tiles."),
+  )
+  plan = "{symbol.repeat(20)}\n".repeat(11)
+  place = House.new("Test", houses.cottage.mud, 1m, 10, [Room { name: "Room", plan }])
+  var player = Player { app: App { screen: :playing, raid: Raid.new(place) } }
+  player.press("{key} ")
+  player.wait(1s)
+  expect player.screen().contains(reason) and player.app.raid.edge == 0
 }
 
 // Two trots into the mudroom, and the same two back. Five of the eight steps out land on rugs.
@@ -124,6 +163,14 @@ fn in_the_pantry(par: Size = 10) -> Player {
   player.press(" ")
   player.wait(1s)
   player
+}
+
+test "each paw has its own mud bar, which says when it's clean" {
+  var player = in_the_pantry()
+  expect player.screen().contains("LF █████████· 18  RF ████······ 8   LH ██········ 3   RH clean")
+  player.press("t ")
+  player.wait(2500ms)
+  expect player.screen().contains("LH █········· 1   RH clean")
 }
 
 test "the report weighs the snacks against the prints, and gives the stars for that house's par" {
@@ -221,6 +268,22 @@ test "a pause stops the clock and hides the floor" {
   player.press("p")
   player.wait(1s)
   expect player.app.raid.time_left == before - 1s
+}
+
+test "Esc pauses, and carries on" {
+  var player = at_the_door()
+  player.session.send_event(:key(:escape, :plain))
+  expect player.screen().contains("Paused")
+  player.session.send_event(:key(:escape, :plain))
+  expect player.screen().contains("Mudroom")
+}
+
+test "q quits from a window that's too small" {
+  var player = at_the_door()
+  player.session.resize((40, 10))
+  expect player.screen().contains("Make the window")
+  player.press("q")
+  expect player.session.has_quit()
 }
 
 test "the game waits while the window is too small" {
