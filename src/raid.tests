@@ -185,9 +185,21 @@ test "a paw that ran clean leaves a gap in the trail, which a muddier paw can ma
 
 type Order { gait: Gait, stride: Stride, steer: Steer }
 type Steer = up | straight | down
+type LittleMud = Int where 0 <= it <= 6
 
-test "retracing a trail marks only the gaps that a clean paw left" (orders: List<Order>) {
-  var raid = Raid.new(cottage), moves = List<Move>(), gaps = Set<Spot>()
+test "retracing a trail marks only the gaps that a clean paw left" (
+  orders: List<Order>,
+  little_mud: [LittleMud; 4]?,
+) {
+  var raid = Raid.new(houses.all[each(0..houses.all.size)])
+  var moves = List<Move>()
+  var gaps = Set<Spot>()
+
+  // With the house's own mud, only a very long trail would have a gap.
+  if little_mud is some([left_front, right_front, left_hind, right_hind]) {
+    raid.trail = Trail.new(Mud { left_front, right_front, left_hind, right_hind })
+  }
+
   for order in orders.first_items(35) {
     if order.steer is :up { raid.steer_up() }
     if order.steer is :down { raid.steer_down() }
