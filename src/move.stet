@@ -289,10 +289,5 @@ pub proof fn reverse_is_open_too(move: Move, back: Move, house: House) {
 
   claim (back.refusal(house) is none) == (move.refusal(house) is none)
 
-  prove every x: Int { back.covers(x) == move.covers(x) }
-  prove back.has_room(house) == move.has_room(house)
-  prove back.passes_safely(house) == move.passes_safely(house)
   prove every paw: Paw { back.spot_of(paw) == move.spot_of(twin(move.pace.gait, paw)) }
-  prove every paw: Paw { move.spot_of(paw) == back.spot_of(twin(move.pace.gait, paw)) }
-  prove back.lands_safely(house) == move.lands_safely(house)
 }
