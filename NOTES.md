@@ -29,6 +29,7 @@
 - Every stride takes four beats: 1.2 seconds on the way out, and 1.6 on the way home.
 - The dog sits down after turning, and in front of a stride that he can't make. He swerves by
   himself around doorposts and furniture along the walls.
+- There are no rings if he won't make that stride, because it's barred or he'll be outside by then.
 - He may turn anywhere, not only in the kitchen. He can't step sideways or on the spot.
 - Any paw can reuse any print. Prints in the garden don't count.
 - Nothing adds mud during a raid. Each house sets how much each paw starts with.

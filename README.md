@@ -21,7 +21,7 @@ It needs a UTF-8 terminal of at least 80 by 24. It looks best in full color, and
 | p | Pause. From there, r tries again, m is the menu and q quits |
 
 A change takes effect at the next stride. Four markers show where each paw will land, in capitals
-if that makes a new print, and rings show the stride after it.
+if that makes a new print, and rings show the stride after it. A filled ring is in a print.
 
 Learn to read your trail. The shape tells you the gait, and the gap inside it tells you the stride.
 These are the medium strides, heading right:
@@ -40,22 +40,52 @@ These are the medium strides, heading right:
 
 ## What's proved
 
-- A step takes exactly one mud from its own paw until that's clean, and none from the others.
-- A step adds one to the count just when the paw is muddy and the spot is neither dark nor already
-  printed. No print moves, changes or goes away during a raid.
-- On any beat of a stride, the only new prints are those of the paws that land on that beat, at
-  their places in the gait, and no muddy step on bare floor is missed.
-- The same gait and stride, taken the other way over the same stretch, lands on the same spots.
-- The dog only ever has snacks that were in the house, and each of them once.
-- A raid ends as soon as the clock runs out, and he's never caught before that.
-- The score is the snacks less the prints, with no snacks if he's caught. An extra print or a
+**Mud and prints**
+
+- A raid starts with the house's mud and time, a clean floor and no snacks.
+- Each paw steps just once in a stride, on its own beat. That takes exactly one mud from it until
+  it's clean, and none from the others. Between beats, no mud is lost and no print is made.
+- A step adds one to the count just when the paw is muddy and the spot isn't a rug, the garden or
+  already printed. The print is that paw's, at its place in the gait. No print moves, changes or
+  goes away during a raid.
+
+**Strides**
+
+- A walk lands one paw at a time, a trot in diagonal pairs, and a bound in a front and a hind pair.
+  A beat takes 0.3 seconds of the game's clock on the way out, and 0.4 on the way home.
+- A stride is refused just when a wall or furniture is in the way, it goes under a table and isn't
+  a walk, it goes over a cat or a toy train and isn't a bound, a paw would land on one of those two,
+  or a bound would land on tiles.
+- A running dog makes every stride that isn't refused, and no other. A stride never changes once
+  it's begun, and shifts him by one lane at most. Once he has turned, he can't turn back.
+- The same gait and stride, taken the other way over the same stretch, lands on the same spots, and
+  is open just when the first one is.
+- The forecast behind the markers is right about where each paw will land in the next stride, and
+  whether it will make a print, reuse one, land on dark ground or be clean. It allows for paws that
+  are still in the air. Drawing it is only tested.
+
+**Snacks and the score**
+
+- He takes every snack that a stride carries him over, and no other. He has each one once.
+- The clock starts with his first stride. A raid ends as soon as he's out or the time is up, and
+  never before. If both happen on one tick, he's in time.
+- The score is the worth of the snacks that he has, less the prints, with no snacks if he's caught.
+  A profit earns one star, half of that house's par two, and its par three. An extra print or a
   missed snack never raises the score or the stars.
+
+**Where the proofs stop.** They cover the rules, one tick or one stride at a time, and nothing of the
+keys or the screen. They take as given what ground and snacks a house has, what a snack is worth,
+and each paw's exact tile and beat in a gait. They don't rule out a panic.
 
 ## What's only tested
 
-- The patterns themselves, the timing of the beats, and picking up and adding up the snacks.
-- That the dog is never stuck, and that a stride that's open one way is open the other way. Both
-  are tried at every position in every house.
-- That a whole trail can be retraced, and that the markers come true, on generated raids.
+- The patterns, the order of the beats, and reading a house from its plan.
+- What the player sees. On generated raids in a test house, and after a turn from every pace to
+  every other, the screen is read cell by cell. The markers, their capitals and colors, the rings,
+  the prints and the status line are compared with what the dog then does.
+- That the dog is never stuck, which is tried at every position in every house.
+- That a whole trail can be retraced, on generated raids of up to 35 strides in every house. A long
+  trail of short steps can take more time than the clock allows.
 - That each par can be beaten in time, by playing a recorded route.
-- The screens and the keys, including one short raid through the built program.
+- The keys, the pause, the dashboard, the family's report and the best scores, by examples. One
+  short raid goes through the built program.
