@@ -63,6 +63,10 @@ pub type Raid {
 pub fn Raid.new(house: House) -> Raid {
   claim identical(result.house, Frozen.of(house)) and result.time_left == house.time
   claim result.trail.mud == house.mud and result.trail.prints.is_empty() and result.loot.is_empty()
+  claim result.edge == 0
+    and result.flight is none
+    and not result.has_begun
+    and result.ending is none
 
   Raid { house: Frozen.of(house), trail: Trail.new(house.mud), time_left: house.time }
 }
@@ -135,7 +139,12 @@ pub fn Raid.advance(edit self) {
   claim if old @ending is none { he_takes_the_snacks_on_his_way(old self, self) }
   claim if old @ending is none { the_clock_ends_the_raid(old self, self) }
   claim if @time_left <= 0s { @ending is not none }
+
+  // A tick leaves the player's choices alone, except to use up a shift, or sit where he's barred.
   claim identical(@house, old @house) and (@heading, @pace) == (old @heading, old @pace)
+  claim @aim == if old @ending is none and @has_just_left() { @lane } else { old @aim }
+  claim @is_running == old @is_running
+    or (not @is_running and @flight is none and (old self).next_move().refusal(@house) is not none)
 
   // He goes just when he's told to and the way is open, and makes the move that was shown.
   claim if old @ending is none and @has_just_left() {
