@@ -201,6 +201,19 @@ test "the report of a dog who is caught with snacks counts only his prints" {
   expect screen.contains("Prints   -6 ") and screen.contains("Score    -6 ")
 }
 
+test "a dog who is out on the grass keeps his snacks, though his stride isn't over" {
+  var player = in_the_pantry()
+  player.wait(player.app.raid.time_left - 3100ms)
+
+  // The second long bound starts four tiles from the door, and the time runs out as it lands.
+  player.press("t3{left} ")
+  player.wait(3050ms)
+  expect player.screen().contains("Out through the back door!")
+  player.wait(1s)
+  expect player.screen().contains("Out with 0:00 to spare")
+  expect player.screen().contains("Snacks   20 ")
+}
+
 test "the family counts each print as it gets to it" {
   var player = in_the_pantry()
   while player.app.screen is :playing { player.app.advance() }
