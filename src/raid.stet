@@ -138,6 +138,7 @@ pub fn Raid.advance(edit self) {
   claim if old @ending is none { the_forecast_comes_true(old self, self) }
   claim if old @ending is none { he_takes_the_snacks_on_his_way(old self, self) }
   claim if old @ending is none { the_clock_ends_the_raid(old self, self) }
+  claim if old @ending is none { getting_home_cuts_nothing_short(old self, self) }
   claim if @time_left <= 0s { @ending is not none }
 
   // A tick leaves the player's choices alone, except to use up a shift, or sit where he's barred.

@@ -1,6 +1,7 @@
 import ./gait { Gait, Paw, Stride }
 import ./house { Room }
 import ./houses { cottage }
+import ./scene
 import ./trail { Mud }
 
 // One room of bare boards, but for a rug and two snacks in the middle lane.
@@ -171,6 +172,22 @@ test "getting out on the last tick is in time" {
   raid.turn()
   raid.make(:walk, :short)
   expect raid.ending == ending
+}
+
+test "if the time runs out in the last stride, he's caught only if he's still in the house" {
+  pace = Pace { gait: each(Gait.all), stride: each(Stride.all) }
+  for from in 1..=pace.tiles() {
+    for ticks in 1..=32 {
+      var raid = Raid.new(test_house(time: tick * ticks))
+      (raid.edge, raid.heading, raid.pace) = (from, :home, pace)
+      raid.make(pace.gait, pace.stride)
+
+      // The floor is bare, so each paw that lands in the house makes a print.
+      prints_due = Paw.all.count(paw => pace.place_of(paw) <= from)
+      is_out = scene.dog_column(raid) <= 0 and raid.trail.count() == prints_due
+      expect (from, ticks, raid.ending == :got_home) == (from, ticks, is_out)
+    }
+  }
 }
 
 test "a paw that ran clean leaves a gap in the trail, which a muddier paw can mark" {

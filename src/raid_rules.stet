@@ -115,13 +115,37 @@ spec fn he_takes_the_snacks_on_his_way(before: Raid, after: Raid) -> Bool {
     }
 }
 
-// The clock runs from his first stride. The raid ends as soon as he's out or the time is up, and
-// if both happen on one tick, he's in time.
+// Whether his shoulders are through the back door, and no paw has yet to land in the house.
+spec fn Raid.has_left_the_house(self) -> Bool {
+  flight = @flight else return @heading is :home and @edge <= 0
+  flight.move.heading is :home
+    and flight.move.pace.tiles() * flight.ticks >= flight.move.from * 32
+    and every paw: Paw {
+      if @is_in_the_air(paw) { flight.move.pace.place_of(paw) > flight.move.from }
+    }
+}
+
+// The clock runs from his first stride. The raid ends when his last stride does, or when the time
+// is up, and he's caught only if he's still in the house then.
 spec fn the_clock_ends_the_raid(before: Raid, after: Raid) -> Bool {
-  is_out = after.heading is :home and after.edge <= 0 and after.flight is none
+  is_out = after.has_left_the_house()
   after.has_begun == (before.has_begun or after.has_just_left())
     and after.time_left
       == (if before.has_begun { before.time_left - 50ms } else { before.time_left })
-    and (after.ending == :got_home) == is_out
+    and (after.ending == :got_home) == (is_out and (after.flight is none or after.time_left <= 0s))
     and (after.ending == :caught) == (after.time_left <= 0s and not is_out)
+}
+
+// A dog who gets home in the middle of a stride is spared no print, and misses no snack.
+spec fn getting_home_cuts_nothing_short(before: Raid, after: Raid) -> Bool {
+  if after.ending == :got_home {
+    every spot: Spot {
+      after.has_print_to_come(spot) == after.trail.prints.has(spot)
+    }
+      and every spot, _ in before.house.snacks {
+        if spot.x >= 0 and before.flight is some(flight) and flight.move.runs_over(spot) {
+          after.loot.has(spot)
+        }
+      }
+  }
 }

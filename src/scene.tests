@@ -165,10 +165,19 @@ fn true_rings(raid: Raid) -> List<Text> {
   rings.sorted()
 }
 
+// Whether he's drawn past the back door, with all his steps in the house behind him.
+fn Raid.is_in_the_garden(self) -> Bool {
+  flight = @flight else return @edge <= 0
+  indoors = Paw.all.count(paw => flight.move.spot_of(paw).x >= 0)
+  dog_column(self) <= 0 and flight.landings.count(landing => landing.spot.x >= 0) == indoors
+}
+
 // What the status line should say, or none if it should be giving a reason to stop.
 fn true_advice(raid: Raid) -> Text? {
   before = raid.landed()
-  if before.ending is not none { return "Out through the back door!" }
+  if before.ending is not none {
+    return if raid.is_in_the_garden() { "Out through the back door!" } else { "Last stride!" }
+  }
 
   (after, move) = try before.after_a_stride()
   is_retraced =
@@ -365,6 +374,21 @@ test "the screen tells the truth after a turn from any pace to any other" {
       app.raid.pace = Pace { gait, stride }
       app.expect_the_truth()
     }
+  }
+}
+
+test "the status line says that he's out only once he is" {
+  var app = in_the_workshop(muddy)
+  app.raid.pace = Pace { gait: :walk, stride: :short }
+  app.raid.go_or_sit()
+  app.wait(1)
+  app.raid.turn()
+  app.raid.pace = Pace { gait: each(Gait.all), stride: each(Stride.all) }
+  app.raid.go_or_sit()
+  app.wait(24)
+  while app.screen is :playing {
+    app.expect_the_truth()
+    app.advance()
   }
 }
 
