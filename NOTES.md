@@ -26,6 +26,8 @@
 
 - The clock starts with the dog's first stride. It stops during a pause, which hides the floor, and
   while the window is too small. Getting out on its last tick is in time.
+- He's out once his shoulders are through the back door and no paw has yet to land indoors, even in
+  the middle of a stride.
 - Every stride takes four beats: 1.2 seconds on the way out, and 1.6 on the way home.
 - The dog sits down after turning, and in front of a stride that he can't make. He swerves by
   himself around doorposts and furniture along the walls.

@@ -67,8 +67,10 @@ These are the medium strides, heading right:
 **Snacks and the score**
 
 - He takes every snack that a stride carries him over, and no other. He has each one once.
-- The clock starts with his first stride. A raid ends as soon as he's out or the time is up, and
-  never before. If both happen on one tick, he's in time.
+- The clock starts with his first stride. A raid ends with the stride that takes him out, or when
+  the time is up, and never before.
+- He's caught just when the time is up and he's still in the house, or has a paw yet to land there.
+  Getting out in the middle of a stride spares him no print, and costs him no snack in the house.
 - The score is the worth of the snacks that he has, less the prints, with no snacks if he's caught.
   A profit earns one star, half of that house's par two, and its par three. An extra print or a
   missed snack never raises the score or the stars.

@@ -81,9 +81,11 @@ pub fn status(raid: Raid) {
 }
 
 fn advice_for(raid: Raid) -> Run {
-  if raid.is_at_the_end() {
+  if raid.is_outside() {
     return Run { text: "Out through the back door!", style: good }
   }
+
+  if raid.is_at_the_end() { return Run { text: "Last stride!", style: accent } }
 
   if raid.next_move().refusal(raid.house) is some(refusal) {
     return Run { text: reason_for(refusal), style: bad }

@@ -23,6 +23,9 @@ pub fn Flight.total_ticks(self) -> Int { ticks_per_beat(@move.heading) * beats_p
 
 pub fn Flight.beats_done(self) -> Int { @ticks / ticks_per_beat(@move.heading) }
 
+// How many tiles of the move he has covered.
+fn Flight.reach(self) -> Int { @move.pace.tiles() * @ticks / @total_ticks() }
+
 pub type Ending = got_home | caught
 
 pub type Raid {
@@ -100,6 +103,19 @@ pub fn Raid.next_move(self) -> Move {
 // Whether he's outside again, or will be once the flight is over.
 pub fn Raid.is_at_the_end(self) -> Bool { @heading is :home and @edge <= 0 }
 
+// Whether he's through the back door already, with no paw still to land in the house.
+pub fn Raid.is_outside(self) -> Bool {
+  claim result == @has_left_the_house()
+
+  flight = @flight else return @is_at_the_end()
+  move = flight.move
+  move.heading is :home
+    and flight.reach() >= move.from
+    and Paw.all.all(
+      paw => move.pace.gait.beat_of(paw) <= flight.beats_done() or move.spot_of(paw).x < 0
+    )
+}
+
 // The trail as it will be once the flight is over.
 pub fn Raid.trail_to_come(self) -> Trail {
   claim every paw: Paw { result.mud.on(paw) == @mud_to_come(paw) }
@@ -166,7 +182,7 @@ pub fn Raid.advance(edit self) {
   if @flight is none and @is_at_the_end() {
     @ending = :got_home
   } else if @time_left <= 0s {
-    @ending = :caught
+    @ending = if @is_outside() { :got_home } else { :caught }
   } else if @flight is none and @is_running {
     @take_off()
   }
@@ -195,7 +211,7 @@ fn Raid.fly(edit self) {
     }
   }
 
-  snap_up(edit @loot, @house, move, move.pace.tiles() * flight.ticks / flight.total_ticks())
+  snap_up(edit @loot, @house, move, flight.reach())
   if flight.ticks >= flight.total_ticks() { @flight = none }
 }
 
