@@ -6,6 +6,7 @@ import extra/term_ui as ui
 import ./app { App }
 import ./gait { Gait, Pace, Stride }
 import ./house { Room }
+import ./houses
 import ./trail { Mud }
 import ./view
 
@@ -39,6 +40,12 @@ fn App.wait(edit self, ticks: Int) {
 
 type Cell { char: Char, style: Style }
 
+fn cells_of(frame: Frame) -> List<List<Cell>> {
+  frame.runs().map(runs => {
+    runs.flat_map(run => run.text.char_list().map(char => Cell { char, style: run.style }))
+  })
+}
+
 // `door` is the screen's column of the first tile, and `status` is the line below the floor.
 type Picture { floor: List<List<Cell>>, door: Int, status: List<Cell> }
 
@@ -48,9 +55,7 @@ const window_width = 160
 fn App.picture(edit self) -> Picture {
   var session = ui.Session.new((window_width, 24))
   frame = session.render((edit provider) => with ui.View = edit provider { view.show(edit self) })
-  rows = frame.runs().map(runs => {
-    runs.flat_map(run => run.text.char_list().map(char => Cell { char, style: run.style }))
-  })
+  rows = cells_of(frame)
 
   // The sign hangs above the first row, and has a space and a doorway before it.
   wall = rows.find_where(row => row.any(cell => cell.char == 'W')) else panic("there's no sign")
@@ -354,6 +359,62 @@ test "the dog shows against the floorboards on a terminal with 16 colors" {
   picture = app.picture()
   head_on_the_boards = picture.floor[5][picture.door]
   expect head_on_the_boards.char == '█' and head_on_the_boards.is_visible(:ansi16)
+}
+
+// Takes him along one lane to the far wall and back, at the first of these paces that's open.
+// Returns the raid as it is late in each stride.
+fn tour(house: House, lane: Int, paces: [Pace]) -> List<Raid> {
+  var raid = Raid.new(house), sights = List<Raid>()
+  while raid.ending is none {
+    if lane < raid.lane { raid.steer_up() }
+    if lane > raid.lane { raid.steer_down() }
+    for pace in paces {
+      raid.pace = pace
+      if raid.next_move().refusal(house) is none { break }
+    }
+
+    if raid.next_move().refusal(house) is not none { raid.turn() }
+    if not raid.is_running { raid.go_or_sit() }
+    raid.advance()
+    raid.go_or_sit()
+    for _ in 0..20 { raid.advance() }
+    sights.push(raid)
+    while raid.flight is not none and raid.ending is none { raid.advance() }
+  }
+
+  sights
+}
+
+// The cells that differ from the bare house around the dog.
+fn cells_over_the_floor(raid: Raid) -> List<Cell> {
+  camera = Camera { left: dog_column(raid) - 40 }
+  var bare = Frame.new((80, height)), drawn = Frame.new((80, height))
+  draw_house(edit bare, raid.house, camera)
+  draw(edit drawn, raid, camera)
+
+  floor = cells_of(bare)
+  var cells = List<Cell>()
+  for y, row in cells_of(drawn) {
+    for x, cell in row {
+      if cell != floor[y][x] and cell.char != ' ' { cells.push(cell) }
+    }
+  }
+
+  cells
+}
+
+// Short strides wear the prints pale, and long ones get him home from every house.
+test "whatever is drawn over the floor shows against it, in every palette" {
+  paces = Gait.all.flat_map(gait => Stride.all.map(stride => Pace { gait, stride }))
+  var cells = List<Cell>()
+  house = houses.all[each(0..houses.all.size)]
+  for raid in tour(house, each(0..5), each(paces, paces.reversed())) {
+    for cell in cells_over_the_floor(raid) { cells.push_unique(cell) }
+  }
+
+  for palette in [ColorSupport.ansi16, :ansi256, :true_color] {
+    expect (palette, cells.filter(cell => not cell.is_visible(palette))) == (palette, [])
+  }
 }
 
 // The long bound reaches farthest.
