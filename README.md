@@ -85,6 +85,8 @@ and each paw's exact tile and beat in a gait. They don't rule out a panic.
 - What the player sees. On generated raids in a test house, and after a turn from every pace to
   every other, the screen is read cell by cell. The markers, their capitals and colors, the rings,
   the prints and the status line are compared with what the dog then does.
+- That the dog, the prints, the snacks and the markers differ in color from the ground under them,
+  with 16 colors, 256 or all of them. That's tried along every lane of every house.
 - That the dog is never stuck, which is tried at every position in every house.
 - That a whole trail can be retraced, on generated raids of up to 35 strides in every house. A long
   trail of short steps can take more time than the clock allows.

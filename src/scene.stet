@@ -12,7 +12,9 @@ import ./trail { Heading, Mark, Print, Spot }
 pub const height = plans.rows + 2
 
 const white: Color = :rgb(255, 255, 255)
-const fur: Color = :rgb(232, 138, 40)
+
+// With 16 colors, a paler fur would be as yellow as the floorboards.
+const fur: Color = :rgb(232, 120, 40)
 const dark_fur: Color = :rgb(150, 74, 20)
 const reused_green: Color = :rgb(10, 130, 50)
 const alarm: Color = :rgb(205, 20, 20)
