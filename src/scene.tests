@@ -328,6 +328,20 @@ test "the dog sits in his lane, just behind the next stride, and the snack that 
   expect after.tile(Spot { x: 9, y: 5 }) == "  "
 }
 
+test "a snack that he stops just short of is still in sight, before and after he turns" {
+  // A short bound covers columns 0 to 9, and the biscuit is in column 10.
+  var app = in_the_workshop(muddy)
+  app.raid.pace = Pace { gait: :bound, stride: :short }
+  app.raid.go_or_sit()
+  app.wait(24)
+  app.raid.go_or_sit()
+  app.wait(1)
+  if each(false, true) { app.raid.turn() }
+  picture = app.picture()
+  expect app.raid.edge == 10 and app.raid.loot.is_empty()
+  expect [8, 9, 10, 11].map(x => picture.tile(Spot { x, y: 5 })).join("") == "biscuit "
+}
+
 test "a print turns green only if it's reused, and red only if it's made on the way home" {
   // The left hind is clean after one step. It leaves a gap at 9,4, and comes home by 6,6.
   var app = in_the_workshop(Mud { ..muddy, left_hind: 1 })
