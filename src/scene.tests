@@ -375,6 +375,9 @@ test "the dog shows against the floorboards on a terminal with 16 colors" {
   expect head_on_the_boards.char == '█' and head_on_the_boards.is_visible(:ansi16)
 }
 
+// From the shortest to the longest.
+const all_paces = Gait.all.flat_map(gait => Stride.all.map(stride => Pace { gait, stride }))
+
 // Takes him along one lane to the far wall and back, at the first of these paces that's open.
 // Returns the raid as it is late in each stride.
 fn tour(house: House, lane: Int, paces: [Pace]) -> List<Raid> {
@@ -419,15 +422,27 @@ fn cells_over_the_floor(raid: Raid) -> List<Cell> {
 
 // Short strides wear the prints pale, and long ones get him home from every house.
 test "whatever is drawn over the floor shows against it, in every palette" {
-  paces = Gait.all.flat_map(gait => Stride.all.map(stride => Pace { gait, stride }))
   var cells = List<Cell>()
   house = houses.all[each(0..houses.all.size)]
-  for raid in tour(house, each(0..5), each(paces, paces.reversed())) {
+  for raid in tour(house, each(0..5), each(all_paces, all_paces.reversed())) {
     for cell in cells_over_the_floor(raid) { cells.push_unique(cell) }
   }
 
   for palette in [ColorSupport.ansi16, :ansi256, :true_color] {
     expect (palette, cells.filter(cell => not cell.is_visible(palette))) == (palette, [])
+  }
+}
+
+test "each snack is shown whole until he takes it, and never after" {
+  house = houses.all[each(0..houses.all.size)]
+  for raid in tour(house, each(0..5), each(all_paces, all_paces.reversed())) {
+    for spot, snack in house.snacks {
+      // This shows the snack's tile, and two on each side of it.
+      var frame = Frame.new((10, height))
+      draw(edit frame, raid, Camera { left: 2 * (spot.x - 2) })
+      is_shown = frame.text().lines()[spot.y + 1].contains("{snack.name} {snack.worth}")
+      expect (spot, is_shown) == (spot, not raid.loot.has(spot))
+    }
   }
 }
 
