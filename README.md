@@ -30,8 +30,10 @@ These are the medium strides, heading right:
     LHLF· ·       · LH· · · LF· ·       · · · · LF· LH· · · ·
     · · RHRF      · · RF· · · RH·       · · · · RF· RH· · · ·
 
-- Run over a snack to take it. Your score is what the snacks are worth, less one for each print.
-  Each of the three houses has a par, which earns three stars.
+- Run over a snack to take it. It lies on one tile, in the middle of its name, and you don't have it
+  until the name is gone.
+- Your score is what the snacks are worth, less one for each print. Each of the three houses has a
+  par, which earns three stars.
 - Your own prints and the dark rugs are free to step on.
 - Only a walk fits under a table. Only a bound clears a cat or a toy train, but it can't land on
   tiles.
@@ -87,6 +89,7 @@ and each paw's exact tile and beat in a gait. They don't rule out a panic.
   the prints and the status line are compared with what the dog then does.
 - That the dog, the prints, the snacks and the markers differ in color from the ground under them,
   with 16 colors, 256 or all of them. That's tried along every lane of every house.
+- That each snack is in sight until it's taken, along the same lanes.
 - That the dog is never stuck, which is tried at every position in every house.
 - That a whole trail can be retraced, on generated raids of up to 35 strides in every house. A long
   trail of short steps can take more time than the clock allows.

@@ -36,11 +36,13 @@ pub fn draw(edit frame: Frame, raid: Raid, camera: Camera) {
     put_on_floor(edit frame, raid.house, camera, spot, print_glyph(print.heading), color)
   }
 
+  draw_dog(edit frame, raid, camera)
+
+  // A snack that he hid would look eaten.
   for spot, snack in raid.house.snacks {
     if not raid.loot.has(spot) { draw_snack(edit frame, camera, spot, snack) }
   }
 
-  draw_dog(edit frame, raid, camera)
   if raid.flight is some(flight) { draw_splashes(edit frame, flight, camera) }
   if raid.ending is none and not raid.is_at_the_end() { draw_markers(edit frame, raid, camera) }
 }
