@@ -283,7 +283,6 @@ pub proof fn reverse_lands_in_the_same_spots(move: Move, paw: Paw) {
 }
 
 // Nothing in a house is one-way, so the way that he came is always open.
-// Nothing in a house is one-way, so the way that he came is always open.
 pub proof fn reverse_is_open_too(move: Move, back: Move, house: House) {
   require back == move.reversed()
 
