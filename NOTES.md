@@ -7,6 +7,13 @@
 - **What if the family gets home first?** Here they take the snacks back, and the prints still count.
 - **May the dog turn more than once?** Here he turns once. Otherwise he could pace on the doormat
   until he was clean, and never need a print.
+- **Must there always be time to retrace a trail?** Here there needn't be. Short walks to the far
+  wall leave 80 seconds for a 90-second way home in the Terrace, and 51 for a 126-second one in the
+  Manor. The alternative is a clock long enough for that, which would leave a quick dog in no hurry.
+- **Does a clean paw "reuse" a print?** Here only a muddy one does. A clean paw in a print has a blue
+  marker, and isn't in the report's "You stepped back into…". The score is the same either way.
+- **How big is a snack?** Here it's one tile, though its name is three to five tiles wide, so he can
+  run over one end of the name and miss it. The alternative is to take it anywhere along its name.
 
 ## Rules that must always hold
 
@@ -16,7 +23,7 @@
 3. Each step takes one mud from the paw that stepped, until it's clean, and none from the others.
    A clean paw leaves no print.
 4. Whatever trail I leave on the way out, I can follow it home without making a new print, except
-   in a gap where a clean paw landed.
+   in a gap where a clean paw landed. That doesn't promise that I'll be in time.
 5. The markers ahead of the dog tell the truth about where his paws will land, and what that costs.
 6. The dog is never stuck: there's always some stride that takes him nearer home.
 7. A snack counts once, and only if I'm out before the family is home. An extra print never helps
@@ -32,6 +39,8 @@
 - The dog sits down after turning, and in front of a stride that he can't make. He swerves by
   himself around doorposts and furniture along the walls.
 - There are no rings if he won't make that stride, because it's barred or he'll be outside by then.
+- Only the middle of his lane counts for a table, a cat or a snack. In any gait, his paws may land
+  beside a cat or under the edge of a table.
 - He may turn anywhere, not only in the kitchen. He can't step sideways or on the spot.
 - Any paw can reuse any print. Prints in the garden don't count.
 - Nothing adds mud during a raid. Each house sets how much each paw starts with.

@@ -57,7 +57,8 @@ These are the medium strides, heading right:
   A beat takes 0.3 seconds of the game's clock on the way out, and 0.4 on the way home.
 - A stride is refused just when a wall or furniture is in the way, it goes under a table and isn't
   a walk, it goes over a cat or a toy train and isn't a bound, a paw would land on one of those two,
-  or a bound would land on tiles.
+  or a bound would land on tiles. "Under" and "over" go by his spine, so in any gait a paw may land
+  under the edge of a table.
 - A running dog makes every stride that isn't refused, and no other. A stride never changes once
   it's begun, and shifts him by one lane at most. Once he has turned, he can't turn back.
 - The same gait and stride, taken the other way over the same stretch, lands on the same spots, and
@@ -77,9 +78,10 @@ These are the medium strides, heading right:
   A profit earns one star, half of that house's par two, and its par three. An extra print or a
   missed snack never raises the score or the stars.
 
-**Where the proofs stop.** They cover the rules, one tick or one stride at a time, and nothing of the
-keys or the screen. They take as given what ground and snacks a house has, what a snack is worth,
-and each paw's exact tile and beat in a gait. They don't rule out a panic.
+**Where the proofs stop.** They cover the rules, one tick or one stride at a time, and nothing of
+the keys or the screen. Steering to the lane that you chose, and the reason that's given for a
+refused stride, are only tested. The proofs take as given what ground and snacks a house has, what a
+snack is worth, and each paw's exact tile and beat in a gait. They don't rule out a panic.
 
 ## What's only tested
 
