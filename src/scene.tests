@@ -1,6 +1,5 @@
 // Rule 5, as the player sees it. These tests read the whole game's screen cell by cell, play on,
 // and compare. They never ask for the forecast, and find tiles without the camera.
-import arrays
 import colors { ColorSupport }
 import extra/term_ui as ui
 import ./app { App }
@@ -359,13 +358,13 @@ test "a print turns green only if it's reused, and red only if it's made on the 
   expect hues == ["green at 5,4", "brown at 6,6", "green at 13,4", "red at 9,4"]
 }
 
-// Whether a terminal with this palette would show the cell's character against its background.
-fn Cell.is_visible(self, palette: ColorSupport) -> Bool {
-  [ink, paper] = arrays.map([@style.color, @style.background], color => {
-    tui.format_runs([tui.Run { text: "x", style: Style { color } }], palette)
-  })
+// What a terminal with this palette is sent for the color.
+fn code_of(color: Color, palette: ColorSupport) -> Text {
+  tui.format_runs([tui.Run { text: "x", style: Style { color } }], palette)
+}
 
-  ink != paper
+fn Cell.is_visible(self, palette: ColorSupport) -> Bool {
+  code_of(@style.color, palette) != code_of(@style.background, palette)
 }
 
 test "the dog shows against the floorboards on a terminal with 16 colors" {
