@@ -1,6 +1,6 @@
-import ./gait { Gait, Pace, Stride }
 import ./house { House }
 import ./houses
+import ./routes
 
 test "the ranks begin at a profit, at half of par and at par" {
   ranks = [0, 1, 29, 30, 59, 60].map(score => judge(:got_home, 10 + score, 10, 60).rank)
@@ -9,29 +9,10 @@ test "the ranks begin at a profit, at half of par and at par" {
   expect judge(:caught, 140, 9, 60) == Verdict { snacks: 140, prints: 9, score: -9, rank: :caught }
 }
 
-// Plays a route without stopping but to turn. Each word is a move: the first letters of its gait
-// and its stride, and then its lane.
+// Runs a route, and waits for the raid to end.
 fn play(house: House, route: Str) -> Raid {
   var raid = Raid.new(house)
-  for word in route.words() {
-    if word == "turn" {
-      raid.turn()
-      continue
-    }
-
-    gait = Gait.all.first_where(gait => gait.name[0] == word[0]) else panic("no such gait")
-    stride =
-      Stride.all.first_where(stride => stride.name[0] == word[1]) else panic("no such stride")
-    lane = word[2..].to_int() else panic("no such lane")
-    raid.pace = Pace { gait, stride }
-    if lane < raid.lane { raid.steer_up() }
-    if lane > raid.lane { raid.steer_down() }
-    if not raid.is_running { raid.go_or_sit() }
-
-    from = raid.edge
-    while raid.edge == from and raid.is_running and raid.ending is none { raid.advance() }
-  }
-
+  routes.run(edit raid, route)
   while raid.has_begun and raid.ending is none { raid.advance() }
   raid
 }
