@@ -1,6 +1,7 @@
 // A Session runs the view with no terminal.
 import ./house { House, Room }
 import ./houses
+import ./routes
 import ./trail { Mud }
 
 const up = "\x1b[A"
@@ -360,4 +361,27 @@ test "the longest hints fit beside the reminder to go" {
   screen = player.screen()
   expect screen.contains("That's the far wall. Take a smaller step, or turn with t.")
   expect screen.contains("Space to go")
+}
+
+// He sits in lane 2 of the Cottage, before column 107. The first biscuit covers columns 114 to 118.
+fn near_the_kitchen() -> Player {
+  var player = at_the_door()
+  player.follow("ws1 bm1 bl1 bl1 bl1 bl1 bl2 bm3 bl4 wl3 wl2")
+  expect player.screen().contains("Snacks 0   Prints 36")
+  player
+}
+
+fn Player.follow(edit self, route: Str) { routes.finish(edit @app.raid, route) }
+
+// The screen's line along the middle of lane 2.
+fn Player.middle_lane(edit self) -> Text { @screen().lines()[@row_of("Family home") + 8] }
+
+test "a stride onto part of a snack's name takes it, and the next one finds nothing more" {
+  var player = near_the_kitchen()
+  expect player.middle_lane().count("biscuit 5") == 2
+  player.follow("tl2")
+  expect player.screen().contains("Snacks 5   Prints 40")
+  expect player.middle_lane().count("biscuit 5") == 1
+  player.follow("tl2")
+  expect player.screen().contains("Snacks 5   Prints 44")
 }
