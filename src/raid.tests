@@ -1,3 +1,4 @@
+import extra/tui { Frame }
 import ./gait { Gait, Paw, Stride }
 import ./house { Room }
 import ./houses { cottage }
@@ -144,6 +145,35 @@ test "a snack is taken as his nose reaches it" {
   expect raid.loot.is_empty()
   raid.advance()
   expect raid.loot.values() == [:biscuit]
+}
+
+// The columns of tiles that a snack's name is drawn on in lane 2, wholly or in part.
+fn columns_under_name(raid: Raid, snack: Snack) -> List<Int> {
+  var frame = Frame.new((2 * raid.house.length(), scene.height))
+  scene.draw(edit frame, raid, scene.Camera { left: 0 })
+  name = "{snack.name} {snack.worth}"
+  (before, some(_)) = frame.text().lines()[6].cut_text(name) else panic("{name} isn't shown")
+  List.filled_by(name.size, cell => (before.char_count() + cell) / 2)
+}
+
+test "a stride takes a snack just when it carries him over part of the name that's drawn" {
+  snack = each(Snack.all)
+  bare = "{".".repeat(49)}\n"
+  plan = bare.repeat(5) + "{".".repeat(24)}{snack.symbol}{".".repeat(24)}\n" + bare.repeat(5)
+  var start = Raid.new(House.new("Test", cottage.mud, 1m, 10, [Room { name: "Room", plan }]))
+  columns = columns_under_name(start, snack)
+
+  (start.heading, start.lane) = (each(Heading.all), Lane(each(1, 2, 3)))
+  start.aim = start.lane
+  pace = Pace { gait: each(Gait.all), stride: each(Stride.all) }
+  for from in 10..=38 {
+    var raid = copy start
+    raid.edge = from
+    raid.make(pace.gait, pace.stride)
+    is_crossed =
+      raid.lane == 2 and columns.any(x => min(from, raid.edge) <= x < max(from, raid.edge))
+    expect (from, raid.loot_worth()) == (from, if is_crossed { snack.worth } else { 0 })
+  }
 }
 
 test "he sits down in front of what he can't cross" {

@@ -102,15 +102,29 @@ spec fn the_forecast_comes_true(before: Raid, after: Raid) -> Bool {
   }
 }
 
-// He keeps each snack, takes only those along his stride, and has all of those by the end of it.
+// Whether a snack's name covers this tile, wholly or in part. `spot` is where the plan puts it.
+spec fn is_under_name(tile: Spot, spot: Spot, snack: Snack) -> Bool {
+  tile.y == spot.y and match snack {
+    :biscuit | :cheese | :sausage => spot.x - 2 <= tile.x <= spot.x + 2
+    :roast => spot.x - 2 <= tile.x <= spot.x + 1
+    :ham => spot.x - 1 <= tile.x <= spot.x + 1
+  }
+}
+
+// Whether a move carries him over any part of a snack's name.
+spec fn crosses(move: Move, spot: Spot, snack: Snack) -> Bool {
+  any tile: Spot { is_under_name(tile, spot, snack) and move.runs_over(tile) }
+}
+
+// He keeps each snack, takes only those that his stride crosses, and has all of those by its end.
 spec fn he_takes_the_snacks_on_his_way(before: Raid, after: Raid) -> Bool {
   every spot, _ in before.loot { after.loot.has(spot) }
-    and every spot, _ in after.loot {
-      before.loot.has(spot) or (before.flight is some(flight) and flight.move.runs_over(spot))
+    and every spot, snack in after.loot {
+      before.loot.has(spot) or (before.flight is some(flight) and crosses(flight.move, spot, snack))
     }
     and if before.flight is some(flight) and flight.is_on_its_last_tick() {
-      every spot, _ in before.house.snacks {
-        if flight.move.runs_over(spot) { after.loot.has(spot) }
+      every spot, snack in before.house.snacks {
+        if crosses(flight.move, spot, snack) { after.loot.has(spot) }
       }
     }
 }
@@ -142,9 +156,11 @@ spec fn getting_home_cuts_nothing_short(before: Raid, after: Raid) -> Bool {
     every spot: Spot {
       after.has_print_to_come(spot) == after.trail.prints.has(spot)
     }
-      and every spot, _ in before.house.snacks {
-        if spot.x >= 0 and before.flight is some(flight) and flight.move.runs_over(spot) {
-          after.loot.has(spot)
+      and every spot, snack in before.house.snacks {
+        every tile: Spot {
+          if tile.x >= 0 and is_under_name(tile, spot, snack) and before.flight is some(flight) {
+            if flight.move.runs_over(tile) { after.loot.has(spot) }
+          }
         }
       }
   }
