@@ -12,8 +12,6 @@
   Manor. The alternative is a clock long enough for that, which would leave a quick dog in no hurry.
 - **Does a clean paw "reuse" a print?** Here only a muddy one does. A clean paw in a print has a blue
   marker, and isn't in the report's "You stepped back into…". The score is the same either way.
-- **How big is a snack?** Here it's one tile, though its name is three to five tiles wide, so he can
-  run over one end of the name and miss it. The alternative is to take it anywhere along its name.
 
 ## Rules that must always hold
 
@@ -28,6 +26,8 @@
 6. The dog is never stuck: there's always some stride that takes him nearer home.
 7. A snack counts once, and only if I'm out before the family is home. An extra print never helps
    my score.
+8. He takes a snack just when a stride carries him over part of its name, and it counts once,
+   however many strides cross it.
 
 ## Other rules that a player would notice
 
@@ -41,6 +41,8 @@
 - There are no rings if he won't make that stride, because it's barred or he'll be outside by then.
 - Only the middle of his lane counts for a table, a cat or a snack. In any gait, his paws may land
   beside a cat or under the edge of a table.
+- A snack lies on every tile that its name covers, wholly or in part. The whole name goes as his nose
+  reaches the first of them.
 - He may turn anywhere, not only in the kitchen. He can't step sideways or on the spot.
 - Any paw can reuse any print. Prints in the garden don't count.
 - Nothing adds mud during a raid. Each house sets how much each paw starts with.

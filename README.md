@@ -30,8 +30,8 @@ These are the medium strides, heading right:
     LHLF· ·       · LH· · · LF· ·       · · · · LF· LH· · · ·
     · · RHRF      · · RF· · · RH·       · · · · RF· RH· · · ·
 
-- Run over a snack to take it. It lies on one tile, in the middle of its name, and you don't have it
-  until the name is gone.
+- Run over any part of a snack's name to take it, going either way. Only the middle of your lane
+  counts, and you don't have the snack until its name is gone.
 - Your score is what the snacks are worth, less one for each print. Each of the three houses has a
   par, which earns three stars.
 - Your own prints and the dark rugs are free to step on.
@@ -69,7 +69,9 @@ These are the medium strides, heading right:
 
 **Snacks and the score**
 
-- He takes every snack that a stride carries him over, and no other. He has each one once.
+- He takes a snack just when a stride carries the middle of his lane onto one of its tiles: five for
+  a biscuit, a cheese or a sausage, four for a roast and three for a ham. He has each one once,
+  however many strides cross it. That those are the tiles under its name is only tested.
 - The clock starts with his first stride. A raid ends with the stride that takes him out, or when
   the time is up, and never before.
 - He's caught just when the time is up and he's still in the house, or has a paw yet to land there.

@@ -32,14 +32,18 @@ pub table Ground | symbol: Char | passage: Passage | is_dark: Bool {
 
 claim every ground: Ground { ground.is_dark == (ground is :rug | :garden) }
 
-// In a plan, a snack lies on the same ground as the tile before it.
-pub table Snack | symbol: Char | worth: Size {
-  biscuit       | 'b'          | 5
-  cheese        | 'c'          | 10
-  sausage       | 's'          | 15
-  ham           | 'h'          | 20
-  roast         | 'r'          | 30
+// A snack lies on all the `tiles` that its name covers, wholly or in part. A plan gives only the
+// middle one, which is the same ground as the tile before it.
+pub table Snack | symbol: Char | worth: Size | tiles: Int {
+  biscuit       | 'b'          | 5           | 5
+  cheese        | 'c'          | 10          | 5
+  sausage       | 's'          | 15          | 5
+  ham           | 'h'          | 20          | 3
+  roast         | 'r'          | 30          | 4
 }
+
+// Where a snack begins, if the plan puts it at `spot`.
+pub fn Snack.first_column(self, spot: Spot) -> Int { spot.x - @tiles / 2 }
 
 // Each line of `plan` is a row of tiles.
 pub data Room { name: Text, plan: Text }

@@ -220,24 +220,25 @@ fn snap_up(edit loot: Map<Spot, Snack>, house: House, move: Move, reach: Int) {
   proved require reach <= move.pace.tiles()
   claim every spot: Spot {
     loot.get(spot)
-      == if move.runs_over(spot) and move.tile_at(spot.x) <= reach and house.snacks.has(spot) {
+      == if house.snacks.get(spot) is some(snack) and comes_to(move, reach, spot, snack) {
         house.snacks.get(spot)
       } else {
         (old loot).get(spot)
       }
   }
 
-  for tile in 1..=reach {
-    invariant every other: Spot {
-      loot.get(other)
-        == if move.runs_over(other) and move.tile_at(other.x) < tile and house.snacks.has(other) {
-          house.snacks.get(other)
-        } else {
-          (old loot).get(other)
-        }
-    }
-
-    spot = Spot { x: move.column(tile), y: spine_row(move.lane) }
-    if house.snacks.get(spot) is some(snack) { loot[spot] = snack }
+  for spot, snack in house.snacks {
+    if reaches(move, reach, spot, snack) { loot[spot] = snack }
   }
+}
+
+// Whether any of a snack's tiles is among the first `reach` of the move, in the middle of its lane.
+fn reaches(move: Move, reach: Int, spot: Spot, snack: Snack) -> Bool {
+  proved require reach <= move.pace.tiles()
+  claim result == comes_to(move, reach, spot, snack)
+
+  first = snack.first_column(spot)
+  start = if move.heading is :out { move.from } else { move.from - reach }
+  tile = Spot { x: max(start, first), y: spine_row(move.lane) }
+  tile.y == spot.y and tile.x < min(start + reach, first + snack.tiles)
 }

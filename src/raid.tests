@@ -137,11 +137,11 @@ test "a snack is taken once, and only from his own lane" {
 }
 
 test "a snack is taken as his nose reaches it" {
-  // The biscuit is on the sixth tile of eight.
+  // The biscuit begins on the fourth tile of eight.
   var raid = Raid.new(test_house())
   raid.go_or_sit()
   raid.advance()
-  raid.wait(850ms)
+  raid.wait(550ms)
   expect raid.loot.is_empty()
   raid.advance()
   expect raid.loot.values() == [:biscuit]

@@ -111,6 +111,13 @@ spec fn is_under_name(tile: Spot, spot: Spot, snack: Snack) -> Bool {
   }
 }
 
+// Whether the first `reach` tiles of a move carry him onto any part of a snack's name.
+spec fn comes_to(move: Move, reach: Int, spot: Spot, snack: Snack) -> Bool {
+  any tile: Spot {
+    is_under_name(tile, spot, snack) and move.runs_over(tile) and move.tile_at(tile.x) <= reach
+  }
+}
+
 // Whether a move carries him over any part of a snack's name.
 spec fn crosses(move: Move, spot: Spot, snack: Snack) -> Bool {
   any tile: Spot { is_under_name(tile, spot, snack) and move.runs_over(tile) }

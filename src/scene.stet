@@ -175,7 +175,7 @@ table snack_color(snack: Snack) -> Color {
 fn draw_snack(edit frame: Frame, camera: Camera, spot: Spot, snack: Snack) {
   style = Style { color: :rgb(50, 24, 8), background: snack_color(snack), bold: true }
   label = "{snack.name} {snack.worth}"
-  camera.put(edit frame, Spot { ..spot, x: spot.x - label.size / 4 }, label, style)
+  camera.put(edit frame, Spot { ..spot, x: snack.first_column(spot) }, label, style)
 }
 
 // A new print is the price of going out, and a mistake on the way home.

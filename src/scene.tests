@@ -328,16 +328,15 @@ test "the dog sits in his lane, just behind the next stride, and the snack that 
 }
 
 test "a snack that he stops just short of is still in sight, before and after he turns" {
-  // A short bound covers columns 0 to 9, and the biscuit is in column 10.
+  // A medium trot covers columns 0 to 7, and the biscuit begins in column 8.
   var app = in_the_workshop(muddy)
-  app.raid.pace = Pace { gait: :bound, stride: :short }
   app.raid.go_or_sit()
   app.wait(24)
   app.raid.go_or_sit()
   app.wait(1)
   if each(false, true) { app.raid.turn() }
   picture = app.picture()
-  expect app.raid.edge == 10 and app.raid.loot.is_empty()
+  expect app.raid.edge == 8 and app.raid.loot.is_empty()
   expect [8, 9, 10, 11].map(x => picture.tile(Spot { x, y: 5 })).join("") == "biscuit "
 }
 

@@ -24,7 +24,7 @@ test "the cottage's par can be beaten in time" {
     ws2 wl3 wl4 ws3 wm2 tl3 ts2 bs3 wl2 wl1 bl1 bl2 bl3 bl3 tl2 ws1 bm1 ws2 bs3 ws2 wl1
     """
   expect of(play(houses.cottage, route))
-    == Verdict { snacks: 135, prints: 57, score: 78, rank: :perfect }
+    == Verdict { snacks: 140, prints: 57, score: 83, rank: :perfect }
 }
 
 test "the terrace's par can be beaten in time" {

@@ -385,3 +385,30 @@ test "a stride onto part of a snack's name takes it, and the next one finds noth
   player.follow("tl2")
   expect player.screen().contains("Snacks 5   Prints 44")
 }
+
+test "a snack begins on the first tile of its name" {
+  (stride, snacks, names_left) = each(("tm2", 5, 1), ("ts2", 0, 2))
+  var player = near_the_kitchen()
+  player.follow(stride)
+  expect player.screen().contains("Snacks {snacks} ")
+  expect player.middle_lane().count("biscuit 5") == names_left
+}
+
+test "a snack ends on the last tile of its name, and can be taken from that end" {
+  (route, counts) = each(
+    ("ts2 wm1 ws2", "Snacks 5   Prints 48"),
+    ("ts2 wl3 ws2", "Snacks 0   Prints 48"),
+    ("ts2 wl3 ws2 turn wm2", "Snacks 5   Prints 49"),
+  )
+  var player = near_the_kitchen()
+  player.follow(route)
+  expect player.screen().contains(counts)
+}
+
+test "one stride can take two snacks" {
+  var player = near_the_kitchen()
+  player.follow("tl2 tl2 tl2 wl2")
+  expect player.screen().contains("Snacks 10 ")
+  player.follow("ts3")
+  expect player.screen().contains("Snacks 35   Prints 54")
+}
