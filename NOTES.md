@@ -28,6 +28,7 @@
    my score.
 8. He takes a snack just when a stride carries him over part of its name, and it counts once,
    however many strides cross it.
+9. A finished stride took exactly the worth that the status line promised for it.
 
 ## Other rules that a player would notice
 
@@ -43,6 +44,8 @@
   beside a cat or under the edge of a table.
 - A snack lies on every tile that its name covers, wholly or in part. The whole name goes as his nose
   reaches the first of them.
+- "Snacks +25" leaves out what he has, and what the stride under way will take. It isn't shown for a
+  stride that takes none, that's refused, or that he won't make because he'll be outside by then.
 - He may turn anywhere, not only in the kitchen. He can't step sideways or on the spot.
 - Any paw can reuse any print. Prints in the garden don't count.
 - Nothing adds mud during a raid. Each house sets how much each paw starts with.

@@ -31,7 +31,8 @@ These are the medium strides, heading right:
     · · RHRF      · · RF· · · RH·       · · · · RF· RH· · · ·
 
 - Run over any part of a snack's name to take it, going either way. Only the middle of your lane
-  counts, and you don't have the snack until its name is gone.
+  counts, and you don't have the snack until its name is gone. The status line says what the next
+  stride will take, as in "Snacks +25".
 - Your score is what the snacks are worth, less one for each print. Each of the three houses has a
   par, which earns three stars.
 - Your own prints and the dark rugs are free to step on.

@@ -75,6 +75,8 @@ pub fn status(raid: Raid) {
 
     advice = advice_for(raid)
     ui.label(advice.text, style: advice.style)
+    worth = raid.worth_ahead()
+    if worth > 0 { ui.label("Snacks +{worth}", style: good) }
     ui.spacer()
     if not raid.is_running and raid.ending is none { ui.label("Space to go", style: accent) }
   })

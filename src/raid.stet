@@ -74,7 +74,9 @@ pub fn Raid.new(house: House) -> Raid {
   Raid { house: Frozen.of(house), trail: Trail.new(house.mud), time_left: house.time }
 }
 
-pub fn Raid.loot_worth(self) -> Int { @loot.values().sum(snack => snack.worth) }
+fn worth_of(loot: Map<Spot, Snack>) -> Int { loot.values().sum(snack => snack.worth) }
+
+pub fn Raid.loot_worth(self) -> Int { worth_of(@loot) }
 
 // He can shift by one lane in each stride.
 pub fn Raid.steer_up(edit self) {
@@ -145,6 +147,43 @@ pub fn Raid.forecast(self) -> List<Landing> {
   @next_move().finish(0, @house, edit trail)
 }
 
+// The snacks that he'll have once the flight is over.
+fn Raid.loot_to_come(self) -> Map<Spot, Snack> {
+  claim every spot: Spot { result.get(spot) == @snack_to_come(spot) }
+
+  var loot = copy @loot
+  if @flight is some(flight) {
+    snap_up(edit loot, @house, flight.move, flight.move.pace.tiles())
+  }
+
+  loot
+}
+
+// The snacks that he'll have once the next move is over too, if he makes one.
+fn Raid.loot_after_next_move(self) -> Map<Spot, Snack> {
+  claim every spot: Spot {
+    result.get(spot)
+      == if not @is_at_the_end() and @next_move().refusal(@house) is none {
+        @snack_after(@next_move(), spot)
+      } else {
+        @snack_to_come(spot)
+      }
+  }
+
+  var loot = @loot_to_come()
+  next = @next_move()
+  if not @is_at_the_end() and next.refusal(@house) is none {
+    snap_up(edit loot, @house, next, next.pace.tiles())
+  }
+
+  loot
+}
+
+// What the next move will add to the worth of his snacks.
+pub fn Raid.worth_ahead(self) -> Int {
+  worth_of(@loot_after_next_move()) - worth_of(@loot_to_come())
+}
+
 // Lets one tick pass.
 pub fn Raid.advance(edit self) {
   claim if old @ending is not none { identical(self, old self) }
@@ -153,6 +192,7 @@ pub fn Raid.advance(edit self) {
   claim if old @ending is none { a_stride_runs_its_course(old self, self) }
   claim if old @ending is none { the_forecast_comes_true(old self, self) }
   claim if old @ending is none { he_takes_the_snacks_on_his_way(old self, self) }
+  claim if old @ending is none { the_snacks_to_come_are_settled(old self, self) }
   claim if old @ending is none { the_clock_ends_the_raid(old self, self) }
   claim if old @ending is none { getting_home_cuts_nothing_short(old self, self) }
   claim if @time_left <= 0s { @ending is not none }

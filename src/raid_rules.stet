@@ -136,6 +136,35 @@ spec fn he_takes_the_snacks_on_his_way(before: Raid, after: Raid) -> Bool {
     }
 }
 
+// The snack that he'll have from this spot, once the flight is over.
+spec fn Raid.snack_to_come(self, spot: Spot) -> Snack? {
+  snack = try @house.snacks.get(spot)
+  if @loot.has(spot) or (@flight is some(flight) and crosses(flight.move, spot, snack)) {
+    snack
+  } else {
+    none
+  }
+}
+
+// The snack that he'll have from this spot, if he then makes one more move.
+spec fn Raid.snack_after(self, move: Move, spot: Spot) -> Snack? {
+  snack = try @house.snacks.get(spot)
+  if crosses(move, spot, snack) { snack } else { @snack_to_come(spot) }
+}
+
+// The promise rests on the snacks that are to come. They hold still until the next stride begins,
+// and are just what he has then. That stride adds those that it crosses.
+spec fn the_snacks_to_come_are_settled(before: Raid, after: Raid) -> Bool {
+  every spot: Spot {
+    if after.has_just_left() and after.flight is some(flight) {
+      after.loot.get(spot) == before.snack_to_come(spot)
+        and after.snack_to_come(spot) == before.snack_after(flight.move, spot)
+    } else {
+      after.snack_to_come(spot) == before.snack_to_come(spot)
+    }
+  }
+}
+
 // Whether his shoulders are through the back door, and no paw has yet to land in the house.
 spec fn Raid.has_left_the_house(self) -> Bool {
   flight = @flight else return @heading is :home and @edge <= 0

@@ -188,7 +188,7 @@ fn true_advice(raid: Raid) -> Text? {
   (after, move) = try before.after_a_stride()
   is_retraced =
     Paw.all.all(paw => before.trail.prints.has(move.spot_of(paw)) and before.trail.mud.on(paw) > 0)
-  match after.trail.count() - before.trail.count() {
+  prints = match after.trail.count() - before.trail.count() {
     0 => if is_retraced {
       "Next stride: all four in your own pawprints"
     } else {
@@ -197,6 +197,9 @@ fn true_advice(raid: Raid) -> Text? {
     1 => "Next stride: 1 new print"
     added => "Next stride: {added} new prints"
   }
+
+  taken = after.loot_worth() - before.loot_worth()
+  if taken > 0 { "{prints}  Snacks +{taken}" } else { prints }
 }
 
 // Each print is on its own tile, unless a marker or a ring covers it. Nothing else looks like one,
@@ -235,6 +238,7 @@ fn App.expect_the_truth(edit self) {
     expect picture.advice() == advice
   } else {
     expect not picture.advice().is_empty() and not picture.advice().contains("Next stride")
+    expect not picture.advice().contains("Snacks")
   }
 }
 

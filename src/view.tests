@@ -1,5 +1,6 @@
 // A Session runs the view with no terminal.
-import ./house { House, Room }
+import ./gait { Gait, Stride }
+import ./house { House, Lane, Room }
 import ./houses
 import ./routes
 import ./trail { Mud }
@@ -373,6 +374,14 @@ fn near_the_kitchen() -> Player {
 
 fn Player.follow(edit self, route: Str) { routes.finish(edit @app.raid, route) }
 
+fn Player.choose(edit self, stride: Str) { routes.choose(edit @app.raid, stride) }
+
+// The amount after "Snacks +" on the screen, if there is one.
+fn Player.promise(edit self) -> Int? {
+  (_, rest) = @screen().cut_text("Snacks +")
+  (try rest).words().first()?.to_int() else panic("there's no amount")
+}
+
 // The screen's line along the middle of lane 2.
 fn Player.middle_lane(edit self) -> Text { @screen().lines()[@row_of("Family home") + 8] }
 
@@ -411,4 +420,94 @@ test "one stride can take two snacks" {
   expect player.screen().contains("Snacks 10 ")
   player.follow("ts3")
   expect player.screen().contains("Snacks 35   Prints 54")
+}
+
+test "the status line promises the worth of the snacks that the next stride will take" {
+  (route, stride, promise): (Str, Str, Int?) = each(
+    ("", "tl2", some(5)),
+    ("", "tm2", some(5)),
+    ("", "ts2", none),
+    ("tl2", "tl2", none),
+    ("ts2 wl3 ws2 turn", "wm2", some(5)),
+    ("tl2 tl2 tl2 wl2", "ts3", some(25)),
+  )
+  var player = near_the_kitchen()
+  player.follow(route)
+  player.choose(stride)
+  expect player.promise() == promise
+}
+
+test "the promise stands beside the count of prints" {
+  var player = near_the_kitchen()
+  player.choose("tl2")
+  expect player.screen().contains("Next stride: 4 new prints  Snacks +5 ")
+}
+
+test "a snack that the stride under way will take isn't promised again" {
+  var player = near_the_kitchen()
+  routes.run(edit player.app.raid, "tl2")
+  expect player.app.raid.flight?.ticks == 0
+  if each(false, true) { player.press("t") }
+  for _ in 0..24 {
+    expect player.promise() is none
+    player.app.advance()
+  }
+}
+
+test "nothing is promised for a stride that's refused" {
+  var player = near_the_kitchen()
+  player.choose("bs2")
+  expect player.screen().contains("A bound would skid") and player.promise() is none
+}
+
+test "nothing is promised beyond the stride that takes him out" {
+  // The biscuit's name sticks out through the door, in a lane that he could shift to from the
+  // grass.
+  plan = "......\n".repeat(3) + "b.....\n" + "......\n".repeat(7)
+  porch = House.new("Test", houses.cottage.mud, 1m, 10, [Room { name: "Porch", plan }])
+  var player = Player { app: App { screen: :playing, raid: Raid.new(porch) } }
+  routes.run(edit player.app.raid, "ws2 turn ws2")
+  player.choose("ws1")
+  expect player.screen().contains("Last stride!") and player.promise() is none
+}
+
+test "the longest forecast fits in 80 columns, with a promise and the reminder to go" {
+  // A short trot home fits the prints of the last two walks, and ends on the roast that he passed.
+  bare = "................\n"
+  plan = bare.repeat(5) + "...r............\n" + bare.repeat(5)
+  larder = House.new("Test", houses.cottage.mud, 1m, 10, [Room { name: "Larder", plan }])
+  var player = Player { app: App { screen: :playing, raid: Raid.new(larder) } }
+  player.follow("ws1 ws1 ws2 ws2 turn")
+  player.choose("ts2")
+  expect player.screen().lines()[player.row_of("Next stride")].trim()
+    == "○○○○  Next stride: all four in your own pawprints  Snacks +30      Space to go"
+}
+
+test "in any kitchen, each stride takes just the worth that was promised for it" (
+  orders: List<(Gait, Stride, Lane, u8)>,
+  turn_at: u8,
+) {
+  (number, way_in) = each(
+    (0, "bm2 bl2 bl1 tl2 bl3 bl3 bl2 bl1 wl1 wl2 bs3 ts2"),
+    (1, "bl3 tl2 tl3 bm3 bl3 bm2 bs1 bs1 bl1 bm1 bs1 bl0 wm0 tl1"),
+    (2, "bm2 bl3 tl2 bs2 ws3 bs2 bl3 bl2 bl2 bl1 bs1 bm2 bl1 bl2 bl1 bl1 bl1 wl2 wl3 wl3 tl3"),
+  )
+  var player = Player { app: App { screen: :playing, raid: Raid.new(houses.all[number]) } }
+  routes.run(edit player.app.raid, way_in)
+  for at, (gait, stride, lane, ticks) in orders.first_items(12) {
+    // He chooses, and reads the promise, at any tick of the stride before.
+    for _ in 0..ticks % 24 { player.app.advance() }
+    if at == turn_at % 12 { player.app.raid.turn() }
+    word = "{gait.name[..1]}{stride.name[..1]}{lane}"
+    player.choose(word)
+    promise = player.promise()
+
+    var before = copy player.app.raid
+    routes.finish(edit before, "")
+    routes.run(edit player.app.raid, word)
+    var after = copy player.app.raid
+    routes.finish(edit after, "")
+    taken = after.loot_worth() - before.loot_worth()
+    expect promise == if taken > 0 { some(taken) } else { none }
+  }
 }
