@@ -73,6 +73,9 @@ These are the medium strides, heading right:
 - He takes a snack just when a stride carries the middle of his lane onto one of its tiles: five for
   a biscuit, a cheese or a sausage, four for a roast and three for a ham. He has each one once,
   however many strides cross it. That those are the tiles under its name is only tested.
+- A finished stride took exactly the worth that was forecast for it as it began. The forecast leaves
+  out what he has and what the stride under way will take, and is nothing for a stride that he won't
+  make. Putting it on the status line is only tested.
 - The clock starts with his first stride. A raid ends with the stride that takes him out, or when
   the time is up, and never before.
 - He's caught just when the time is up and he's still in the house, or has a paw yet to land there.
@@ -95,6 +98,8 @@ snack is worth, and each paw's exact tile and beat in a gait. They don't rule ou
 - That the dog, the prints, the snacks and the markers differ in color from the ground under them,
   with 16 colors, 256 or all of them. That's tried along every lane of every house.
 - That each snack is in sight until it's taken, along the same lanes.
+- That a snack lies just where its name is drawn, by passing each kind at every pace, both ways. The
+  status line's "Snacks +" is compared with what he then takes, on generated strides in each kitchen.
 - That the dog is never stuck, which is tried at every position in every house.
 - That a whole trail can be retraced, on generated raids of up to 35 strides in every house. A long
   trail of short steps can take more time than the clock allows.

@@ -206,12 +206,31 @@ pub fn Raid.advance(edit self) {
   // He goes just when he's told to and the way is open, and makes the move that was shown.
   claim if old @ending is none and @has_just_left() {
     old @is_running
+      and not (old self).is_at_the_end()
       and @flight?.move == (old self).next_move()
       and (old self).next_move().refusal(@house) is none
   }
 
   claim if @ending is none and @flight is none and old @is_running {
     (old self).next_move().refusal(@house) is not none
+  }
+
+  // What his snacks will be worth grows only as a stride begins, and by just what was promised.
+  claim worth_of(@loot_to_come())
+      == worth_of((old self).loot_to_come())
+        + if old @ending is none and @has_just_left() { (old self).worth_ahead() } else { 0 } by {
+    if old @ending is none and @has_just_left() {
+      same_snacks_are_worth_the_same(@loot_to_come(), (old self).loot_after_next_move())
+    } else {
+      same_snacks_are_worth_the_same(@loot_to_come(), (old self).loot_to_come())
+    }
+  }
+
+  // By the end of a stride, he has all of that.
+  claim if old @ending is none and (@flight is none or @has_just_left()) {
+    @loot_worth() == worth_of((old self).loot_to_come())
+  } by {
+    same_snacks_are_worth_the_same(@loot, (old self).loot_to_come())
   }
 
   if @ending is not none { return }

@@ -201,3 +201,13 @@ spec fn getting_home_cuts_nothing_short(before: Raid, after: Raid) -> Bool {
       }
   }
 }
+
+// The order that he takes them in doesn't matter.
+proof fn same_snacks_are_worth_the_same(one: Map<Spot, Snack>, other: Map<Spot, Snack>) {
+  require every spot: Spot { one.get(spot) == other.get(spot) }
+  claim worth_of(one) == worth_of(other)
+
+  prove one == other
+
+  permutation_of_equal_maps(one, other)
+}
