@@ -6,6 +6,7 @@ import ./app { App }
 import ./gait { Gait, Pace, Stride }
 import ./house { Room }
 import ./houses
+import ./routes
 import ./trail { Mud }
 import ./view
 
@@ -359,6 +360,45 @@ test "a print turns green only if it's reused, and red only if it's made on the 
   })
 
   expect hues == ["green at 5,4", "brown at 6,6", "green at 13,4", "red at 9,4"]
+}
+
+// The floor from twelve tiles outside the back door to 32 inside it.
+fn floor_by_the_door(raid: Raid) -> Picture {
+  var frame = Frame.new((88, height))
+  draw(edit frame, raid, Camera { left: -24 })
+  Picture { floor: copy cells_of(frame)[1..=plans.rows], door: 24, status: [] }
+}
+
+// Each flash on the floor, as in "brown at 3,4". It's a print in white, on its marker's color.
+fn Picture.flashes(self) -> List<Text> {
+  var found = List<Text>()
+  for y, row in @floor {
+    for column, cell in row {
+      // A ring may cover the first cell of the two.
+      if (column - @door) % 2 != 0 and cell.char is '●' | ':' and cell.style.color == white {
+        found.push("{hue(cell.style.background)} at {(column - @door).floor_div(2)},{y}")
+      }
+    }
+  }
+
+  found.sorted()
+}
+
+test "a walk's four paws flash in turn, each for 0.3 seconds, though he sits after it" {
+  var raid = Raid.new(houses.cottage)
+  routes.run(edit raid, "tm2 tm2 tm2 wm2")
+  raid.go_or_sit()
+  for flash in ["", "brown at 24,4", "blue at 25,4", "brown at 26,6", "brown at 27,6", ""] {
+    for _ in 0..6 {
+      expect floor_by_the_door(raid).flashes().join(", ") == flash
+      raid.advance()
+    }
+  }
+
+  // The left front landed on a rug.
+  picture = floor_by_the_door(raid)
+  expect [(24, 4), (25, 4), (26, 6), (27, 6)].map(((x, y)) => picture.tile(Spot { x, y }) == "●:")
+    == [true, false, true, true]
 }
 
 // What a terminal with this palette is sent for the color.
