@@ -72,6 +72,8 @@ fn Picture.tile(self, spot: Spot) -> Text {
   "{@floor[spot.y][column].char}{@floor[spot.y][column + 1].char}"
 }
 
+fn Picture.cell(self, spot: Spot) -> Cell { @floor[spot.y][@door + 2 * spot.x] }
+
 // What a player would call the color.
 fn hue(color: Color) -> Str {
   :rgb(red, green, blue) = color else return "other"
@@ -399,6 +401,77 @@ test "a walk's four paws flash in turn, each for 0.3 seconds, though he sits aft
   picture = floor_by_the_door(raid)
   expect [(24, 4), (25, 4), (26, 6), (27, 6)].map(((x, y)) => picture.tile(Spot { x, y }) == "●:")
     == [true, false, true, true]
+}
+
+// A flash that should show while the clock reads `from` or less, but more than `until`.
+type Due { spot: Spot, color: Str, from: Duration, until: Duration }
+
+// Looks at the floor after every tick. It works out the flashes that are due from the markers that
+// it saw just before each stride.
+type Watcher { raid: Raid, due: List<Due> = [] }
+
+fn Watcher.tick(edit self) {
+  before = copy @raid
+  @raid.advance()
+  if @raid.flight is some(flight) and flight.ticks == 0 {
+    marked = floor_by_the_door(before)
+    beat = if flight.move.heading is :out { 300ms } else { 400ms }
+    for paw in Paw.all {
+      spot = flight.move.spot_of(paw)
+      from = @raid.time_left - beat * flight.move.pace.gait.beat_of(paw)
+      color = hue(marked.cell(spot).style.background)
+      @due.push(Due { spot, color, from, until: from - beat })
+    }
+  }
+
+  picture = floor_by_the_door(@raid)
+  shown = @due.filter(due => {
+    is_marked = ["lf", "rf", "lh", "rh", "><"].has(picture.tile(due.spot).lower_ascii())
+    @raid.ending is none and due.until < @raid.time_left <= due.from and not is_marked
+  })
+
+  expect picture.flashes() == shown.map(due => "{due.color} at {due.spot.x},{due.spot.y}").sorted()
+}
+
+// Plays a route, in which "sit" lets him land and then waits.
+fn Watcher.watch(edit self, route: Str) {
+  for word in route.words() {
+    if word == "turn" {
+      // At the same pace, the markers would cover every flash.
+      @raid.turn()
+      @raid.pace = Pace { gait: :bound, stride: :long }
+    } else if word == "sit" {
+      if @raid.is_running { @raid.go_or_sit() }
+      for _ in 0..42 { @tick() }
+    } else {
+      routes.choose(edit @raid, word)
+      if not @raid.is_running { @raid.go_or_sit() }
+      from = @raid.edge
+      while @raid.edge == from and @raid.ending is none { @tick() }
+    }
+  }
+}
+
+test "every landing flashes in its marker's color for one beat, whatever he does next" {
+  word = "{each("w", "t", "b")}{each("s", "m", "l")}2"
+  var watcher = Watcher { raid: in_the_workshop(each(muddy, drying)).raid }
+  watcher.watch(each("{word} {word} sit", "{word} turn sit", "{word} {word} turn ws2 {word} sit"))
+}
+
+test "no flash is left for the family, whenever the time runs out" {
+  house = House.new("Test", muddy, 50ms * each(1..=32), 10, [workshop])
+  var watcher = Watcher { raid: Raid.new(house) }
+  watcher.watch("{each("w", "t", "b")}m2 sit")
+  expect watcher.raid.ending == :caught
+}
+
+test "a marker is drawn over a flash" {
+  var raid = Raid.new(houses.cottage)
+  routes.run(edit raid, "tm2 tm2 tm2 {each("w", "t", "b")}s2 turn")
+  for _ in 0..30 {
+    raid.advance()
+    expect floor_by_the_door(raid).markers() == true_markers(raid)
+  }
 }
 
 // What a terminal with this palette is sent for the color.
