@@ -37,6 +37,8 @@
 - He's out once his shoulders are through the back door and no paw has yet to land indoors, even in
   the middle of a stride.
 - Every stride takes four beats: 1.2 seconds on the way out, and 1.6 on the way home.
+- Every landing flashes in its marker's color for one beat of its own stride, whether he then runs
+  on, sits or turns. Markers and rings are drawn over a flash, and the end of the raid puts it out.
 - The dog sits down after turning, and in front of a stride that he can't make. He swerves by
   himself around doorposts and furniture along the walls.
 - There are no rings if he won't make that stride, because it's barred or he'll be outside by then.

@@ -16,8 +16,8 @@ table ticks_per_beat(heading: Heading) -> Int {
   :home => 8
 }
 
-// A move that's under way, and the paws that have landed so far.
-pub data Flight { move: Move, ticks: Size = 0, landings: List<Landing> = [] }
+// A move that's under way.
+pub data Flight { move: Move, ticks: Size = 0 }
 
 pub fn Flight.total_ticks(self) -> Int { ticks_per_beat(@move.heading) * beats_per_stride }
 
@@ -25,6 +25,10 @@ pub fn Flight.beats_done(self) -> Int { @ticks / ticks_per_beat(@move.heading) }
 
 // How many tiles of the move he has covered.
 fn Flight.reach(self) -> Int { @move.pace.tiles() * @ticks / @total_ticks() }
+
+// The paws that landed on one beat. It lasts until the clock reads `until`, which can be after its
+// move is over.
+pub data Beat { landings: List<Landing>, heading: Heading, until: Duration }
 
 pub type Ending = got_home | caught
 
@@ -36,6 +40,7 @@ pub type Raid {
   pub readonly reused: Set<Spot> = Set(),
   pub readonly time_left: Duration,
   pub readonly flight: Flight? = none,
+  last_beat: Beat? = none,
   // Where the dog stands, or will once the flight is over.
   pub readonly edge: Int = 0,
   pub readonly lane: Lane = middle_lane,
@@ -77,6 +82,12 @@ pub fn Raid.new(house: House) -> Raid {
 fn worth_of(loot: Map<Spot, Snack>) -> Int { loot.values().sum(snack => snack.worth) }
 
 pub fn Raid.loot_worth(self) -> Int { worth_of(@loot) }
+
+// The beat that's going on now, if there is one. The end of the raid cuts it short.
+pub fn Raid.current_beat(self) -> Beat? {
+  beat = try @last_beat
+  if @ending is none and @time_left > beat.until { beat } else { none }
+}
 
 // He can shift by one lane in each stride.
 pub fn Raid.steer_up(edit self) {
@@ -264,10 +275,13 @@ fn Raid.fly(edit self) {
   move = flight.move
   flight.ticks += 1
   if flight.ticks % ticks_per_beat(move.heading) == 0 {
-    for landing in move.land(flight.beats_done(), @house, edit @trail) {
+    landings = move.land(flight.beats_done(), @house, edit @trail)
+    for landing in landings {
       if landing.mark is :reused { @reused.add(landing.spot) }
-      flight.landings.push(landing)
     }
+
+    until = @time_left - tick * ticks_per_beat(move.heading)
+    @last_beat = Beat { landings, heading: move.heading, until }
   }
 
   snap_up(edit @loot, @house, move, flight.reach())

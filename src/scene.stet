@@ -5,7 +5,7 @@ import extra/tui { Color, Frame, Style }
 import ./gait { Paw }
 import ./house as plans { Ground, House, Snack }
 import ./move { Move }
-import ./raid { Flight, Raid }
+import ./raid { Beat, Raid }
 import ./trail { Heading, Mark, Print, Spot }
 
 // The floor, with a wall above and below it.
@@ -43,7 +43,7 @@ pub fn draw(edit frame: Frame, raid: Raid, camera: Camera) {
     if not raid.loot.has(spot) { draw_snack(edit frame, camera, spot, snack) }
   }
 
-  if raid.flight is some(flight) { draw_splashes(edit frame, flight, camera) }
+  if raid.current_beat() is some(beat) { draw_splashes(edit frame, beat, camera) }
   if raid.ending is none and not raid.is_at_the_end() { draw_markers(edit frame, raid, camera) }
 }
 
@@ -191,10 +191,9 @@ pub fn marker_style(mark: Mark, heading: Heading) -> Style {
 }
 
 // Lights up each landing for the beat that it's made on.
-fn draw_splashes(edit frame: Frame, flight: Flight, camera: Camera) {
-  heading = flight.move.heading
-  for landing in flight.landings {
-    if flight.move.pace.gait.beat_of(landing.paw) != flight.beats_done() { continue }
+fn draw_splashes(edit frame: Frame, beat: Beat, camera: Camera) {
+  heading = beat.heading
+  for landing in beat.landings {
     camera.put(edit frame, landing.spot, print_glyph(heading), marker_style(landing.mark, heading))
   }
 }

@@ -177,8 +177,9 @@ fn true_rings(raid: Raid) -> List<Text> {
 // Whether he's drawn past the back door, with all his steps in the house behind him.
 fn Raid.is_in_the_garden(self) -> Bool {
   flight = @flight else return @edge <= 0
-  indoors = Paw.all.count(paw => flight.move.spot_of(paw).x >= 0)
-  dog_column(self) <= 0 and flight.landings.count(landing => landing.spot.x >= 0) == indoors
+  indoors = Paw.all.filter(paw => flight.move.spot_of(paw).x >= 0)
+  dog_column(self) <= 0
+    and indoors.all(paw => flight.ticks >= 8 * flight.move.pace.gait.beat_of(paw))
 }
 
 // What the status line should say, or none if it should be giving a reason to stop.
@@ -214,15 +215,11 @@ fn Picture.expect_the_prints(self, raid: Raid) {
       tile = @tile(spot)
       is_covered =
         ["lf", "rf", "lh", "rh", "><", "◉", "○"].any(mark => tile.lower_ascii().starts_with(mark))
-      is_flashing = raid.flight is some(flight)
-        and Paw.all.any(
-          paw => flight.move.spot_of(paw) == spot
-            and flight.move.pace.gait.beat_of(paw) == flight.beats_done()
-        )
       if is_covered { continue }
 
-      heading = if is_flashing {
-        raid.flight?.move.heading
+      heading = if raid.current_beat() is some(beat)
+          and beat.landings.any(landing => landing.spot == spot) {
+        some(beat.heading)
       } else {
         raid.trail.prints.get(spot)?.heading
       }
@@ -404,7 +401,7 @@ test "a walk's four paws flash in turn, each for 0.3 seconds, though he sits aft
 }
 
 // A flash that should show while the clock reads `from` or less, but more than `until`.
-type Due { spot: Spot, color: Str, from: Duration, until: Duration }
+type Due { spot: Spot, color: Str, heading: Heading, from: Duration, until: Duration }
 
 // Looks at the floor after every tick. It works out the flashes that are due from the markers that
 // it saw just before each stride.
@@ -420,7 +417,7 @@ fn Watcher.tick(edit self) {
       spot = flight.move.spot_of(paw)
       from = @raid.time_left - beat * flight.move.pace.gait.beat_of(paw)
       color = hue(marked.cell(spot).style.background)
-      @due.push(Due { spot, color, from, until: from - beat })
+      @due.push(Due { spot, color, heading: flight.move.heading, from, until: from - beat })
     }
   }
 
@@ -431,6 +428,11 @@ fn Watcher.tick(edit self) {
   })
 
   expect picture.flashes() == shown.map(due => "{due.color} at {due.spot.x},{due.spot.y}").sorted()
+
+  // A flash has its toes ahead, as the paw had when it landed.
+  for due in shown {
+    expect picture.tile(due.spot).ends_with(":") == (due.heading is :out)
+  }
 }
 
 // Plays a route, in which "sit" lets him land and then waits.
