@@ -492,6 +492,31 @@ test "the dog shows against the floorboards on a terminal with 16 colors" {
   expect head_on_the_boards.char == '█' and head_on_the_boards.is_visible(:ansi16)
 }
 
+test "with 16 colors, outward, reused and homeward prints each have a color of their own" {
+  var raid = Raid.new(houses.cottage)
+  routes.finish(edit raid, "tm2 tm2 tm2 turn ts2")
+
+  // This moves the markers and the rings off the trail.
+  routes.choose(edit raid, "ws3")
+  picture = floor_by_the_door(raid)
+  var outward = List<Text>(), reused = List<Text>(), homeward = List<Text>()
+  for spot, print in raid.trail.prints {
+    expect picture.tile(spot) == print_glyph(print.heading)
+    code = code_of(picture.cell(spot).style.color, :ansi16)
+    if raid.reused.has(spot) {
+      reused.push(code)
+    } else if print.heading is :out {
+      outward.push(code)
+    } else {
+      homeward.push(code)
+    }
+  }
+
+  expect (outward.size, reused.size, homeward.size) == (4, 2, 1)
+  expect not outward.has(homeward[0]) and not reused.has(homeward[0])
+  expect not outward.any(code => reused.has(code))
+}
+
 // From the shortest to the longest.
 const all_paces = Gait.all.flat_map(gait => Stride.all.map(stride => Pace { gait, stride }))
 
