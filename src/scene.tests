@@ -492,29 +492,73 @@ test "the dog shows against the floorboards on a terminal with 16 colors" {
   expect head_on_the_boards.char == '█' and head_on_the_boards.is_visible(:ansi16)
 }
 
+type PrintKind = outward | reused | homeward
+
+// Each print's kind, and its style on the screen.
+fn prints_by_the_door(raid: Raid) -> List<(PrintKind, Style)> {
+  picture = floor_by_the_door(raid)
+  var prints = List<(PrintKind, Style)>()
+  for spot, print in raid.trail.prints {
+    expect picture.tile(spot) == print_glyph(print.heading)
+    kind: PrintKind = if raid.reused.has(spot) {
+      :reused
+    } else if print.heading is :out {
+      :outward
+    } else {
+      :homeward
+    }
+
+    prints.push((kind, picture.cell(spot).style))
+  }
+
+  prints
+}
+
 test "with 16 colors, outward, reused and homeward prints each have a color of their own" {
   var raid = Raid.new(houses.cottage)
   routes.finish(edit raid, "tm2 tm2 tm2 turn ts2")
 
   // This moves the markers and the rings off the trail.
   routes.choose(edit raid, "ws3")
-  picture = floor_by_the_door(raid)
-  var outward = List<Text>(), reused = List<Text>(), homeward = List<Text>()
-  for spot, print in raid.trail.prints {
-    expect picture.tile(spot) == print_glyph(print.heading)
-    code = code_of(picture.cell(spot).style.color, :ansi16)
-    if raid.reused.has(spot) {
-      reused.push(code)
-    } else if print.heading is :out {
-      outward.push(code)
-    } else {
-      homeward.push(code)
+  prints = prints_by_the_door(raid)
+  expect PrintKind.all.map(kind => prints.count(print => print.0 == kind)) == [4, 2, 1]
+  for (kind, style) in prints {
+    for (other_kind, other) in prints {
+      expect kind == other_kind or code_of(style.color, :ansi16) != code_of(other.color, :ansi16)
+    }
+  }
+}
+
+// The colors that text in this style may come out in. Many terminals with 16 brighten what's bold.
+fn inks_of(style: Style, palette: ColorSupport) -> List<Text> {
+  code = code_of(style.color, palette)
+  if style.bold and palette is :ansi16 { [code, code.replace("[0;3", "[0;9")] } else { [code] }
+}
+
+test "no two kinds of print share a color, or have the ground's, with any mud in any palette" {
+  var prints = List<(PrintKind, Style)>()
+  for ground in Ground.all.filter(ground => ground.passage is :open | :slippery | :low) {
+    plan = "{"{ground.symbol}".repeat(20)}\n".repeat(plans.rows)
+    for amount in 1..=100 {
+      // He's caught as he sits, which takes the markers away.
+      mud = Mud { left_front: amount, right_front: amount, left_hind: amount, right_hind: amount }
+      var raid = Raid.new(House.new("Test", mud, 9s, 10, [Room { name: "Room", plan }]))
+      routes.run(edit raid, "wl2 wl2 wl1 turn wl1 wm1")
+      raid.go_or_sit()
+      while raid.ending is none { raid.advance() }
+      for print in prints_by_the_door(raid) { prints.push_unique(print) }
     }
   }
 
-  expect (outward.size, reused.size, homeward.size) == (4, 2, 1)
-  expect not outward.has(homeward[0]) and not reused.has(homeward[0])
-  expect not outward.any(code => reused.has(code))
+  expect PrintKind.all.all(kind => prints.any(print => print.0 == kind))
+  palette = each(ColorSupport.ansi16, :ansi256, :true_color)
+  for (kind, style) in prints {
+    inks = inks_of(style, palette)
+    expect not inks.has(code_of(style.background, palette))
+    for (other_kind, other) in prints {
+      expect kind == other_kind or not inks_of(other, palette).any(ink => inks.has(ink))
+    }
+  }
 }
 
 // From the shortest to the longest.
