@@ -39,6 +39,8 @@
 - Every stride takes four beats: 1.2 seconds on the way out, and 1.6 on the way home.
 - Every landing flashes in its marker's color for one beat of its own stride, whether he then runs
   on, sits or turns. Markers and rings are drawn over a flash, and the end of the raid puts it out.
+- Outward prints of any shade, reused prints and homeward prints differ in color from each other and
+  from the ground, with 16 colors, 256 or all of them. With 16, the outward ones are black or gray.
 - The dog sits down after turning, and in front of a stride that he can't make. He swerves by
   himself around doorposts and furniture along the walls.
 - There are no rings if he won't make that stride, because it's barred or he'll be outside by then.

@@ -96,7 +96,8 @@ snack is worth, and each paw's exact tile and beat in a gait. They don't rule ou
   every other, the screen is read cell by cell. The markers, their capitals and colors, the rings,
   the prints and the status line are compared with what the dog then does.
 - That the dog, the prints, the snacks and the markers differ in color from the ground under them,
-  with 16 colors, 256 or all of them. That's tried along every lane of every house.
+  with 16 colors, 256 or all of them. That's tried along every lane of every house. Outward, reused
+  and homeward prints also differ from each other, which is tried with any mud up to 100.
 - That each landing flashes for one beat, at every pace, and that none is left for the family.
 - That each snack is in sight until it's taken, along the same lanes.
 - That a snack lies just where its name is drawn, by passing each kind at every pace, both ways. The

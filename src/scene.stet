@@ -153,14 +153,16 @@ fn print_glyph(heading: Heading) -> Str {
 }
 
 // Prints get paler as the mud runs out. Those made on the way home could have been avoided.
+// These browns are dull enough to come out black or gray with 16 colors. A richer one would be as
+// red as a mistake, or as yellow as a table.
 fn print_color(print: Print) -> Color {
   if print.heading is :home { return alarm }
   if print.mud > 20 {
-    :rgb(64, 38, 18)
+    :rgb(56, 42, 34)
   } else if print.mud > 8 {
-    :rgb(100, 68, 40)
+    :rgb(90, 76, 68)
   } else {
-    :rgb(140, 108, 76)
+    :rgb(128, 114, 106)
   }
 }
 

@@ -77,7 +77,7 @@ fn Picture.cell(self, spot: Spot) -> Cell { @floor[spot.y][@door + 2 * spot.x] }
 // What a player would call the color.
 fn hue(color: Color) -> Str {
   :rgb(red, green, blue) = color else return "other"
-  if max(red, max(green, blue)) - min(red, min(green, blue)) < 30 { return "gray" }
+  if max(red, max(green, blue)) - min(red, min(green, blue)) < 20 { return "gray" }
   if green > red and green > blue { return "green" }
   if blue > red and blue > green { return "blue" }
   if green < red / 4 { "red" } else { "brown" }
