@@ -142,6 +142,22 @@ fn after_a_short_raid() -> Player {
   player
 }
 
+type Stage = menu | raid | pause | count | verdict
+
+fn at_stage(stage: Stage) -> Player {
+  if stage is :menu { return Player {} }
+
+  var player = if stage is :count | :verdict { after_a_short_raid() } else { at_the_door() }
+  if stage is :raid | :pause {
+    player.press(" ")
+    player.wait(1s)
+  }
+
+  if stage is :pause { player.press("p") }
+  if stage is :verdict { player.press("\r") }
+  player
+}
+
 test "the family counts the prints, and then gives its verdict" {
   var player = after_a_short_raid()
   expect player.screen().contains("0 prints so far")
@@ -283,6 +299,29 @@ test "a pause stops the clock and hides the floor" {
   player.press("p")
   player.wait(1s)
   expect player.app.raid.time_left == before - 1s
+}
+
+test "with Caps Lock on, he turns, the game pauses and carries on, and a second Q quits" {
+  var player = at_the_door()
+  player.press(" ")
+  player.wait(1s)
+  player.press("T")
+  expect player.app.raid.heading == :home
+  player.press("P")
+  expect player.screen().contains("Paused")
+  player.press("P")
+  expect player.screen().contains("Mudroom")
+  player.press("Q")
+  expect player.screen().contains("Paused") and not player.session.has_quit()
+  player.press("Q")
+  expect player.session.has_quit()
+}
+
+test "from the pause or the verdict, R tries again and M goes to the menu" {
+  (key, shown) = each(("R", "Prints 0   Family home in 3:00"), ("M", "Choose a house"))
+  var player = at_stage(each(Stage.pause, :verdict))
+  player.press(key)
+  expect player.screen().contains(shown)
 }
 
 test "Esc pauses, and carries on" {
