@@ -324,6 +324,21 @@ test "from the pause or the verdict, R tries again and M goes to the menu" {
   expect player.screen().contains(shown)
 }
 
+test "a capital does what its small letter does, on every screen and in a window that's too small" {
+  (stage, size) = (each(Stage.all), each((80, 24), (40, 10)))
+  letter = each("abcdefghijklmnopqrstuvwxyz".char_list())
+  outcomes = ["{letter}", "{letter}".upper_ascii()].map(key => {
+    var player = at_stage(stage)
+    player.session.resize(size)
+    _ = player.screen()
+    player.press(key)
+    player.wait(100ms)
+    (player.screen(), player.session.has_quit())
+  })
+
+  expect outcomes[0] == outcomes[1]
+}
+
 test "Esc pauses, and carries on" {
   var player = at_the_door()
   player.session.send_event(:key(:escape, :plain))
