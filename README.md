@@ -20,6 +20,8 @@ It needs a UTF-8 terminal of at least 80 by 24. It looks best in full color, and
 | t | Turn for home, once |
 | p | Pause. From there, r tries again, m is the menu and q quits |
 
+A capital does what its small letter does, so Caps Lock doesn't matter.
+
 A change takes effect at the next stride. Four markers show where each paw will land, in capitals
 if that makes a new print, and rings show the stride after it. A filled ring is in a print.
 
@@ -106,5 +108,6 @@ snack is worth, and each paw's exact tile and beat in a gait. They don't rule ou
 - That a whole trail can be retraced, on generated raids of up to 35 strides in every house. A long
   trail of short steps can take more time than the clock allows.
 - That each par can be beaten in time, by playing a recorded route.
+- That each capital does what its small letter does, on every screen.
 - The keys, the pause, the dashboard, the family's report and the best scores, by examples. One
   short raid goes through the built program.

@@ -22,7 +22,7 @@ pub fn show(edit app: App) {
     // No time passes while the player can't see.
     if columns < min_columns or rows < min_rows {
       ui.text("Make the window at least {min_columns} by {min_rows} to play, or press q to quit.")
-      if ui.is_pressed(:char('q')) { ui.quit() }
+      if is_letter_pressed('q') { ui.quit() }
     } else {
       ui.spacer()
       show_screen(edit app)
@@ -51,7 +51,7 @@ fn show_screen(edit app: App) {
     }
     :paused => {
       pages.pause()
-      if ui.is_pressed(:char('p')) or ui.is_pressed(:escape) { app.screen = :playing }
+      if is_letter_pressed('p') or ui.is_pressed(:escape) { app.screen = :playing }
       leaving_keys(edit app, ("p", "carry on"))
     }
     :counting(result) => {
@@ -87,23 +87,28 @@ fn inspected_floor(app: App) {
   floor(app.raid, 2 * app.inspected, 15 + 80 * app.inspected / app.raid.house.length())
 }
 
+// A capital does what its small letter does, since Caps Lock may be on.
+fn is_letter_pressed(letter: Char) -> Bool {
+  ui.is_pressed(:char(letter)) or ui.is_pressed(:char(letter.upper_ascii()))
+}
+
 fn menu_keys(edit app: App) {
   if ui.is_pressed(:up) { app.choose_house(-1) }
   if ui.is_pressed(:down) { app.choose_house(1) }
   if ui.is_pressed(:enter) or ui.is_pressed(:char(' ')) { app.start() }
-  if ui.is_pressed(:char('q')) { ui.quit() }
+  if is_letter_pressed('q') { ui.quit() }
   key_help([("↑ ↓", "choose"), ("Enter", "play"), ("q", "quit")])
 }
 
 fn raid_keys(edit app: App) {
   // q is beside the gait keys, so it takes a second press to give up a raid.
-  if ui.is_pressed(:char('p')) or ui.is_pressed(:char('q')) or ui.is_pressed(:escape) {
+  if is_letter_pressed('p') or is_letter_pressed('q') or ui.is_pressed(:escape) {
     app.screen = :paused
   }
 
   edit raid = app.raid
   if ui.is_pressed(:char(' ')) { raid.go_or_sit() }
-  if ui.is_pressed(:char('t')) { raid.turn() }
+  if is_letter_pressed('t') { raid.turn() }
   if ui.is_pressed(:up) { raid.steer_up() }
   if ui.is_pressed(:down) { raid.steer_down() }
   if ui.is_pressed(:char('1')) { raid.pace.gait = :walk }
@@ -132,9 +137,9 @@ fn raid_keys(edit app: App) {
 
 // `first` is the help for the screen's own key.
 fn leaving_keys(edit app: App, first: (Str, Str)) {
-  if ui.is_pressed(:char('r')) { app.start() }
-  if ui.is_pressed(:char('m')) { app.screen = :menu }
-  if ui.is_pressed(:char('q')) { ui.quit() }
+  if is_letter_pressed('r') { app.start() }
+  if is_letter_pressed('m') { app.screen = :menu }
+  if is_letter_pressed('q') { ui.quit() }
   key_help([first, ("r", "try again"), ("m", "menu"), ("q", "quit")])
 }
 
