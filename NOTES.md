@@ -2,16 +2,7 @@
 
 ## Open questions about the spec
 
-- **How are prints counted "against" snacks?** Here each snack is worth some points, and each
-  separate print takes one point away.
-- **What if the family gets home first?** Here they take the snacks back, and the prints still count.
-- **May the dog turn more than once?** Here he turns once. Otherwise he could pace on the doormat
-  until he was clean, and never need a print.
-- **Must there always be time to retrace a trail?** Here there needn't be. Short walks to the far
-  wall leave 80 seconds for a 90-second way home in the Terrace, and 51 for a 126-second one in the
-  Manor. The alternative is a clock long enough for that, which would leave a quick dog in no hurry.
-- **Does a clean paw "reuse" a print?** Here only a muddy one does. A clean paw in a print has a blue
-  marker, and isn't in the report's "You stepped back into…". The score is the same either way.
+None.
 
 ## Rules that must always hold
 
@@ -32,6 +23,13 @@
 
 ## Other rules that a player would notice
 
+- The score is the snacks' worth, less one for each separate print.
+- A caught dog loses his snacks, and his prints still count.
+- He turns once.
+- A trail can be retraced, but there needn't be time to do it.
+- Only a muddy paw reuses a print. A clean paw in one has a blue marker, and isn't in the report's
+  "You stepped back into…".
+- Crosses beyond the far wall may be off the screen, since the status line gives the reason.
 - The clock starts with the dog's first stride. It stops during a pause, which hides the floor, and
   while the window is too small. Getting out on its last tick is in time.
 - He's out once his shoulders are through the back door and no paw has yet to land indoors, even in
@@ -51,7 +49,7 @@
 - "Snacks +25" leaves out what he has, and what the stride under way will take. It isn't shown for a
   stride that takes none, that's refused, or that he won't make because he'll be outside by then.
 - He may turn anywhere, not only in the kitchen. He can't step sideways or on the spot.
-- Any paw can reuse any print. Prints in the garden don't count.
+- Any muddy paw can reuse any print. Prints in the garden don't count.
 - Nothing adds mud during a raid. Each house sets how much each paw starts with.
 - A profit earns one star, and half of par, rounded down, earns two.
 - Best scores last until the program quits. A raid in which he's caught doesn't set one.
