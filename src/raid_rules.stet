@@ -207,7 +207,5 @@ proof fn same_snacks_are_worth_the_same(one: Map<Spot, Snack>, other: Map<Spot, 
   require every spot: Spot { one.get(spot) == other.get(spot) }
   claim worth_of(one) == worth_of(other)
 
-  prove one == other
-
   permutation_of_equal_maps(one, other)
 }
