@@ -9,8 +9,10 @@ pub fn choose(edit raid: Raid, word: Str) {
   stride = Stride.all.first_where(stride => stride.name[0] == word[1]) else panic("no such stride")
   lane = word[2..].to_int() else panic("no such lane")
   raid.pace = Pace { gait, stride }
-  if lane < raid.lane { raid.steer_up() }
-  if lane > raid.lane { raid.steer_down() }
+
+  // An earlier choice may have left him aiming either way, so this counts down from the top.
+  for _ in 0..2 { raid.steer_up() }
+  for _ in max(raid.lane - 1, 0)..lane { raid.steer_down() }
 }
 
 // Runs without stopping but to turn, and returns as the last move begins.
