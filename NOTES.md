@@ -7,7 +7,7 @@ None.
 ## Rules that must always hold
 
 1. Every print was made by one particular muddy paw, at that paw's place in the gait. No print
-   ever moves or goes away.
+   ever moves or goes away, unless I undo its stride in practice.
 2. Stepping on a print or a dark rug adds nothing. The family counts each marked spot once.
 3. Each step takes one mud from the paw that stepped, until it's clean, and none from the others.
    A clean paw leaves no print.
@@ -20,6 +20,10 @@ None.
 8. He takes a snack just when a stride carries him over part of its name, and it counts once,
    however many strides cross it.
 9. A finished stride took exactly the worth that the status line promised for it.
+10. No way home that's in time beats the best shown, and following every sniff scores exactly that.
+11. After stepping back or starting over, the strides that I undid leave no trace, on the floor or
+    in the report.
+12. Practice never changes the real raid's score, or sets a best score.
 
 ## Other rules that a player would notice
 
@@ -31,7 +35,8 @@ None.
   "You stepped back into…".
 - Crosses beyond the far wall may be off the screen, since the status line gives the reason.
 - The clock starts with the dog's first stride. It stops during a pause, which hides the floor, and
-  while the window is too small. Getting out on its last tick is in time.
+  while the window is too small. In practice it runs only during strides. Getting out on its last
+  tick is in time.
 - He's out once his shoulders are through the back door and no paw has yet to land indoors, even in
   the middle of a stride.
 - Every stride takes four beats: 1.2 seconds on the way out, and 1.6 on the way home.
@@ -54,3 +59,23 @@ None.
 - A profit earns one star, and half of par, rounded down, earns two.
 - Best scores last until the program quits. A raid in which he's caught doesn't set one.
 - During a raid, q and Esc pause, as p does, so that a slip of the finger doesn't quit.
+- The turn is the first moment when he has turned and his last outward stride is over. A raid has
+  none if he's caught by then, or turns without taking a stride. Its report then has no best, and
+  there's no practice.
+- The best way home gets him out in time with the highest score, if he never sits. Among equal
+  scores, it has the fewest strides. After that, its next stride is a walk before a trot before a
+  bound, then the shortest, then the same lane before up before down. Lanes are those that he really
+  takes, after any swerve.
+- The best way sets off at the very moment of the turn. In a real raid, getting up after sitting
+  takes a tick of the clock, and in practice it takes none.
+- Practice begins with him sitting at the turn, aiming straight ahead, with the gait and stride that
+  were chosen when I pressed t. Nothing is flashing then, or after a step back.
+- "Best from here" is the final score, and counts the stride under way as made.
+- A sniff chooses nothing for me, and goes when the next stride begins or I step back. There's
+  nothing to sniff if no way is in time, or no stride is left to make.
+- Stepping back sits him down, aiming straight ahead, and leaves my choice of gait and stride alone.
+  At the turn it does nothing.
+- s and b work only while I'm playing a practice. h works in a practice's pause, and in any count or
+  report once the real raid had a turn. Nothing gives the best way away before the real raid is over.
+- Every screen names the keys for practice that work there, and fits 80 by 24 with the whole floor.
+- Working out the best never holds up a key or the picture for more than a quarter of a second.
