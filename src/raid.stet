@@ -26,9 +26,9 @@ pub fn Flight.beats_done(self) -> Int { @ticks / ticks_per_beat(@move.heading) }
 // How many tiles of the move he has covered.
 fn Flight.reach(self) -> Int { @move.pace.tiles() * @ticks / @total_ticks() }
 
-// The paws that landed on one beat. It lasts until the clock reads `until`, which can be after its
-// move is over.
-pub data Beat { landings: List<Landing>, heading: Heading, until: Duration }
+// The paws that landed on one beat. It can outlast its move, and counts its own ticks, since the
+// clock needn't be running then.
+pub data Beat { landings: List<Landing>, heading: Heading, ticks_left: Int }
 
 pub type Ending = got_home | caught
 
@@ -86,7 +86,7 @@ pub fn Raid.loot_worth(self) -> Int { worth_of(@loot) }
 // The beat that's going on now, if there is one. The end of the raid cuts it short.
 pub fn Raid.current_beat(self) -> Beat? {
   beat = try @last_beat
-  if @ending is none and @time_left > beat.until { beat } else { none }
+  if @ending is none and beat.ticks_left > 0 { beat } else { none }
 }
 
 // He can shift by one lane in each stride.
@@ -247,6 +247,7 @@ pub fn Raid.advance(edit self) {
   if @ending is not none { return }
 
   if @has_begun { @time_left -= tick }
+  if edit @last_beat is some(beat) and beat.ticks_left > 0 { beat.ticks_left -= 1 }
   @fly()
 
   if @flight is none and @is_at_the_end() {
@@ -280,8 +281,7 @@ fn Raid.fly(edit self) {
       if landing.mark is :reused { @reused.add(landing.spot) }
     }
 
-    until = @time_left - tick * ticks_per_beat(move.heading)
-    @last_beat = Beat { landings, heading: move.heading, until }
+    @last_beat = Beat { landings, heading: move.heading, ticks_left: ticks_per_beat(move.heading) }
   }
 
   snap_up(edit @loot, @house, move, flight.reach())
