@@ -26,6 +26,24 @@ pub fn Flight.beats_done(self) -> Int { @ticks / ticks_per_beat(@move.heading) }
 // How many tiles of the move he has covered.
 fn Flight.reach(self) -> Int { @move.pace.tiles() * @ticks / @total_ticks() }
 
+// Whether he's through the back door already, with no paw still to land in the house.
+fn Flight.is_outside(self) -> Bool {
+  @move.heading is :home
+    and @reach() >= @move.from
+    and Paw.all.all(
+      paw => @move.pace.gait.beat_of(paw) <= @beats_done() or @move.spot_of(paw).x < 0
+    )
+}
+
+// How long a stride home takes.
+pub const homeward_stride = tick * ticks_per_beat(:home) * beats_per_stride
+
+// Whether a stride home gets him out, if it begins with this much time on the clock.
+pub fn gets_out(move: Move, time_left: Duration) -> Bool {
+  ticks = min(time_left, homeward_stride).micros().ceil_div(tick.micros())
+  ticks > 0 and Flight { move, ticks }.is_outside()
+}
+
 // The paws that landed on one beat. It can outlast its move, and counts its own ticks, since the
 // clock needn't be running then.
 pub data Beat { landings: List<Landing>, heading: Heading, ticks_left: Int }
@@ -116,17 +134,11 @@ pub fn Raid.next_move(self) -> Move {
 // Whether he's outside again, or will be once the flight is over.
 pub fn Raid.is_at_the_end(self) -> Bool { @heading is :home and @edge <= 0 }
 
-// Whether he's through the back door already, with no paw still to land in the house.
 pub fn Raid.is_outside(self) -> Bool {
   claim result == @has_left_the_house()
 
   flight = @flight else return @is_at_the_end()
-  move = flight.move
-  move.heading is :home
-    and flight.reach() >= move.from
-    and Paw.all.all(
-      paw => move.pace.gait.beat_of(paw) <= flight.beats_done() or move.spot_of(paw).x < 0
-    )
+  flight.is_outside()
 }
 
 // The trail as it will be once the flight is over.
@@ -306,7 +318,7 @@ fn snap_up(edit loot: Map<Spot, Snack>, house: House, move: Move, reach: Int) {
 }
 
 // Whether any of a snack's tiles is among the first `reach` of the move, in the middle of its lane.
-fn reaches(move: Move, reach: Int, spot: Spot, snack: Snack) -> Bool {
+pub fn reaches(move: Move, reach: Int, spot: Spot, snack: Snack) -> Bool {
   proved require reach <= move.pace.tiles()
   claim result == comes_to(move, reach, spot, snack)
 
