@@ -1,4 +1,5 @@
 // The state of the interface. This module knows nothing about how it's drawn.
+import ./guide { Guide }
 import ./houses
 import ./raid { Raid }
 import ./verdict { Verdict }
@@ -22,6 +23,10 @@ pub data App {
   screen: Screen = :menu,
   house_number: Size = 0,
   raid: Raid,
+  // The raid at its turn, if it has one. That's known as soon as the player turns him.
+  turn: Frozen<Raid>? = none,
+  // The best ways home from the turn, which aren't worked out until the raid is over.
+  guide: Frozen<Guide>? = none,
   lead: Int = lead_out,
   // The column of tiles that the family is looking at.
   inspected: Int = 0,
@@ -39,6 +44,14 @@ pub fn App.choose_house(edit self, offset: Int) {
 pub fn App.start(edit self) {
   (@screen, @lead, @inspected) = (:playing, lead_out, 0)
   @raid = Raid.new(houses.all[@house_number])
+  (@turn, @guide) = (none, none)
+}
+
+pub fn App.turn_for_home(edit self) {
+  if @raid.heading is :home { return }
+  @raid.turn()
+  turn = @raid.at_rest()
+  if turn.has_begun and turn.ending is none { @turn = Frozen.of(turn) }
 }
 
 // Lets one tick pass.
@@ -59,6 +72,7 @@ pub fn App.advance(edit self) {
 
 fn App.finish(edit self, result: Verdict) {
   @screen = :counting(result)
+  if @turn is some(turn) { @guide = Frozen.of(Guide.new(turn)) }
   if result.rank is :caught { return }
   if @best.get(@house_number) is some(best) and best.score >= result.score { return }
   @best[@house_number] = result

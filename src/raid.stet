@@ -141,6 +141,14 @@ pub fn Raid.is_outside(self) -> Bool {
   flight.is_outside()
 }
 
+// The raid as it will be if he sits down once the flight is over, with no flash left on the floor.
+pub fn Raid.at_rest(self) -> Raid {
+  var raid = Raid { ..self, is_running: false, aim: @lane }
+  while raid.flight is not none and raid.ending is none { raid.advance() }
+  raid.last_beat = none
+  raid
+}
+
 // The trail as it will be once the flight is over.
 pub fn Raid.trail_to_come(self) -> Trail {
   claim every paw: Paw { result.mud.on(paw) == @mud_to_come(paw) }

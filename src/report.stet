@@ -1,8 +1,10 @@
 // The family's count, below the floor.
 import extra/term_ui as ui
 import extra/tui { Style }
+import ./app { App }
 import ./dashboard { accent, bad, good, muted }
 import ./gait { Paw }
+import ./guide { Guide }
 import ./house { Snack }
 import ./raid { Raid }
 import ./verdict { Verdict }
@@ -22,19 +24,26 @@ pub fn count_so_far(raid: Raid, inspected: Int) {
   })
 }
 
-pub fn show(raid: Raid, result: Verdict) {
+pub fn show(app: App, result: Verdict) {
+  raid = app.raid
   panel("{result.rank.title} {stars(result.rank.stars)}", () => {
     ui.label(result.rank.remark)
     line("Snacks", if result.rank is :caught { 0 } else { result.snacks }, snack_list(raid))
     line("Prints", -result.prints, print_list(raid))
-    line(
-      "Score ",
-      result.score,
-      "par is {raid.house.par}",
-      if result.score > 0 { good } else { bad },
-    )
+    ui.row(() => {
+      style = if result.score > 0 { good } else { bad }
+      line("Score ", result.score, "par is {raid.house.par}", style)
+      ui.spacer()
+      if app.guide is some(guide) { ui.label(best_from_the_turn(guide), style: accent) }
+    })
+
     ui.label("You stepped back into {raid.reused.size} of your own prints.", style: muted)
   })
+}
+
+fn best_from_the_turn(guide: Guide) -> Text {
+  best = guide.best_from(guide.turn) else return "No way out in time from your turn"
+  "Best from your turn: {best.score}"
 }
 
 fn panel(title: Str, children: fn()) {

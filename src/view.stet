@@ -62,7 +62,7 @@ fn show_screen(edit app: App) {
     }
     :judged(result) => {
       inspected_floor(app)
-      dashboard.centered(min_columns, () => report.show(app.raid, result))
+      dashboard.centered(min_columns, () => report.show(app, result))
       if ui.is_pressed(:left) { app.look_along(-tiles_per_look) }
       if ui.is_pressed(:right) { app.look_along(tiles_per_look) }
       leaving_keys(edit app, ("← →", "look along the trail"))
@@ -106,9 +106,10 @@ fn raid_keys(edit app: App) {
     app.screen = :paused
   }
 
+  if is_letter_pressed('t') { app.turn_for_home() }
+
   edit raid = app.raid
   if ui.is_pressed(:char(' ')) { raid.go_or_sit() }
-  if is_letter_pressed('t') { raid.turn() }
   if ui.is_pressed(:up) { raid.steer_up() }
   if ui.is_pressed(:down) { raid.steer_down() }
   if ui.is_pressed(:char('1')) { raid.pace.gait = :walk }

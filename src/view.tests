@@ -573,3 +573,121 @@ test "after a refused stride in another lane, the promise is for the lane that h
   player.choose("wm1")
   expect player.app.raid.next_move().lane == 1 and player.promise() == 10
 }
+
+// Makes the choices for one stride with the keys.
+fn Player.key_in(edit self, word: Str) {
+  raid = @app.raid
+  (shorter, longer) = if raid.heading is :out { (left, right) } else { (right, left) }
+  gait = "wtb".find(word[0]) else panic("no such gait")
+  stride = "sml".find(word[1]) else panic("no such stride")
+  lane = word[2..].to_int() else panic("no such lane")
+  steps_down = lane - max(raid.lane - 1, 0)
+  @press(
+    "{gait + 1}{shorter.repeat(2)}{longer.repeat(stride)}{up.repeat(2)}{down.repeat(steps_down)}"
+  )
+}
+
+// Plays a route with the keys, without sitting, and returns as its last stride begins.
+fn Player.run(edit self, route: Str) {
+  for word in route.words() {
+    @key_in(word)
+    if not @app.raid.is_running { @press(" ") }
+    from = @app.raid.edge
+    while @app.raid.edge == from and @app.raid.is_running and @app.screen is :playing {
+      @app.advance()
+    }
+  }
+}
+
+// Like `wait`, but quick, since it draws nothing on the way.
+fn Player.skip(edit self, time: Duration) {
+  for _ in 0..time.ms() / raids.tick.ms() { @app.advance() }
+}
+
+// Sits down, and stays until the clock reads `time_left`.
+fn Player.sit_until(edit self, time_left: Duration) {
+  if @app.raid.is_running { @press(" ") }
+  @skip(@app.raid.time_left - time_left)
+}
+
+// Touches no key until the family has finished its count.
+fn Player.report(edit self) -> Text {
+  @skip(4m)
+  expect @app.screen is :judged(_)
+  @screen()
+}
+
+// He dashes into the Cottage's kitchen, sits for 20 seconds, and retraces his strides.
+fn after_the_dash() -> Player {
+  var player = at_the_door()
+  player.run(routes.cottage_dash)
+  player.press("t")
+  player.skip(21200ms)
+  player.run(routes.cottage_dash.words().list().reversed().join(" "))
+  _ = player.report()
+  player
+}
+
+// He sits at the end of a route in the Cottage, turns with this much time left, and is caught.
+fn after_a_late_turn(route: Str, time_left: Duration) -> Player {
+  var player = at_the_door()
+  player.run(route)
+  player.sit_until(time_left)
+  player.press("t")
+  _ = player.report()
+  player
+}
+
+test "the report gives the best from the turn, however long he sat after it" {
+  var player = after_the_dash()
+  expect player.screen().lines()[player.row_of("Score")]
+    == "│ Score    49  par is 55                               Best from your turn: 83 │"
+}
+
+test "the best goes by the clock at the turn, even if he's caught later" {
+  (route, time_left, score, best) = each(
+    (routes.cottage_dash, 25s, -36, "Best from your turn: 67 "),
+    ("tm2 tm2 tm2", 3600ms, -6, "Best from your turn: -6 "),
+    ("tm2 tm2 tm2", 3550ms, -6, "Best from your turn: -7 "),
+    ("tm2 tm2 tm2", 3200ms, -6, "Best from your turn: -8 "),
+    ("tm2 tm2 tm2", 3150ms, -6, "No way out in time from your turn"),
+  )
+  var player = after_a_late_turn(route, time_left)
+  expect player.screen().contains("Score  {"{score}".pad_start(4)} ")
+    and player.screen().contains(best)
+}
+
+test "a turn in mid-stride counts from that stride's end, whether he then sits or runs on" {
+  (time_left, best) = each((3600ms, -6), (3550ms, -7))
+  var player = at_the_door()
+  player.run("tm2 tm2")
+  player.sit_until(time_left + 1250ms)
+  player.run("tm2")
+  player.skip(each(0ms, 1150ms))
+  player.press(each("t", "t "))
+  player.skip(2s)
+  player.press("t")
+  expect player.report().contains("Best from your turn: {best} ")
+}
+
+type NoTurn = never_turns | turns_at_the_door | is_caught_in_his_last_stride | is_caught_as_it_ends
+
+fn without_a_turn(how: NoTurn) -> Player {
+  // The raid before this one had a turn, which has to be forgotten.
+  var player = after_a_short_raid()
+  player.press("r")
+  if how is not :turns_at_the_door { player.run("tm2") }
+  if how is :is_caught_in_his_last_stride | :is_caught_as_it_ends {
+    player.sit_until(if how is :is_caught_as_it_ends { 1250ms } else { 1s })
+    player.run("tm2")
+  }
+
+  player.press(if how is :never_turns { " " } else { "t" })
+  _ = player.report()
+  player
+}
+
+test "the report of a raid without a turn says nothing about the best" {
+  var player = without_a_turn(each(NoTurn.all))
+  expect not player.screen().contains("your turn")
+}
