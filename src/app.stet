@@ -1,6 +1,7 @@
 // The state of the interface. This module knows nothing about how it's drawn.
 import ./guide { Guide }
 import ./houses
+import ./practice { Practice }
 import ./raid { Raid }
 import ./verdict { Verdict }
 
@@ -22,11 +23,13 @@ pub type Screen =
 pub data App {
   screen: Screen = :menu,
   house_number: Size = 0,
+  // The real raid, which stays as it ended while he practices.
   raid: Raid,
   // The raid at its turn, if it has one. That's known as soon as the player turns him.
   turn: Frozen<Raid>? = none,
   // The best ways home from the turn, which aren't worked out until the raid is over.
   guide: Frozen<Guide>? = none,
+  practice: Practice? = none,
   lead: Int = lead_out,
   // The column of tiles that the family is looking at.
   inspected: Int = 0,
@@ -44,7 +47,19 @@ pub fn App.choose_house(edit self, offset: Int) {
 pub fn App.start(edit self) {
   (@screen, @lead, @inspected) = (:playing, lead_out, 0)
   @raid = Raid.new(houses.all[@house_number])
-  (@turn, @guide) = (none, none)
+  (@turn, @guide, @practice) = (none, none, none)
+}
+
+// Starts a practice, or starts it over, if the real raid is over and had a turn.
+pub fn App.start_practice(edit self) {
+  guide = @guide else return
+  (@screen, @lead, @inspected) = (:playing, lead_home, 0)
+  @practice = Practice.new(guide)
+}
+
+// The raid that's on the screen, and that the keys steer.
+pub fn App.current_raid(self) -> edit Raid {
+  if edit @practice is some(practice) { practice.raid } else { @raid }
 }
 
 pub fn App.turn_for_home(edit self) {
@@ -57,14 +72,19 @@ pub fn App.turn_for_home(edit self) {
 // Lets one tick pass.
 pub fn App.advance(edit self) {
   match @screen {
-    :playing => {
+    :playing => if edit @practice is some(practice) {
+      practice.advance()
+      if verdict.of(practice.raid) is some(result) { @screen = :counting(result) }
+    } else {
       @raid.advance()
       if @raid.heading is :home { @lead = min(@lead + pan_per_tick, lead_home) }
       if verdict.of(@raid) is some(result) { @finish(result) }
     }
     :counting(result) => {
       @inspected += inspected_per_tick
-      if @raid.trail.prints.all((spot, _) => spot.x <= @inspected) { @screen = :judged(result) }
+      if @current_raid().trail.prints.all((spot, _) => spot.x <= @inspected) {
+        @screen = :judged(result)
+      }
     }
     :menu | :paused | :judged(_) => {}
   }

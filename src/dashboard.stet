@@ -32,6 +32,7 @@ pub fn clock(time: Duration) -> Text {
 pub fn header(raid: Raid) {
   ui.row(gap: 3, padding: (1, 0), () => {
     ui.label(raid.house.name, style: accent)
+    if raid.is_practice { ui.label("Practice", style: good) }
     ui.spacer()
     ui.label("Snacks {raid.loot_worth()}")
     ui.label("Prints {raid.trail.count()}")

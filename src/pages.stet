@@ -14,7 +14,7 @@ pub fn menu(app: App) {
     ui.label("●:    ●:     HOME IN MY OWN PAWPRINTS     ●:    ●:", style: accent, align: :center)
     ui.label("   ●:    ●:                                  ●:    ●:", style: muted, align: :center)
     ui.label("")
-    how_to_play()
+    how_to_play(is_practice: false)
     ui.panel("Choose a house", padding: (1, 0), border_style: accent, () => {
       for number, house in houses.all {
         is_chosen = number == app.house_number
@@ -35,15 +35,15 @@ pub fn menu(app: App) {
 }
 
 // The floor is hidden, since the clock has stopped.
-pub fn pause() {
+pub fn pause(is_practice: Bool) {
   centered(width, () => {
-    ui.label("Paused", style: accent, align: :center)
+    ui.label(if is_practice { "Practice: Paused" } else { "Paused" }, style: accent, align: :center)
     ui.label("")
-    how_to_play()
+    how_to_play(is_practice)
   })
 }
 
-fn how_to_play() {
+fn how_to_play(is_practice: Bool) {
   ui.text(
     "Dash to the kitchen, run over the snacks, and get out again before the family is home. Each separate print costs a point. Dark rugs and your own prints are free, so read your trail on the way back, and match its gait, stride and lane. Every step wears one mud off the paw that takes it."
   )
@@ -51,8 +51,13 @@ fn how_to_play() {
   key_line("1 2 3", "Walk under tables, trot, or bound over cats and toys.")
   key_line("← →", "Change the stride. The arrow that points ahead lengthens it.")
   key_line("↑ ↓", "Shift one lane.")
-  key_line("Space", "Go, or sit and think while the clock runs.")
-  key_line("t", "Turn for home. You only turn once.")
+  if is_practice {
+    key_line("Space", "Go, or sit and think. The clock only runs during strides.")
+  } else {
+    key_line("Space", "Go, or sit and think while the clock runs.")
+    key_line("t", "Turn for home. You only turn once.")
+  }
+
   ui.label("")
   ui.text("A change takes effect at the next stride. Markers show where it will land:")
   ui.styled_text([

@@ -69,6 +69,8 @@ pub type Raid {
   aim: Lane = middle_lane,
   // The clock waits for his first move.
   pub readonly has_begun: Bool = false,
+  // In practice, the clock also waits between moves.
+  pub readonly is_practice: Bool = false,
   pub readonly ending: Ending? = none,
 }
   // He only has snacks that were in the house, and each of them once.
@@ -79,6 +81,7 @@ pub type Raid {
   claim every method {
     if old @heading is :home { @heading is :home }
   }
+  claim every method { @is_practice == old @is_practice }
   // The player's keys only make choices. Only `advance` acts on them.
   claim every pub method except [advance] {
     identical((@house, @trail, @loot), (old @house, old @trail, old @loot))
@@ -92,10 +95,13 @@ pub fn Raid.new(house: House) -> Raid {
   claim result.edge == 0
     and result.flight is none
     and not result.has_begun
+    and not result.is_practice
     and result.ending is none
 
   Raid { house: Frozen.of(house), trail: Trail.new(house.mud), time_left: house.time }
 }
+
+pub fn Raid.for_practice(self) -> Raid { Raid { ..self, is_practice: true } }
 
 fn worth_of(loot: Map<Spot, Snack>) -> Int { loot.values().sum(snack => snack.worth) }
 
@@ -266,7 +272,7 @@ pub fn Raid.advance(edit self) {
 
   if @ending is not none { return }
 
-  if @has_begun { @time_left -= tick }
+  if @is_clock_running() { @time_left -= tick }
   if edit @last_beat is some(beat) and beat.ticks_left > 0 { beat.ticks_left -= 1 }
   @fly()
 
@@ -277,6 +283,10 @@ pub fn Raid.advance(edit self) {
   } else if @flight is none and @is_running {
     @take_off()
   }
+}
+
+fn Raid.is_clock_running(self) -> Bool {
+  if @is_practice { @flight is not none } else { @has_begun }
 }
 
 // He sits down in front of a move that he can't make.

@@ -175,13 +175,18 @@ spec fn Raid.has_left_the_house(self) -> Bool {
     }
 }
 
-// The clock runs from his first stride. The raid ends when his last stride does, or when the time
-// is up, and he's caught only if he's still in the house then.
+// The clock runs from his first stride, and in practice only during strides. The raid ends when his
+// last stride does, or when the time is up, and he's caught only if he's still in the house then.
 spec fn the_clock_ends_the_raid(before: Raid, after: Raid) -> Bool {
   is_out = after.has_left_the_house()
+  is_thinking = before.is_practice and before.flight is none
   after.has_begun == (before.has_begun or after.has_just_left())
     and after.time_left
-      == (if before.has_begun { before.time_left - 50ms } else { before.time_left })
+      == (if before.has_begun and not is_thinking {
+        before.time_left - 50ms
+      } else {
+        before.time_left
+      })
     and (after.ending == :got_home) == (is_out and (after.flight is none or after.time_left <= 0s))
     and (after.ending == :caught) == (after.time_left <= 0s and not is_out)
 }

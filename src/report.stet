@@ -9,15 +9,12 @@ import ./house { Snack }
 import ./raid { Raid }
 import ./verdict { Verdict }
 
-// As tall as the dashboard that it replaces.
-const height = 7
-
 pub fn stars(count: Int) -> Text { "★".repeat(count) + "☆".repeat(3 - count) }
 
 // The family has looked as far as the column `inspected`.
 pub fn count_so_far(raid: Raid, inspected: Int) {
   counted = raid.trail.prints.count((spot, _) => spot.x <= inspected)
-  panel("The family is home", () => {
+  panel(raid, "The family is home", () => {
     ui.label("")
     ui.label("\"Who did THIS?\"", align: :center)
     ui.label("{counted.with_noun("print", "prints")} so far", style: accent, align: :center)
@@ -25,8 +22,9 @@ pub fn count_so_far(raid: Raid, inspected: Int) {
 }
 
 pub fn show(app: App, result: Verdict) {
-  raid = app.raid
-  panel("{result.rank.title} {stars(result.rank.stars)}", () => {
+  raid = app.current_raid()
+  mark = if raid.is_practice { "Practice: " } else { "" }
+  panel(raid, "{mark}{result.rank.title} {stars(result.rank.stars)}", () => {
     ui.label(result.rank.remark)
     line("Snacks", if result.rank is :caught { 0 } else { result.snacks }, snack_list(raid))
     line("Prints", -result.prints, print_list(raid))
@@ -38,6 +36,9 @@ pub fn show(app: App, result: Verdict) {
     })
 
     ui.label("You stepped back into {raid.reused.size} of your own prints.", style: muted)
+    if raid.is_practice and verdict.of(app.raid) is some(real) {
+      ui.label("Your real raid scored {real.score}.")
+    }
   })
 }
 
@@ -46,7 +47,9 @@ fn best_from_the_turn(guide: Guide) -> Text {
   "Best from your turn: {best.score}"
 }
 
-fn panel(title: Str, children: fn()) {
+// As tall as the dashboard that it replaces.
+fn panel(raid: Raid, title: Str, children: fn()) {
+  height = if raid.is_practice { 8 } else { 7 }
   ui.panel(title, height: :fixed(height), padding: (1, 0), border_style: accent, children)
 }
 

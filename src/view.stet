@@ -40,23 +40,24 @@ fn show_screen(edit app: App) {
       menu_keys(edit app)
     }
     :playing => {
-      floor(app.raid, scene.dog_column(app.raid), app.lead)
+      raid = app.current_raid()
+      floor(raid, scene.dog_column(raid), app.lead)
       dashboard.centered(min_columns, () => {
-        dashboard.status(app.raid)
-        dashboard.gaits(app.raid)
-        dashboard.mud(app.raid)
+        dashboard.status(raid)
+        dashboard.gaits(raid)
+        dashboard.mud(raid)
       })
 
       raid_keys(edit app)
     }
     :paused => {
-      pages.pause()
+      pages.pause(app.practice is not none)
       if is_letter_pressed('p') or ui.is_pressed(:escape) { app.screen = :playing }
       leaving_keys(edit app, ("p", "carry on"))
     }
     :counting(result) => {
       inspected_floor(app)
-      dashboard.centered(min_columns, () => report.count_so_far(app.raid, app.inspected))
+      dashboard.centered(min_columns, () => report.count_so_far(app.current_raid(), app.inspected))
       if ui.is_pressed(:enter) { app.screen = :judged(result) }
       leaving_keys(edit app, ("Enter", "skip"))
     }
@@ -84,7 +85,7 @@ fn floor(raid: Raid, column: Int, percent: Int) {
 
 // The family crosses the screen as it crosses the house, so the view moves the whole way.
 fn inspected_floor(app: App) {
-  floor(app.raid, 2 * app.inspected, 15 + 80 * app.inspected / app.raid.house.length())
+  floor(app.current_raid(), 2 * app.inspected, 15 + 80 * app.inspected / app.raid.house.length())
 }
 
 // A capital does what its small letter does, since Caps Lock may be on.
@@ -108,7 +109,7 @@ fn raid_keys(edit app: App) {
 
   if is_letter_pressed('t') { app.turn_for_home() }
 
-  edit raid = app.raid
+  edit raid = app.current_raid()
   if ui.is_pressed(:char(' ')) { raid.go_or_sit() }
   if ui.is_pressed(:up) { raid.steer_up() }
   if ui.is_pressed(:down) { raid.steer_down() }
@@ -126,22 +127,33 @@ fn raid_keys(edit app: App) {
   if ui.is_pressed(ahead) { raid.pace.stride = raid.pace.stride.longer() }
   if ui.is_pressed(behind) { raid.pace.stride = raid.pace.stride.shorter() }
 
-  key_help([
+  var help: List<(Str, Str)> = [
     ("1 2 3", "gait"),
     ("← →", "stride"),
     ("↑ ↓", "lane"),
     ("Space", "go/sit"),
-    ("t", "turn"),
-    ("p", "pause"),
-  ])
+  ]
+  if not raid.is_practice { help.push(("t", "turn")) }
+  help.push(("p", "pause"))
+  key_help(help)
 }
 
 // `first` is the help for the screen's own key.
 fn leaving_keys(edit app: App, first: (Str, Str)) {
+  if is_letter_pressed('h') { app.start_practice() }
   if is_letter_pressed('r') { app.start() }
   if is_letter_pressed('m') { app.screen = :menu }
   if is_letter_pressed('q') { ui.quit() }
-  key_help([first, ("r", "try again"), ("m", "menu"), ("q", "quit")])
+
+  again: List<(Str, Str)> = if app.practice is not none {
+    [("h", "practice again"), ("r", "real raid")]
+  } else if app.guide is not none {
+    [("h", "practice"), ("r", "try again")]
+  } else {
+    [("r", "try again")]
+  }
+
+  key_help([first] + again + [("m", "menu"), ("q", "quit")])
 }
 
 // Unlike `ui.key_help`, this can put several keys under one word.

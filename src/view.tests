@@ -142,10 +142,28 @@ fn after_a_short_raid() -> Player {
   player
 }
 
-type Stage = menu | raid | pause | count | verdict
+type Stage =
+  | menu
+  | raid
+  | pause
+  | count
+  | verdict
+  | practice
+  | practice_pause
+  | practice_count
+  | practice_verdict
 
 fn at_stage(stage: Stage) -> Player {
   if stage is :menu { return Player {} }
+  if stage is :practice | :practice_pause | :practice_count | :practice_verdict {
+    var player = after_a_short_raid()
+    player.press("h ")
+    player.skip(if stage is :practice | :practice_pause { 2s } else { 3250ms })
+    _ = player.screen()
+    if stage is :practice_pause { player.press("p") }
+    if stage is :practice_verdict { player.press("\r") }
+    return player
+  }
 
   var player = if stage is :count | :verdict { after_a_short_raid() } else { at_the_door() }
   if stage is :raid | :pause {
@@ -326,17 +344,18 @@ test "from the pause or the verdict, R tries again and M goes to the menu" {
 
 test "a capital does what its small letter does, on every screen and in a window that's too small" {
   (stage, size) = (each(Stage.all), each((80, 24), (40, 10)))
-  letter = each("abcdefghijklmnopqrstuvwxyz".char_list())
-  outcomes = ["{letter}", "{letter}".upper_ascii()].map(key => {
-    var player = at_stage(stage)
-    player.session.resize(size)
-    _ = player.screen()
-    player.press(key)
-    player.wait(100ms)
-    (player.screen(), player.session.has_quit())
-  })
+  app = at_stage(stage).app
+  for letter in "abcdefghijklmnopqrstuvwxyz".chars {
+    outcomes = ["{letter}", "{letter}".upper_ascii()].map(key => {
+      var player = Player { app, session: ui.Session.new(size) }
+      _ = player.screen()
+      player.press(key)
+      player.wait(100ms)
+      (key.lower_ascii(), player.screen(), player.session.has_quit())
+    })
 
-  expect outcomes[0] == outcomes[1]
+    expect outcomes[0] == outcomes[1]
+  }
 }
 
 test "Esc pauses, and carries on" {
@@ -576,7 +595,7 @@ test "after a refused stride in another lane, the promise is for the lane that h
 
 // Makes the choices for one stride with the keys.
 fn Player.key_in(edit self, word: Str) {
-  raid = @app.raid
+  raid = @app.current_raid()
   (shorter, longer) = if raid.heading is :out { (left, right) } else { (right, left) }
   gait = "wtb".find(word[0]) else panic("no such gait")
   stride = "sml".find(word[1]) else panic("no such stride")
@@ -591,9 +610,11 @@ fn Player.key_in(edit self, word: Str) {
 fn Player.run(edit self, route: Str) {
   for word in route.words() {
     @key_in(word)
-    if not @app.raid.is_running { @press(" ") }
-    from = @app.raid.edge
-    while @app.raid.edge == from and @app.raid.is_running and @app.screen is :playing {
+    if not @app.current_raid().is_running { @press(" ") }
+    from = @app.current_raid().edge
+    while @app.screen is :playing {
+      raid = @app.current_raid()
+      if raid.edge != from or not raid.is_running { break }
       @app.advance()
     }
   }
@@ -687,7 +708,140 @@ fn without_a_turn(how: NoTurn) -> Player {
   player
 }
 
-test "the report of a raid without a turn says nothing about the best" {
+test "the report of a raid without a turn says nothing about the best, and h does nothing" {
   var player = without_a_turn(each(NoTurn.all))
-  expect not player.screen().contains("your turn")
+  screen = player.screen()
+  expect not screen.contains("your turn") and not screen.contains("practice")
+  player.press("h")
+  expect player.screen() == screen
+}
+
+// The whole screen, with its colors.
+fn Player.picture(edit self) -> List<List<Run>> {
+  @session.render((edit provider) => with ui.View = edit provider { show(edit @app) }).runs()
+}
+
+fn Player.shows(edit self, texts: [Str]) -> Bool {
+  screen = @screen()
+  texts.all(text => screen.contains(text))
+}
+
+fn practicing_the_dash() -> Player {
+  var player = after_the_dash()
+  player.press("h")
+  player
+}
+
+const best_after_the_dash = "ws2 wl3 ws4 ts3 tm2 tl3 bm3 wl2 wl1 bl1 bl2 bl3 bl3 tl2 bl1 bl2 bm2"
+
+test "h puts him back at the turn, where he can think for as long as he likes" {
+  var player = practicing_the_dash()
+  expect player.shows(["The Cottage   Practice", "Snacks 85   Prints 36   Family home in 2:40"])
+  expect player.shows(["· 23  RF", "· 20  LH", "· 13  RH", "· 16", "Space to go"])
+  raid = player.app.current_raid()
+  expect raid.lane == 1 and raid.reused.is_empty() and raid.current_beat() is none
+
+  picture = player.picture()
+  player.skip(5m)
+  expect player.picture() == picture
+}
+
+test "the floor of a practice is just as it was at the turn, colors and all" {
+  var real = at_the_door()
+  real.run(routes.cottage_dash)
+  real.press("t")
+  real.skip(2s)
+
+  // The rows from the map to the mud. The practice has one more line, so it starts a row higher.
+  var practice = practicing_the_dash()
+  (top, practice_top) = (real.row_of("Family home"), practice.row_of("Family home"))
+  expect practice.picture()[practice_top + 1..practice_top + 16]
+    == real.picture()[top + 1..top + 16]
+}
+
+test "in practice, each stride takes its 1.6 seconds, and sitting between them takes none" {
+  var player = practicing_the_dash()
+  start = player.app.current_raid().time_left
+  for count, word in ["ws2", "wl3", "ws4"] {
+    player.run(word)
+    player.press(" ")
+    player.skip(1m)
+    expect player.app.current_raid().time_left == start - 1600ms * (count + 1)
+  }
+}
+
+test "in practice, a flash goes out after its beat, though the clock has stopped" {
+  var player = practicing_the_dash()
+  player.run("ws2")
+  player.press(" ")
+  player.skip(1950ms)
+  expect player.app.current_raid().current_beat() is not none
+  player.skip(50ms)
+  expect player.app.current_raid().current_beat() is none
+}
+
+test "a practice ends with the count and a report of its own, and sets no best score" {
+  var player = practicing_the_dash()
+  player.run(best_after_the_dash)
+  player.skip(1600ms)
+  expect player.shows(["Practice", "prints so far"])
+  _ = player.report()
+  expect player.shows([
+    "Practice: The perfect crime ★★★",
+    "Snacks  140 ",
+    "Prints  -57 ",
+    "Score    83 ",
+  ])
+  expect player.shows(["back into 19 of", "Your real raid scored 49.", "Best from your turn: 83"])
+  player.press("m")
+  expect player.shows(["par 55   best 49 "])
+}
+
+test "a practice that gets out sets no best score for a raid that was caught" {
+  var player = after_a_late_turn(routes.cottage_dash, 25s)
+  player.press("h")
+  player.run("ts2 tl3 tl2 tl3 bl3 wl2 wl1 bl1 bl2 bl3 bl3 tl2 bl1 bl2 bm2")
+  _ = player.report()
+  expect player.shows(["Score    67 ", "Your real raid scored -36."])
+  player.press("m")
+  expect not player.screen().contains("best")
+}
+
+test "he can still be caught in practice" {
+  var player = after_a_late_turn("tm2 tm2 tm2", 3150ms)
+  player.press("h ")
+  _ = player.report()
+  expect player.shows(["Practice: Caught in the act", "No way out in time from your turn"])
+}
+
+test "h starts a practice from any count or report, and starts it over from its pause" {
+  var first = at_stage(:verdict)
+  first.press("h")
+  expect first.shows(["Practice", "Prints 3   Family home in 2:58", "Space to go"])
+
+  var player = at_stage(each(Stage.count, :practice_pause, :practice_count, :practice_verdict))
+  expect player.shows([" h practice"])
+  player.press("h")
+  expect player.picture() == first.picture()
+}
+
+test "r leaves a practice for a real raid" {
+  var player = at_stage(each(Stage.practice_pause, :practice_count, :practice_verdict))
+  expect player.shows([" r real raid"])
+  player.press("r")
+  var fresh = at_the_door()
+  expect player.picture() == fresh.picture()
+}
+
+test "h does nothing in the menu, in a real raid or its pause, or while a practice is played" {
+  var player = at_stage(each(Stage.verdict, :practice_pause))
+  keys = each("m", "r t", "r tp", "h ")
+  for key in keys.chars {
+    player.press("{key}")
+    player.skip(500ms)
+  }
+
+  picture = player.picture()
+  player.press("h")
+  expect player.picture() == picture and not player.shows([" h "])
 }
