@@ -2,7 +2,9 @@
 import extra/term_ui as ui
 import extra/tui { Run, Style }
 import ./gait { Gait, Pace, Paw, Stride, beats_per_stride }
-import ./move { Refusal }
+import ./house { Lane }
+import ./move { Move, Refusal }
+import ./practice { Practice }
 import ./raid { Raid }
 import ./scene
 
@@ -115,6 +117,41 @@ fn reason_for(refusal: Refusal) -> Text {
       "You'd hit the {ground.name.replace("_", " ")}. Change stride, or walk closer."
     :would_skid => "A bound would skid on the tiles. Trot or walk."
   }
+}
+
+// The best that a practice can still score, and how, if he has sniffed. The keys for that are here
+// too, since the last line has no room for them.
+pub fn outlook(practice: Practice) {
+  ui.row(gap: 2, padding: (1, 0), () => {
+    if practice.best() is some(best) {
+      ui.label("Best from here: {best.score}", style: accent)
+    } else {
+      ui.label("No way out in time", style: bad)
+    }
+
+    if practice.scent() is some(move) {
+      ui.label("Sniff: {directions(move, practice.raid.lane)}", style: good)
+    }
+
+    ui.spacer()
+    ui.styled_text(key_runs("s", "sniff"), wraps: false)
+  })
+}
+
+fn directions(move: Move, from: Lane) -> Text {
+  lane = if move.lane == from {
+    "same lane"
+  } else if move.lane < from {
+    "one lane up"
+  } else {
+    "one lane down"
+  }
+
+  "{move.pace.stride.name} {move.pace.gait.name}, {lane}"
+}
+
+fn key_runs(key: Str, action: Str) -> List<Run> {
+  [Run { text: "{key} ", style: Style { bold: true } }, Run { text: action, style: muted }]
 }
 
 // A card for each gait, which shows its pattern as it would lie on the floor.

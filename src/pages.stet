@@ -53,6 +53,7 @@ fn how_to_play(is_practice: Bool) {
   key_line("↑ ↓", "Shift one lane.")
   if is_practice {
     key_line("Space", "Go, or sit and think. The clock only runs during strides.")
+    key_line("s", "Sniff out the best next stride, as you play.")
   } else {
     key_line("Space", "Go, or sit and think while the clock runs.")
     key_line("t", "Turn for home. You only turn once.")

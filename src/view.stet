@@ -44,6 +44,7 @@ fn show_screen(edit app: App) {
       floor(raid, scene.dog_column(raid), app.lead)
       dashboard.centered(min_columns, () => {
         dashboard.status(raid)
+        if app.practice is some(practice) { dashboard.outlook(practice) }
         dashboard.gaits(raid)
         dashboard.mud(raid)
       })
@@ -107,7 +108,11 @@ fn raid_keys(edit app: App) {
     app.screen = :paused
   }
 
-  if is_letter_pressed('t') { app.turn_for_home() }
+  if edit app.practice is some(practice) {
+    if is_letter_pressed('s') { practice.sniff() }
+  } else if is_letter_pressed('t') {
+    app.turn_for_home()
+  }
 
   edit raid = app.current_raid()
   if ui.is_pressed(:char(' ')) { raid.go_or_sit() }

@@ -734,9 +734,38 @@ fn practicing_the_dash() -> Player {
 
 const best_after_the_dash = "ws2 wl3 ws4 ts3 tm2 tl3 bm3 wl2 wl1 bl1 bl2 bl3 bl3 tl2 bl1 bl2 bm2"
 
+// The stride that's shown after "Sniff:", as a word of a route.
+fn Player.scent(edit self) -> Text? {
+  (_, rest) = @screen().cut_text("Sniff: ")
+  lane = Int(@app.current_raid().lane)
+  (stride, gait, next_lane) = match (try rest).words().list()[..] {
+    [stride, gait, "same", "lane", ..] => (stride, gait, lane)
+    [stride, gait, "one", "lane", "up", ..] => (stride, gait, lane - 1)
+    [stride, gait, "one", "lane", "down", ..] => (stride, gait, lane + 1)
+    else => panic("that's no stride")
+  }
+
+  "{gait[..1]}{stride[..1]}{next_lane}"
+}
+
+// Makes every stride that he sniffs, and returns the route as the last one begins. The screen has
+// to give the same best all the way.
+fn Player.follow_his_nose(edit self, best: Int) -> Text {
+  var words = List<Text>()
+  loop {
+    @press("s")
+    expect @shows(["Best from here: {best} "])
+    word = @scent() else return words.join(" ")
+    @run(word)
+    expect @scent() is none
+    words.push(word)
+  }
+}
+
 test "h puts him back at the turn, where he can think for as long as he likes" {
   var player = practicing_the_dash()
   expect player.shows(["The Cottage   Practice", "Snacks 85   Prints 36   Family home in 2:40"])
+  expect player.shows(["Best from here: 83 ", "s sniff"])
   expect player.shows(["· 23  RF", "· 20  LH", "· 13  RH", "· 16", "Space to go"])
   raid = player.app.current_raid()
   expect raid.lane == 1 and raid.reused.is_empty() and raid.current_beat() is none
@@ -752,7 +781,7 @@ test "the floor of a practice is just as it was at the turn, colors and all" {
   real.press("t")
   real.skip(2s)
 
-  // The rows from the map to the mud. The practice has one more line, so it starts a row higher.
+  // These are the map, the floor and the status line.
   var practice = practicing_the_dash()
   (top, practice_top) = (real.row_of("Family home"), practice.row_of("Family home"))
   expect practice.picture()[practice_top + 1..practice_top + 16]
@@ -782,7 +811,7 @@ test "in practice, a flash goes out after its beat, though the clock has stopped
 
 test "a practice ends with the count and a report of its own, and sets no best score" {
   var player = practicing_the_dash()
-  player.run(best_after_the_dash)
+  expect player.follow_his_nose(83) == best_after_the_dash
   player.skip(1600ms)
   expect player.shows(["Practice", "prints so far"])
   _ = player.report()
@@ -800,16 +829,19 @@ test "a practice ends with the count and a report of its own, and sets no best s
 test "a practice that gets out sets no best score for a raid that was caught" {
   var player = after_a_late_turn(routes.cottage_dash, 25s)
   player.press("h")
-  player.run("ts2 tl3 tl2 tl3 bl3 wl2 wl1 bl1 bl2 bl3 bl3 tl2 bl1 bl2 bm2")
+  expect player.follow_his_nose(67) == "ts2 tl3 tl2 tl3 bl3 wl2 wl1 bl1 bl2 bl3 bl3 tl2 bl1 bl2 bm2"
   _ = player.report()
   expect player.shows(["Score    67 ", "Your real raid scored -36."])
   player.press("m")
   expect not player.screen().contains("best")
 }
 
-test "he can still be caught in practice" {
+test "with no way out in time, there's nothing to sniff, and running on gets him caught" {
   var player = after_a_late_turn("tm2 tm2 tm2", 3150ms)
-  player.press("h ")
+  player.press("hs")
+  expect player.shows(["No way out in time"]) and not player.shows(["Best"])
+  expect player.scent() is none
+  player.press(" ")
   _ = player.report()
   expect player.shows(["Practice: Caught in the act", "No way out in time from your turn"])
 }
@@ -844,4 +876,61 @@ test "h does nothing in the menu, in a real raid or its pause, or while a practi
   picture = player.picture()
   player.press("h")
   expect player.picture() == picture and not player.shows([" h "])
+}
+
+test "a sniff chooses nothing, and stays until the next stride begins" {
+  var player = practicing_the_dash()
+  chosen = player.app.current_raid().next_move()
+  player.press("s")
+  expect player.shows(["Best from here: 83  Sniff: short walk, one lane down "])
+  expect player.app.current_raid().next_move() == chosen
+    and not player.app.current_raid().is_running
+
+  player.press("3{up}pp")
+  player.skip(1m)
+  expect player.shows(["Sniff: short walk, one lane down "])
+  player.run("ws2")
+  expect player.scent() is none
+
+  // One that's made in mid-stride outlasts that stride, if he sits.
+  player.press("s ")
+  player.skip(1m)
+  expect player.shows(["Sniff: long walk, one lane down "])
+}
+
+test "the best falls as soon as a poor stride begins, and the sniff goes on from there" {
+  var player = practicing_the_dash()
+  player.run("wl1")
+  player.press("s")
+  expect player.app.current_raid().flight?.ticks == 0
+  expect player.shows(["Best from here: 58  Sniff: short trot, one lane up "])
+  _ = player.follow_his_nose(58)
+  expect player.report().contains("Score    58 ")
+}
+
+test "in practice too, the best way gets him out on the clock's last tick" {
+  var player = after_a_late_turn("tm2 tm2 tm2", 3600ms)
+  player.press("h")
+  expect player.follow_his_nose(-6) == "bl3 tl2 bl2"
+  expect player.report().contains("Out with 0:00 to spare") and player.shows(["Score    -6 "])
+}
+
+test "a last stride that will be too late shows no way out as it begins" {
+  var player = after_a_late_turn("tm2 tm2 tm2", 3600ms)
+  player.press("h")
+  player.run("bl3 tl2 bm2")
+  expect player.shows(["No way out in time", "Last stride!"])
+}
+
+test "in the Manor, following every sniff takes 27 strides and scores 120" {
+  var player = Player {}
+  player.press("{up}\r")
+  player.run(routes.manor_dash)
+  player.press("t")
+  expect player.report().contains("Best from your turn: 120 ")
+  player.press("hs")
+  expect player.shows(["Sniff: medium walk, one lane down "])
+  expect player.follow_his_nose(120).words().count() == 27
+  _ = player.report()
+  expect player.shows(["Snacks  210 ", "Prints  -90 ", "Score   120 "])
 }
