@@ -135,6 +135,7 @@ pub fn outlook(practice: Practice) {
 
     ui.spacer()
     ui.styled_text(key_runs("s", "sniff"), wraps: false)
+    ui.styled_text(key_runs("b", "back"), wraps: false)
   })
 }
 

@@ -54,6 +54,7 @@ fn how_to_play(is_practice: Bool) {
   if is_practice {
     key_line("Space", "Go, or sit and think. The clock only runs during strides.")
     key_line("s", "Sniff out the best next stride, as you play.")
+    key_line("b", "Step back a stride, as you play, as far as the turn.")
   } else {
     key_line("Space", "Go, or sit and think while the clock runs.")
     key_line("t", "Turn for home. You only turn once.")

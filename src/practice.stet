@@ -8,6 +8,8 @@ pub type Practice {
   guide: Frozen<Guide>,
   // The raid as it will be once the stride under way is made.
   rest: Frozen<Raid>,
+  // The raid as it was before each stride, from the turn on.
+  earlier: List<Frozen<Raid>> = [],
   has_sniffed: Bool = false,
 }
 
@@ -21,7 +23,19 @@ pub fn Practice.new(guide: Frozen<Guide>) -> Practice {
 pub fn Practice.advance(edit self) {
   edge = @raid.edge
   @raid.advance()
-  if @raid.edge != edge { (@rest, @has_sniffed) = (Frozen.of(@raid.at_rest()), false) }
+  if @raid.edge == edge { return }
+
+  // A stride has begun.
+  @earlier.push(@rest)
+  (@rest, @has_sniffed) = (Frozen.of(@raid.at_rest()), false)
+}
+
+// Undoes the stride under way, or else the last one. The player's gait and stride stay chosen.
+pub fn Practice.step_back(edit self) {
+  @rest = @earlier.pop() else return
+  pace = @raid.pace
+  (@raid, @has_sniffed) = (@rest.value, false)
+  @raid.pace = pace
 }
 
 // This counts the stride under way as made. There's none if no way is in time.

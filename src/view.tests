@@ -390,7 +390,7 @@ test "the game waits while the window is too small" {
 }
 
 test "every screen fits, whatever is pressed" (choices: List<(u8, u8)>) {
-  var player = at_the_door()
+  var player = if each(false, true) { at_stage(:practice) } else { at_the_door() }
   for (key, ticks) in choices.first_items(30) {
     events = player.session.active_events()
     player.session.send_event(events[key % events.size])
@@ -447,7 +447,7 @@ fn near_the_kitchen() -> Player {
 
 fn Player.follow(edit self, route: Str) { routes.finish(edit @app.raid, route) }
 
-fn Player.choose(edit self, stride: Str) { routes.choose(edit @app.raid, stride) }
+fn Player.choose(edit self, stride: Str) { routes.choose(edit @app.current_raid(), stride) }
 
 // The amount after "Snacks +" on the screen, if there is one.
 fn Player.promise(edit self) -> Int? {
@@ -593,23 +593,11 @@ test "after a refused stride in another lane, the promise is for the lane that h
   expect player.app.raid.next_move().lane == 1 and player.promise() == 10
 }
 
-// Makes the choices for one stride with the keys.
-fn Player.key_in(edit self, word: Str) {
-  raid = @app.current_raid()
-  (shorter, longer) = if raid.heading is :out { (left, right) } else { (right, left) }
-  gait = "wtb".find(word[0]) else panic("no such gait")
-  stride = "sml".find(word[1]) else panic("no such stride")
-  lane = word[2..].to_int() else panic("no such lane")
-  steps_down = lane - max(raid.lane - 1, 0)
-  @press(
-    "{gait + 1}{shorter.repeat(2)}{longer.repeat(stride)}{up.repeat(2)}{down.repeat(steps_down)}"
-  )
-}
-
-// Plays a route with the keys, without sitting, and returns as its last stride begins.
+// Plays a route in the raid or the practice, without sitting, and returns as its last stride
+// begins.
 fn Player.run(edit self, route: Str) {
   for word in route.words() {
-    @key_in(word)
+    @choose(word)
     if not @app.current_raid().is_running { @press(" ") }
     from = @app.current_raid().edge
     while @app.screen is :playing {
@@ -765,7 +753,7 @@ fn Player.follow_his_nose(edit self, best: Int) -> Text {
 test "h puts him back at the turn, where he can think for as long as he likes" {
   var player = practicing_the_dash()
   expect player.shows(["The Cottage   Practice", "Snacks 85   Prints 36   Family home in 2:40"])
-  expect player.shows(["Best from here: 83 ", "s sniff"])
+  expect player.shows(["Best from here: 83 ", "s sniff  b back"])
   expect player.shows(["· 23  RF", "· 20  LH", "· 13  RH", "· 16", "Space to go"])
   raid = player.app.current_raid()
   expect raid.lane == 1 and raid.reused.is_empty() and raid.current_beat() is none
@@ -922,15 +910,182 @@ test "a last stride that will be too late shows no way out as it begins" {
   expect player.shows(["No way out in time", "Last stride!"])
 }
 
-test "in the Manor, following every sniff takes 27 strides and scores 120" {
+fn practicing_the_manor() -> Player {
   var player = Player {}
   player.press("{up}\r")
   player.run(routes.manor_dash)
   player.press("t")
   expect player.report().contains("Best from your turn: 120 ")
-  player.press("hs")
+  player.press("h")
+  player
+}
+
+test "in the Manor, following every sniff takes 27 strides and scores 120" {
+  var player = practicing_the_manor()
+  player.press("s")
   expect player.shows(["Sniff: medium walk, one lane down "])
   expect player.follow_his_nose(120).words().count() == 27
   _ = player.report()
   expect player.shows(["Snacks  210 ", "Prints  -90 ", "Score   120 "])
+}
+
+test "b undoes the stride under way, and leaves nothing of it on the floor or in the report" {
+  var player = practicing_the_dash()
+  at_the_turn = player.picture()
+  player.run("wl1")
+  player.skip(800ms)
+  player.press("s{up}")
+  expect player.app.current_raid().reused.size == 2
+  player.press("b")
+  expect player.picture() == at_the_turn
+  player.skip(1m)
+  expect player.picture() == at_the_turn
+
+  var flawless = practicing_the_dash()
+  expect player.follow_his_nose(83) == flawless.follow_his_nose(83)
+  expect player.report() == flawless.report() and player.picture() == flawless.picture()
+}
+
+test "b steps back a stride at a time, puts the snacks back, and stops at the turn" {
+  var player = practicing_the_dash()
+  player.run("ws2 wl3")
+  player.press(" ")
+  player.skip(2s)
+  expect player.shows(["Snacks 110   Prints 43   Family home in 2:37"])
+    and not player.shows(["ham 20"])
+  map = player.row_of("Family home") + 1
+  (snacks_left, biscuits_left) =
+    (player.screen().lines()[map].count("*"), player.screen().count("biscuit 5"))
+
+  player.press("b")
+  expect player.shows(["Snacks 85   Prints 39   Family home in 2:38", "ham 20"])
+  expect player.screen().count("biscuit 5") == biscuits_left + 1
+  expect player.screen().lines()[map].count("*") > snacks_left
+
+  player.press("B")
+  expect player.shows(["Snacks 85   Prints 36   Family home in 2:40"])
+  player.press("s{down}")
+  picture = player.picture()
+  player.press("b")
+  expect player.picture() == picture
+}
+
+test "b aims him straight ahead, and leaves the chosen gait and stride alone" {
+  var player = practicing_the_dash()
+  player.run("ws2 wl3")
+  player.press("2{right}{down}")
+  expect routes.word_for(player.app.current_raid().next_move()) == "tm4"
+  player.press("b")
+  expect routes.word_for(player.app.current_raid().next_move()) == "tm2"
+}
+
+test "s, b and h change nothing on the way home in a real raid, or in its pause" {
+  var player = at_the_door()
+  player.run("tm2 tm2 tm2")
+  player.press("t")
+  player.run("tm2")
+  player.skip(1s)
+  var twin = Player { app: player.app }
+  pause = each("", "p")
+  player.press("{pause}{each("s", "b", "h")}")
+  _ = twin.screen()
+  twin.press(pause)
+  expect player.picture() == twin.picture()
+  expect ["Best", "No way", "niff", " b back", "ractice"].all(text => not player.shows([text]))
+
+  player.press(pause)
+  twin.press(pause)
+  expect player.picture() == twin.picture() and player.report() == twin.report()
+}
+
+test "s and b do nothing in a practice's pause, count or report" {
+  var player = at_stage(each(Stage.practice_pause, :practice_count, :practice_verdict))
+  var twin = Player { app: player.app }
+  _ = twin.screen()
+  player.press("bsp")
+  twin.press("p")
+  expect player.picture() == twin.picture()
+}
+
+// The screen once he has sat down, and then the report, after he has followed every sniff.
+fn Player.sit_and_finish(edit self) -> List<List<Run>> {
+  @skip(2s)
+  @press("s2{left}{left}{up}{up}")
+  sitting = @picture()
+
+  best = @app.practice?.best() else panic("there's plenty of time")
+  _ = @follow_his_nose(best.score)
+  expect @report().contains("Score {"{best.score}".pad_start(5)} ")
+  expect @shows(["Your real raid scored 49."]) and @app.best.get(0)?.score == 49
+  sitting + @picture()
+}
+
+type Try = stride(Gait, Stride, Lane) | sniff | step_back | start_over
+
+// The model is the list of strides that stand. A practice that made only those has to look the
+// same.
+test "whatever he undoes, the practice goes on as if he had never made it" (
+  tries: [(Try, u8); 16],
+) {
+  set_time_limit(120s)
+  var player = practicing_the_dash()
+  var direct = Player { app: player.app }, kept = List<Text>()
+  for (attempt, ticks) in tries {
+    match attempt {
+      :stride(gait, stride, lane) => {
+        from = player.app.current_raid().edge
+        player.run("{gait.name[..1]}{stride.name[..1]}{lane}")
+        raid = player.app.current_raid()
+        if raid.edge != from {
+          kept.push(routes.word_for(raid.flight?.move else panic("he isn't moving")))
+          player.press(" ")
+        }
+      }
+      :sniff => player.press("s")
+      :step_back => {
+        player.press("b")
+        _ = kept.pop()
+      }
+      :start_over => if ticks % 4 == 0 {
+        player.press("ph")
+        kept.clear()
+      }
+    }
+
+    player.skip(raids.tick * Int(ticks % 48))
+  }
+
+  _ = direct.screen()
+  direct.run(kept.join(" "))
+  if not kept.is_empty() { direct.press(" ") }
+  expect player.sit_and_finish() == direct.sit_and_finish()
+}
+
+test "the longest sniff fits in 80 columns, beside its keys" {
+  var player = practicing_the_manor()
+  player.press("s")
+  while not player.shows(["medium bound, one lane down"]) {
+    player.run(player.scent() else panic("he never makes that stride"))
+    player.press("s")
+  }
+
+  expect player.screen().lines()[player.row_of("Sniff")]
+    == " Best from here: 120  Sniff: medium bound, one lane down        s sniff  b back"
+}
+
+test "every screen of a practice fits in 24 rows, with the whole floor and its keys" {
+  (stage, last_line) = each(
+    (Stage.practice, "1 2 3 gait   ← → stride   ↑ ↓ lane   Space go/sit   p pause"),
+    (Stage.practice_count, "Enter skip   h practice again   r real raid   m menu   q quit"),
+    (
+      Stage.practice_verdict,
+      "← → look along the trail   h practice again   r real raid   m menu   q quit",
+    ),
+  )
+  var player = at_stage(stage)
+  lines = player.screen().lines()
+  expect lines[0].contains("Practice")
+    and lines[2].contains("Mudroom")
+    and lines[14].ends_with("████")
+  expect lines[23].trim() == last_line and not player.shows(["…"])
 }
