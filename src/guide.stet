@@ -3,19 +3,47 @@
 // Each stride home covers new columns, so it can only meet the prints that were there at the turn,
 // and each takes the same time and the same mud. So many routes lead to the same `Stop`, and the
 // best way on from there is worked out just once.
+part guide_rules
+
 import ./gait { Gait, Pace, Paw, Stride }
-import ./house { Lane, Snack }
+import ./house { House, Lane, Snack }
 import ./move { Move }
-import ./raid as raids { Raid, homeward_stride }
+import ./raid as raids { Raid, ticks_per_stride_home }
 import ./trail { Spot }
+
+// A snack in its place.
+data Treat { spot: Spot, snack: Snack }
+
+// Whether its name lies on both sides of this edge.
+fn Treat.is_astride(self, edge: Int) -> Bool {
+  claim result == lies_astride(self, edge)
+
+  first = @snack.first_column(@spot)
+  first < edge < first + @snack.tiles
+}
+
+fn Treat.is_crossed_by(self, move: Move) -> Bool {
+  claim result == raids.crosses(move, @spot, @snack)
+
+  raids.reaches(move, move.pace.tiles(), @spot, @snack)
+}
+
+fn treats_left(turn: Raid) -> List<Treat> {
+  claim result == treats_at(turn)
+
+  treats =
+    turn.house.snacks.entry_list().map(entry => Treat { spot: entry.key, snack: entry.value })
+  treats.filter(treat => not turn.loot.has(treat.spot))
+}
 
 // Where he is between two strides, and all else that matters to the rest of the way. `strides`
 // counts from the turn. `taken` has the snacks that he has taken since, if part of their names is
 // still ahead, since a later stride may cross those again.
-data Stop { edge: Int, lane: Lane, strides: Int, taken: List<Spot> }
+data Stop { edge: Int, lane: Lane, strides: Int, taken: List<Treat> }
 
 // A way home: what it adds to the score, how many strides it takes, and the first of them.
-data Way { gain: Int, strides: Int, next: Move }
+// Only the proof keeps the whole route.
+data Way { gain: Int, strides: Int, next: Move, route: ProofOnly<List<Move>> }
 
 fn Way.beats(self, other: Way) -> Bool {
   @gain > other.gain or (@gain == other.gain and @strides < other.strides)
@@ -23,79 +51,113 @@ fn Way.beats(self, other: Way) -> Bool {
 
 // A stride that he can make. `marking` has the paws that will make a print if they're still muddy,
 // `crossed` has the snacks on its way, and `astride` has those that lie on both sides of its end.
-data Step { move: Move, marking: List<Paw>, crossed: List<(Spot, Snack)>, astride: List<Spot> }
+data Step { move: Move, marking: List<Paw>, crossed: List<Treat>, astride: List<Treat> }
 
-// The snacks that he didn't have at the turn, and whose names lie on both sides of this edge.
-fn snacks_astride(turn: Raid, edge: Int) -> List<Spot> {
-  turn.house.snacks.filter_map((spot, snack) => {
-    first = snack.first_column(spot)
-    if first < edge < first + snack.tiles and not turn.loot.has(spot) { some(spot) } else { none }
-  })
+fn would_mark(turn: Raid, move: Move, paw: Paw) -> Bool {
+  claim result == lands_on_bare_floor(turn, move, paw)
+
+  spot = move.spot_of(paw)
+  not turn.house.ground(spot).is_dark and not turn.trail.prints.has(spot)
 }
 
-fn Step.new(turn: Raid, move: Move) -> Step {
-  marking = Paw.all.filter(paw => {
-    spot = move.spot_of(paw)
-    not turn.house.ground(spot).is_dark and not turn.trail.prints.has(spot)
-  })
+fn Step.new(turn: Raid, treats: [Treat], move: Move) -> Step {
+  proved require treats == treats_at(turn) and move.heading is :home
+  claim result.move == move and result.is_right(turn)
 
-  crossed = turn.house.snacks.filter_map((spot, snack) => {
-    is_crossed = raids.reaches(move, move.pace.tiles(), spot, snack)
-    if is_crossed and not turn.loot.has(spot) { some((spot, snack)) } else { none }
-  })
-
-  Step { move, marking, crossed, astride: snacks_astride(turn, move.end()) }
-}
-
-// The strides that he can make from here, in the order that breaks a tie. A swerve only leads to a
-// lane that he could have chosen, so it adds none.
-fn steps_from(turn: Raid, edge: Int, lane: Lane) -> List<Step> {
-  var steps = List<Step>()
-  for gait in Gait.all {
-    for stride in Stride.all {
-      for shift in [0, -1, 1] {
-        next_lane = Lane.of(lane + shift) else continue
-        move = Move { from: edge, lane: next_lane, heading: :home, pace: Pace { gait, stride } }
-        if move.refusal(turn.house) is none { steps.push(Step(turn, move)) }
-      }
-    }
-  }
-
-  steps
+  marking = Paw.all.filter(paw => would_mark(turn, move, paw))
+  crossed = treats.filter(treat => treat.is_crossed_by(move))
+  end = move.end()
+  astride = treats.filter(treat => treat.is_astride(end))
+  prove marking == Paw.all.filter(paw => lands_on_bare_floor(turn, move, paw))
+  prove crossed == treats_at(turn).filter(treat => raids.crosses(move, treat.spot, treat.snack))
+  prove astride == treats_at(turn).filter(treat => lies_astride(treat, end_of(move)))
+  Step { move, marking, crossed, astride }
 }
 
 // What this stride adds to the score.
 fn Step.gain(self, turn: Raid, stop: Stop) -> Int {
-  worth = @crossed.sum(((spot, snack)) => if stop.taken.has(spot) { 0 } else { snack.worth })
-  worth - @marking.count(paw => turn.trail.mud.on(paw) > stop.strides)
+  proved require @is_right(turn)
+  claim result == gain_by(turn, stop, [@move])
+
+  worth = @crossed.sum(treat => if stop.taken.has(treat) { 0 } else { treat.snack.worth })
+  prints = @marking.count(paw => turn.trail.mud.on(paw) > stop.strides)
+  prove every treat: Treat {
+    passes_over([@move], treat) == raids.crosses(@move, treat.spot, treat.snack)
+  }
+
+  prove worth == treats_at(turn).sum(treat => worth_to(stop, [@move], treat))
+  prove prints == prints_of(turn, stop.strides, @move)
+  worth - prints
 }
 
 fn Step.leads_to(self, stop: Stop) -> Stop {
-  taken = @astride.filter(spot => stop.taken.has(spot) or @crossed.any(((at, _)) => at == spot))
+  taken = @astride.filter(treat => stop.taken.has(treat) or @crossed.has(treat))
   Stop { edge: @move.end(), lane: @move.lane, strides: stop.strides + 1, taken }
 }
 
+const paces = Gait.all.flat_map(gait => Stride.all.map(stride => Pace { gait, stride }))
+
+// The strides that he can choose from here, in the order that breaks a tie. A swerve only leads to
+// a lane that he could have chosen, so it adds none.
+fn choices(edge: Int, lane: Lane) -> List<Move> {
+  claim every move: Move { result.has(move) == is_next(edge, lane, move) }
+
+  var moves = List<Move>()
+  for at, pace in paces {
+    invariant every move: Move {
+      moves.has(move) == (is_next(edge, lane, move) and paces[..at].has(move.pace))
+    }
+
+    straight = Move { from: edge, lane, heading: :home, pace }
+    moves.push(straight)
+    if lane > 0 { moves.push(Move { ..straight, lane: lane - 1 }) }
+    if lane < 4 { moves.push(Move { ..straight, lane: lane + 1 }) }
+  }
+
+  moves
+}
+
+fn steps_from(turn: Raid, edge: Int, lane: Lane) -> List<Step> {
+  claim are_all_steps(turn, edge, lane, result)
+
+  treats = treats_left(turn)
+  open = choices(edge, lane).filter(move => move.refusal(turn.house) is none)
+  open.map(move => Step(turn, treats, move))
+}
+
 // `steps` is by edge, and then by lane.
-data Course { turn: Raid, steps: List<List<List<Step>>> }
+type Course { turn: Raid, steps: List<List<List<Step>>> }
+  claim every edge, by_lane in @steps {
+    every lane, steps in by_lane { are_all_steps(@turn, edge, lane, steps) }
+  }
+
+fn Course.new(turn: Raid) -> Course {
+  claim identical(result.turn, turn)
+
+  steps = List.filled_by(turn.edge + 1, edge => {
+    List.filled_by(5, lane => steps_from(turn, edge, Lane(lane)))
+  })
+
+  Course { turn, steps }
+}
 
 // The best way home from a stop, if any is in time. It's kept in `ways`, with those of all the
 // stops that come after it.
 fn Course.search(self, stop: Stop, edit ways: Map<Stop, Way?>) -> Way? {
+  require stop.edge > 0
+  proved require stop.is_sound() and are_all_best(@turn, ways)
+  claim is_best(@turn, stop, result) and are_all_best(@turn, ways)
+
   if ways.get(stop) is some(known) { return known }
 
-  time_left = @turn.time_left - homeward_stride * stop.strides
   var best: Way? = none
-  for step in @steps[stop.edge][stop.lane] {
-    var way = Way { gain: step.gain(@turn, stop), strides: 1, next: step.move }
-    if step.move.leaves_the_house() {
-      if not raids.gets_out(step.move, time_left) { continue }
-    } else {
-      if time_left <= homeward_stride { continue }
-      rest = @search(step.leads_to(stop), edit ways) else continue
-      way.gain += rest.gain
-      way.strides += rest.strides
-    }
+  steps = @steps[stop.edge][stop.lane]
+  for at, step in steps {
+    invariant are_all_best(@turn, ways)
+    invariant if best is some(way) { way.is_real(@turn, stop) }
+    invariant every done in steps[..at] { beats_all_by(@turn, stop, done.move, best) }
 
+    way = @search_by(step, stop, edit ways) else continue
     if best is some(other) and not way.beats(other) { continue }
     best = way
   }
@@ -104,27 +166,56 @@ fn Course.search(self, stop: Stop, edit ways: Map<Stop, Way?>) -> Way? {
   best
 }
 
+// The best of the ways home that begin with this step, if any is in time.
+fn Course.search_by(self, step: Step, stop: Stop, edit ways: Map<Stop, Way?>) -> Way? {
+  proved require stop.is_sound() and are_all_best(@turn, ways)
+  proved require 0 < stop.edge < @steps.size
+  proved require step.is_right(@turn) and can_make(@turn, stop.edge, stop.lane, step.move)
+  claim are_all_best(@turn, ways)
+  claim if result is some(way) { way.is_real(@turn, stop) }
+  claim beats_all_by(@turn, stop, step.move, result)
+
+  next = step.move
+  ticks_left = @turn.ticks_left() - ticks_per_stride_home * stop.strides
+  if next.leaves_the_house() {
+    if not raids.gets_out(next, ticks_left) { return none }
+    return Way { gain: step.gain(@turn, stop), strides: 1, next, route: proof_only([next]) }
+  }
+
+  if ticks_left <= ticks_per_stride_home { return none }
+  after = step.leads_to(stop)
+  proof ways_join(@turn, stop, next, after)
+  rest = try @search(after, edit ways)
+  gain = step.gain(@turn, stop) + rest.gain
+  spec route = [next] + rest.route
+  prove route[0] == next and route[1..] == rest.route
+  prove leads_home(@turn, stop.edge, stop.lane, stop.strides, route)
+  prove gain_by(@turn, stop, route) == gain
+  Way { gain, strides: 1 + rest.strides, next, route: proof_only(route) }
+}
+
 // Where he is, in a raid that has gone on from the turn with no time spent sitting.
 fn stop_of(turn: Raid, raid: Raid) -> Stop {
+  claim result.is_sound() and is_stop_of(turn, raid, result)
+
   Stop {
     edge: raid.edge,
     lane: raid.lane,
-    strides: (turn.time_left - raid.time_left).ms() / homeward_stride.ms(),
-    taken: snacks_astride(turn, raid.edge).filter(spot => raid.loot.has(spot)),
+    strides: (turn.ticks_left() - raid.ticks_left()) / ticks_per_stride_home,
+    taken: treats_left(turn)
+      .filter(treat => treat.is_astride(raid.edge) and raid.loot.has(treat.spot)),
   }
 }
 
 pub type Guide { pub readonly turn: Raid, ways: Map<Stop, Way?> }
+  claim are_all_best(@turn, @ways)
 
 pub fn Guide.new(turn: Raid) -> Guide {
   require turn.flight is none and turn.ending is none and turn.edge > 0
-
-  steps = List.filled_by(turn.edge + 1, edge => {
-    List.filled_by(5, lane => steps_from(turn, edge, Lane(lane)))
-  })
+  claim identical(result.turn, turn)
 
   var ways = Map<Stop, Way?>()
-  _ = Course { turn, steps }.search(stop_of(turn, turn), edit ways)
+  _ = Course(turn).search(stop_of(turn, turn), edit ways)
   Guide { turn, ways }
 }
 
@@ -134,13 +225,31 @@ pub data Best { score: Int, next: Move? }
 // There's none if no way is in time. The raid has to be between two strides, or over, and to have
 // spent no time sitting since the turn.
 pub fn Guide.best_from(self, raid: Raid) -> Best? {
+  claim if raid.ending is none and goes_on_from(@turn, raid) { is_best_from(raid, result) }
+
   so_far = raid.loot_worth() - raid.trail.count()
   match raid.ending {
     some(:caught) => none
     some(:got_home) => Best { score: so_far, next: none }
     none => {
-      known = @ways.get(stop_of(@turn, raid)) else panic("he can't get here from the turn")
+      stop = stop_of(@turn, raid)
+      prove every route: [Move] {
+        if goes_on_from(@turn, raid) {
+          is_way_home(raid, route) == leads_home(@turn, stop.edge, stop.lane, stop.strides, route)
+            and if is_way_home(raid, route) {
+              score_by(raid, route) == so_far + gain_by(@turn, stop, route)
+            }
+        }
+      } by {
+        the_stop_has_all_that_matters(@turn, raid, stop, route)
+      }
+
+      known = @ways.get(stop) else panic("he can't get here from the turn")
       way = try known
+      prove if goes_on_from(@turn, raid) {
+        is_way_home(raid, way.route) and score_by(raid, way.route) == so_far + way.gain
+      }
+
       Best { score: so_far + way.gain, next: way.next }
     }
   }

@@ -89,9 +89,13 @@ spec fn Move.lands_safely(self, house: House) -> Bool {
   every paw: Paw { can_land(@pace.gait, house.ground(@spot_of(paw))) }
 }
 
+pub spec fn Move.is_open(self, house: House) -> Bool {
+  @has_room(house) and @passes_safely(house) and @lands_safely(house)
+}
+
 // Why the dog won't make this move, if he won't.
 pub fn Move.refusal(self, house: House) -> Refusal? {
-  claim (result is none) == (@has_room(house) and @passes_safely(house) and @lands_safely(house))
+  claim (result is none) == @is_open(house)
 
   if @is_obstructed(house) { return :no_room }
 

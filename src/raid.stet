@@ -35,13 +35,13 @@ fn Flight.is_outside(self) -> Bool {
     )
 }
 
-// How long a stride home takes.
-pub const homeward_stride = tick * ticks_per_beat(:home) * beats_per_stride
+pub const ticks_per_stride_home = ticks_per_beat(:home) * beats_per_stride
 
-// Whether a stride home gets him out, if it begins with this much time on the clock.
-pub fn gets_out(move: Move, time_left: Duration) -> Bool {
-  ticks = min(time_left, homeward_stride).micros().ceil_div(tick.micros())
-  ticks > 0 and Flight { move, ticks }.is_outside()
+// Whether a stride home gets him out, if it begins with this many ticks on the clock.
+pub fn gets_out(move: Move, ticks_left: Int) -> Bool {
+  claim result == (ticks_left > 0 and is_out_after(move, min(ticks_left, 32)))
+
+  ticks_left > 0 and Flight { move, ticks: min(ticks_left, ticks_per_stride_home) }.is_outside()
 }
 
 // The paws that landed on one beat. It can outlast its move, and counts its own ticks, since the
@@ -104,6 +104,13 @@ pub fn Raid.new(house: House) -> Raid {
 pub fn Raid.for_practice(self) -> Raid { Raid { ..self, is_practice: true } }
 
 fn worth_of(loot: Map<Spot, Snack>) -> Int { loot.values().sum(snack => snack.worth) }
+
+// How many more ticks the clock can run for.
+pub fn Raid.ticks_left(self) -> Int {
+  claim 50_000 * (result - 1) < @time_left.micros() <= 50_000 * result
+
+  @time_left.micros().ceil_div(tick.micros())
+}
 
 pub fn Raid.loot_worth(self) -> Int { worth_of(@loot) }
 

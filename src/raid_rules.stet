@@ -119,7 +119,7 @@ spec fn comes_to(move: Move, reach: Int, spot: Spot, snack: Snack) -> Bool {
 }
 
 // Whether a move carries him over any part of a snack's name.
-spec fn crosses(move: Move, spot: Spot, snack: Snack) -> Bool {
+pub spec fn crosses(move: Move, spot: Spot, snack: Snack) -> Bool {
   any tile: Spot { is_under_name(tile, spot, snack) and move.runs_over(tile) }
 }
 
@@ -165,14 +165,17 @@ spec fn the_snacks_to_come_are_settled(before: Raid, after: Raid) -> Bool {
   }
 }
 
-// Whether his shoulders are through the back door, and no paw has yet to land in the house.
+// Whether his shoulders are through the back door, and no paw has yet to land in the house, this
+// many ticks into a move.
+pub spec fn is_out_after(move: Move, ticks: Int) -> Bool {
+  move.heading is :home and move.pace.tiles() * ticks >= move.from * 32 and every paw: Paw {
+    if ticks < 8 * move.pace.gait.beat_of(paw) { move.pace.place_of(paw) > move.from }
+  }
+}
+
 spec fn Raid.has_left_the_house(self) -> Bool {
   flight = @flight else return @heading is :home and @edge <= 0
-  flight.move.heading is :home
-    and flight.move.pace.tiles() * flight.ticks >= flight.move.from * 32
-    and every paw: Paw {
-      if @is_in_the_air(paw) { flight.move.pace.place_of(paw) > flight.move.from }
-    }
+  is_out_after(flight.move, flight.ticks)
 }
 
 // The clock runs from his first stride, and in practice only during strides. The raid ends when his

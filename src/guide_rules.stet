@@ -1,0 +1,309 @@
+// What a way home is and what it scores, a stride at a time, and what makes one the best. None of
+// this ever runs.
+part of guide
+
+spec fn all_treats(house: House) -> [Treat] {
+  house.snacks.entry_list().map(entry => Treat { spot: entry.key, snack: entry.value })
+}
+
+// The snacks that are still on the floor.
+spec fn treats_at(raid: Raid) -> [Treat] {
+  all_treats(raid.house).filter(treat => not raid.loot.has(treat.spot))
+}
+
+spec fn end_of(move: Move) -> Int { move.from - move.pace.tiles() }
+
+spec fn is_next(edge: Int, lane: Int, move: Move) -> Bool {
+  move.heading is :home and move.from == edge and lane - 1 <= move.lane <= lane + 1
+}
+
+spec fn can_make(turn: Raid, edge: Int, lane: Int, move: Move) -> Bool {
+  is_next(edge, lane, move) and move.is_open(turn.house)
+}
+
+// Whether a route gets him out in time, after he has made this many strides since the turn.
+spec fn leads_home(turn: Raid, edge: Int, lane: Int, strides: Int, route: [Move]) -> Bool {
+  move = route.first() else return false
+  ticks_left = turn.ticks_left() - 32 * strides
+  can_make(turn, edge, lane, move)
+    and if end_of(move) <= 0 {
+      route.size == 1 and ticks_left > 0 and raids.is_out_after(move, min(ticks_left, 32))
+    } else {
+      ticks_left > 32 and leads_home(turn, end_of(move), move.lane, strides + 1, route[1..])
+    }
+}
+
+// Whether this paw will make a new print, if it's muddy.
+spec fn lands_on_bare_floor(turn: Raid, move: Move, paw: Paw) -> Bool {
+  any spot: Spot {
+    move.lands_on(paw, spot)
+      and not turn.house.ground(spot).is_dark
+      and not turn.trail.prints.has(spot)
+  }
+}
+
+// How many prints a stride makes, after he has made this many since the turn.
+spec fn prints_of(turn: Raid, strides: Int, move: Move) -> Int {
+  Paw.all.count(paw => lands_on_bare_floor(turn, move, paw) and turn.trail.mud.on(paw) > strides)
+}
+
+spec fn prints_by(turn: Raid, strides: Int, route: [Move]) -> Int {
+  move = route.first() else return 0
+  prints_of(turn, strides, move) + prints_by(turn, strides + 1, route[1..])
+}
+
+spec fn passes_over(route: [Move], treat: Treat) -> Bool {
+  any move in route { raids.crosses(move, treat.spot, treat.snack) }
+}
+
+// A snack counts once, however many strides cross it.
+spec fn worth_to(stop: Stop, route: [Move], treat: Treat) -> Int {
+  if passes_over(route, treat) and not stop.taken.has(treat) { treat.snack.worth } else { 0 }
+}
+
+// What a route adds to the score.
+spec fn gain_by(turn: Raid, stop: Stop, route: [Move]) -> Int {
+  treats_at(turn).sum(treat => worth_to(stop, route, treat)) - prints_by(turn, stop.strides, route)
+}
+
+spec fn Way.is_real(self, turn: Raid, stop: Stop) -> Bool {
+  leads_home(turn, stop.edge, stop.lane, stop.strides, @route)
+    and @route[0] == @next
+    and @route.size == @strides
+    and @strides <= stop.edge <= Size.max_items()
+    and gain_by(turn, stop, @route) == @gain
+}
+
+// Whether there is a way, and it scores more than this route, or as much in no more strides.
+spec fn is_as_good(turn: Raid, stop: Stop, best: Way?, route: [Move]) -> Bool {
+  gain = gain_by(turn, stop, route)
+  best is some(way) and (way.gain > gain or (way.gain == gain and way.strides <= route.size))
+}
+
+spec fn is_best(turn: Raid, stop: Stop, best: Way?) -> Bool {
+  (if best is some(way) { way.is_real(turn, stop) } else { true }) and every route: [Move] {
+    if leads_home(turn, stop.edge, stop.lane, stop.strides, route) {
+      is_as_good(turn, stop, best, route)
+    }
+  }
+}
+
+spec fn are_all_best(turn: Raid, ways: Map<Stop, Way?>) -> Bool {
+  every stop, best in ways { is_best(turn, stop, best) }
+}
+
+// Whether no way home that begins with this stride is better.
+spec fn beats_all_by(turn: Raid, stop: Stop, next: Move, best: Way?) -> Bool {
+  every route: [Move] {
+    if leads_home(turn, stop.edge, stop.lane, stop.strides, route) and route[0] == next {
+      is_as_good(turn, stop, best, route)
+    }
+  }
+}
+
+spec fn lies_astride(treat: Treat, edge: Int) -> Bool {
+  first = treat.spot.x - treat.snack.tiles / 2
+  first < edge < first + treat.snack.tiles
+}
+
+spec fn Stop.is_sound(self) -> Bool {
+  every treat in @taken { lies_astride(treat, @edge) }
+}
+
+spec fn Step.is_right(self, turn: Raid) -> Bool {
+  @marking == Paw.all.filter(paw => lands_on_bare_floor(turn, @move, paw))
+    and @crossed == treats_at(turn).filter(treat => raids.crosses(@move, treat.spot, treat.snack))
+    and @astride == treats_at(turn).filter(treat => lies_astride(treat, end_of(@move)))
+}
+
+spec fn are_all_steps(turn: Raid, edge: Int, lane: Int, steps: [Step]) -> Bool {
+  every step in steps {
+    step.is_right(turn) and can_make(turn, edge, lane, step.move)
+  }
+    and every move: Move {
+      if can_make(turn, edge, lane, move) {
+        any step in steps { step.move == move }
+      }
+    }
+}
+
+// A way home never reaches back past where it began.
+proof fn stays_ahead(turn: Raid, edge: Int, lane: Int, strides: Int, route: [Move]) {
+  require leads_home(turn, edge, lane, strides, route)
+  claim every move in route { move.heading is :home and move.from <= edge }
+}
+
+// Whether a stride leads from one stop to the other.
+spec fn comes_after(turn: Raid, stop: Stop, move: Move, after: Stop) -> Bool {
+  after.edge == end_of(move)
+    and after.lane == move.lane
+    and after.strides == stop.strides + 1
+    and every treat in treats_at(turn) {
+      after.taken.has(treat)
+        == (lies_astride(treat, after.edge)
+          and (stop.taken.has(treat) or raids.crosses(move, treat.spot, treat.snack)))
+    }
+}
+
+// A stop forgets the snacks that are wholly behind him, and no later stride can cross those.
+proof fn gains_add_up(turn: Raid, stop: Stop, after: Stop, route: [Move]) {
+  require stop.is_sound() and leads_home(turn, stop.edge, stop.lane, stop.strides, route)
+  require comes_after(turn, stop, route[0], after) and after.edge > 0
+
+  claim gain_by(turn, stop, route)
+    == gain_by(turn, stop, [route[0]]) + gain_by(turn, after, route[1..])
+
+  stays_ahead(turn, after.edge, after.lane, after.strides, route[1..])
+  prove every treat in treats_at(turn) {
+    worth_to(stop, route, treat)
+      == worth_to(stop, [route[0]], treat) + worth_to(after, route[1..], treat)
+  }
+}
+
+// The ways home that begin with a stride are just that stride and then a way home from its end.
+proof fn ways_join(turn: Raid, stop: Stop, next: Move, after: Stop) {
+  require stop.is_sound() and can_make(turn, stop.edge, stop.lane, next)
+  require comes_after(turn, stop, next, after) and after.edge > 0
+  require turn.ticks_left() - 32 * stop.strides > 32
+
+  claim every route: [Move] {
+    if route.size > 0 and route[0] == next {
+      leads_home(turn, stop.edge, stop.lane, stop.strides, route)
+        == leads_home(turn, after.edge, after.lane, after.strides, route[1..])
+    }
+  }
+
+  claim every route: [Move] {
+    if leads_home(turn, stop.edge, stop.lane, stop.strides, route) and route[0] == next {
+      gain_by(turn, stop, route) == gain_by(turn, stop, [next]) + gain_by(turn, after, route[1..])
+    }
+  } by {
+    gains_add_up(turn, stop, after, route)
+  }
+}
+
+// Whether a route gets him out in time, from where he is now.
+spec fn is_way_home(raid: Raid, route: [Move]) -> Bool {
+  leads_home(raid, raid.edge, raid.lane, 0, route)
+}
+
+spec fn worth_by(raid: Raid, route: [Move]) -> Int {
+  treats_at(raid).sum(treat => if passes_over(route, treat) { treat.snack.worth } else { 0 })
+}
+
+// The final score by that route, going by the snacks, the prints and the mud as they are now.
+spec fn score_by(raid: Raid, route: [Move]) -> Int {
+  snacks = raid.loot.values().sum(snack => snack.worth) + worth_by(raid, route)
+  snacks - raid.trail.prints.size - prints_by(raid, 0, route)
+}
+
+// No way home scores more, and one that begins with the next stride scores just as much. There's no
+// best only if there's no way.
+spec fn is_best_from(raid: Raid, best: Best?) -> Bool {
+  every route: [Move] {
+    if is_way_home(raid, route) { best is some(given) and score_by(raid, route) <= given.score }
+  }
+    and if best is some(given) {
+      any route: [Move] {
+        is_way_home(raid, route) and given.next == route[0] and score_by(raid, route) == given.score
+      }
+    }
+}
+
+spec fn strides_since(turn: Raid, raid: Raid) -> Int {
+  (turn.ticks_left() - raid.ticks_left()) / 32
+}
+
+// Whether he has spent all the time since the turn on whole strides, and the floor ahead of him is
+// as it was.
+spec fn goes_on_from(turn: Raid, raid: Raid) -> Bool {
+  strides = strides_since(turn, raid)
+  identical(raid.house, turn.house)
+    and strides >= 0
+    and raid.ticks_left() == turn.ticks_left() - 32 * strides
+    and every paw: Paw {
+      raid.trail.mud.on(paw) == max(turn.trail.mud.on(paw) - strides, 0)
+    }
+    and every spot: Spot {
+      if spot.x < raid.edge { raid.trail.prints.has(spot) == turn.trail.prints.has(spot) }
+    }
+    and every spot, _ in turn.loot { raid.loot.has(spot) }
+    and every treat in treats_at(turn) {
+      if raid.loot.has(treat.spot) {
+        raid.edge < treat.spot.x - treat.snack.tiles / 2 + treat.snack.tiles
+      }
+    }
+}
+
+// So the claim on `best_from` covers the report's best, which is from the turn.
+pub proof fn the_turn_goes_on_from_itself(turn: Raid) { claim goes_on_from(turn, turn) }
+
+spec fn is_stop_of(turn: Raid, raid: Raid, stop: Stop) -> Bool {
+  stop.edge == raid.edge
+    and stop.lane == raid.lane
+    and stop.strides == strides_since(turn, raid)
+    and every treat in treats_at(turn) {
+      stop.taken.has(treat) == (lies_astride(treat, raid.edge) and raid.loot.has(treat.spot))
+    }
+}
+
+proof fn same_ways(turn: Raid, raid: Raid, edge: Int, lane: Int, strides: Int, route: [Move]) {
+  require goes_on_from(turn, raid) and edge <= raid.edge and strides >= 0
+
+  claim leads_home(raid, edge, lane, strides, route)
+    == leads_home(turn, edge, lane, strides_since(turn, raid) + strides, route)
+  claim if leads_home(raid, edge, lane, strides, route) {
+    prints_by(raid, strides, route) == prints_by(turn, strides_since(turn, raid) + strides, route)
+  }
+
+  if route.first() is some(move) and is_next(edge, lane, move) {
+    prove every paw: Paw {
+      lands_on_bare_floor(raid, move, paw) == lands_on_bare_floor(turn, move, paw)
+    }
+
+    prove every paw: Paw {
+      (raid.trail.mud.on(paw) > strides)
+        == (turn.trail.mud.on(paw) > strides_since(turn, raid) + strides)
+    }
+
+    prove prints_of(raid, strides, move)
+      == prints_of(turn, strides_since(turn, raid) + strides, move)
+    same_ways(turn, raid, end_of(move), move.lane, strides + 1, route[1..])
+  }
+}
+
+proof fn the_stop_has_all_that_matters(turn: Raid, raid: Raid, stop: Stop, route: [Move]) {
+  require goes_on_from(turn, raid) and is_stop_of(turn, raid, stop)
+
+  claim is_way_home(raid, route) == leads_home(turn, stop.edge, stop.lane, stop.strides, route)
+  claim if is_way_home(raid, route) {
+    score_by(raid, route)
+      == raid.loot.values().sum(snack => snack.worth)
+        - raid.trail.prints.size
+        + gain_by(turn, stop, route)
+  }
+
+  same_ways(turn, raid, raid.edge, raid.lane, 0, route)
+  if is_way_home(raid, route) {
+    stays_ahead(raid, raid.edge, raid.lane, 0, route)
+    prove every treat in all_treats(turn.house) {
+      (if raid.loot.has(treat.spot) or not passes_over(route, treat) {
+        0
+      } else {
+        treat.snack.worth
+      }) == if turn.loot.has(treat.spot) { 0 } else { worth_to(stop, route, treat) }
+    }
+
+    prove treats_at(turn).sum(treat => worth_to(stop, route, treat))
+      == all_treats(turn.house)
+        .sum(treat => if turn.loot.has(treat.spot) { 0 } else { worth_to(stop, route, treat) })
+    prove all_treats(raid.house) == all_treats(turn.house)
+    prove worth_by(raid, route)
+      == all_treats(turn.house)
+        .sum(treat => if raid.loot.has(treat.spot) or not passes_over(route, treat) {
+          0
+        } else {
+          treat.snack.worth
+        })
+  }
+}
