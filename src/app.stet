@@ -52,6 +52,13 @@ pub fn App.start(edit self) {
 
 // Starts a practice, or starts it over, if the real raid is over and had a turn.
 pub fn App.start_practice(edit self) {
+  claim identical((@raid, @best, @guide), (old @raid, old @best, old @guide))
+  claim if @guide is some(guide) {
+    @practice is some(practice) and identical(practice, Practice.new(guide))
+  } else {
+    identical(self, old self)
+  }
+
   guide = @guide else return
   (@screen, @lead, @inspected) = (:playing, lead_home, 0)
   @practice = Practice.new(guide)
@@ -71,6 +78,14 @@ pub fn App.turn_for_home(edit self) {
 
 // Lets one tick pass.
 pub fn App.advance(edit self) {
+  // Practice never changes the real raid, or sets a best score.
+  claim if old @practice is not none {
+    @practice is not none and identical((@raid, @best, @guide), (old @raid, old @best, old @guide))
+  }
+
+  // There's no best to give away until the real raid is over.
+  claim if old @guide is none and @raid.ending is none { @guide is none }
+
   match @screen {
     :playing => if edit @practice is some(practice) {
       practice.advance()

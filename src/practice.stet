@@ -13,14 +13,34 @@ pub type Practice {
   has_sniffed: Bool = false,
 }
 
+// Whether he, the floor, the snacks and the clock are the same in both.
+spec fn is_the_same_moment(one: Raid, other: Raid) -> Bool {
+  identical(
+    (one.house, one.trail, one.reused, one.loot),
+    (other.house, other.trail, other.reused, other.loot),
+  )
+    and (one.edge, one.lane, one.flight) == (other.edge, other.lane, other.flight)
+    and (one.time_left, one.ending) == (other.time_left, other.ending)
+}
+
 // He sits at the turn.
 pub fn Practice.new(guide: Frozen<Guide>) -> Practice {
+  claim is_the_same_moment(result.raid, guide.turn) and result.raid.is_practice
+  claim identical(result.rest.value, result.raid) and result.earlier.is_empty()
+
   raid = guide.turn.for_practice()
   Practice { raid, guide, rest: Frozen.of(raid) }
 }
 
 // Lets one tick pass.
 pub fn Practice.advance(edit self) {
+  // Each stride saves one moment to go back to, and none that's saved is ever changed.
+  claim if @raid.edge == old @raid.edge {
+    identical((@earlier, @rest), (old @earlier, old @rest))
+  } else {
+    identical(@earlier, old @earlier + [old @rest])
+  }
+
   edge = @raid.edge
   @raid.advance()
   if @raid.edge == edge { return }
@@ -32,6 +52,14 @@ pub fn Practice.advance(edit self) {
 
 // Undoes the stride under way, or else the last one. The player's gait and stride stay chosen.
 pub fn Practice.step_back(edit self) {
+  claim if (old @earlier).last() is some(before) {
+    is_the_same_moment(@raid, before)
+      and identical(@rest, before)
+      and identical(@earlier, (old @earlier)[..(old @earlier).size - 1])
+  } else {
+    identical(self, old self)
+  }
+
   @rest = @earlier.pop() else return
   pace = @raid.pace
   (@raid, @has_sniffed) = (@rest.value, false)
@@ -41,7 +69,12 @@ pub fn Practice.step_back(edit self) {
 // This counts the stride under way as made. There's none if no way is in time.
 pub fn Practice.best(self) -> Best? { @guide.best_from(@rest) }
 
-pub fn Practice.sniff(edit self) { @has_sniffed = true }
+pub fn Practice.sniff(edit self) {
+  // It chooses nothing for the player.
+  claim identical(self, Practice { ..old self, has_sniffed: true })
+
+  @has_sniffed = true
+}
 
 // The best next stride, if he has sniffed for it and there is one.
 pub fn Practice.scent(self) -> Move? {
