@@ -1,6 +1,6 @@
 // Types into the built program, PROGRAM, on a terminal of its own, and checks what it draws.
 //
-// Keep this to one very short raid. Test whole screens with a ui.Session.
+// Keep this to one very short raid and its practice. Test whole screens with a ui.Session.
 import exec
 import net
 import settings
@@ -41,6 +41,16 @@ fn main() {
   wait_for(terminal, edit screen, "Space to go")
   terminal.add(" ".bytes)
   wait_for(terminal, edit screen, "Nothing missing")
+
+  // A practice of the same way home, with a step back.
+  terminal.add("hs".bytes)
+  wait_for(terminal, edit screen, "Sniff: ")
+  terminal.add(" ".bytes)
+  wait_for(terminal, edit screen, "Last stride!")
+  terminal.add("b".bytes)
+  wait_for(terminal, edit screen, "Space to go")
+  terminal.add(" ".bytes)
+  wait_for(terminal, edit screen, "Practice: Nothing missing")
   terminal.add("q".bytes)
 
   // Read to the end, since it can't end while the terminal's buffer is full.
