@@ -43,6 +43,20 @@ These are the medium strides, heading right:
 - Each step wears one mud off that paw. Short steps on a rug clean your feet for nothing but time.
 - One pass won't get every snack. To get more, leave your trail, and then find your way back into it.
 
+## Practicing the way home
+
+If you turned for home, the report gives the best that you could have scored from there, as in
+"Best from your turn: 83". Press h, there or while the family counts, to go back to the turn and
+try it. The clock runs only during strides, and "Best from here" falls as soon as you begin a poor
+one. A practice never changes your real score or sets a best one.
+
+| Key | What it does in practice |
+|-|-|
+| s | Sniff out the best next stride. You still have to choose it |
+| b | Step back a stride, as far as the turn |
+| h | Start over, from the pause, the count or the report |
+| r | Start a real raid, from the same screens |
+
 ## What's proved
 
 **Mud and prints**
@@ -52,7 +66,7 @@ These are the medium strides, heading right:
   it's clean, and none from the others. Between beats, no mud is lost and no print is made.
 - A step adds one to the count just when the paw is muddy and the spot isn't a rug, the garden or
   already printed. The print is that paw's, at its place in the gait. No print moves, changes or
-  goes away during a raid.
+  goes away during a raid, unless you step back in practice.
 
 **Strides**
 
@@ -78,18 +92,32 @@ These are the medium strides, heading right:
 - A finished stride took exactly the worth that was forecast for it as it began. The forecast leaves
   out what he has and what the stride under way will take, and is nothing for a stride that he won't
   make. Putting it on the status line is only tested.
-- The clock starts with his first stride. A raid ends with the stride that takes him out, or when
-  the time is up, and never before.
+- The clock starts with his first stride, and in practice it runs only during strides. A raid ends
+  with the stride that takes him out, or when the time is up, and never before.
 - He's caught just when the time is up and he's still in the house, or has a paw yet to land there.
   Getting out in the middle of a stride spares him no print, and costs him no snack in the house.
 - The score is the worth of the snacks that he has, less the prints, with no snacks if he's caught.
   A profit earns one star, half of that house's par two, and its par three. An extra print or a
   missed snack never raises the score or the stars.
 
-**Where the proofs stop.** They cover the rules, one tick or one stride at a time, and nothing of
-the keys or the screen. Steering to the lane that you chose, and the reason that's given for a
-refused stride, are only tested. The proofs take as given what ground and snacks a house has, what a
-snack is worth, and each paw's exact tile and beat in a gait. They don't rule out a panic.
+**The best way home, and practice**
+
+- No way home that's in time beats the best from the turn, and some way scores just that. There's
+  "no way out" only if none is in time. This reckons each way on paper, a stride at a time, and the
+  first stride that it gives is that way's. That playing a way scores the same is only tested.
+- The same goes for the best from any later place, if all the time since the turn went on whole
+  strides, each took its mud, and nothing that's wholly ahead of him has changed. That a practice
+  keeps to this is only tested.
+- A practice starts with the turn's place, prints, mud, snacks and clock. Each stride saves one
+  moment, and stepping back restores all of those from the last one. At the turn it does nothing.
+  That the turn and those moments are the right ones is only tested.
+- Starting a practice, or a tick of one, never changes the real raid or the best scores. No tick
+  works out the best before the real raid is over. A sniff changes none of your choices.
+
+**Where the proofs stop.** They cover the rules, and nothing of the keys or the screen. Steering to
+the lane that you chose, and the reason that's given for a refused stride, are only tested. The
+proofs take as given what ground and snacks a house has, what a snack is worth, and each paw's exact
+tile and beat in a gait. They don't rule out a panic.
 
 ## What's only tested
 
@@ -108,6 +136,13 @@ snack is worth, and each paw's exact tile and beat in a gait. They don't rule ou
 - That a whole trail can be retraced, on generated raids of up to 35 strides in every house. A long
   trail of short steps can take more time than the clock allows.
 - That each par can be beaten in time, by playing a recorded route.
+- That the best way is the best in real play, and that its ties are broken in the right order. In
+  generated small houses, every way home is played tick by tick. In the real ones, every next stride
+  is, from generated places.
+- That following every sniff scores just the best shown, and that undone strides leave no trace. A
+  generated practice is compared, colors and all, with one that made only the strides that stand.
+- That the best is worked out within a quarter of a second, from the far wall of each house.
+  slow/manor.stet times the keys in the built program, and says how to run it.
 - That each capital does what its small letter does, on every screen.
 - The keys, the pause, the dashboard, the family's report and the best scores, by examples. One
-  short raid goes through the built program.
+  short raid and its practice go through the built program.
