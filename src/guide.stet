@@ -246,6 +246,8 @@ pub fn Guide.best_from(self, raid: Raid) -> Best? {
 
       known = @ways.get(stop) else panic("he can't get here from the turn")
       way = try known
+
+      // This is the way that scores the best.
       prove if goes_on_from(@turn, raid) {
         is_way_home(raid, way.route) and score_by(raid, way.route) == so_far + way.gain
       }

@@ -261,11 +261,6 @@ proof fn same_ways(turn: Raid, raid: Raid, edge: Int, lane: Int, strides: Int, r
       lands_on_bare_floor(raid, move, paw) == lands_on_bare_floor(turn, move, paw)
     }
 
-    prove every paw: Paw {
-      (raid.trail.mud.on(paw) > strides)
-        == (turn.trail.mud.on(paw) > strides_since(turn, raid) + strides)
-    }
-
     prove prints_of(raid, strides, move)
       == prints_of(turn, strides_since(turn, raid) + strides, move)
     same_ways(turn, raid, end_of(move), move.lane, strides + 1, route[1..])
