@@ -2,7 +2,10 @@
 
 ## Open questions about the spec
 
-None.
+- Should a slip that I undo with b still count? "Show me where I slipped" says that its number stays
+  for the rest of that practice, and that the report counts every slip that I made. Rule 11 says that
+  an undone stride leaves no trace, and the ticket doesn't name that rule. So the rule stands: an
+  undone slip leaves the wall and the report.
 
 ## Rules that must always hold
 
@@ -24,6 +27,8 @@ None.
 11. After stepping back or starting over, the strides that I undid leave no trace, on the floor or
     in the report.
 12. Practice never changes the real raid's score, or sets a best score.
+13. The number written for a slip is just what "Best from here" fell by as that stride began.
+14. A real raid, its count and its report never show a slip.
 
 ## Other rules that a player would notice
 
@@ -75,6 +80,14 @@ None.
   nothing to sniff if no way is in time, or no stride is left to make.
 - Stepping back sits him down, aiming straight ahead, and leaves my choice of gait and stride alone.
   At the turn it does nothing.
+- A slip is a stride in practice that makes "Best from here" fall as it begins, and costs the size of
+  that fall. One that turns it to "No way out in time" is "late", and has no number. No stride is a
+  slip while there's no way out in time, and nor is any that keeps the best.
+- A slip's cost is written in the wall below the floor, and ends at the right edge of that stride's
+  first tile. It stays through the count and the report, and can be read with any colors, or none.
+  By the back door, what doesn't fit under the house sticks out over the garden.
+- The practice report counts the slips among the strides that stand, and adds up their costs. If one
+  was late, they cost "the raid". Slips change no score, star, best or sniff.
 - s and b work only while I'm playing a practice. h works in a practice's pause, and in any count or
   report once the real raid had a turn. Nothing gives the best way away before the real raid is over.
 - Every screen names the keys for practice that work there, and fits 80 by 24 with the whole floor.
