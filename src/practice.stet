@@ -13,6 +13,12 @@ pub type Practice {
   has_sniffed: Bool = false,
 }
 
+// What a slip takes off the best. One that leaves no way out in time has no number.
+pub type Cost = points(Int) | late
+
+// A stride that made the best fall. `tile` is the column of its first tile.
+pub data Slip { tile: Int, cost: Cost }
+
 // Whether he, the floor, the snacks and the clock are the same in both.
 spec fn is_the_same_moment(one: Raid, other: Raid) -> Bool {
   identical(
@@ -68,6 +74,26 @@ pub fn Practice.step_back(edit self) {
 
 // This counts the stride under way as made. There's none if no way is in time.
 pub fn Practice.best(self) -> Best? { @guide.best_from(@rest) }
+
+// The slips among the strides that stand, in order. They're read from the moments that he can step
+// back to, so a stride that he undoes takes its slip with it.
+pub fn Practice.slips(self) -> List<Slip> {
+  var slips = List<Slip>()
+  for at, before in @earlier {
+    after = @earlier.get(at + 1) else @rest
+    if slip_between(@guide, before, after) is some(slip) { slips.push(slip) }
+  }
+
+  slips
+}
+
+// `before` and `after` are the raid at rest, on either side of one stride home.
+fn slip_between(guide: Guide, before: Raid, after: Raid) -> Slip? {
+  best = try guide.best_from(before)
+  tile = before.edge - 1
+  left = guide.best_from(after) else return Slip { tile, cost: :late }
+  if left.score < best.score { Slip { tile, cost: :points(best.score - left.score) } } else { none }
+}
 
 pub fn Practice.sniff(edit self) {
   // It chooses nothing for the player.
