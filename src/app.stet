@@ -1,7 +1,7 @@
 // The state of the interface. This module knows nothing about how it's drawn.
 import ./guide { Guide }
 import ./houses
-import ./practice { Practice }
+import ./practice { Practice, Slip }
 import ./raid { Raid }
 import ./verdict { Verdict }
 
@@ -67,6 +67,11 @@ pub fn App.start_practice(edit self) {
 // The raid that's on the screen, and that the keys steer.
 pub fn App.current_raid(self) -> edit Raid {
   if edit @practice is some(practice) { practice.raid } else { @raid }
+}
+
+// The slips that are on the screen.
+pub fn App.slips(self) -> List<Slip> {
+  if @practice is some(practice) { practice.slips() } else { [] }
 }
 
 pub fn App.turn_for_home(edit self) {

@@ -5,6 +5,7 @@ import extra/tui { Color, Frame, Style }
 import ./gait { Paw }
 import ./house as plans { Ground, House, Snack }
 import ./move { Move }
+import ./practice { Slip }
 import ./raid { Beat, Raid }
 import ./trail { Heading, Mark, Print, Spot }
 
@@ -45,6 +46,21 @@ pub fn draw(edit frame: Frame, raid: Raid, camera: Camera) {
 
   if raid.current_beat() is some(beat) { draw_splashes(edit frame, beat, camera) }
   if raid.ending is none and not raid.is_at_the_end() { draw_markers(edit frame, raid, camera) }
+}
+
+// Writes each cost in the wall below the floor, so that it ends with its stride's first tile. It
+// keeps the wall's color even where it sticks out over the garden.
+pub fn draw_slips(edit frame: Frame, house: House, slips: [Slip], camera: Camera) {
+  for slip in slips {
+    text = match slip.cost {
+      :points(points) => "-{points}"
+      :late => "late"
+    }
+
+    spot = Spot { x: slip.tile, y: plans.rows }
+    style = Style { color: white, background: look_of(house, spot).background, bold: true }
+    frame.put(2 * (spot.x + 1) - text.size - camera.left, spot.y + 1, text, style)
+  }
 }
 
 fn Camera.put(self, edit frame: Frame, spot: Spot, text: Str, style: Style) {

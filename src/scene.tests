@@ -6,6 +6,7 @@ import ./app { App }
 import ./gait { Gait, Pace, Stride }
 import ./house { Room }
 import ./houses
+import ./practice { Cost }
 import ./routes
 import ./trail { Mud }
 import ./view
@@ -713,5 +714,25 @@ test "the screen tells the truth throughout a raid" (
     }
 
     app.raid.turn()
+  }
+}
+
+test "a slip can be read against the wall with any colors, or none, even by the garden" {
+  (cost, text) = each((Cost.points(1), "-1"), (Cost.points(125), "-125"), (Cost.late, "late"))
+  (tile, camera) = (each(0, 1, 7), Camera { left: -24 })
+  var frame = Frame.new((88, height))
+  draw(edit frame, Raid.new(houses.cottage), camera)
+  wall = cells_of(frame)[height - 1][24]
+  draw_slips(edit frame, houses.cottage, [Slip { tile, cost }], camera)
+
+  // Without colors, only the characters are left.
+  end = 24 + 2 * (tile + 1)
+  written = cells_of(frame)[height - 1][end - text.size..end]
+  expect written.map(cell => "{cell.char}").join("") == text
+  for palette in [ColorSupport.ansi16, :ansi256, :true_color] {
+    for cell in written {
+      expect cell.style.background == wall.style.background
+      expect not inks_of(cell.style, palette).has(code_of(wall.style.background, palette))
+    }
   }
 }

@@ -41,7 +41,7 @@ fn show_screen(edit app: App) {
     }
     :playing => {
       raid = app.current_raid()
-      floor(raid, scene.dog_column(raid), app.lead)
+      floor(app, scene.dog_column(raid), app.lead)
       dashboard.centered(min_columns, () => {
         dashboard.status(raid)
         if app.practice is some(practice) { dashboard.outlook(practice) }
@@ -74,19 +74,21 @@ fn show_screen(edit app: App) {
 
 // Draws the floor so that `column` is this many percent of the way across the screen, unless
 // that would look past the far wall.
-fn floor(raid: Raid, column: Int, percent: Int) {
+fn floor(app: App, column: Int, percent: Int) {
+  raid = app.current_raid()
   dashboard.header(raid)
   dashboard.map(raid)
   ui.canvas(height: :fixed(scene.height), (edit frame) => {
     at_far_wall = 2 * raid.house.length() + wall_shown - frame.columns
-    left = min(column - frame.columns * percent / 100, at_far_wall)
-    scene.draw(edit frame, raid, Camera { left })
+    camera = Camera { left: min(column - frame.columns * percent / 100, at_far_wall) }
+    scene.draw(edit frame, raid, camera)
+    scene.draw_slips(edit frame, raid.house, app.slips(), camera)
   })
 }
 
 // The family crosses the screen as it crosses the house, so the view moves the whole way.
 fn inspected_floor(app: App) {
-  floor(app.current_raid(), 2 * app.inspected, 15 + 80 * app.inspected / app.raid.house.length())
+  floor(app, 2 * app.inspected, 15 + 80 * app.inspected / app.raid.house.length())
 }
 
 // A capital does what its small letter does, since Caps Lock may be on.

@@ -626,13 +626,15 @@ fn Player.report(edit self) -> Text {
   @screen()
 }
 
+const dash_reversed = routes.cottage_dash.words().list().reversed().join(" ")
+
 // He dashes into the Cottage's kitchen, sits for 20 seconds, and retraces his strides.
 fn after_the_dash() -> Player {
   var player = at_the_door()
   player.run(routes.cottage_dash)
   player.press("t")
   player.skip(21200ms)
-  player.run(routes.cottage_dash.words().list().reversed().join(" "))
+  player.run(dash_reversed)
   _ = player.report()
   player
 }
@@ -1088,4 +1090,142 @@ test "every screen of a practice fits in 24 rows, with the whole floor and its k
     and lines[2].contains("Mudroom")
     and lines[14].ends_with("████")
   expect lines[23].trim() == last_line and not player.shows(["…"])
+}
+
+// What's written in the wall below the floor, from left to right, as in "-25 under 147". The number
+// is the tile that it ends with, which is found from a room's sign and not from the camera.
+fn Player.wall(edit self) -> List<Text> {
+  lines = @screen().lines().map(line => "{line}")
+  top = (lines.find_where(line => line.contains("┼")) else panic("there's no map")) + 1
+  door = @app.raid.house.signs
+    .filter_map(sign => {
+      (before, after) = lines[top].cut_text(" {sign.name} ")
+      after.map(_ => before.char_count() - 2 * sign.x)
+    })
+    .first()
+
+  var found = List<Text>(), word = ""
+  for column, char in "{lines[top + scene.height - 1]} ".char_list() {
+    if char is not '█' | ' ' | '"' | '\'' {
+      word.push_char(char)
+    } else if not word.is_empty() {
+      end = column - (door else panic("no sign is in sight"))
+      found.push("{word} under {F64(end) / 2.0 - 1.0}")
+      word.clear()
+    }
+  }
+
+  found
+}
+
+// This window is wide enough for a whole house.
+const whole_house = (400, 24)
+
+// All that's written in the wall, once the family has finished its count.
+fn Player.whole_wall(edit self) -> List<Text> {
+  _ = @report()
+  @session.resize(whole_house)
+  @press(right.repeat(40))
+  found = @wall()
+  @session.resize((80, 24))
+  found
+}
+
+test "nothing is written for a real raid's poor strides, or for following every sniff" {
+  var player = at_the_door()
+  player.run(routes.cottage_dash)
+  player.press("t")
+  for word in dash_reversed.words() {
+    player.run(word)
+    expect player.wall().is_empty()
+  }
+
+  player.skip(2s)
+  expect player.shows(["Who did THIS?"]) and player.wall().is_empty()
+  expect player.whole_wall().is_empty() and player.shows(["Score    49 "])
+  player.press("h")
+  _ = player.follow_his_nose(83)
+  expect player.whole_wall().is_empty()
+}
+
+test "a slip is written under its stride before any paw lands, and is still there after a pause" {
+  var player = practicing_the_dash()
+  player.run("wl1")
+  expect player.app.current_raid().flight?.ticks == 0 and player.wall() == ["-25 under 147"]
+  player.press("p")
+  expect not player.shows(["-25"])
+  player.press("p")
+  expect player.wall() == ["-25 under 147"]
+  _ = player.follow_his_nose(58)
+  expect player.whole_wall() == ["-25 under 147"]
+}
+
+test "looking along the trail shows every slip, and the next raid or practice has a bare wall" {
+  var player = practicing_the_dash()
+  player.run(dash_reversed)
+  _ = player.report()
+  player.press(left.repeat(40))
+  expect player.wall().is_empty()
+  player.press(right.repeat(40))
+  expect player.wall() == ["-4 under 127", "-5 under 130", "-25 under 147"]
+
+  player.press(each("h", "r", "m\r"))
+  expect player.wall().is_empty()
+  player.session.resize(whole_house)
+  expect player.wall().is_empty()
+}
+
+test "nothing is written for a refused stride, or for one that keeps the best" {
+  var player = practicing_the_dash()
+  player.run("bs1")
+  expect player.shows(["A bound would skid"]) and player.wall().is_empty()
+  player.run("ws2 ts3")
+  expect player.shows(["Best from here: 83 "]) and player.wall().is_empty()
+}
+
+// One trot out and the same one back, and then a practice.
+fn practicing_one_trot() -> Player {
+  var player = at_the_door()
+  player.run("tm2")
+  player.press("t")
+  player.run("tm2")
+  _ = player.report()
+  player.press("h")
+  player
+}
+
+test "slips by the back door stay in the wall while the family counts" {
+  var player = practicing_one_trot()
+  expect player.shows(["Best from here: 0 "])
+  for (best, wall) in [(-1, "-1 under 7"), (-1, "-1 under 7"), (-3, "-2 under 1, -1 under 7")] {
+    player.run("ws2")
+    expect player.shows(["Best from here: {best} "]) and player.wall().join(", ") == wall
+  }
+
+  player.skip(1600ms)
+  expect player.shows(["Who did THIS?"]) and player.wall() == ["-2 under 1", "-1 under 7"]
+}
+
+test "the stride that leaves no way out is written as late, and nothing is written after it" {
+  var player = after_a_late_turn("tm2 tm2 tm2", 3600ms)
+  player.press("h")
+  player.run("bs3")
+  expect player.wall() == ["-1 under 23"]
+  player.run("ws2")
+  expect player.shows(["No way out in time"]) and player.wall() == ["late under 13"]
+  player.run("ws2")
+  expect player.whole_wall() == ["late under 13", "-1 under 23"] and player.shows(["Caught"])
+}
+
+test "nothing is written if there was no way out from the turn" {
+  var player = after_a_late_turn("tm2 tm2 tm2", 3150ms)
+  player.press("h ")
+  expect player.whole_wall().is_empty()
+}
+
+test "a late stride from the doorway is written whole, though it sticks out over the garden" {
+  var player = after_a_late_turn("wm2", 1750ms)
+  player.press("h")
+  player.run("ws2 ws2")
+  expect player.wall() == ["late under 0"]
 }
