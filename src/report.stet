@@ -6,6 +6,7 @@ import ./dashboard { accent, bad, good, muted }
 import ./gait { Paw }
 import ./guide { Guide }
 import ./house { Snack }
+import ./practice { Slip }
 import ./raid { Raid }
 import ./verdict { Verdict }
 
@@ -37,7 +38,12 @@ pub fn show(app: App, result: Verdict) {
 
     ui.label("You stepped back into {raid.reused.size} of your own prints.", style: muted)
     if raid.is_practice and verdict.of(app.raid) is some(real) {
-      ui.label("Your real raid scored {real.score}.")
+      ui.row(() => {
+        ui.label("Your real raid scored {real.score}.")
+        ui.spacer()
+        slips = app.slips()
+        ui.label(slip_summary(slips), style: if slips.is_empty() { good } else { bad })
+      })
     }
   })
 }
@@ -45,6 +51,19 @@ pub fn show(app: App, result: Verdict) {
 fn best_from_the_turn(guide: Guide) -> Text {
   best = guide.best_from(guide.turn) else return "No way out in time from your turn"
   "Best from your turn: {best.score}"
+}
+
+fn slip_summary(slips: [Slip]) -> Text {
+  if slips.is_empty() { return "No slips" }
+
+  count = slips.size.with_noun("slip", "slips")
+  var total = 0
+  for slip in slips {
+    :points(points) = slip.cost else return "{count} cost you the raid"
+    total += points
+  }
+
+  "{count} cost you {total}"
 }
 
 // As tall as the dashboard that it replaces.

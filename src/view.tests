@@ -1143,9 +1143,10 @@ test "nothing is written for a real raid's poor strides, or for following every 
   player.skip(2s)
   expect player.shows(["Who did THIS?"]) and player.wall().is_empty()
   expect player.whole_wall().is_empty() and player.shows(["Score    49 "])
+  expect not player.shows(["slip"])
   player.press("h")
   _ = player.follow_his_nose(83)
-  expect player.whole_wall().is_empty()
+  expect player.whole_wall().is_empty() and player.shows(["Score    83 ", "No slips"])
 }
 
 test "a slip is written under its stride before any paw lands, and is still there after a pause" {
@@ -1157,13 +1158,15 @@ test "a slip is written under its stride before any paw lands, and is still ther
   player.press("p")
   expect player.wall() == ["-25 under 147"]
   _ = player.follow_his_nose(58)
-  expect player.whole_wall() == ["-25 under 147"]
+  expect player.whole_wall() == ["-25 under 147"] and player.shows(["Score    58 "])
+  expect player.screen().lines()[player.row_of("real raid scored")]
+    == "│ Your real raid scored 49.                                 1 slip cost you 25 │"
 }
 
 test "looking along the trail shows every slip, and the next raid or practice has a bare wall" {
   var player = practicing_the_dash()
   player.run(dash_reversed)
-  _ = player.report()
+  expect player.report().contains("Score    49 ") and player.shows([" 3 slips cost you 34 "])
   player.press(left.repeat(40))
   expect player.wall().is_empty()
   player.press(right.repeat(40))
@@ -1181,6 +1184,8 @@ test "nothing is written for a refused stride, or for one that keeps the best" {
   expect player.shows(["A bound would skid"]) and player.wall().is_empty()
   player.run("ws2 ts3")
   expect player.shows(["Best from here: 83 "]) and player.wall().is_empty()
+  _ = player.follow_his_nose(83)
+  expect player.report().contains("No slips")
 }
 
 // One trot out and the same one back, and then a practice.
@@ -1204,6 +1209,7 @@ test "slips by the back door stay in the wall while the family counts" {
 
   player.skip(1600ms)
   expect player.shows(["Who did THIS?"]) and player.wall() == ["-2 under 1", "-1 under 7"]
+  expect player.report().contains(" 2 slips cost you 3 ")
 }
 
 test "the stride that leaves no way out is written as late, and nothing is written after it" {
@@ -1215,12 +1221,13 @@ test "the stride that leaves no way out is written as late, and nothing is writt
   expect player.shows(["No way out in time"]) and player.wall() == ["late under 13"]
   player.run("ws2")
   expect player.whole_wall() == ["late under 13", "-1 under 23"] and player.shows(["Caught"])
+  expect player.shows([" 2 slips cost you the raid "]) and not player.shows(["…"])
 }
 
 test "nothing is written if there was no way out from the turn" {
   var player = after_a_late_turn("tm2 tm2 tm2", 3150ms)
   player.press("h ")
-  expect player.whole_wall().is_empty()
+  expect player.whole_wall().is_empty() and player.shows(["No slips"])
 }
 
 test "a late stride from the doorway is written whole, though it sticks out over the garden" {
@@ -1228,4 +1235,5 @@ test "a late stride from the doorway is written whole, though it sticks out over
   player.press("h")
   player.run("ws2 ws2")
   expect player.wall() == ["late under 0"]
+  expect player.report().contains(" 1 slip cost you the raid ")
 }
