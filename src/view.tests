@@ -1237,3 +1237,101 @@ test "a late stride from the doorway is written whole, though it sticks out over
   expect player.wall() == ["late under 0"]
   expect player.report().contains(" 1 slip cost you the raid ")
 }
+
+test "a slip that b undoes leaves the wall and the report, and the earlier ones stay" {
+  var player = after_a_late_turn("tm2 tm2 tm2", 3600ms)
+  player.press("h")
+  player.run("bs3 ws2")
+  player.skip(each(0ms, 800ms))
+  player.press("b")
+  _ = player.follow_his_nose(-7)
+  expect player.whole_wall() == ["-1 under 23"] and player.shows([" 1 slip cost you 1 "])
+}
+
+// The number after "Best from here:", if there's a way out in time.
+fn Player.best_shown(edit self) -> Int? {
+  (_, rest) = @screen().cut_text("Best from here: ")
+  (try rest).words().first()?.to_int() else panic("there's no number")
+}
+
+// A stride as the player saw it begin: its first tile, and the best before and after.
+data Watched { tile: Int, before: Int?, after: Int? }
+
+// What the ticket says to write for it.
+fn Watched.writing(self) -> Text? {
+  match (@before, @after) {
+    (some(_), none) => "late under {@tile}"
+    (some(before), some(after)) if after != before => "{after - before} under {@tile}"
+    else => none
+  }
+}
+
+// Tries one stride and sits, and returns what he saw, unless it was refused.
+fn Player.watch(edit self, word: Str) -> Watched? {
+  (from, before) = (@app.current_raid().edge, @best_shown())
+  @run(word)
+  raid = @app.current_raid()
+  if raid.edge == from { return none }
+
+  tile = raid.flight?.move.column(1) else panic("he isn't moving")
+  watched = Watched { tile, before, after: @best_shown() }
+  expect @wall().first_where(text => text.ends_with(" under {tile}")) == watched.writing()
+  @press(" ")
+  watched
+}
+
+// The model is the strides that stand, with what the screen gave as the best around each.
+test "the wall and the report have just the falls that he could have seen, on any clock" (
+  tries: [(Try, u8); 12],
+  ticks_lost: u8,
+) {
+  set_time_limit(120s)
+  var player = after_a_late_turn(routes.cottage_dash, 34s - raids.tick * Int(ticks_lost))
+  player.press("h")
+  player.session.resize(whole_house)
+  at_the_turn = player.best_shown()
+  var kept = List<Watched>()
+  for (attempt, ticks) in tries {
+    match attempt {
+      :stride(gait, stride, lane) => if player.watch("{gait.name[..1]}{stride.name[..1]}{lane}")
+          is some(watched) {
+        kept.push(watched)
+      }
+      :sniff => {
+        player.press("s")
+        if player.scent() is some(word) { kept.push(player.watch(word) else panic("it's barred")) }
+      }
+      :step_back => if ticks % 2 == 0 {
+        player.press("b")
+        _ = kept.pop()
+      }
+      :start_over => if ticks % 8 == 0 {
+        player.press("ph")
+        kept.clear()
+      }
+    }
+
+    player.skip(raids.tick * Int(ticks % 48))
+  }
+
+  // He makes no more slips. With no way out, any stride that's open will do until he's caught.
+  at_the_end = player.best_shown()
+  if at_the_end is some(best) {
+    _ = player.follow_his_nose(best)
+  } else {
+    while player.app.screen is :playing { player.run("bl2 bm2 bs2 ws2 ws1 ws3") }
+  }
+
+  written = kept.filter_map(watched => watched.writing()).reversed()
+  expect player.whole_wall() == written
+
+  // The costs account for all that he fell short of the best.
+  count = if written.size == 1 { "1 slip" } else { "{written.size} slips" }
+  summary = match (at_the_turn, at_the_end) {
+    (some(_), none) => "{count} cost you the raid"
+    (some(best), some(score)) if score != best => "{count} cost you {best - score}"
+    else => "No slips"
+  }
+
+  expect player.shows([" {summary} │"])
+}
