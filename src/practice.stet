@@ -8,8 +8,8 @@ pub type Practice {
   guide: Frozen<Guide>,
   // The raid as it will be once the stride under way is made.
   rest: Frozen<Raid>,
-  // The raid as it was before each stride, from the turn on.
-  earlier: List<Frozen<Raid>> = [],
+  // The strides that stand, from the turn on.
+  strides: List<Made> = [],
   has_sniffed: Bool = false,
 }
 
@@ -18,6 +18,9 @@ pub type Cost = points(Int) | late
 
 // A stride that made the best fall. `tile` is the column of its first tile.
 pub data Slip { tile: Int, cost: Cost }
+
+// A stride that he has begun: the raid as it was before it, and its slip, if it's one.
+data Made { before: Frozen<Raid>, slip: Slip? }
 
 // Whether he, the floor, the snacks and the clock are the same in both.
 spec fn is_the_same_moment(one: Raid, other: Raid) -> Bool {
@@ -32,7 +35,7 @@ spec fn is_the_same_moment(one: Raid, other: Raid) -> Bool {
 // He sits at the turn.
 pub fn Practice.new(guide: Frozen<Guide>) -> Practice {
   claim is_the_same_moment(result.raid, guide.turn) and result.raid.is_practice
-  claim identical(result.rest.value, result.raid) and result.earlier.is_empty()
+  claim identical(result.rest.value, result.raid) and result.strides.is_empty()
 
   raid = guide.turn.for_practice()
   Practice { raid, guide, rest: Frozen.of(raid) }
@@ -42,9 +45,11 @@ pub fn Practice.new(guide: Frozen<Guide>) -> Practice {
 pub fn Practice.advance(edit self) {
   // Each stride saves one moment to go back to, and none that's saved is ever changed.
   claim if @raid.edge == old @raid.edge {
-    identical((@earlier, @rest), (old @earlier, old @rest))
+    identical((@strides, @rest), (old @strides, old @rest))
   } else {
-    identical(@earlier, old @earlier + [old @rest])
+    @strides.last() is some(made)
+      and identical(made.before, old @rest)
+      and identical(@strides, old @strides + [made])
   }
 
   edge = @raid.edge
@@ -52,21 +57,23 @@ pub fn Practice.advance(edit self) {
   if @raid.edge == edge { return }
 
   // A stride has begun.
-  @earlier.push(@rest)
+  (before, was) = (@rest, @best())
   (@rest, @has_sniffed) = (Frozen.of(@raid.at_rest()), false)
+  @strides.push(Made { before, slip: slip_from(before.edge, was, @best()) })
 }
 
 // Undoes the stride under way, or else the last one. The player's gait and stride stay chosen.
 pub fn Practice.step_back(edit self) {
-  claim if (old @earlier).last() is some(before) {
-    is_the_same_moment(@raid, before)
-      and identical(@rest, before)
-      and identical(@earlier, (old @earlier)[..(old @earlier).size - 1])
+  claim if (old @strides).last() is some(made) {
+    is_the_same_moment(@raid, made.before)
+      and identical(@rest, made.before)
+      and identical(@strides, (old @strides)[..(old @strides).size - 1])
   } else {
     identical(self, old self)
   }
 
-  @rest = @earlier.pop() else return
+  undone = @strides.pop() else return
+  @rest = undone.before
   pace = @raid.pace
   (@raid, @has_sniffed) = (@rest.value, false)
   @raid.pace = pace
@@ -75,24 +82,16 @@ pub fn Practice.step_back(edit self) {
 // This counts the stride under way as made. There's none if no way is in time.
 pub fn Practice.best(self) -> Best? { @guide.best_from(@rest) }
 
-// The slips among the strides that stand, in order. They're read from the moments that he can step
-// back to, so a stride that he undoes takes its slip with it.
-pub fn Practice.slips(self) -> List<Slip> {
-  var slips = List<Slip>()
-  for at, before in @earlier {
-    after = @earlier.get(at + 1) else @rest
-    if slip_between(@guide, before, after) is some(slip) { slips.push(slip) }
-  }
+// The slips among the strides that stand, in order. One that he undoes takes its slip with it.
+pub fn Practice.slips(self) -> List<Slip> { @strides.filter_map(stride => stride.slip) }
 
-  slips
-}
-
-// `before` and `after` are the raid at rest, on either side of one stride home.
-fn slip_between(guide: Guide, before: Raid, after: Raid) -> Slip? {
-  best = try guide.best_from(before)
-  tile = before.edge - 1
-  left = guide.best_from(after) else return Slip { tile, cost: :late }
-  if left.score < best.score { Slip { tile, cost: :points(best.score - left.score) } } else { none }
+// The slip, if it is one, of a stride home from `edge` that takes the best from `was` to `now`.
+fn slip_from(edge: Int, was: Best?, now: Best?) -> Slip? {
+  before = try was
+  tile = edge - 1
+  after = now else return Slip { tile, cost: :late }
+  fall = before.score - after.score
+  if fall > 0 { Slip { tile, cost: :points(fall) } } else { none }
 }
 
 pub fn Practice.sniff(edit self) {
