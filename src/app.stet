@@ -45,6 +45,8 @@ pub fn App.choose_house(edit self, offset: Int) {
 }
 
 pub fn App.start(edit self) {
+  claim @practice is none
+
   (@screen, @lead, @inspected) = (:playing, lead_out, 0)
   @raid = Raid.new(houses.all[@house_number])
   (@turn, @guide, @practice) = (none, none, none)
@@ -71,6 +73,9 @@ pub fn App.current_raid(self) -> edit Raid {
 
 // The slips that are on the screen.
 pub fn App.slips(self) -> List<Slip> {
+  // A real raid has none.
+  claim if @practice is none { result.is_empty() }
+
   if @practice is some(practice) { practice.slips() } else { [] }
 }
 
@@ -87,6 +92,9 @@ pub fn App.advance(edit self) {
   claim if old @practice is not none {
     @practice is not none and identical((@raid, @best, @guide), (old @raid, old @best, old @guide))
   }
+
+  // A real raid stays real, through its count and its report.
+  claim if old @practice is none { @practice is none }
 
   // There's no best to give away until the real raid is over.
   claim if old @guide is none and @raid.ending is none { @guide is none }

@@ -32,6 +32,17 @@ spec fn is_the_same_moment(one: Raid, other: Raid) -> Bool {
     and (one.time_left, one.ending) == (other.time_left, other.ending)
 }
 
+// Whether this is the right slip, or rightly none, for a stride home from `edge` that took the best
+// from `was` to `now`.
+spec fn is_the_fall(slip: Slip?, edge: Int, was: Best?, now: Best?) -> Bool {
+  before = was else return slip is none
+  given = slip else return now is some(after) and after.score >= before.score
+  given.tile == edge - 1 and match given.cost {
+    :points(points) => points > 0 and now is some(after) and after.score == before.score - points
+    :late => now is none
+  }
+}
+
 // He sits at the turn.
 pub fn Practice.new(guide: Frozen<Guide>) -> Practice {
   claim is_the_same_moment(result.raid, guide.turn) and result.raid.is_practice
@@ -50,6 +61,14 @@ pub fn Practice.advance(edit self) {
     @strides.last() is some(made)
       and identical(made.before, old @rest)
       and identical(@strides, old @strides + [made])
+  }
+
+  // The best changes only as a stride begins, and that stride's slip is just what it fell by.
+  claim if @raid.edge == old @raid.edge {
+    @best() == (old self).best()
+  } else {
+    @strides.last() is some(made)
+      and is_the_fall(made.slip, (old @rest).edge, (old self).best(), @best())
   }
 
   edge = @raid.edge
@@ -83,7 +102,12 @@ pub fn Practice.step_back(edit self) {
 pub fn Practice.best(self) -> Best? { @guide.best_from(@rest) }
 
 // The slips among the strides that stand, in order. One that he undoes takes its slip with it.
-pub fn Practice.slips(self) -> List<Slip> { @strides.filter_map(stride => stride.slip) }
+pub fn Practice.slips(self) -> List<Slip> {
+  claim every slip: Slip { result.has(slip) == @strides.any(made => made.slip == slip) }
+  claim result.size == @strides.count(made => made.slip is not none)
+
+  @strides.filter_map(made => made.slip)
+}
 
 // The slip, if it is one, of a stride home from `edge` that takes the best from `was` to `now`.
 fn slip_from(edge: Int, was: Best?, now: Best?) -> Slip? {
