@@ -1286,7 +1286,10 @@ test "the wall and the report have just the falls that he could have seen, on an
   ticks_lost: u8,
 ) {
   set_time_limit(120s)
-  var player = after_a_late_turn(routes.cottage_dash, 34s - raids.tick * Int(ticks_lost))
+
+  // With 24 seconds he has no stride to spare, so most slips are late.
+  time_left = each(24s, 34s - raids.tick * Int(ticks_lost))
+  var player = after_a_late_turn(routes.cottage_dash, time_left)
   player.press("h")
   player.session.resize(whole_house)
   at_the_turn = player.best_shown()

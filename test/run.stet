@@ -1,6 +1,6 @@
 // Types into the built program, PROGRAM, on a terminal of its own, and checks what it draws.
 //
-// Keep this to one very short raid and its practice. Test whole screens with a ui.Session.
+// Keep this to one very short raid and its practices. Test whole screens with a ui.Session.
 import exec
 import net
 import settings
@@ -51,6 +51,12 @@ fn main() {
   wait_for(terminal, edit screen, "Space to go")
   terminal.add(" ".bytes)
   wait_for(terminal, edit screen, "Practice: Nothing missing")
+  wait_for(terminal, edit screen, "No slips")
+
+  // Another, which leaves his trail and slips.
+  terminal.add("h2\x1b[A ".bytes)
+  wait_for(terminal, edit screen, "█-")
+  wait_for(terminal, edit screen, " cost you ")
   terminal.add("q".bytes)
 
   // Read to the end, since it can't end while the terminal's buffer is full.
