@@ -50,6 +50,10 @@ If you turned for home, the report gives the best that you could have scored fro
 try it. The clock runs only during strides, and "Best from here" falls as soon as you begin a poor
 one. A practice never changes your real score or sets a best one.
 
+Such a stride is a slip. Its cost is written in the wall below it, as in "-25", or "late" if it
+leaves no way out in time. The report adds them up, as in "3 slips cost you 34", and you can look
+along the trail to find them. Stepping back over a slip takes it away.
+
 | Key | What it does in practice |
 |-|-|
 | s | Sniff out the best next stride. You still have to choose it |
@@ -113,6 +117,10 @@ one. A practice never changes your real score or sets a best one.
   That the turn and those moments are the right ones is only tested.
 - Starting a practice, or a tick of one, never changes the real raid or the best scores. No tick
   works out the best before the real raid is over. A sniff changes none of your choices.
+- A tick changes "Best from here" only as a stride begins. That stride is a slip just when the best
+  falls, or turns to no way out, and its cost is just that fall. Stepping back takes away that
+  stride's slip, and no other. Where it's written, and the report's count and sum, are only tested.
+- A new raid isn't a practice, no tick makes it one, and it has no slips to show.
 
 **Where the proofs stop.** They cover the rules, and nothing of the keys or the screen. Steering to
 the lane that you chose, and the reason that's given for a refused stride, are only tested. The
@@ -141,8 +149,11 @@ tile and beat in a gait. They don't rule out a panic.
   is, from generated places.
 - That following every sniff scores just the best shown, and that undone strides leave no trace. A
   generated practice is compared, colors and all, with one that made only the strides that stand.
+- That the wall and the report show each slip, under the right tile. In generated practices, they're
+  compared with the falls of "Best from here" on the screen, and with how far the score fell short.
+  The writing differs in color from the wall, with 16 colors, 256 or all of them.
 - That the best is worked out within a quarter of a second, from the far wall of each house.
   slow/manor.stet times the keys in the built program, and says how to run it.
 - That each capital does what its small letter does, on every screen.
 - The keys, the pause, the dashboard, the family's report and the best scores, by examples. One
-  short raid and its practice go through the built program.
+  short raid and its practices go through the built program.
