@@ -94,8 +94,8 @@ along the trail to find them. Stepping back over a slip takes it away.
   a biscuit, a cheese or a sausage, four for a roast and three for a ham. He has each one once,
   however many strides cross it. That those are the tiles under its name is only tested.
 - A finished stride took exactly the worth that was forecast for it as it began. The forecast leaves
-  out what he has and what the stride under way will take, and is nothing for a stride that he won't
-  make. Putting it on the status line is only tested.
+  out what he has and what the stride under way will take, and doesn't allow for the time running
+  out. That nothing is promised for a refused stride, or once he's out, is only tested.
 - The clock starts with his first stride, and in practice it runs only during strides. A raid ends
   with the stride that takes him out, or when the time is up, and never before.
 - He's caught just when the time is up and he's still in the house, or has a paw yet to land there.
@@ -106,21 +106,22 @@ along the trail to find them. Stepping back over a slip takes it away.
 
 **The best way home, and practice**
 
-- No way home that's in time beats the best from the turn, and some way scores just that. There's
-  "no way out" only if none is in time. This reckons each way on paper, a stride at a time, and the
-  first stride that it gives is that way's. That playing a way scores the same is only tested.
-- The same goes for the best from any later place, if all the time since the turn went on whole
-  strides, each took its mud, and nothing that's wholly ahead of him has changed. That a practice
-  keeps to this is only tested.
-- A practice starts with the turn's place, prints, mud, snacks and clock. Each stride saves one
-  moment, and stepping back restores all of those from the last one. At the turn it does nothing.
-  That the turn and those moments are the right ones is only tested.
-- Starting a practice, or a tick of one, never changes the real raid or the best scores. No tick
-  works out the best before the real raid is over. A sniff changes none of your choices.
-- A tick changes "Best from here" only as a stride begins. That stride is a slip just when the best
-  falls, or turns to no way out, and its cost is just that fall. Stepping back takes away that
-  stride's slip, and no other. Where it's written, and the report's count and sum, are only tested.
-- A new raid isn't a practice, no tick makes it one, and it has no slips to show.
+- No way home that's in time beats the best from the turn, and some way scores just that, if he sets
+  off at once and never sits. There's "no way out" only if no way is in time. The proof adds up each
+  way's snacks and prints. That playing the way gives the same score is only tested.
+- The search is just as right from any later place between strides, and the stride that it suggests
+  begins a best way. That "Best from here" and a sniff give its answer for where he really is, and
+  that the best is right during his last stride, are only tested.
+- As a practice runs, "Best from here" changes only when a stride begins. That stride is a slip just
+  when the best falls, or turns to no way out, and its cost is just that fall. Where it's written,
+  and the report's count and sum, are only tested.
+- A practice starts with the place, prints, mud, snacks and clock that were saved for the turn.
+  Stepping back restores those that were saved for the last stride, and takes away that stride's slip
+  and no other. At the turn it does nothing. That the right moments are saved is only tested.
+- Starting a practice, or letting it run, never changes the real raid or the best scores. A sniff
+  changes none of your choices.
+- While a real raid runs, the best isn't worked out. It has no slips, and never turns into a practice
+  by itself, even in its count or its report.
 
 **Where the proofs stop.** They cover the rules, and nothing of the keys or the screen. Steering to
 the lane that you chose, and the reason that's given for a refused stride, are only tested. The
