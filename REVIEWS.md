@@ -35,3 +35,42 @@ src/routes.tests.
 4. **Holding p down shows the floor while the clock stands nearly still.** The game flips between
    the pause and the floor. At 30 presses a second, ten seconds took about one off the clock. A
    player could study the trail that way, which the pause is meant to prevent.
+
+## 2027-01-09, at f34e4c1
+
+**No bug found.** The review above checked the rules against a model, so this one looked at the
+terminal, the houses' plans and whole games in the built program.
+
+### What I tried
+
+- Each house's recorded route, by keys in real time, and then a practice that followed every sniff.
+  That was at 81 by 25, 80 by 24 and 133 by 41, with 16 colors, 256 and all of them. The raids scored
+  83, 89 and 119, the practices 83, 89 and 120 with no slips, and the menu kept the raids' scores.
+- Every place that he can reach on the way out, in each house, by a search written apart from the
+  game. There's no dead end short of the far wall, all 38 snacks can be reached, and nothing else
+  would be called "the far wall".
+- 34 kinds of odd input, such as other codes for the arrows and Esc, function keys, clicks, a paste
+  of "qq" and broken UTF-8. None was taken for the wrong key, or swallowed a later one. The clock
+  kept time under 900 keys or mouse moves a second.
+- Ctrl-Z in mid-raid, with bg, a resize and fg. The clock stood still, and the screen came back
+  whole. SIGHUP, SIGINT, SIGQUIT and SIGTERM restored the screen, and closing the terminal ended it.
+- Five minutes of random keys and resizes, through raids, counts, reports and practices. There was
+  no panic, and memory stayed under 5 MB.
+- The ground with 16 colors and 256. Boards, tiles, rugs, tables, cats and trains can be told apart.
+
+### For the owner to decide
+
+None of these breaks a rule as it's written. All are in the Cottage.
+
+1. **A lane key can seem to do nothing, and then use up the next one.** Play `wl1`, sit, and press ↑.
+   The markers stay in lane 1, since he swerves around the shelves. Press ↓, and they still stay,
+   since that only takes back the ↑. It takes a second ↓ to reach lane 2. The markers are right
+   throughout, but a running player who presses once misses his lane.
+2. **One q can quit, if it comes just after the raid ends.** Play `tm2`, turn, run home, and press q
+   as the count begins. The program ends, and the best scores go with it. A moment earlier, the same
+   key would only have paused. The count's last line does say "q quit".
+3. **A raid with no stride sets a best score.** Press t at the door. The report says "All that way,
+   and not so much as a biscuit", and the menu then has "best 0".
+4. **A slow link slows the game.** A trotting dog takes about 100 KB of output a second at 80 by 24
+   in full color. When the terminal read only 30 KB a second, the clock on the screen still said 2:59
+   after six seconds, and the dog had slowed with it.
