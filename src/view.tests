@@ -1338,3 +1338,43 @@ test "the wall and the report have just the falls that he could have seen, on an
 
   expect player.shows([" {summary} │"])
 }
+
+// The lane that the markers are in, once these keys have been pressed.
+fn Player.lane_after(edit self, keys: Str) -> Int {
+  @press(keys)
+  @app.current_raid().next_move().lane
+}
+
+test "after a swerve, one press of the opposite key changes lane, whether he sits or runs on" {
+  is_sitting = each(true, false)
+  var player = at_the_door()
+  if is_sitting { player.follow("wl1") } else { player.run("wl1") }
+  expect player.lane_after(up) == 1
+  expect player.lane_after(down) == 2
+
+  if is_sitting { player.press(" ") }
+  player.skip(1200ms)
+  expect player.app.raid.flight.map(flight => routes.word_for(flight.move)) == "wl2"
+}
+
+test "one press leaves a swerve by the bottom lane too, on the way home and in practice" {
+  var player = at_the_door()
+  player.run("tm2 tm3 tm3")
+  player.press("t")
+  player.skip(2s)
+  if each(false, true) {
+    _ = player.report()
+    player.press("h")
+  }
+
+  expect player.lane_after(down.repeat(3)) == 3
+  expect player.lane_after(up) == 2
+}
+
+test "until the opposite key is pressed, he takes the outer lane with a stride that fits there" {
+  var player = at_the_door()
+  player.follow("wl1 wl1")
+  expect player.lane_after("2{up}") == 1
+  expect player.lane_after(left) == 0
+  expect player.lane_after(down) == 1
+}
