@@ -122,10 +122,14 @@ pub fn Raid.current_beat(self) -> Beat? {
 
 // He can shift by one lane in each stride.
 pub fn Raid.steer_up(edit self) {
+  claim the_markers_obey(old self, self, -1)
+
   if @aim > 0 and @aim >= @lane { @aim -= 1 }
 }
 
 pub fn Raid.steer_down(edit self) {
+  claim the_markers_obey(old self, self, 1)
+
   if @aim < 4 and @aim <= @lane { @aim += 1 }
 }
 

@@ -1,4 +1,4 @@
-// The terms that a raid's claims use, and the rules that each tick keeps. None of this ever runs.
+// The terms of a raid's claims, and the rules that each tick and key keeps. None of this ever runs.
 part of raid
 
 // How many ticks into the flight a paw comes down. A beat is 0.3 seconds out, and 0.4 home.
@@ -42,6 +42,24 @@ spec fn Raid.has_print_to_come(self, spot: Spot) -> Bool {
       and @flight is some(flight)
       and flight.move.muddies(paw, spot, @house, @trail)
   }
+}
+
+// Whether this lane is within one of his own, and he wouldn't swerve out of it at this pace.
+spec fn Raid.can_take(self, lane: Int, pace: Pace) -> Bool {
+  0 <= lane <= 4
+    and (lane - @lane).abs() <= 1
+    and Move { from: @edge, lane, heading: @heading, pace }.swerved(@house).lane == lane
+}
+
+// A lane key asks for the lane beside the markers, where `way` is -1 for up and 1 for down. They go
+// there at any pace that lets him take it, even one that's chosen later. Until then they stay.
+spec fn the_markers_obey(before: Raid, after: Raid, way: Int) -> Bool {
+  shown = before.next_move().lane
+  asked = shown + way
+  after.next_move().lane == (if before.can_take(asked, before.pace) { asked } else { shown })
+    and every pace: Pace {
+      if before.can_take(asked, pace) { Raid { ..after, pace }.next_move().lane == asked }
+    }
 }
 
 // All four paws leave the floor as a stride begins, and each is in the air until its own beat. No
