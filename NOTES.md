@@ -29,6 +29,8 @@
 12. Practice never changes the real raid's score, or sets a best score.
 13. The number written for a slip is just what "Best from here" fell by as that stride began.
 14. A real raid, its count and its report never show a slip.
+15. One press of ↑ or ↓ moves the markers one lane that way, if that lane is within one of his own
+    and he wouldn't swerve out of it.
 
 ## Other rules that a player would notice
 
@@ -51,6 +53,8 @@
   from the ground, with 16 colors, 256 or all of them. With 16, the outward ones are black or gray.
 - The dog sits down after turning, and in front of a stride that he can't make. He swerves by
   himself around doorposts and furniture along the walls.
+- A lane key goes from the lane that the markers are in. If he'd swerve out of the outer lane that I
+  asked for, he still takes it once I choose a stride that fits there, until I press the opposite key.
 - There are no rings if he won't make that stride, because it's barred or he'll be outside by then.
 - Only the middle of his lane counts for a table, a cat or a snack. In any gait, his paws may land
   beside a cat or under the edge of a table.

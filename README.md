@@ -82,6 +82,9 @@ along the trail to find them. Stepping back over a slip takes it away.
   under the edge of a table.
 - A running dog makes every stride that isn't refused, and no other. A stride never changes once
   it's begun, and shifts him by one lane at most. Once he has turned, he can't turn back.
+- Steering up or down moves the next stride one lane that way, if that lane is within one of his own
+  and he wouldn't swerve out of it. Otherwise it stays, and goes there if you then choose a gait or
+  a stride that fits. That ↑ and ↓ do the steering is only tested.
 - The same gait and stride, taken the other way over the same stretch, lands on the same spots, and
   is open just when the first one is.
 - The forecast behind the markers is right about where each paw will land in the next stride, and
@@ -123,10 +126,10 @@ along the trail to find them. Stepping back over a slip takes it away.
 - While a real raid runs, the best isn't worked out. It has no slips, and never turns into a practice
   by itself, even in its count or its report.
 
-**Where the proofs stop.** They cover the rules, and nothing of the keys or the screen. Steering to
-the lane that you chose, and the reason that's given for a refused stride, are only tested. The
-proofs take as given what ground and snacks a house has, what a snack is worth, and each paw's exact
-tile and beat in a gait. They don't rule out a panic.
+**Where the proofs stop.** They cover the rules, and nothing of the keys or the screen. The reason
+that's given for a refused stride is only tested. The proofs take as given what ground and snacks a
+house has, what a snack is worth, and each paw's exact tile and beat in a gait. They don't rule out
+a panic.
 
 ## What's only tested
 

@@ -136,17 +136,21 @@ fn Move.is_obstructed(self, house: House) -> Bool {
   false
 }
 
+// The lane that he really takes, if this move is asked for.
+pub spec fn Move.lane_taken(self, house: House) -> Int {
+  if not @has_room(house) and @lane == 0 {
+    1
+  } else if not @has_room(house) and @lane == 4 {
+    3
+  } else {
+    @lane
+  }
+}
+
 // The dog swerves by himself, if furniture or a doorpost stands in an outer lane.
 pub fn Move.swerved(self, house: House) -> Move {
   claim result == Move { ..self, lane: result.lane }
-  claim result.lane
-    == if not @has_room(house) and @lane == 0 {
-      1
-    } else if not @has_room(house) and @lane == 4 {
-      3
-    } else {
-      @lane
-    }
+  claim result.lane == @lane_taken(house)
 
   if (@lane - middle_lane).abs() < 2 or not @is_obstructed(house) { return self }
   Move { ..self, lane: if @lane < middle_lane { @lane + 1 } else { @lane - 1 } }

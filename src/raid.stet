@@ -66,6 +66,7 @@ pub type Raid {
   pub pace: Pace = Pace { gait: :trot, stride: :medium },
   pub readonly heading: Heading = :out,
   pub readonly is_running: Bool = false,
+  // The lane that was asked for, even if he'd swerve out of it at this pace.
   aim: Lane = middle_lane,
   // The clock waits for his first move.
   pub readonly has_begun: Bool = false,
@@ -120,17 +121,17 @@ pub fn Raid.current_beat(self) -> Beat? {
   if @ending is none and beat.ticks_left > 0 { beat } else { none }
 }
 
-// He can shift by one lane in each stride.
+// A lane key goes from the lane that the markers are in, and he can shift by one in each stride.
 pub fn Raid.steer_up(edit self) {
   claim the_markers_obey(old self, self, -1)
 
-  if @aim > 0 and @aim >= @lane { @aim -= 1 }
+  @aim = max(@next_move().lane - 1, max(@lane - 1, 0))
 }
 
 pub fn Raid.steer_down(edit self) {
   claim the_markers_obey(old self, self, 1)
 
-  if @aim < 4 and @aim <= @lane { @aim += 1 }
+  @aim = min(@next_move().lane + 1, min(@lane + 1, 4))
 }
 
 pub fn Raid.go_or_sit(edit self) { @is_running = not @is_running }
@@ -143,7 +144,7 @@ pub fn Raid.turn(edit self) {
 
 pub fn Raid.next_move(self) -> Move {
   claim (result.from, result.heading, result.pace) == (@edge, @heading, @pace)
-  claim (result.lane - @lane).abs() <= 1
+  claim result.lane == @lane_shown(@pace) and (result.lane - @lane).abs() <= 1
 
   Move { from: @edge, lane: @aim, heading: @heading, pace: @pace }.swerved(@house)
 }

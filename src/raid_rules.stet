@@ -44,21 +44,26 @@ spec fn Raid.has_print_to_come(self, spot: Spot) -> Bool {
   }
 }
 
+// The lane that the markers are in, if this pace is chosen.
+spec fn Raid.lane_shown(self, pace: Pace) -> Int {
+  Move { from: @edge, lane: @aim, heading: @heading, pace }.lane_taken(@house)
+}
+
 // Whether this lane is within one of his own, and he wouldn't swerve out of it at this pace.
 spec fn Raid.can_take(self, lane: Int, pace: Pace) -> Bool {
   0 <= lane <= 4
     and (lane - @lane).abs() <= 1
-    and Move { from: @edge, lane, heading: @heading, pace }.swerved(@house).lane == lane
+    and Move { from: @edge, lane, heading: @heading, pace }.lane_taken(@house) == lane
 }
 
 // A lane key asks for the lane beside the markers, where `way` is -1 for up and 1 for down. They go
 // there at any pace that lets him take it, even one that's chosen later. Until then they stay.
 spec fn the_markers_obey(before: Raid, after: Raid, way: Int) -> Bool {
-  shown = before.next_move().lane
+  shown = before.lane_shown(before.pace)
   asked = shown + way
-  after.next_move().lane == (if before.can_take(asked, before.pace) { asked } else { shown })
+  after.lane_shown(after.pace) == (if before.can_take(asked, before.pace) { asked } else { shown })
     and every pace: Pace {
-      if before.can_take(asked, pace) { Raid { ..after, pace }.next_move().lane == asked }
+      if before.can_take(asked, pace) { after.lane_shown(pace) == asked }
     }
 }
 

@@ -22,9 +22,12 @@ pub fn choose(edit raid: Raid, word: Str) {
   lane = word[2..].to_int() else panic("no such lane")
   raid.pace = Pace { gait, stride }
 
-  // An earlier choice may have left him aiming either way, so this counts down from the top.
-  for _ in 0..2 { raid.steer_up() }
-  for _ in max(raid.lane - 1, 0)..lane { raid.steer_down() }
+  // An earlier choice may have left the markers two lanes away.
+  for _ in 0..2 {
+    shown = raid.next_move().lane
+    if lane < shown { raid.steer_up() }
+    if lane > shown { raid.steer_down() }
+  }
 }
 
 // Runs without stopping but to turn, and returns as the last move begins.
