@@ -22,9 +22,11 @@ fn Player.press(edit self, keys: Str) {
 }
 
 fn Player.wait(edit self, time: Duration) {
-  for _ in 0..time.ms() / raids.tick.ms() {
-    @session.advance(raids.tick)
+  var rest = time
+  while rest > 0s {
+    @session.advance(min(rest, raids.tick))
     _ = @screen()
+    rest -= raids.tick
   }
 }
 
@@ -1377,4 +1379,54 @@ test "until the opposite key is pressed, he takes the outer lane with a stride t
   expect player.lane_after("2{up}") == 1
   expect player.lane_after(left) == 0
   expect player.lane_after(down) == 1
+}
+
+type Pause = p | escape | window
+
+// Hides the floor in this way, or brings it back.
+fn Player.flip(edit self, pause: Pause) {
+  match pause {
+    :p => @session.send_keys("p")
+    :escape => @session.send_event(:key(:escape, :plain))
+    :window => @session.resize(if @shows(["Make the window"]) { (80, 24) } else { (40, 10) })
+  }
+
+  _ = @screen()
+}
+
+// Flips evenly for ten seconds, and returns how much the clock lost.
+fn Player.hold(edit self, pause: Pause, per_second: Int) -> Duration {
+  before = @app.current_raid().time_left
+  for _ in 0..10 * per_second {
+    @flip(pause)
+    @wait(1s / per_second)
+  }
+
+  before - @app.current_raid().time_left
+}
+
+test "holding a pause key shows the floor for five seconds in ten, and the clock loses those" {
+  (pause, per_second) = (each(Pause.all), each(25, 30, 40))
+  var player = at_the_door()
+  player.follow("tm2")
+  pauses = 5 * per_second
+  expect 4950ms <= player.hold(pause, per_second) <= 5s + 50ms * pauses
+}
+
+test "a pause of five minutes costs one tick at most" {
+  pause = each(Pause.all)
+  var player = at_the_door()
+  player.follow("tm2")
+  before = player.app.raid.time_left
+  player.flip(pause)
+  player.session.advance(5m)
+  _ = player.screen()
+  player.flip(pause)
+  expect player.shows(["Mudroom"]) and before - player.app.raid.time_left <= 50ms
+}
+
+test "no pausing moves the clock before his first stride, or while he sits in practice" {
+  var player = if each(false, true) { practicing_one_trot() } else { at_the_door() }
+  picture = player.picture()
+  expect player.hold(each(Pause.all), 30) == 0s and player.picture() == picture
 }
