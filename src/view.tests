@@ -1430,3 +1430,38 @@ test "no pausing moves the clock before his first stride, or while he sits in pr
   picture = player.picture()
   expect player.hold(each(Pause.all), 30) == 0s and player.picture() == picture
 }
+
+type Fidget = flip(Pause) | q | go_or_sit | nothing
+
+// The model is a stopwatch that runs while the floor is on the screen, and a dog who is never
+// paused.
+test "however he pauses, the clock loses the time that the floor is shown, and the dog keeps step" (
+  fidgets: [(Fidget, u8); 40],
+) {
+  var player = at_the_door()
+  player.run("wl2")
+  var unpaused = copy player.app.raid, shown = 0s, pauses = 0
+  start = unpaused.time_left
+  for (fidget, ms) in fidgets {
+    was_shown = player.shows(["Family home"])
+    match fidget {
+      :flip(pause) => player.flip(pause)
+      :q => if was_shown { player.press("q") }
+      :go_or_sit => if was_shown {
+        player.press(" ")
+        unpaused.go_or_sit()
+      }
+      :nothing => {}
+    }
+
+    time = Duration.from_ms(Int(ms))
+    if player.shows(["Family home"]) { shown += time } else if was_shown { pauses += 1 }
+    player.wait(time)
+
+    raid = player.app.raid
+    expect shown - 50ms <= start - raid.time_left <= shown + 50ms * pauses
+    while unpaused.time_left > raid.time_left { unpaused.advance() }
+    expect (raid.edge, raid.flight, raid.trail.mud)
+      == (unpaused.edge, unpaused.flight, unpaused.trail.mud)
+  }
+}
