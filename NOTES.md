@@ -31,6 +31,8 @@
 14. A real raid, its count and its report never show a slip.
 15. One press of ↑ or ↓ moves the markers one lane that way, if that lane is within one of his own
     and he wouldn't swerve out of it.
+16. Once a real raid's clock has started, no way of pausing shows me the floor for free. The one
+    exception is a terminal that's too slow to keep up, as README.md says.
 
 ## Other rules that a player would notice
 
@@ -44,6 +46,9 @@
 - The clock starts with the dog's first stride. It stops during a pause, which hides the floor, and
   while the window is too small. In practice it runs only during strides. Getting out on its last
   tick is in time.
+- Once a real raid's clock has started, all the time that the floor is shown comes off it, to within
+  one tick in all. A pause, or a window that's made too small, rounds up the tick that's under way,
+  for the dog as for the clock. So each costs one tick more at most, and that tick can end the raid.
 - He's out once his shoulders are through the back door and no paw has yet to land indoors, even in
   the middle of a stride.
 - Every stride takes four beats: 1.2 seconds on the way out, and 1.6 on the way home.

@@ -8,6 +8,8 @@ prints that you already made. The family counts the separate prints against the 
     tmp/main
 
 It needs a UTF-8 terminal of at least 80 by 24. It looks best in full color, and plays without any.
+A terminal that's too slow to keep up slows the dog and the clock together, so there you see the
+floor for longer than the clock says. Running draws about 100 KB a second in full color.
 
 ## How to play
 
@@ -24,6 +26,8 @@ A capital does what its small letter does, so Caps Lock doesn't matter.
 
 A change takes effect at the next stride. Four markers show where each paw will land, in capitals
 if that makes a new print, and rings show the stride after it. A filled ring is in a print.
+
+A pause hides the floor and stops the clock. In a real raid, each one can cost up to 0.05 seconds.
 
 Learn to read your trail. The shape tells you the gait, and the gap inside it tells you the stride.
 These are the medium strides, heading right:
@@ -158,6 +162,8 @@ a panic.
   The writing differs in color from the wall, with 16 colors, 256 or all of them.
 - That the best is worked out within a quarter of a second, from the far wall of each house.
   slow/manor.stet times the keys in the built program, and says how to run it.
+- That no pause shows the floor for free, or costs more than a tick. Under generated pauses by p, q,
+  Esc and a window that's too small, the clock and the dog are compared with a stopwatch.
 - That each capital does what its small letter does, on every screen.
 - The keys, the pause, the dashboard, the family's report and the best scores, by examples. One
   short raid and its practices go through the built program.

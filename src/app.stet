@@ -104,9 +104,7 @@ pub fn App.advance(edit self) {
       practice.advance()
       if verdict.of(practice.raid) is some(result) { @screen = :counting(result) }
     } else {
-      @raid.advance()
-      if @raid.heading is :home { @lead = min(@lead + pan_per_tick, lead_home) }
-      if verdict.of(@raid) is some(result) { @finish(result) }
+      @advance_real_raid()
     }
     :counting(result) => {
       @inspected += inspected_per_tick
@@ -116,6 +114,24 @@ pub fn App.advance(edit self) {
     }
     :menu | :paused | :judged(_) => {}
   }
+}
+
+// Play has just stopped. If a real raid's clock was running, the tick that was under way counts in
+// full, or glimpses of the floor that are shorter than a tick would be free.
+pub fn App.round_up_tick(edit self) {
+  claim if old @practice is not none or not old @raid.has_begun { identical(self, old self) }
+  claim identical(@practice, old @practice)
+
+  // Unless that tick ends the raid, a pause stays a pause, and gives no best away.
+  claim if @raid.ending is none { identical((@screen, @guide), (old @screen, old @guide)) }
+
+  if @practice is none and @raid.has_begun and @raid.ending is none { @advance_real_raid() }
+}
+
+fn App.advance_real_raid(edit self) {
+  @raid.advance()
+  if @raid.heading is :home { @lead = min(@lead + pan_per_tick, lead_home) }
+  if verdict.of(@raid) is some(result) { @finish(result) }
 }
 
 fn App.finish(edit self, result: Verdict) {

@@ -19,8 +19,13 @@ const wall_shown = 4
 // `if ui.is_pressed(…)` or `if ui.every(…)`.
 pub fn show(edit app: App) {
   ui.with_size((columns, rows) => {
-    // No time passes while the player can't see.
-    if columns < min_columns or rows < min_rows {
+    is_too_small = columns < min_columns or rows < min_rows
+
+    // No time passes while the player can't see, and the tick's timer then starts afresh.
+    is_in_play = app.screen is :playing and not is_too_small
+    if ui.has_changed("in play", "{is_in_play}") and not is_in_play { app.round_up_tick() }
+
+    if is_too_small {
       ui.text("Make the window at least {min_columns} by {min_rows} to play, or press q to quit.")
       if is_letter_pressed('q') { ui.quit() }
     } else {

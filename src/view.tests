@@ -1431,6 +1431,24 @@ test "no pausing moves the clock before his first stride, or while he sits in pr
   expect player.hold(each(Pause.all), 30) == 0s and player.picture() == picture
 }
 
+test "a pause in the raid's last tick ends it" {
+  pause = each(Pause.all)
+  var player = at_the_door()
+  player.run("tm2")
+  player.sit_until(50ms)
+  player.flip(pause)
+  if pause is :window { player.flip(pause) }
+  expect player.shows(["Too late!", "Who did THIS?"])
+}
+
+test "a raid that was left for the menu stays as it is, whatever the window does" {
+  var player = at_the_door()
+  player.run("tm2")
+  player.sit_until(1s)
+  player.press("pm")
+  expect player.hold(:window, 30) == 0s and player.shows(["Choose a house"])
+}
+
 type Fidget = flip(Pause) | q | go_or_sit | nothing
 
 // The model is a stopwatch that runs while the floor is on the screen, and a dog who is never
