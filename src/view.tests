@@ -1483,3 +1483,51 @@ test "however he pauses, the clock loses the time that the floor is shown, and t
       == (unpaused.edge, unpaused.flight, unpaused.trail.mud)
   }
 }
+
+type End = caught | home | practice_caught | practice_home
+
+// Returns just as the raid or the practice ends.
+fn at_the_end(end: End) -> Player {
+  var player = match end {
+    :caught | :home => at_the_door()
+    :practice_caught => after_a_late_turn("tm2 tm2 tm2", 3200ms)
+    :practice_home => practicing_one_trot()
+  }
+
+  match end {
+    :caught => {
+      player.run("tm2 tm2 tm2")
+      player.press(" ")
+    }
+    :home => {
+      player.run("tm2")
+      player.press("t")
+      player.run("tm2")
+    }
+    :practice_caught => player.press("h ")
+    :practice_home => player.run("tm2")
+  }
+
+  while player.app.screen is :playing { player.app.advance() }
+  _ = player.screen()
+  player
+}
+
+test "q does nothing just after the end, and quits once a second has passed" {
+  key = each("q", "Q")
+  var player = at_the_end(each(End.all))
+  player.wait(300ms)
+  picture = player.picture()
+  player.press(key)
+  expect not player.session.has_quit() and player.picture() == picture
+  player.wait(1200ms)
+  expect player.shows(["Score "])
+  player.press(key)
+  expect player.session.has_quit()
+}
+
+test "m works just after the end, and so does q in the menu" {
+  var player = at_the_end(each(End.all))
+  player.press("mq")
+  expect player.session.has_quit()
+}
