@@ -1531,3 +1531,47 @@ test "m works just after the end, and so does q in the menu" {
   player.press("mq")
   expect player.session.has_quit()
 }
+
+type Stir = wait(u8) | flip(Pause) | enter | go_or_sit | turn | practice | again | menu
+
+// The model is a stopwatch that starts at each end. q is tried on a copy, at every step and tick.
+test "one q quits just from the menu, a pause, or a count or report after its first second" (
+  stirs: [Stir; 12],
+  ticks_left: u8,
+) {
+  // He has turned, and is about to be caught, so that raids and practices both end soon.
+  var player = at_the_door()
+  player.run("tm2")
+  player.sit_until(raids.tick * (1 + ticks_left % 16))
+  player.press("t")
+
+  var since_the_end = 0s
+  for stir in stirs {
+    match stir {
+      :wait(_) => {}
+      :flip(pause) => player.flip(pause)
+      :enter => player.press("\r")
+      :go_or_sit => player.press(" ")
+      :turn => player.press("t")
+      :practice => player.press("h")
+      :again => player.press("r")
+      :menu => player.press("m")
+    }
+
+    for tick in 0..=(if stir is :wait(ticks) { Int(ticks % 32) } else { 0 }) {
+      if tick > 0 {
+        if player.app.screen is :counting(_) | :judged(_) { since_the_end += raids.tick }
+        player.wait(raids.tick)
+      }
+
+      if player.app.screen is :playing { since_the_end = 0s }
+      var twin = copy player
+      twin.press(if tick % 2 == 0 { "q" } else { "Q" })
+      expect twin.session.has_quit() == match player.app.screen {
+        :menu | :paused => true
+        :playing => false
+        :counting(_) | :judged(_) => since_the_end >= 1s
+      }
+    }
+  }
+}
