@@ -33,6 +33,8 @@
     and he wouldn't swerve out of it.
 16. Once a real raid's clock has started, no way of pausing shows me the floor for free. The one
     exception is a terminal that's too slow to keep up, as README.md says.
+17. A single q never quits during a raid or a practice, or in its count or report within a second of
+    its end.
 
 ## Other rules that a player would notice
 
@@ -72,7 +74,10 @@
 - Nothing adds mud during a raid. Each house sets how much each paw starts with.
 - A profit earns one star, and half of par, rounded down, earns two.
 - Best scores last until the program quits. A raid in which he's caught doesn't set one.
-- During a raid, q and Esc pause, as p does, so that a slip of the finger doesn't quit.
+- During a raid or a practice, q and Esc pause, as p does, so that a slip of the finger doesn't quit.
+  q also pauses in a window that's too small. From any pause, one q quits.
+- For the first second after a raid or a practice ends, q does nothing in its count or report. Every
+  other key works at once, and so does q in the menu.
 - The turn is the first moment when he has turned and his last outward stride is over. A raid has
   none if he's caught by then, or turns without taking a stride. Its report then has no best, and
   there's no practice.

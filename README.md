@@ -164,6 +164,8 @@ a panic.
   slow/manor.stet times the keys in the built program, and says how to run it.
 - That no pause shows the floor for free, or costs more than a tick. Under generated pauses by p, q,
   Esc and a window that's too small, the clock and the dog are compared with a stopwatch.
+- That one q quits just from the menu, a pause, or a count or report after its first second. It's
+  tried at every tick of generated games, in a window that's too small as well.
 - That each capital does what its small letter does, on every screen.
 - The keys, the pause, the dashboard, the family's report and the best scores, by examples. One
   short raid and its practices go through the built program.

@@ -33,6 +33,8 @@ pub data App {
   lead: Int = lead_out,
   // The column of tiles that the family is looking at.
   inspected: Int = 0,
+  // How long the program had been running when the last raid or practice ended.
+  ended_at: Duration = 0s,
   // The best raid that he got home from, by the house's number.
   best: Map<Size, Verdict> = Map(),
 }

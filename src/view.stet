@@ -12,12 +12,16 @@ const min_columns = 80
 const min_rows = 24
 const tiles_per_look = 6
 
+// For this long after the end, a q may still have been meant for the raid.
+const quit_delay = 1s
+
 // The view stops this many columns past the kitchen.
 const wall_shown = 4
 
 // This runs again after every key or timer, so change the state only inside a handler, such as
 // `if ui.is_pressed(…)` or `if ui.every(…)`.
 pub fn show(edit app: App) {
+  quit_key(edit app)
   ui.with_size((columns, rows) => {
     is_too_small = columns < min_columns or rows < min_rows
 
@@ -26,8 +30,8 @@ pub fn show(edit app: App) {
     if ui.has_changed("in play", "{is_in_play}") and not is_in_play { app.round_up_tick() }
 
     if is_too_small {
-      ui.text("Make the window at least {min_columns} by {min_rows} to play, or press q to quit.")
-      if is_letter_pressed('q') { ui.quit() }
+      q = if app.screen is :playing { "q twice" } else { "q" }
+      ui.text("Make the window at least {min_columns} by {min_rows} to play, or press {q} to quit.")
     } else {
       ui.spacer()
       show_screen(edit app)
@@ -101,19 +105,29 @@ fn is_letter_pressed(letter: Char) -> Bool {
   ui.is_pressed(:char(letter)) or ui.is_pressed(:char(letter.upper_ascii()))
 }
 
+// This is the only handler of q, on any screen and in any window. It's beside the gait keys, so it
+// takes a second press to give up a raid.
+fn quit_key(edit app: App) {
+  is_over = app.screen is :counting(_) | :judged(_)
+  if ui.has_changed("over", "{is_over}") and is_over { app.ended_at = ui.elapsed() }
+  if not is_letter_pressed('q') { return }
+
+  match app.screen {
+    :menu | :paused => ui.quit()
+    :playing => app.screen = :paused
+    :counting(_) | :judged(_) => if ui.elapsed() - app.ended_at >= quit_delay { ui.quit() }
+  }
+}
+
 fn menu_keys(edit app: App) {
   if ui.is_pressed(:up) { app.choose_house(-1) }
   if ui.is_pressed(:down) { app.choose_house(1) }
   if ui.is_pressed(:enter) or ui.is_pressed(:char(' ')) { app.start() }
-  if is_letter_pressed('q') { ui.quit() }
   key_help([("↑ ↓", "choose"), ("Enter", "play"), ("q", "quit")])
 }
 
 fn raid_keys(edit app: App) {
-  // q is beside the gait keys, so it takes a second press to give up a raid.
-  if is_letter_pressed('p') or is_letter_pressed('q') or ui.is_pressed(:escape) {
-    app.screen = :paused
-  }
+  if is_letter_pressed('p') or ui.is_pressed(:escape) { app.screen = :paused }
 
   if edit app.practice is some(practice) {
     if is_letter_pressed('s') { practice.sniff() }
@@ -156,7 +170,6 @@ fn leaving_keys(edit app: App, first: (Str, Str)) {
   if is_letter_pressed('h') { app.start_practice() }
   if is_letter_pressed('r') { app.start() }
   if is_letter_pressed('m') { app.screen = :menu }
-  if is_letter_pressed('q') { ui.quit() }
 
   again: List<(Str, Str)> = if app.practice is not none {
     [("h", "practice again"), ("r", "real raid")]

@@ -368,10 +368,14 @@ test "Esc pauses, and carries on" {
   expect player.screen().contains("Mudroom")
 }
 
-test "q quits from a window that's too small" {
-  var player = at_the_door()
-  player.session.resize((40, 10))
-  expect player.screen().contains("Make the window")
+test "in a window that's too small, q pauses a raid or a practice at no cost, and then quits" {
+  var player = at_stage(each(Stage.raid, :practice))
+  player.session.resize((80, 10))
+  expect player.shows(["Make the window", "press q twice to quit"])
+  before = player.app.current_raid().time_left
+  player.press("q")
+  expect not player.session.has_quit() and player.app.current_raid().time_left == before
+  expect player.shows(["press q to quit"])
   player.press("q")
   expect player.session.has_quit()
 }

@@ -57,7 +57,9 @@ fn main() {
   terminal.add("h2\x1b[A ".bytes)
   wait_for(terminal, edit screen, "█-")
   wait_for(terminal, edit screen, " cost you ")
-  terminal.add("q".bytes)
+
+  // That report may be less than a second old, so this quits from the menu.
+  terminal.add("mq".bytes)
 
   // Read to the end, since it can't end while the terminal's buffer is full.
   while tasks.limit_waits(10s, () => terminal.next()) is not none {}
