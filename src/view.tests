@@ -1579,3 +1579,31 @@ test "one q quits just from the menu, a pause, or a count or report after its fi
     }
   }
 }
+
+// What the menu gives as the best score in the Cottage, if anything.
+fn Player.best_in_menu(edit self) -> Int? {
+  (_, rest) = @screen().cut_text("par 55   best ")
+  (try rest).words().first()?.to_int() else panic("there's no number")
+}
+
+// From the menu and back to it, by the same strides out and home.
+fn Player.raid_and_retrace(edit self, route: Str) {
+  @press("\r")
+  @run(route)
+  @press("t")
+  @run(route.words().list().reversed().join(" "))
+  _ = @report()
+  @press("m")
+}
+
+test "a raid with no stride has its report, but sets no best score" {
+  var player = at_the_door()
+  player.press(each("t", " t"))
+  expect player.report().contains("All that way, and not so much as a biscuit.")
+  player.press("m")
+  expect player.shows(["Choose a house"]) and player.best_in_menu() is none
+  player.raid_and_retrace("tm2 tm2 tm2")
+  expect player.best_in_menu() == -6
+  player.raid_and_retrace("tm2")
+  expect player.best_in_menu() == 0
+}
