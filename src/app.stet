@@ -39,6 +39,9 @@ pub data App {
   best: Map<Size, Verdict> = Map(),
 }
 
+// Whether the real raid is one that can set a best score: he made a stride, and got home.
+spec fn App.can_set_a_best(self) -> Bool { @raid.has_begun and @raid.ending == :got_home }
+
 pub fn App.new() -> App { App { raid: Raid.new(houses.all[0]) } }
 
 // The list of houses wraps around.
@@ -101,6 +104,8 @@ pub fn App.advance(edit self) {
   // There's no best to give away until the real raid is over.
   claim if old @guide is none and @raid.ending is none { @guide is none }
 
+  claim if not @can_set_a_best() { identical(@best, old @best) }
+
   match @screen {
     :playing => if edit @practice is some(practice) {
       practice.advance()
@@ -123,6 +128,7 @@ pub fn App.advance(edit self) {
 pub fn App.round_up_tick(edit self) {
   claim if old @practice is not none or not old @raid.has_begun { identical(self, old self) }
   claim identical(@practice, old @practice)
+  claim if not @can_set_a_best() { identical(@best, old @best) }
 
   // Unless that tick ends the raid, a pause stays a pause, and gives no best away.
   claim if @raid.ending is none { identical((@screen, @guide), (old @screen, old @guide)) }
@@ -131,6 +137,18 @@ pub fn App.round_up_tick(edit self) {
 }
 
 fn App.advance_real_raid(edit self) {
+  // His house's best becomes the higher of the two scores, and no other house's changes.
+  claim if @can_set_a_best() {
+    @screen is :counting(given)
+      and given == verdict.of(@raid)
+      and @best.get(@house_number)?.score
+        == max(given.score, (old @best).get(@house_number)?.score else given.score)
+  }
+
+  claim every other: Size {
+    if other != @house_number { @best.get(other) == (old @best).get(other) }
+  }
+
   @raid.advance()
   if @raid.heading is :home { @lead = min(@lead + pan_per_tick, lead_home) }
   if verdict.of(@raid) is some(result) { @finish(result) }
