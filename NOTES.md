@@ -73,7 +73,8 @@
 - Any muddy paw can reuse any print. Prints in the garden don't count.
 - Nothing adds mud during a raid. Each house sets how much each paw starts with.
 - A profit earns one star, and half of par, rounded down, earns two.
-- Best scores last until the program quits. A raid in which he's caught doesn't set one.
+- Best scores last until the program quits. A raid in which he's caught, or makes no stride, doesn't
+  set one.
 - During a raid or a practice, q and Esc pause, as p does, so that a slip of the finger doesn't quit.
   q also pauses in a window that's too small. From any pause, one q quits.
 - For the first second after a raid or a practice ends, q does nothing in its count or report. Every

@@ -110,6 +110,8 @@ along the trail to find them. Stepping back over a slip takes it away.
 - The score is the worth of the snacks that he has, less the prints, with no snacks if he's caught.
   A profit earns one star, half of that house's par two, and its par three. An extra print or a
   missed snack never raises the score or the stars.
+- The end of a real raid changes a best score only if he made a stride and got home. That house's
+  best is then the higher of the two scores, and no other house's changes.
 
 **The best way home, and practice**
 

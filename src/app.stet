@@ -35,7 +35,7 @@ pub data App {
   inspected: Int = 0,
   // How long the program had been running when the last raid or practice ended.
   ended_at: Duration = 0s,
-  // The best raid that he got home from, by the house's number.
+  // The best raid in which he made a stride and got home, by the house's number.
   best: Map<Size, Verdict> = Map(),
 }
 
@@ -157,7 +157,7 @@ fn App.advance_real_raid(edit self) {
 fn App.finish(edit self, result: Verdict) {
   @screen = :counting(result)
   if @turn is some(turn) { @guide = Frozen.of(Guide.new(turn)) }
-  if result.rank is :caught { return }
+  if result.rank is :caught or not @raid.has_begun { return }
   if @best.get(@house_number) is some(best) and best.score >= result.score { return }
   @best[@house_number] = result
 }

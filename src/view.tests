@@ -271,15 +271,18 @@ test "the family counts each print as it gets to it" {
 
 test "a best score belongs to its own house, and a worse raid leaves it alone" {
   var player = Player {}
-  player.press("{down}\rt")
-  player.wait(1s)
-  player.press("r ")
+  player.press("{down}\r ")
   player.wait(1s)
   player.press("t ")
   player.wait(3s)
   expect player.screen().contains("Score    -3")
+  player.press("r ")
+  player.wait(2s)
+  player.press("t ")
+  player.wait(5s)
+  expect player.screen().contains("Score    -7")
   player.press("m")
-  expect player.screen().contains("par 65   best 0 ") and player.screen().count("best") == 1
+  expect player.screen().contains("par 65   best -3 ") and player.screen().count("best") == 1
 }
 
 test "r starts again with a clean floor" {
@@ -293,14 +296,9 @@ test "the menu chooses a house, and remembers the best raid on each" {
   player.press("m")
   expect player.screen().contains("par 55   best -3")
 
-  // Turning at the door leaves no prints, which is better.
-  player.press("\rt")
-  player.wait(1s)
-  player.press("r ")
-  player.wait(2s)
-  player.press("t ")
-  player.wait(4s)
-  player.press("m")
+  // One trot leaves no prints, which is better.
+  player.raid_and_retrace("tm2")
+  player.raid_and_retrace("tm2 tm2")
   expect player.screen().contains("par 55   best 0") and player.screen().count("best") == 1
 
   player.press("{down}{down}{down}{up}\r")
