@@ -1605,3 +1605,18 @@ test "a raid with no stride has its report, but sets no best score" {
   player.raid_and_retrace("tm2")
   expect player.best_in_menu() == 0
 }
+
+test "when he's caught, in a real raid or in practice, the report's best is the best way out" {
+  caught = "│ Score    -6  par is 55                       Best way out from your turn: -8 │"
+  var player = after_a_late_turn("tm2 tm2 tm2", 3200ms)
+  expect player.screen().lines()[player.row_of("Score")] == caught and not player.shows(["…"])
+
+  player.press("h ")
+  expect player.report().contains("Practice: Caught in the act")
+  expect player.screen().lines()[player.row_of("Score")] == caught and not player.shows(["…"])
+
+  player.press("h")
+  _ = player.follow_his_nose(-8)
+  _ = player.report()
+  expect player.shows(["Score    -8 ", "Best from your turn: -8 "])
+}
