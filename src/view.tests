@@ -454,10 +454,7 @@ fn Player.follow(edit self, route: Str) { routes.finish(edit @app.raid, route) }
 fn Player.choose(edit self, stride: Str) { routes.choose(edit @app.current_raid(), stride) }
 
 // The amount after "Snacks +" on the screen, if there is one.
-fn Player.promise(edit self) -> Int? {
-  (_, rest) = @screen().cut_text("Snacks +")
-  (try rest).words().first()?.to_int() else panic("there's no amount")
-}
+fn Player.promise(edit self) -> Int? { @number_after("Snacks +") }
 
 // The screen's line along the middle of lane 2.
 fn Player.middle_lane(edit self) -> Text { @screen().lines()[@row_of("Family home") + 8] }
@@ -1253,10 +1250,7 @@ test "a slip that b undoes leaves the wall and the report, and the earlier ones 
 }
 
 // The number after "Best from here:", if there's a way out in time.
-fn Player.best_shown(edit self) -> Int? {
-  (_, rest) = @screen().cut_text("Best from here: ")
-  (try rest).words().first()?.to_int() else panic("there's no number")
-}
+fn Player.best_shown(edit self) -> Int? { @number_after("Best from here: ") }
 
 // A stride as the player saw it begin: its first tile, and the best before and after.
 data Watched { tile: Int, before: Int?, after: Int? }
@@ -1579,10 +1573,7 @@ test "one q quits just from the menu, a pause, or a count or report after its fi
 }
 
 // What the menu gives as the best score in the Cottage, if anything.
-fn Player.best_in_menu(edit self) -> Int? {
-  (_, rest) = @screen().cut_text("par 55   best ")
-  (try rest).words().first()?.to_int() else panic("there's no number")
-}
+fn Player.best_in_menu(edit self) -> Int? { @number_after("par 55   best ") }
 
 // From the menu and back to it, by the same strides out and home.
 fn Player.raid_and_retrace(edit self, route: Str) {
@@ -1619,4 +1610,38 @@ test "when he's caught, in a real raid or in practice, the report's best is the 
   _ = player.follow_his_nose(-8)
   _ = player.report()
   expect player.shows(["Score    -8 ", "Best from your turn: -8 "])
+}
+
+// The number after these words on the screen, if they're there.
+fn Player.number_after(edit self, words: Str) -> Int? {
+  (_, rest) = @screen().cut_text(words)
+  (try rest).words().first()?.to_int() else panic("there's no number")
+}
+
+test "no report calls a number the best if he scored more, and each names its number rightly" (
+  ways_home: [List<(Gait, Stride, Lane)>; 2],
+  ticks_left: u8,
+) {
+  var player = at_the_door()
+  player.run("tm2 tm2 tm2")
+  player.sit_until(3s + raids.tick * Int(ticks_left % 64))
+  player.press("t")
+
+  // The first is the real raid's, and the second a practice's. He then runs on as he is.
+  for way in ways_home {
+    for (gait, stride, lane) in way.first_items(3) {
+      player.run("{gait.name[..1]}{stride.name[..1]}{lane}")
+    }
+
+    if not player.app.current_raid().is_running { player.press(" ") }
+    is_caught = player.report().contains("Caught in the act")
+    score = player.number_after("Score ") else panic("there's no score")
+    best = player.number_after("Best from your turn: ")
+    if best is some(number) { expect number >= score }
+
+    has_a_way_out = not player.shows(["No way out in time from your turn"])
+    expect (best is not none) == (has_a_way_out and not is_caught)
+    expect player.shows(["Best way out from your turn: "]) == (has_a_way_out and is_caught)
+    player.press("h")
+  }
 }
