@@ -86,6 +86,8 @@
   scores, it has the fewest strides. After that, its next stride is a walk before a trot before a
   bound, then the shortest, then the same lane before up before down. Lanes are those that he really
   takes, after any swerve.
+- A report in which he's caught, in a real raid or in practice, says "Best way out from your turn",
+  since the number only counts ways that get him out. It can be below his score.
 - The best way sets off at the very moment of the turn. In a real raid, getting up after sitting
   takes a tick of the clock, and in practice it takes none.
 - Practice begins with him sitting at the turn, aiming straight ahead, with the gait and stride that

@@ -50,7 +50,8 @@ These are the medium strides, heading right:
 ## Practicing the way home
 
 If you turned for home, the report gives the best that you could have scored from there, as in
-"Best from your turn: 83". Press h, there or while the family counts, to go back to the turn and
+"Best from your turn: 83". That only counts ways that get you out, so if you were caught it says
+"Best way out from your turn". Press h, there or while the family counts, to go back to the turn and
 try it. The clock runs only during strides, and "Best from here" falls as soon as you begin a poor
 one. A practice never changes your real score or sets a best one.
 
@@ -162,6 +163,7 @@ a panic.
 - That the wall and the report show each slip, under the right tile. In generated practices, they're
   compared with the falls of "Best from here" on the screen, and with how far the score fell short.
   The writing differs in color from the wall, with 16 colors, 256 or all of them.
+- That a report's "Best from your turn" is never below the score beside it, on generated ways home.
 - That the best is worked out within a quarter of a second, from the far wall of each house.
   slow/manor.stet times the keys in the built program, and says how to run it.
 - That no pause shows the floor for free, or costs more than a tick. Under generated pauses by p, q,

@@ -77,7 +77,7 @@ fn main() {
     game.press("2", ["[2 Trot]", "Too late!"])
   }
 
-  game.press("\r", ["Best from your turn: 120"])
+  game.press("\r", ["Best way out from your turn: 120"])
   game.press("h", ["Best from here: 120"])
   game.press("s", ["Sniff: medium walk, one lane down"])
   game.press("p", ["Paused"])

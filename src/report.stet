@@ -33,7 +33,7 @@ pub fn show(app: App, result: Verdict) {
       style = if result.score > 0 { good } else { bad }
       line("Score ", result.score, "par is {raid.house.par}", style)
       ui.spacer()
-      if app.guide is some(guide) { ui.label(best_from_the_turn(guide), style: accent) }
+      if app.guide is some(guide) { ui.label(best_from_the_turn(guide, result), style: accent) }
     })
 
     ui.label("You stepped back into {raid.reused.size} of your own prints.", style: muted)
@@ -48,9 +48,11 @@ pub fn show(app: App, result: Verdict) {
   })
 }
 
-fn best_from_the_turn(guide: Guide) -> Text {
+// The best only counts ways that get him out, so a dog who's caught may have scored more.
+fn best_from_the_turn(guide: Guide, result: Verdict) -> Text {
   best = guide.best_from(guide.turn) else return "No way out in time from your turn"
-  "Best from your turn: {best.score}"
+  name = if result.rank is :caught { "Best way out" } else { "Best" }
+  "{name} from your turn: {best.score}"
 }
 
 fn slip_summary(slips: [Slip]) -> Text {

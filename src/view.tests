@@ -658,10 +658,10 @@ test "the report gives the best from the turn, however long he sat after it" {
 
 test "the best goes by the clock at the turn, even if he's caught later" {
   (route, time_left, score, best) = each(
-    (routes.cottage_dash, 25s, -36, "Best from your turn: 67 "),
-    ("tm2 tm2 tm2", 3600ms, -6, "Best from your turn: -6 "),
-    ("tm2 tm2 tm2", 3550ms, -6, "Best from your turn: -7 "),
-    ("tm2 tm2 tm2", 3200ms, -6, "Best from your turn: -8 "),
+    (routes.cottage_dash, 25s, -36, "Best way out from your turn: 67 "),
+    ("tm2 tm2 tm2", 3600ms, -6, "Best way out from your turn: -6 "),
+    ("tm2 tm2 tm2", 3550ms, -6, "Best way out from your turn: -7 "),
+    ("tm2 tm2 tm2", 3200ms, -6, "Best way out from your turn: -8 "),
     ("tm2 tm2 tm2", 3150ms, -6, "No way out in time from your turn"),
   )
   var player = after_a_late_turn(route, time_left)
@@ -679,7 +679,7 @@ test "a turn in mid-stride counts from that stride's end, whether he then sits o
   player.press(each("t", "t "))
   player.skip(2s)
   player.press("t")
-  expect player.report().contains("Best from your turn: {best} ")
+  expect player.report().contains("Best way out from your turn: {best} ")
 }
 
 type NoTurn = never_turns | turns_at_the_door | is_caught_in_his_last_stride | is_caught_as_it_ends
@@ -918,7 +918,7 @@ fn practicing_the_manor() -> Player {
   player.press("{up}\r")
   player.run(routes.manor_dash)
   player.press("t")
-  expect player.report().contains("Best from your turn: 120 ")
+  expect player.report().contains("Best way out from your turn: 120 ")
   player.press("h")
   player
 }
