@@ -2,10 +2,9 @@
 
 ## Open questions about the spec
 
-- Should a slip that I undo with b still count? "Show me where I slipped" says that its number stays
-  for the rest of that practice, and that the report counts every slip that I made. Rule 11 says that
-  an undone stride leaves no trace, and the ticket doesn't name that rule. So the rule stands: an
-  undone slip leaves the wall and the report.
+- Does rule 17 cover a pause, and a window that's too small? It's taken to cover the window, which
+  can shrink without a key, so q pauses there and a second q quits. It's taken not to cover a pause,
+  which I asked for with a key, so one q quits from there.
 
 ## Rules that must always hold
 
@@ -103,8 +102,9 @@
 - A slip's cost is written in the wall below the floor, and ends at the right edge of that stride's
   first tile. It stays through the count and the report, and can be read with any colors, or none.
   By the back door, what doesn't fit under the house sticks out over the garden.
-- The practice report counts the slips among the strides that stand, and adds up their costs. If one
-  was late, they cost "the raid". Slips change no score, star, best or sniff.
+- The practice report counts the slips among the strides that stand, and adds up their costs. One
+  that I undo with b doesn't count. If one was late, they cost "the raid". Slips change no score,
+  star, best or sniff.
 - s and b work only while I'm playing a practice. h works in a practice's pause, and in any count or
   report once the real raid had a turn. Nothing gives the best way away before the real raid is over.
 - Every screen names the keys for practice that work there, and fits 80 by 24 with the whole floor.
