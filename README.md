@@ -88,8 +88,8 @@ along the trail to find them. Stepping back over a slip takes it away.
 - A running dog makes every stride that isn't refused, and no other. A stride never changes once
   it's begun, and shifts him by one lane at most. Once he has turned, he can't turn back.
 - Steering up or down moves the next stride one lane that way, if that lane is within one of his own
-  and he wouldn't swerve out of it. Otherwise it stays, and goes there if you then choose a gait or
-  a stride that fits. That ↑ and ↓ do the steering is only tested.
+  and he wouldn't swerve out of it. Otherwise it stays. If only a swerve kept it back, it moves once
+  you choose a gait or a stride that fits there. That ↑ and ↓ do the steering is only tested.
 - The same gait and stride, taken the other way over the same stretch, lands on the same spots, and
   is open just when the first one is.
 - The forecast behind the markers is right about where each paw will land in the next stride, and

@@ -104,6 +104,7 @@ pub fn App.advance(edit self) {
   // There's no best to give away until the real raid is over.
   claim if old @guide is none and @raid.ending is none { @guide is none }
 
+  // Being caught sets no best score, and nor does turning at the door.
   claim if not @can_set_a_best() { identical(@best, old @best) }
 
   match @screen {
