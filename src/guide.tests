@@ -1,8 +1,8 @@
 // These tests judge the guide by playing real raids, a tick at a time.
-import ./house { House, Room }
+import ./house { House }
 import ./houses
 import ./routes
-import ./trail { Mud }
+import ./test_houses { LittleMud, mud_of, one_room }
 import ./verdict
 
 // The raid once he has finished his stride and sat down.
@@ -120,8 +120,6 @@ type Order { gait: Gait, stride: Stride, lane: Lane }
 
 fn Order.word(self) -> Text { "{@gait.name[..1]}{@stride.name[..1]}{@lane}" }
 
-type LittleMud = Int where 0 <= it <= 6
-
 // A room of eleven columns, with snacks along the lanes, and rugs and obstacles anywhere.
 fn closet(things: [(u8, u8, u8)], mud: [LittleMud; 4]) -> House {
   var plan = List.filled(11, List.filled(11, u8('.')))
@@ -136,9 +134,7 @@ fn closet(things: [(u8, u8, u8)], mud: [LittleMud; 4]) -> House {
     plan[row][x % 11] = symbol
   }
 
-  [left_front, right_front, left_hind, right_hind] = mud
-  room = Room { name: "Closet", plan: plan.map(row => row.utf8_lossy()).join("\n") }
-  House.new("Test", Mud { left_front, right_front, left_hind, right_hind }, 1m, 10, [room])
+  one_room(plan.map(row => row.utf8_lossy()).join("\n"), mud_of(mud))
 }
 
 test "in a small house, the guide's way is the best of all ways, ties included" (

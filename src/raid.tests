@@ -1,8 +1,8 @@
 import extra/tui { Frame }
 import ./gait { Gait, Paw, Stride }
-import ./house { Room }
 import ./houses { cottage }
 import ./scene
+import ./test_houses { LittleMud, even_mud, mud_of, one_room, plan_with_row }
 import ./trail { Mud }
 
 // One room of bare boards, but for a rug and two snacks in the middle lane.
@@ -10,8 +10,7 @@ fn test_house(mud: Size = 50, time: Duration = 1m) -> House {
   bare = "........................\n"
   rug = "...............######...\n"
   plan = bare.repeat(4) + rug + "....b......c...######...\n" + rug + bare.repeat(4)
-  paws = Mud { left_front: mud, right_front: mud, left_hind: mud, right_hind: mud }
-  House.new("Test", paws, time, 10, [Room { name: "Room", plan }])
+  one_room(plan, even_mud(mud), time)
 }
 
 fn Raid.wait(edit self, time: Duration) {
@@ -158,9 +157,8 @@ fn columns_under_name(raid: Raid, snack: Snack) -> List<Int> {
 
 test "a stride takes a snack just when it carries him over part of the name that's drawn" {
   snack = each(Snack.all)
-  bare = "{".".repeat(49)}\n"
-  plan = bare.repeat(5) + "{".".repeat(24)}{snack.symbol}{".".repeat(24)}\n" + bare.repeat(5)
-  var start = Raid.new(House.new("Test", cottage.mud, 1m, 10, [Room { name: "Room", plan }]))
+  plan = plan_with_row(5, "{".".repeat(24)}{snack.symbol}{".".repeat(24)}")
+  var start = Raid.new(one_room(plan))
   columns = columns_under_name(start, snack)
 
   (start.heading, start.lane) = (each(Heading.all), Lane(each(1, 2, 3)))
@@ -232,7 +230,6 @@ test "a paw that ran clean leaves a gap in the trail, which a muddier paw can ma
 
 type Order { gait: Gait, stride: Stride, steer: Steer }
 type Steer = up | straight | down
-type LittleMud = Int where 0 <= it <= 6
 
 test "retracing a trail marks only the gaps that a clean paw left" (
   orders: List<Order>,
@@ -243,9 +240,7 @@ test "retracing a trail marks only the gaps that a clean paw left" (
   var gaps = Set<Spot>()
 
   // With the house's own mud, only a very long trail would have a gap.
-  if little_mud is some([left_front, right_front, left_hind, right_hind]) {
-    raid.trail = Trail.new(Mud { left_front, right_front, left_hind, right_hind })
-  }
+  if little_mud is some(amounts) { raid.trail = Trail.new(mud_of(amounts)) }
 
   for order in orders.first_items(35) {
     if order.steer is :up { raid.steer_up() }

@@ -4,36 +4,35 @@ import colors { ColorSupport }
 import extra/term_ui as ui
 import ./app { App }
 import ./gait { Gait, Pace, Stride }
-import ./house { Room }
 import ./houses
 import ./practice { Cost }
 import ./routes
+import ./test_houses { even_mud, one_room, plan_of }
 import ./trail { Mud }
 import ./view
 
-const workshop = Room {
-  name: "Workshop",
-  plan: """
-    .............BBBB.......................
-    .............BBBB.......................
-    ........................................
-    ........................CCC.............
-    ###.......................TTT...........
-    ###......b................TTT......,,,,,
-    #####...#######...........TTT......,,,,,
-    ........#######....................,,,,,
-    ........#######....................,,,,,
-    ...................SSSS.................
-    ...................SSSS.................
-    """,
-}
+const workshop_plan = """
+  .............BBBB.......................
+  .............BBBB.......................
+  ........................................
+  ........................CCC.............
+  ###.......................TTT...........
+  ###......b................TTT......,,,,,
+  #####...#######...........TTT......,,,,,
+  ........#######....................,,,,,
+  ........#######....................,,,,,
+  ...................SSSS.................
+  ...................SSSS.................
+  """
 
-const muddy = Mud { left_front: 30, right_front: 30, left_hind: 30, right_hind: 30 }
+const muddy = even_mud(30)
 const drying = Mud { left_front: 5, right_front: 3, left_hind: 1, right_hind: 2 }
 
-fn in_the_workshop(mud: Mud) -> App {
-  App { screen: :playing, raid: Raid.new(House.new("Test", mud, 1h, 10, [workshop])) }
+fn workshop(mud: Mud, time: Duration = 1h) -> House {
+  one_room(workshop_plan, mud, time, name: "Workshop")
 }
+
+fn in_the_workshop(mud: Mud) -> App { App { screen: :playing, raid: Raid.new(workshop(mud)) } }
 
 fn App.wait(edit self, ticks: Int) {
   for _ in 0..ticks { @advance() }
@@ -457,13 +456,12 @@ fn Watcher.watch(edit self, route: Str) {
 
 test "every landing flashes in its marker's color for one beat, whatever he does next" {
   word = "{each("w", "t", "b")}{each("s", "m", "l")}2"
-  var watcher = Watcher { raid: in_the_workshop(each(muddy, drying)).raid }
+  var watcher = Watcher { raid: Raid.new(workshop(each(muddy, drying))) }
   watcher.watch(each("{word} {word} sit", "{word} turn sit", "{word} {word} turn ws2 {word} sit"))
 }
 
 test "no flash is left for the family, whenever the time runs out" {
-  house = House.new("Test", muddy, 50ms * each(1..=32), 10, [workshop])
-  var watcher = Watcher { raid: Raid.new(house) }
+  var watcher = Watcher { raid: Raid.new(workshop(muddy, 50ms * each(1..=32))) }
   watcher.watch("{each("w", "t", "b")}m2 sit")
   expect watcher.raid.ending == :caught
 }
@@ -539,11 +537,9 @@ fn inks_of(style: Style, palette: ColorSupport) -> List<Text> {
 test "no two kinds of print share a color, or have the ground's, with any mud in any palette" {
   var prints = List<(PrintKind, Style)>()
   for ground in Ground.all.filter(ground => ground.passage is :open | :slippery | :low) {
-    plan = "{"{ground.symbol}".repeat(20)}\n".repeat(plans.rows)
     for amount in 1..=100 {
       // He's caught as he sits, which takes the markers away.
-      mud = Mud { left_front: amount, right_front: amount, left_hind: amount, right_hind: amount }
-      var raid = Raid.new(House.new("Test", mud, 9s, 10, [Room { name: "Room", plan }]))
+      var raid = Raid.new(one_room(plan_of(ground.symbol, 20), even_mud(amount), 9s))
       routes.run(edit raid, "wl2 wl2 wl1 turn wl1 wm1")
       raid.go_or_sit()
       while raid.ending is none { raid.advance() }
@@ -635,8 +631,7 @@ test "each snack is shown whole until he takes it, and never after" {
 
 // The long bound reaches farthest.
 test "all four markers stay in view in the smallest window" {
-  plan = "{".".repeat(80)}\n".repeat(plans.rows)
-  hall = House.new("Test", muddy, 1h, 10, [Room { name: "Hall", plan }])
+  hall = one_room(plan_of('.', 80), muddy, 1h)
   var app = App { screen: :playing, raid: Raid.new(hall) }, session = ui.Session.new((80, 24))
   app.raid.pace = Pace { gait: :bound, stride: :long }
   for ticks in [4 * 24, 3 * 32] {

@@ -1,9 +1,9 @@
+import ./test_houses { even_mud }
+
 const here = Spot { x: 0, y: 0 }
 const there = Spot { x: 1, y: 0 }
 
-fn muddy(amount: Size) -> Trail {
-  Trail.new(Mud { left_front: amount, right_front: amount, left_hind: amount, right_hind: amount })
-}
+fn muddy(amount: Size) -> Trail { Trail.new(even_mud(amount)) }
 
 test "a paw prints until its own mud runs out" {
   var trail = muddy(2)

@@ -1,8 +1,9 @@
 // A Session runs the view with no terminal.
 import ./gait { Gait, Stride }
-import ./house { House, Lane, Room }
+import ./house { House, Lane }
 import ./houses
 import ./routes
+import ./test_houses { one_room, plan_of, plan_with_row }
 import ./trail { Mud }
 
 const up = "\x1b[A"
@@ -38,6 +39,11 @@ fn at_the_door() -> Player {
   var player = Player {}
   player.press("\r")
   player
+}
+
+// A real raid that's about to begin, in a house that needn't be on the menu.
+fn at_the_door_of(house: House) -> Player {
+  Player { app: App { screen: :playing, raid: Raid.new(house) } }
 }
 
 test "the keys choose the gait, the stride and the lane" {
@@ -122,13 +128,11 @@ test "the status line says why the dog has stopped" {
 
 test "the status line names what is in the way" {
   (symbol, key, reason) = each(
-    ("T", "2", "The table is low."),
-    ("C", "1", "Only a bound clears the cat."),
-    (",", "3", "A bound would skid on the tiles."),
+    ('T', "2", "The table is low."),
+    ('C', "1", "Only a bound clears the cat."),
+    (',', "3", "A bound would skid on the tiles."),
   )
-  plan = "{symbol.repeat(20)}\n".repeat(11)
-  place = House.new("Test", houses.cottage.mud, 1m, 10, [Room { name: "Room", plan }])
-  var player = Player { app: App { screen: :playing, raid: Raid.new(place) } }
+  var player = at_the_door_of(one_room(plan_of(symbol, 20)))
   player.press("{key} ")
   player.wait(1s)
   expect player.screen().contains(reason) and player.app.raid.edge == 0
@@ -194,8 +198,7 @@ fn in_the_pantry(par: Size = 10) -> Player {
   bare = "................\n"
   plan = bare.repeat(4) + "#...............\n" + "..b..b.....c....\n" + bare.repeat(5)
   mud = Mud { left_front: 20, right_front: 10, left_hind: 5, right_hind: 1 }
-  pantry = House.new("Pantry", mud, 10s, par, [Room { name: "Pantry", plan }])
-  var player = Player { app: App { screen: :playing, raid: Raid.new(pantry) } }
+  var player = at_the_door_of(one_room(plan, mud, 10s, par))
   player.press(" ")
   player.wait(2s)
   player.press(" ")
@@ -537,9 +540,7 @@ test "nothing is promised for a stride that's refused" {
 test "nothing is promised beyond the stride that takes him out" {
   // The biscuit's name sticks out through the door, in a lane that he could shift to from the
   // grass.
-  plan = "......\n".repeat(3) + "b.....\n" + "......\n".repeat(7)
-  porch = House.new("Test", houses.cottage.mud, 1m, 10, [Room { name: "Porch", plan }])
-  var player = Player { app: App { screen: :playing, raid: Raid.new(porch) } }
+  var player = at_the_door_of(one_room(plan_with_row(3, "b.....")))
   routes.run(edit player.app.raid, "ws2 turn ws2")
   player.choose("ws1")
   expect player.screen().contains("Last stride!") and player.promise() is none
@@ -547,10 +548,7 @@ test "nothing is promised beyond the stride that takes him out" {
 
 test "the longest forecast fits in 80 columns, with a promise and the reminder to go" {
   // A short trot home fits the prints of the last two walks, and ends on the roast that he passed.
-  bare = "................\n"
-  plan = bare.repeat(5) + "...r............\n" + bare.repeat(5)
-  larder = House.new("Test", houses.cottage.mud, 1m, 10, [Room { name: "Larder", plan }])
-  var player = Player { app: App { screen: :playing, raid: Raid.new(larder) } }
+  var player = at_the_door_of(one_room(plan_with_row(5, "...r............")))
   player.follow("ws1 ws1 ws2 ws2 turn")
   player.choose("ts2")
   expect player.screen().lines()[player.row_of("Next stride")].trim()
@@ -566,7 +564,7 @@ test "in any kitchen, each stride takes just the worth that was promised for it"
     (1, "bl3 tl2 tl3 bm3 bl3 bm2 bs1 bs1 bl1 bm1 bs1 bl0 wm0 tl1"),
     (2, "bm2 bl3 tl2 bs2 ws3 bs2 bl3 bl2 bl2 bl1 bs1 bm2 bl1 bl2 bl1 bl1 bl1 wl2 wl3 wl3 tl3"),
   )
-  var player = Player { app: App { screen: :playing, raid: Raid.new(houses.all[number]) } }
+  var player = at_the_door_of(houses.all[number])
   routes.run(edit player.app.raid, way_in)
   for at, (gait, stride, lane, ticks) in orders.first_items(12) {
     // He chooses, and reads the promise, at any tick of the stride before.
