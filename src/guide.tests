@@ -1,7 +1,7 @@
 // These tests judge the guide by playing real raids, a tick at a time.
 import ./house { House }
 import ./houses
-import ./routes
+import ./routes { Order, all_paces }
 import ./test_houses { LittleMud, mud_of, one_room }
 import ./verdict
 
@@ -80,13 +80,12 @@ test "the best way from the far end of the Manor takes 27 strides" {
 // Every stride that the keys can choose from this lane.
 fn words_from(lane: Lane) -> List<Text> {
   lanes = [lane - 1, lane, lane + 1].filter(other => 0 <= other <= 4)
-  ["ws", "wm", "wl", "ts", "tm", "tl", "bs", "bm", "bl"].flat_map(pace => {
-    lanes.map(other => "{pace}{other}")
-  })
+  all_paces.flat_map(pace => lanes.map(other => Order { pace, lane: Lane(other) }.word()))
 }
 
-// The ticket's order of ways home from this lane. The least is the best.
-fn Played.order(self, lane: Lane) -> (Int, Int, Int, Int, Int) {
+// How a way home from this lane ranks, with ties broken as NOTES.md says. The least is the best.
+// The order of the gaits and the strides is spelled out, so that it doesn't come from the guide's.
+fn Played.rank(self, lane: Lane) -> (Int, Int, Int, Int, Int) {
   first = @words[0]
   gait = "wtb".find(first[0]) else panic("no such gait")
   stride = "sml".find(first[1]) else panic("no such stride")
@@ -103,7 +102,7 @@ fn best_of_all_strides(raid: Raid, rest_of: fn(Raid) -> Played?) -> Played? {
     some(Played { score: rest.score, words: [taken] + rest.words })
   })
 
-  ways.min_by(way => way.order(raid.lane))
+  ways.min_by(way => way.rank(raid.lane))
 }
 
 // The slow model, which plays every way home to its end.
@@ -115,10 +114,6 @@ fn best_of_all_ways(raid: Raid) -> Played? {
   result = verdict.of(raid.landed()) else panic("the raid isn't over")
   if result.rank is :caught { none } else { Played { score: result.score, words: [] } }
 }
-
-type Order { gait: Gait, stride: Stride, lane: Lane }
-
-fn Order.word(self) -> Text { "{@gait.name[..1]}{@stride.name[..1]}{@lane}" }
 
 // A room of eleven columns, with snacks along the lanes, and rugs and obstacles anywhere.
 fn closet(things: [(u8, u8, u8)], mud: [LittleMud; 4]) -> House {

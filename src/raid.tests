@@ -1,6 +1,7 @@
 import extra/tui { Frame }
 import ./gait { Gait, Paw, Stride }
 import ./houses { cottage }
+import ./routes { Steer }
 import ./scene
 import ./test_houses { LittleMud, even_mud, mud_of, one_room, plan_with_row }
 import ./trail { Mud }
@@ -228,11 +229,8 @@ test "a paw that ran clean leaves a gap in the trail, which a muddier paw can ma
   expect raid.trail.count() == 4 and raid.trail.prints.get(Spot { x: 0, y: 4 })?.paw == :right_front
 }
 
-type Order { gait: Gait, stride: Stride, steer: Steer }
-type Steer = up | straight | down
-
 test "retracing a trail marks only the gaps that a clean paw left" (
-  orders: List<Order>,
+  choices: List<(Pace, Steer)>,
   little_mud: [LittleMud; 4]?,
 ) {
   var raid = Raid.new(houses.all[each(0..houses.all.size)])
@@ -242,12 +240,11 @@ test "retracing a trail marks only the gaps that a clean paw left" (
   // With the house's own mud, only a very long trail would have a gap.
   if little_mud is some(amounts) { raid.trail = Trail.new(mud_of(amounts)) }
 
-  for order in orders.first_items(35) {
-    if order.steer is :up { raid.steer_up() }
-    if order.steer is :down { raid.steer_down() }
-    raid.pace = Pace { gait: order.gait, stride: order.stride }
+  for (pace, steer) in choices.first_items(35) {
+    steer.apply(edit raid)
+    raid.pace = pace
     (move, mud) = (raid.next_move(), raid.trail.mud)
-    raid.make(order.gait, order.stride)
+    raid.make(pace.gait, pace.stride)
     if raid.edge == move.from { continue }
 
     moves.push(move)

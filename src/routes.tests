@@ -1,6 +1,7 @@
 // Plays routes for the tests. Each word of a route is "turn" or a move: the first letters of its
 // gait and its stride, and then its lane, from 0 at the top.
 import ./gait { Gait, Pace, Stride }
+import ./house { Lane }
 import ./move { Move }
 import ./raid as raids { Raid }
 
@@ -11,22 +12,46 @@ pub const manor_dash = """
   ws0 ws1 wl2 tl1 tl2 wl1 tl0
   """
 
-pub fn word_for(move: Move) -> Text {
-  "{move.pace.gait.name[..1]}{move.pace.stride.name[..1]}{move.lane}"
+// From the shortest to the longest.
+pub const all_paces = Gait.all.flat_map(gait => Stride.all.map(stride => Pace { gait, stride }))
+
+// What one word of a route asks for.
+pub data Order { pace: Pace, lane: Lane }
+
+pub fn Order.word(self) -> Text { "{@pace.gait.name[..1]}{@pace.stride.name[..1]}{@lane}" }
+
+pub fn Order.from_word(word: Str) -> Order {
+  lane = Lane(word[2..].to_int() else panic("no such lane"))
+  orders = all_paces.map(pace => Order { pace, lane })
+  orders.first_where(order => order.word() == word) else panic("no such pace")
+}
+
+pub fn word_for(move: Move) -> Text { Order { pace: move.pace, lane: move.lane }.word() }
+
+// The same strides, in the opposite order.
+pub fn reversed(route: Str) -> Text { route.words().list().reversed().join(" ") }
+
+// One press of a lane key, or none.
+pub type Steer = up | straight | down
+
+pub fn Steer.apply(self, edit raid: Raid) {
+  match self {
+    :up => raid.steer_up()
+    :straight => {}
+    :down => raid.steer_down()
+  }
 }
 
 // Makes the choices for one move, without telling him to go.
 pub fn choose(edit raid: Raid, word: Str) {
-  gait = Gait.all.first_where(gait => gait.name[0] == word[0]) else panic("no such gait")
-  stride = Stride.all.first_where(stride => stride.name[0] == word[1]) else panic("no such stride")
-  lane = word[2..].to_int() else panic("no such lane")
-  raid.pace = Pace { gait, stride }
+  order = Order.from_word(word)
+  raid.pace = order.pace
 
   // An earlier choice may have left the markers two lanes away.
   for _ in 0..2 {
     shown = raid.next_move().lane
-    if lane < shown { raid.steer_up() }
-    if lane > shown { raid.steer_down() }
+    if order.lane < shown { raid.steer_up() }
+    if order.lane > shown { raid.steer_down() }
   }
 }
 

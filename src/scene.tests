@@ -1,12 +1,13 @@
-// Rule 5, as the player sees it. These tests read the whole game's screen cell by cell, play on,
-// and compare. They never ask for the forecast, and find tiles without the camera.
+// The markers have to tell the player the truth. So these tests read the whole game's screen cell
+// by cell, play on, and compare. They never ask for the forecast, and find tiles without the
+// camera.
 import colors { ColorSupport }
 import extra/term_ui as ui
 import ./app { App }
 import ./gait { Gait, Pace, Stride }
 import ./houses
 import ./practice { Cost }
-import ./routes
+import ./routes { Order, Steer, all_paces }
 import ./test_houses { even_mud, one_room, plan_of }
 import ./trail { Mud }
 import ./view
@@ -455,20 +456,20 @@ fn Watcher.watch(edit self, route: Str) {
 }
 
 test "every landing flashes in its marker's color for one beat, whatever he does next" {
-  word = "{each("w", "t", "b")}{each("s", "m", "l")}2"
+  word = Order { pace: each(all_paces), lane: 2 }.word()
   var watcher = Watcher { raid: Raid.new(workshop(each(muddy, drying))) }
   watcher.watch(each("{word} {word} sit", "{word} turn sit", "{word} {word} turn ws2 {word} sit"))
 }
 
 test "no flash is left for the family, whenever the time runs out" {
   var watcher = Watcher { raid: Raid.new(workshop(muddy, 50ms * each(1..=32))) }
-  watcher.watch("{each("w", "t", "b")}m2 sit")
+  watcher.watch("{each("wm2", "tm2", "bm2")} sit")
   expect watcher.raid.ending == :caught
 }
 
 test "a marker is drawn over a flash" {
   var raid = Raid.new(houses.cottage)
-  routes.run(edit raid, "tm2 tm2 tm2 {each("w", "t", "b")}s2 turn")
+  routes.run(edit raid, "tm2 tm2 tm2 {each("ws2", "ts2", "bs2")} turn")
   for _ in 0..30 {
     raid.advance()
     expect floor_by_the_door(raid).markers() == true_markers(raid)
@@ -557,9 +558,6 @@ test "no two kinds of print share a color, or have the ground's, with any mud in
     }
   }
 }
-
-// From the shortest to the longest.
-const all_paces = Gait.all.flat_map(gait => Stride.all.map(stride => Pace { gait, stride }))
 
 // Takes him along one lane to the far wall and back, at the first of these paces that's open.
 // Returns the raid as it is late in each stride.
@@ -682,24 +680,19 @@ test "the status line says that he's out only once he is" {
   }
 }
 
-type Steer = up | straight | down
-
-// The player makes these choices, and then lets him run for a while.
-type Order { gait: Gait, stride: Stride, steer: Steer, ticks: u8 }
-
+// The player chooses each pace and steers, and then lets him run for some ticks.
 test "the screen tells the truth throughout a raid" (
-  out: List<Order>,
-  home: List<Order>,
+  out: List<(Pace, Steer, u8)>,
+  home: List<(Pace, Steer, u8)>,
   is_drying: Bool,
 ) {
   var app = in_the_workshop(if is_drying { drying } else { muddy })
-  for orders in [out, home] {
-    for order in orders.first_items(8) {
-      app.raid.pace = Pace { gait: order.gait, stride: order.stride }
-      if order.steer is :up { app.raid.steer_up() }
-      if order.steer is :down { app.raid.steer_down() }
+  for choices in [out, home] {
+    for (pace, steer, ticks) in choices.first_items(8) {
+      app.raid.pace = pace
+      steer.apply(edit app.raid)
       if not app.raid.is_running { app.raid.go_or_sit() }
-      app.wait(1 + order.ticks % 40)
+      app.wait(1 + ticks % 40)
       if app.screen is not :playing {
         expect app.picture().markers() == [] and app.picture().rings() == []
         return

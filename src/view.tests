@@ -1,8 +1,8 @@
 // A Session runs the view with no terminal.
-import ./gait { Gait, Stride }
+import ./gait { Gait, Pace, Stride }
 import ./house { House, Lane }
 import ./houses
-import ./routes
+import ./routes { Order }
 import ./test_houses { one_room, plan_of, plan_with_row }
 import ./trail { Mud }
 
@@ -556,7 +556,7 @@ test "the longest forecast fits in 80 columns, with a promise and the reminder t
 }
 
 test "in any kitchen, each stride takes just the worth that was promised for it" (
-  orders: List<(Gait, Stride, Lane, u8)>,
+  orders: List<(Order, u8)>,
   turn_at: u8,
 ) {
   (number, way_in) = each(
@@ -566,11 +566,11 @@ test "in any kitchen, each stride takes just the worth that was promised for it"
   )
   var player = at_the_door_of(houses.all[number])
   routes.run(edit player.app.raid, way_in)
-  for at, (gait, stride, lane, ticks) in orders.first_items(12) {
+  for at, (order, ticks) in orders.first_items(12) {
     // He chooses, and reads the promise, at any tick of the stride before.
     for _ in 0..ticks % 24 { player.app.advance() }
     if at == turn_at % 12 { player.app.raid.turn() }
-    word = "{gait.name[..1]}{stride.name[..1]}{lane}"
+    word = order.word()
     player.choose(word)
     promise = player.promise()
 
@@ -625,7 +625,7 @@ fn Player.report(edit self) -> Text {
   @screen()
 }
 
-const dash_reversed = routes.cottage_dash.words().list().reversed().join(" ")
+const dash_reversed = routes.reversed(routes.cottage_dash)
 
 // He dashes into the Cottage's kitchen, sits for 20 seconds, and retraces his strides.
 fn after_the_dash() -> Player {
@@ -734,7 +734,12 @@ fn Player.scent(edit self) -> Text? {
     else => panic("that's no stride")
   }
 
-  "{gait[..1]}{stride[..1]}{next_lane}"
+  pace = Pace {
+    gait: Gait.from_name(gait.trim_suffix(",")) else panic("that's no gait"),
+    stride: Stride.from_name(stride) else panic("that's no length"),
+  }
+
+  Order { pace, lane: Lane(next_lane) }.word()
 }
 
 // Makes every stride that he sniffs, and returns the route as the last one begins. The screen has
@@ -1021,7 +1026,7 @@ fn Player.sit_and_finish(edit self) -> List<List<Run>> {
   sitting + @picture()
 }
 
-type Try = stride(Gait, Stride, Lane) | sniff | step_back | start_over
+type Try = stride(Order) | sniff | step_back | start_over
 
 // The model is the list of strides that stand. A practice that made only those has to look the
 // same.
@@ -1033,9 +1038,9 @@ test "whatever he undoes, the practice goes on as if he had never made it" (
   var direct = Player { app: player.app }, kept = List<Text>()
   for (attempt, ticks) in tries {
     match attempt {
-      :stride(gait, stride, lane) => {
+      :stride(order) => {
         from = player.app.current_raid().edge
-        player.run("{gait.name[..1]}{stride.name[..1]}{lane}")
+        player.run(order.word())
         raid = player.app.current_raid()
         if raid.edge != from {
           kept.push(routes.word_for(raid.flight?.move else panic("he isn't moving")))
@@ -1253,7 +1258,7 @@ fn Player.best_shown(edit self) -> Int? { @number_after("Best from here: ") }
 // A stride as the player saw it begin: its first tile, and the best before and after.
 data Watched { tile: Int, before: Int?, after: Int? }
 
-// What the ticket says to write for it.
+// What the wall should say for it.
 fn Watched.writing(self) -> Text? {
   match (@before, @after) {
     (some(_), none) => "late under {@tile}"
@@ -1292,10 +1297,7 @@ test "the wall and the report have just the falls that he could have seen, on an
   var kept = List<Watched>()
   for (attempt, ticks) in tries {
     match attempt {
-      :stride(gait, stride, lane) => if player.watch("{gait.name[..1]}{stride.name[..1]}{lane}")
-          is some(watched) {
-        kept.push(watched)
-      }
+      :stride(order) => if player.watch(order.word()) is some(watched) { kept.push(watched) }
       :sniff => {
         player.press("s")
         if player.scent() is some(word) { kept.push(player.watch(word) else panic("it's barred")) }
@@ -1578,7 +1580,7 @@ fn Player.raid_and_retrace(edit self, route: Str) {
   @press("\r")
   @run(route)
   @press("t")
-  @run(route.words().list().reversed().join(" "))
+  @run(routes.reversed(route))
   _ = @report()
   @press("m")
 }
@@ -1617,7 +1619,7 @@ fn Player.number_after(edit self, words: Str) -> Int? {
 }
 
 test "no report calls a number the best if he scored more, and each names its number rightly" (
-  ways_home: [List<(Gait, Stride, Lane)>; 2],
+  ways_home: [List<Order>; 2],
   ticks_left: u8,
 ) {
   var player = at_the_door()
@@ -1627,9 +1629,7 @@ test "no report calls a number the best if he scored more, and each names its nu
 
   // The first is the real raid's, and the second a practice's. He then runs on as he is.
   for way in ways_home {
-    for (gait, stride, lane) in way.first_items(3) {
-      player.run("{gait.name[..1]}{stride.name[..1]}{lane}")
-    }
+    for order in way.first_items(3) { player.run(order.word()) }
 
     if not player.app.current_raid().is_running { player.press(" ") }
     is_caught = player.report().contains("Caught in the act")
