@@ -5,19 +5,18 @@ import ./routes { Order, all_paces }
 import ./test_houses { LittleMud, mud_of, one_room }
 import ./verdict
 
-// The raid once he has finished his stride and sat down.
-fn Raid.landed(take self) -> Raid {
-  if @is_running { @go_or_sit() }
-  @advance()
-  while @flight is not none and @ending is none { @advance() }
-  self
+// The raid at the moment when his next stride could begin, which is what the guide goes by. If he's
+// sitting, that's a tick from now, since getting up takes one.
+fn Raid.when_ready(take self) -> Raid {
+  if @flight is none { @advance() }
+  routes.landed(self)
 }
 
 // The raid one tick before its turn, so that he can still set off without sitting. He waits at the
 // end of the route, if that leaves him more than `time_left`.
 fn before_the_turn(house: House, route: Str, time_left: Duration = 1h) -> Raid {
   var raid = Raid.new(house)
-  routes.run(edit raid, "{route} turn")
+  routes.run_nonstop(edit raid, "{route} turn")
   while raid.flight is some(flight) and flight.ticks < 23 { raid.advance() }
   while raid.time_left > time_left + raids.tick { raid.advance() }
   raid
@@ -26,7 +25,7 @@ fn before_the_turn(house: House, route: Str, time_left: Duration = 1h) -> Raid {
 // The raid as the next stride begins, if he makes it.
 fn Raid.then(take self, word: Str) -> Raid? {
   from = @edge
-  routes.run(edit self, word)
+  routes.run_nonstop(edit self, word)
   if @edge != from { self } else { none }
 }
 
@@ -35,23 +34,23 @@ data Played { score: Int, words: List<Text> }
 
 // Takes every stride that the guide gives. The best has to hold still all the way.
 fn Guide.follow(self, take raid: Raid) -> Played? {
-  promised = try @best_from(raid.landed())
+  promised = try @best_from(raid.when_ready())
   var words = List<Text>()
   loop {
-    best = @best_from(raid.landed()) else panic("the way ran out of time")
+    best = @best_from(raid.when_ready()) else panic("the way ran out of time")
     expect best.score == promised.score
     word = routes.word_for(best.next else break)
     raid = raid.then(word) else panic("he didn't make {word}")
     words.push(word)
   }
 
-  result = verdict.of(raid.landed()) else panic("he isn't home")
+  result = verdict.of(routes.landed(raid)) else panic("he isn't home")
   expect result.rank != :caught and result.score == promised.score
   Played { score: result.score, words }
 }
 
 fn best_way(raid: Raid) -> Text {
-  played = Guide.new(raid.landed()).follow(raid) else return "none"
+  played = Guide.new(raid.when_ready()).follow(raid) else return "none"
   "{played.score} by {played.words.join(" ")}"
 }
 
@@ -73,7 +72,7 @@ test "the best way may get out in mid-stride, on the clock's last tick" {
 
 test "the best way from the far end of the Manor takes 27 strides" {
   raid = before_the_turn(houses.manor, routes.manor_dash)
-  played = Guide.new(raid.landed()).follow(raid) else panic("there's no way")
+  played = Guide.new(raid.when_ready()).follow(raid) else panic("there's no way")
   expect (played.score, played.words.size, played.words[0]) == (120, 27, "wm1")
 }
 
@@ -111,7 +110,7 @@ fn best_of_all_ways(raid: Raid) -> Played? {
     return best_of_all_strides(raid, next => best_of_all_ways(next))
   }
 
-  result = verdict.of(raid.landed()) else panic("the raid isn't over")
+  result = verdict.of(routes.landed(raid)) else panic("the raid isn't over")
   if result.rank is :caught { none } else { Played { score: result.score, words: [] } }
 }
 
@@ -141,18 +140,18 @@ test "in a small house, the guide's way is the best of all ways, ties included" 
   set_time_limit(120s)
   route = way_in.map(order => order.word()).join(" ") + " ws2"
   var scout = Raid.new(closet(things, mud))
-  routes.run(edit scout, route)
+  routes.run_nonstop(edit scout, route)
   if not scout.has_begun { return }
 
   raid = before_the_turn(scout.house, route, raids.tick * (130 - Int(ticks % 130)))
-  expect Guide.new(raid.landed()).follow(raid) == best_of_all_ways(raid)
+  expect Guide.new(raid.when_ready()).follow(raid) == best_of_all_ways(raid)
 }
 
 test "a snack counts once, even if he leaves its lane and comes back to it" {
   // A roast and a sausage overlap in neighboring lanes, and short walks can cross each twice.
   house = closet([(u8(each(3..8)), 1, 3), (5, 2, 4)], [0, 0, 0, 0])
   raid = before_the_turn(house, each("bl3", "bm3", "bs3"))
-  played = Guide.new(raid.landed()).follow(raid)
+  played = Guide.new(raid.when_ready()).follow(raid)
   expect played == best_of_all_ways(raid) and played?.score == 45
 }
 
@@ -169,7 +168,7 @@ test "in a real house, wherever he strays, no stride leads to more than the guid
     (2, routes.manor_dash, 53s),
   )
   var raid = before_the_turn(houses.all[number], way_in, time_left - raids.tick * Int(ticks_lost))
-  guide = Guide.new(raid.landed())
+  guide = Guide.new(raid.when_ready())
   for order in straying { raid = raid.then(order.word()) else continue }
   expect guide.follow(raid) == best_of_all_strides(raid, next => guide.follow(next))
 }

@@ -23,8 +23,7 @@ fn Raid.make(edit self, gait: Gait, stride: Stride) {
   @pace = Pace { gait, stride }
   @go_or_sit()
   @advance()
-  if @is_running { @go_or_sit() }
-  while @flight is not none and @ending is none { @advance() }
+  routes.land(edit self)
 }
 
 test "a walk puts its paws down one at a time" {
@@ -287,8 +286,7 @@ test "the forecast comes true, whenever it's made" (inputs: List<Input>, mud: u8
   if raid.is_at_the_end() or raid.next_move().refusal(raid.house) is not none { return }
 
   forecast = raid.forecast()
-  raid.is_running = false
-  while raid.flight is not none { raid.advance() }
+  routes.land(edit raid)
 
   before = raid.trail
   raid.make(raid.pace.gait, raid.pace.stride)

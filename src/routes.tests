@@ -3,6 +3,7 @@
 import ./gait { Gait, Pace, Stride }
 import ./house { Lane }
 import ./move { Move }
+import ./practice { Practice }
 import ./raid as raids { Raid }
 
 // Quick ways into the kitchens of the Cottage and the Manor.
@@ -55,25 +56,67 @@ pub fn choose(edit raid: Raid, word: Str) {
   }
 }
 
-// Runs without stopping but to turn, and returns as the last move begins.
-pub fn run(edit raid: Raid, route: Str) {
+// Anything that a route can be played in: a raid, or something that holds one and has more to do at
+// each key or tick.
+pub trait Game {
+  steered(self) -> read Raid
+  choose(edit self, word: Str)
+  go_or_sit(edit self)
+  turn(edit self)
+  tick(edit self)
+}
+
+pub Raid is Game {
+  fn steered(self) -> read Raid { self }
+  fn choose(edit self, word: Str) { choose(edit self, word) }
+  fn go_or_sit(edit self) { @go_or_sit() }
+  fn turn(edit self) { @turn() }
+  fn tick(edit self) { @advance() }
+}
+
+pub Practice is Game {
+  fn steered(self) -> read Raid { @raid }
+  fn choose(edit self, word: Str) { choose(edit @raid, word) }
+  fn go_or_sit(edit self) { @raid.go_or_sit() }
+  fn turn(edit self) { @raid.turn() }
+  fn tick(edit self) { @advance() }
+}
+
+// Runs without sitting but to turn, and returns as the last move begins. He skips a move that's
+// refused.
+pub fn run_nonstop(edit game: any Game, route: Str) {
   for word in route.words() {
     if word == "turn" {
-      raid.turn()
+      game.turn()
       continue
     }
 
-    choose(edit raid, word)
-    if not raid.is_running { raid.go_or_sit() }
+    game.choose(word)
+    if not game.steered().is_running { game.go_or_sit() }
 
-    from = raid.edge
-    while raid.edge == from and raid.is_running and raid.ending is none { raid.advance() }
+    from = game.steered().edge
+    while is_about_to_leave(game.steered(), from) { game.tick() }
   }
 }
 
-// Runs the whole route, and sits.
-pub fn finish(edit raid: Raid, route: Str) {
-  run(edit raid, route)
-  if raid.is_running { raid.go_or_sit() }
-  while raid.flight is not none and raid.ending is none { raid.advance() }
+fn is_about_to_leave(raid: Raid, edge: Int) -> Bool {
+  raid.edge == edge and raid.is_running and raid.ending is none
+}
+
+// Lets him finish the stride under way, and sit. This is the tests' own way of doing that, since
+// they check the game's, which is `Raid.at_rest`.
+pub fn land(edit game: any Game) {
+  if game.steered().is_running { game.go_or_sit() }
+  while game.steered().flight is not none and game.steered().ending is none { game.tick() }
+}
+
+// The raid as it will be once he has done so.
+pub fn landed(take raid: Raid) -> Raid {
+  land(edit raid)
+  raid
+}
+
+pub fn run_and_sit(edit game: any Game, route: Str) {
+  run_nonstop(edit game, route)
+  land(edit game)
 }

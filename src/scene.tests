@@ -7,7 +7,7 @@ import ./app { App }
 import ./gait { Gait, Pace, Stride }
 import ./houses
 import ./practice { Cost }
-import ./routes { Order, Steer, all_paces }
+import ./routes { Game, Order, Steer, all_paces }
 import ./test_houses { even_mud, one_room, plan_of }
 import ./trail { Mud }
 import ./view
@@ -118,25 +118,18 @@ fn Picture.advice(self) -> Text {
   line.replace("●", "").replace("○", "").replace("Space to go", "").trim()
 }
 
-// The raid once he has finished his stride and sat down.
-fn Raid.landed(take self) -> Raid {
-  if @is_running { @go_or_sit() }
-  while @flight is not none { @advance() }
-  self
-}
-
 // The raid after one more stride, and that stride, or none if he doesn't make one.
 fn Raid.after_a_stride(self) -> (Raid, Move)? {
-  var later = @landed()
+  var later = routes.landed(self)
   later.go_or_sit()
   later.advance()
   move = try later.flight?.move
-  (later.landed(), move)
+  (routes.landed(later), move)
 }
 
 // The markers that would have told the truth, judging by what the next stride really does.
 fn true_markers(raid: Raid) -> List<Text> {
-  before = raid.landed()
+  before = routes.landed(raid)
   (after, move) = before.after_a_stride() else {
     if before.ending is not none { return [] }
 
@@ -185,7 +178,7 @@ fn Raid.is_in_the_garden(self) -> Bool {
 
 // What the status line should say, or none if it should be giving a reason to stop.
 fn true_advice(raid: Raid) -> Text? {
-  before = raid.landed()
+  before = routes.landed(raid)
   if before.ending is not none {
     return if raid.is_in_the_garden() { "Out through the back door!" } else { "Last stride!" }
   }
@@ -386,7 +379,7 @@ fn Picture.flashes(self) -> List<Text> {
 
 test "a walk's four paws flash in turn, each for 0.3 seconds, though he sits after it" {
   var raid = Raid.new(houses.cottage)
-  routes.run(edit raid, "tm2 tm2 tm2 wm2")
+  routes.run_nonstop(edit raid, "tm2 tm2 tm2 wm2")
   raid.go_or_sit()
   for flash in ["", "brown at 24,4", "blue at 25,4", "brown at 26,6", "brown at 27,6", ""] {
     for _ in 0..6 {
@@ -408,7 +401,7 @@ type Due { spot: Spot, color: Str, heading: Heading, from: Duration, until: Dura
 // it saw just before each stride.
 type Watcher { raid: Raid, due: List<Due> = [] }
 
-fn Watcher.tick(edit self) {
+fn Watcher.advance(edit self) {
   before = copy @raid
   @raid.advance()
   if @raid.flight is some(flight) and flight.ticks == 0 {
@@ -436,40 +429,41 @@ fn Watcher.tick(edit self) {
   }
 }
 
-// Plays a route, in which "sit" lets him land and then waits.
-fn Watcher.watch(edit self, route: Str) {
-  for word in route.words() {
-    if word == "turn" {
-      // At the same pace, the markers would cover every flash.
-      @raid.turn()
-      @raid.pace = Pace { gait: :bound, stride: :long }
-    } else if word == "sit" {
-      if @raid.is_running { @raid.go_or_sit() }
-      for _ in 0..42 { @tick() }
-    } else {
-      routes.choose(edit @raid, word)
-      if not @raid.is_running { @raid.go_or_sit() }
-      from = @raid.edge
-      while @raid.edge == from and @raid.ending is none { @tick() }
-    }
+Watcher is Game {
+  fn steered(self) -> read Raid { @raid }
+  fn choose(edit self, word: Str) { routes.choose(edit @raid, word) }
+  fn go_or_sit(edit self) { @raid.go_or_sit() }
+  fn tick(edit self) { @advance() }
+
+  // At the same pace, the markers would cover every flash.
+  fn turn(edit self) {
+    @raid.turn()
+    @raid.pace = Pace { gait: :bound, stride: :long }
   }
+}
+
+// Plays a route, and watches until he has sat down and the last flash has gone out.
+fn Watcher.watch(edit self, route: Str) {
+  routes.run_nonstop(edit self, route)
+  if @raid.is_running { @raid.go_or_sit() }
+  for _ in 0..42 { @advance() }
 }
 
 test "every landing flashes in its marker's color for one beat, whatever he does next" {
   word = Order { pace: each(all_paces), lane: 2 }.word()
   var watcher = Watcher { raid: Raid.new(workshop(each(muddy, drying))) }
-  watcher.watch(each("{word} {word} sit", "{word} turn sit", "{word} {word} turn ws2 {word} sit"))
+  watcher.watch(each("{word} {word}", "{word} turn", "{word} {word} turn ws2 {word}"))
 }
 
 test "no flash is left for the family, whenever the time runs out" {
   var watcher = Watcher { raid: Raid.new(workshop(muddy, 50ms * each(1..=32))) }
-  watcher.watch("{each("wm2", "tm2", "bm2")} sit")
+  watcher.watch(each("wm2", "tm2", "bm2"))
   expect watcher.raid.ending == :caught
 }
 
 test "a marker is drawn over a flash" {
   var raid = Raid.new(houses.cottage)
-  routes.run(edit raid, "tm2 tm2 tm2 {each("ws2", "ts2", "bs2")} turn")
+  routes.run_nonstop(edit raid, "tm2 tm2 tm2 {each("ws2", "ts2", "bs2")} turn")
   for _ in 0..30 {
     raid.advance()
     expect floor_by_the_door(raid).markers() == true_markers(raid)
@@ -516,7 +510,7 @@ fn prints_by_the_door(raid: Raid) -> List<(PrintKind, Style)> {
 
 test "with 16 colors, outward, reused and homeward prints each have a color of their own" {
   var raid = Raid.new(houses.cottage)
-  routes.finish(edit raid, "tm2 tm2 tm2 turn ts2")
+  routes.run_and_sit(edit raid, "tm2 tm2 tm2 turn ts2")
 
   // This moves the markers and the rings off the trail.
   routes.choose(edit raid, "ws3")
@@ -541,7 +535,7 @@ test "no two kinds of print share a color, or have the ground's, with any mud in
     for amount in 1..=100 {
       // He's caught as he sits, which takes the markers away.
       var raid = Raid.new(one_room(plan_of(ground.symbol, 20), even_mud(amount), 9s))
-      routes.run(edit raid, "wl2 wl2 wl1 turn wl1 wm1")
+      routes.run_nonstop(edit raid, "wl2 wl2 wl1 turn wl1 wm1")
       raid.go_or_sit()
       while raid.ending is none { raid.advance() }
       for print in prints_by_the_door(raid) { prints.push_unique(print) }
@@ -577,7 +571,7 @@ fn tour(house: House, lane: Int, paces: [Pace]) -> List<Raid> {
     raid.go_or_sit()
     for _ in 0..20 { raid.advance() }
     sights.push(raid)
-    while raid.flight is not none and raid.ending is none { raid.advance() }
+    routes.land(edit raid)
   }
 
   sights

@@ -12,7 +12,7 @@ test "the ranks begin at a profit, at half of par and at par" {
 // Runs a route, and waits for the raid to end.
 fn play(house: House, route: Str) -> Raid {
   var raid = Raid.new(house)
-  routes.run(edit raid, route)
+  routes.run_nonstop(edit raid, route)
   while raid.has_begun and raid.ending is none { raid.advance() }
   raid
 }

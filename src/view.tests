@@ -2,7 +2,7 @@
 import ./gait { Gait, Pace, Stride }
 import ./house { House, Lane }
 import ./houses
-import ./routes { Order }
+import ./routes { Game, Order }
 import ./test_houses { one_room, plan_of, plan_with_row }
 import ./trail { Mud }
 
@@ -452,10 +452,6 @@ fn near_the_kitchen() -> Player {
   player
 }
 
-fn Player.follow(edit self, route: Str) { routes.finish(edit @app.raid, route) }
-
-fn Player.choose(edit self, stride: Str) { routes.choose(edit @app.current_raid(), stride) }
-
 // The amount after "Snacks +" on the screen, if there is one.
 fn Player.promise(edit self) -> Int? { @number_after("Snacks +") }
 
@@ -522,7 +518,7 @@ test "the promise stands beside the count of prints" {
 
 test "a snack that the stride under way will take isn't promised again" {
   var player = near_the_kitchen()
-  routes.run(edit player.app.raid, "tl2")
+  routes.run_nonstop(edit player.app.raid, "tl2")
   expect player.app.raid.flight?.ticks == 0
   if each(false, true) { player.press("t") }
   for _ in 0..24 {
@@ -541,7 +537,7 @@ test "nothing is promised beyond the stride that takes him out" {
   // The biscuit's name sticks out through the door, in a lane that he could shift to from the
   // grass.
   var player = at_the_door_of(one_room(plan_with_row(3, "b.....")))
-  routes.run(edit player.app.raid, "ws2 turn ws2")
+  routes.run_nonstop(edit player.app.raid, "ws2 turn ws2")
   player.choose("ws1")
   expect player.screen().contains("Last stride!") and player.promise() is none
 }
@@ -565,7 +561,7 @@ test "in any kitchen, each stride takes just the worth that was promised for it"
     (2, "bm2 bl3 tl2 bs2 ws3 bs2 bl3 bl2 bl2 bl1 bs1 bm2 bl1 bl2 bl1 bl1 bl1 wl2 wl3 wl3 tl3"),
   )
   var player = at_the_door_of(houses.all[number])
-  routes.run(edit player.app.raid, way_in)
+  routes.run_nonstop(edit player.app.raid, way_in)
   for at, (order, ticks) in orders.first_items(12) {
     // He chooses, and reads the promise, at any tick of the stride before.
     for _ in 0..ticks % 24 { player.app.advance() }
@@ -574,12 +570,9 @@ test "in any kitchen, each stride takes just the worth that was promised for it"
     player.choose(word)
     promise = player.promise()
 
-    var before = copy player.app.raid
-    routes.finish(edit before, "")
-    routes.run(edit player.app.raid, word)
-    var after = copy player.app.raid
-    routes.finish(edit after, "")
-    taken = after.loot_worth() - before.loot_worth()
+    before = routes.landed(player.app.raid)
+    routes.run_nonstop(edit player.app.raid, word)
+    taken = routes.landed(player.app.raid).loot_worth() - before.loot_worth()
     expect promise == if taken > 0 { some(taken) } else { none }
   }
 }
@@ -592,20 +585,19 @@ test "after a refused stride in another lane, the promise is for the lane that h
   expect player.app.raid.next_move().lane == 1 and player.promise() == 10
 }
 
-// Plays a route in the raid or the practice, without sitting, and returns as its last stride
-// begins.
-fn Player.run(edit self, route: Str) {
-  for word in route.words() {
-    @choose(word)
-    if not @app.current_raid().is_running { @press(" ") }
-    from = @app.current_raid().edge
-    while @app.screen is :playing {
-      raid = @app.current_raid()
-      if raid.edge != from or not raid.is_running { break }
-      @app.advance()
-    }
-  }
+Player is Game {
+  fn steered(self) -> read Raid { @app.current_raid() }
+  fn choose(edit self, word: Str) { routes.choose(edit @app.current_raid(), word) }
+  fn go_or_sit(edit self) { @press(" ") }
+  fn turn(edit self) { @press("t") }
+  fn tick(edit self) { @app.advance() }
 }
+
+// Plays a route in the raid or the practice, and returns as its last stride begins.
+fn Player.run(edit self, route: Str) { routes.run_nonstop(edit self, route) }
+
+// Plays a route in the raid or the practice, and returns once its last stride is over.
+fn Player.follow(edit self, route: Str) { routes.run_and_sit(edit self, route) }
 
 // Like `wait`, but quick, since it draws nothing on the way.
 fn Player.skip(edit self, time: Duration) {
