@@ -22,7 +22,8 @@ fn Player.press(edit self, keys: Str) {
   _ = @screen()
 }
 
-fn Player.wait(edit self, time: Duration) {
+// Lets time pass as it does for a real player: the view's timers run, and every tick is drawn.
+fn Player.wait_and_draw(edit self, time: Duration) {
   var rest = time
   while rest > 0s {
     @session.advance(min(rest, raids.tick))
@@ -62,7 +63,7 @@ test "the keys choose the gait, the stride and the lane" {
 test "the arrow that points ahead lengthens the stride, on the way home too" {
   var player = at_the_door()
   player.press(" ")
-  player.wait(1s)
+  player.wait_and_draw(1s)
   player.press("t{left}")
   expect player.app.raid.pace.stride == :long
   player.press("{right}{right}")
@@ -72,7 +73,7 @@ test "the arrow that points ahead lengthens the stride, on the way home too" {
 test "he sits as he turns, and a second t does nothing" {
   var player = at_the_door()
   player.press(" ")
-  player.wait(2s)
+  player.wait_and_draw(2s)
   player.press("t")
   expect not player.app.raid.is_running
   player.press("{up} t")
@@ -82,9 +83,9 @@ test "he sits as he turns, and a second t does nothing" {
 test "the floor shows each print, with its toes ahead" {
   var player = at_the_door()
   player.press("1{up} ")
-  player.wait(1s)
+  player.wait_and_draw(1s)
   player.press(" ")
-  player.wait(1s)
+  player.wait_and_draw(1s)
   expect player.screen().contains("●:●:") and player.screen().contains("Mudroom")
   expect player.screen().count("●:") == player.app.raid.trail.count()
 }
@@ -93,7 +94,7 @@ test "the dashboard shows the clock, the count and each paw's mud" {
   var player = at_the_door()
   expect player.screen().contains("Prints 0   Family home in 3:00")
   player.press("1{up} ")
-  player.wait(400ms)
+  player.wait_and_draw(400ms)
   screen = player.screen()
   expect screen.contains("Prints 1") and screen.contains("[1 Walk]")
   expect screen.contains("LF ██████████ 40") and screen.contains("LH ████████·· 29")
@@ -104,7 +105,7 @@ test "the gait cards turn around with the dog" {
   expect player.screen().contains("│ LHLF· · ") and player.screen().contains("→ long")
   expect player.row_of("│ LHLF· · ") < player.row_of("│ · · RHRF")
   player.press(" ")
-  player.wait(1s)
+  player.wait_and_draw(1s)
   player.press("t")
   expect player.screen().contains("· · LFLH │") and player.screen().contains("← long")
   expect player.row_of("· · LFLH │") > player.row_of("RFRH· ·  │")
@@ -120,7 +121,7 @@ test "markers are in capitals only where they would make a print" {
 test "the status line says why the dog has stopped" {
   var player = at_the_door()
   player.press(" ")
-  player.wait(12s)
+  player.wait_and_draw(12s)
   screen = player.screen()
   expect screen.contains("Only a bound clears the toy train.") and screen.contains("Space to go")
   expect screen.contains("><")
@@ -134,7 +135,7 @@ test "the status line names what is in the way" {
   )
   var player = at_the_door_of(one_room(plan_of(symbol, 20)))
   player.press("{key} ")
-  player.wait(1s)
+  player.wait_and_draw(1s)
   expect player.screen().contains(reason) and player.app.raid.edge == 0
 }
 
@@ -142,9 +143,9 @@ test "the status line names what is in the way" {
 fn after_a_short_raid() -> Player {
   var player = at_the_door()
   player.press(" ")
-  player.wait(2s)
+  player.wait_and_draw(2s)
   player.press("t ")
-  player.wait(3700ms)
+  player.wait_and_draw(3700ms)
   player
 }
 
@@ -164,7 +165,7 @@ fn at_stage(stage: Stage) -> Player {
   if stage is :practice | :practice_pause | :practice_count | :practice_verdict {
     var player = after_a_short_raid()
     player.press("h ")
-    player.skip(if stage is :practice | :practice_pause { 2s } else { 3250ms })
+    player.fast_forward(if stage is :practice | :practice_pause { 2s } else { 3250ms })
     _ = player.screen()
     if stage is :practice_pause { player.press("p") }
     if stage is :practice_verdict { player.press("\r") }
@@ -174,7 +175,7 @@ fn at_stage(stage: Stage) -> Player {
   var player = if stage is :count | :verdict { after_a_short_raid() } else { at_the_door() }
   if stage is :raid | :pause {
     player.press(" ")
-    player.wait(1s)
+    player.wait_and_draw(1s)
   }
 
   if stage is :pause { player.press("p") }
@@ -185,7 +186,7 @@ fn at_stage(stage: Stage) -> Player {
 test "the family counts the prints, and then gives its verdict" {
   var player = after_a_short_raid()
   expect player.screen().contains("0 prints so far")
-  player.wait(1s)
+  player.wait_and_draw(1s)
   screen = player.screen()
   expect screen.contains("Out with 2:55 to spare")
   expect screen.contains("Nothing missing ☆☆☆") and screen.contains("Score    -3")
@@ -200,9 +201,9 @@ fn in_the_pantry(par: Size = 10) -> Player {
   mud = Mud { left_front: 20, right_front: 10, left_hind: 5, right_hind: 1 }
   var player = at_the_door_of(one_room(plan, mud, 10s, par))
   player.press(" ")
-  player.wait(2s)
+  player.wait_and_draw(2s)
   player.press(" ")
-  player.wait(1s)
+  player.wait_and_draw(1s)
   player
 }
 
@@ -210,7 +211,7 @@ test "each paw has its own mud bar, which says when it's clean" {
   var player = in_the_pantry()
   expect player.screen().contains("LF █████████· 18  RF ████······ 8   LH ██········ 3   RH clean")
   player.press("t ")
-  player.wait(2500ms)
+  player.wait_and_draw(2500ms)
   expect player.screen().contains("LH █········· 1   RH clean")
 }
 
@@ -224,7 +225,7 @@ test "the report weighs the snacks against the prints, and gives the stars for t
   var player = in_the_pantry(par)
   expect player.screen().contains("Snacks 20   Prints 6")
   player.press("t ")
-  player.wait(4s)
+  player.wait_and_draw(4s)
   screen = player.screen()
   expect screen.contains(title)
   expect screen.contains("Snacks   20  biscuit ×2, cheese ×1 ")
@@ -235,7 +236,7 @@ test "the report weighs the snacks against the prints, and gives the stars for t
 
 test "the report of a dog who is caught with snacks counts only his prints" {
   var player = in_the_pantry()
-  player.wait(8s)
+  player.wait_and_draw(8s)
   screen = player.screen()
   expect screen.contains("Caught in the act ☆☆☆")
   expect screen.contains("Snacks    0  biscuit ×2, cheese ×1 ")
@@ -244,13 +245,13 @@ test "the report of a dog who is caught with snacks counts only his prints" {
 
 test "a dog who is out on the grass keeps his snacks, though his stride isn't over" {
   var player = in_the_pantry()
-  player.wait(player.app.raid.time_left - 3100ms)
+  player.wait_and_draw(player.app.raid.time_left - 3100ms)
 
   // The second long bound starts four tiles from the door, and the time runs out as it lands.
   player.press("t3{left} ")
-  player.wait(3050ms)
+  player.wait_and_draw(3050ms)
   expect player.screen().contains("Out through the back door!")
-  player.wait(1s)
+  player.wait_and_draw(1s)
   expect player.screen().contains("Out with 0:00 to spare")
   expect player.screen().contains("Snacks   20 ")
 }
@@ -275,14 +276,14 @@ test "the family counts each print as it gets to it" {
 test "a best score belongs to its own house, and a worse raid leaves it alone" {
   var player = Player {}
   player.press("{down}\r ")
-  player.wait(1s)
+  player.wait_and_draw(1s)
   player.press("t ")
-  player.wait(3s)
+  player.wait_and_draw(3s)
   expect player.screen().contains("Score    -3")
   player.press("r ")
-  player.wait(2s)
+  player.wait_and_draw(2s)
   player.press("t ")
-  player.wait(5s)
+  player.wait_and_draw(5s)
   expect player.screen().contains("Score    -7")
   player.press("m")
   expect player.screen().contains("par 65   best -3 ") and player.screen().count("best") == 1
@@ -311,21 +312,21 @@ test "the menu chooses a house, and remembers the best raid on each" {
 test "a pause stops the clock and hides the floor" {
   var player = at_the_door()
   player.press(" ")
-  player.wait(1s)
+  player.wait_and_draw(1s)
   player.press(each("p", "q"))
   before = player.app.raid.time_left
-  player.wait(5s)
+  player.wait_and_draw(5s)
   expect player.app.raid.time_left == before and not player.session.has_quit()
   expect not player.screen().contains("Mudroom")
   player.press("p")
-  player.wait(1s)
+  player.wait_and_draw(1s)
   expect player.app.raid.time_left == before - 1s
 }
 
 test "with Caps Lock on, he turns, the game pauses and carries on, and a second Q quits" {
   var player = at_the_door()
   player.press(" ")
-  player.wait(1s)
+  player.wait_and_draw(1s)
   player.press("T")
   expect player.app.raid.heading == :home
   player.press("P")
@@ -353,7 +354,7 @@ test "a capital does what its small letter does, on every screen and in a window
       var player = Player { app, session: ui.Session.new(size) }
       _ = player.screen()
       player.press(key)
-      player.wait(100ms)
+      player.wait_and_draw(100ms)
       (key.lower_ascii(), player.screen(), player.session.has_quit())
     })
 
@@ -384,15 +385,15 @@ test "in a window that's too small, q pauses a raid or a practice at no cost, an
 test "the game waits while the window is too small" {
   var player = at_the_door()
   player.press(" ")
-  player.wait(1s)
+  player.wait_and_draw(1s)
   player.session.resize(each((79, 24), (80, 23), (0, 0)))
   _ = player.screen()
   before = player.app.raid.time_left
-  player.wait(5s)
+  player.wait_and_draw(5s)
   expect player.app.raid.time_left == before
   player.session.resize((200, 60))
   _ = player.screen()
-  player.wait(1s)
+  player.wait_and_draw(1s)
   expect player.app.raid.time_left == before - 1s
 }
 
@@ -428,15 +429,15 @@ test "the trail can be looked along, from the garden to the far wall" {
 test "the longest hints fit beside the reminder to go" {
   var player = at_the_door()
   player.press(" ")
-  player.wait(12s)
+  player.wait_and_draw(12s)
   player.press("3")
   expect player.screen().contains("You'd hit the toy train. Change stride, or walk closer.")
 
   // A walk of four tiles ends at the train, which a bound then clears. He walks the rest.
   player.press("1 ")
-  player.wait(1s)
+  player.wait_and_draw(1s)
   player.press("3")
-  player.wait(1s)
+  player.wait_and_draw(1s)
   player.press("1")
   for _ in 0..600 { player.app.advance() }
   screen = player.screen()
@@ -447,7 +448,7 @@ test "the longest hints fit beside the reminder to go" {
 // He sits in lane 2 of the Cottage, before column 107. The first biscuit covers columns 114 to 118.
 fn near_the_kitchen() -> Player {
   var player = at_the_door()
-  player.follow("ws1 bm1 bl1 bl1 bl1 bl1 bl2 bm3 bl4 wl3 wl2")
+  player.run_and_sit("ws1 bm1 bl1 bl1 bl1 bl1 bl2 bm3 bl4 wl3 wl2")
   expect player.screen().contains("Snacks 0   Prints 36")
   player
 }
@@ -461,17 +462,17 @@ fn Player.middle_lane(edit self) -> Text { @screen().lines()[@row_of("Family hom
 test "a stride onto part of a snack's name takes it, and the next one finds nothing more" {
   var player = near_the_kitchen()
   expect player.middle_lane().count("biscuit 5") == 2
-  player.follow("tl2")
+  player.run_and_sit("tl2")
   expect player.screen().contains("Snacks 5   Prints 40")
   expect player.middle_lane().count("biscuit 5") == 1
-  player.follow("tl2")
+  player.run_and_sit("tl2")
   expect player.screen().contains("Snacks 5   Prints 44")
 }
 
 test "a snack begins on the first tile of its name" {
   (stride, snacks, names_left) = each(("tm2", 5, 1), ("ts2", 0, 2))
   var player = near_the_kitchen()
-  player.follow(stride)
+  player.run_and_sit(stride)
   expect player.screen().contains("Snacks {snacks} ")
   expect player.middle_lane().count("biscuit 5") == names_left
 }
@@ -483,15 +484,15 @@ test "a snack ends on the last tile of its name, and can be taken from that end"
     ("ts2 wl3 ws2 turn wm2", "Snacks 5   Prints 49"),
   )
   var player = near_the_kitchen()
-  player.follow(route)
+  player.run_and_sit(route)
   expect player.screen().contains(counts)
 }
 
 test "one stride can take two snacks" {
   var player = near_the_kitchen()
-  player.follow("tl2 tl2 tl2 wl2")
+  player.run_and_sit("tl2 tl2 tl2 wl2")
   expect player.screen().contains("Snacks 10 ")
-  player.follow("ts3")
+  player.run_and_sit("ts3")
   expect player.screen().contains("Snacks 35   Prints 54")
 }
 
@@ -505,7 +506,7 @@ test "the status line promises the worth of the snacks that the next stride will
     ("tl2 tl2 tl2 wl2", "ts3", some(25)),
   )
   var player = near_the_kitchen()
-  player.follow(route)
+  player.run_and_sit(route)
   player.choose(stride)
   expect player.promise() == promise
 }
@@ -545,7 +546,7 @@ test "nothing is promised beyond the stride that takes him out" {
 test "the longest forecast fits in 80 columns, with a promise and the reminder to go" {
   // A short trot home fits the prints of the last two walks, and ends on the roast that he passed.
   var player = at_the_door_of(one_room(plan_with_row(5, "...r............")))
-  player.follow("ws1 ws1 ws2 ws2 turn")
+  player.run_and_sit("ws1 ws1 ws2 ws2 turn")
   player.choose("ts2")
   expect player.screen().lines()[player.row_of("Next stride")].trim()
     == "○○○○  Next stride: all four in your own pawprints  Snacks +30      Space to go"
@@ -579,7 +580,7 @@ test "in any kitchen, each stride takes just the worth that was promised for it"
 
 test "after a refused stride in another lane, the promise is for the lane that he now aims at" {
   var player = at_the_door()
-  player.follow("bm2 bl2 bl1 tl2 bl3 bl3 bl2 bl1 wl1 wl2 bs3 ts2 bs3")
+  player.run_and_sit("bm2 bl2 bl1 tl2 bl3 bl3 bl2 bl1 wl1 wl2 bs3 ts2 bs3")
   expect (player.app.raid.lane, player.app.raid.next_move().lane) == (2, 3)
   player.choose("wm1")
   expect player.app.raid.next_move().lane == 1 and player.promise() == 10
@@ -594,25 +595,26 @@ Player is Game {
 }
 
 // Plays a route in the raid or the practice, and returns as its last stride begins.
-fn Player.run(edit self, route: Str) { routes.run_nonstop(edit self, route) }
+fn Player.run_nonstop(edit self, route: Str) { routes.run_nonstop(edit self, route) }
 
 // Plays a route in the raid or the practice, and returns once its last stride is over.
-fn Player.follow(edit self, route: Str) { routes.run_and_sit(edit self, route) }
+fn Player.run_and_sit(edit self, route: Str) { routes.run_and_sit(edit self, route) }
 
-// Like `wait`, but quick, since it draws nothing on the way.
-fn Player.skip(edit self, time: Duration) {
+// Lets the game's ticks pass without the view, which is much quicker. The view's timers stand
+// still.
+fn Player.fast_forward(edit self, time: Duration) {
   for _ in 0..time.ms() / raids.tick.ms() { @app.advance() }
 }
 
 // Sits down, and stays until the clock reads `time_left`.
 fn Player.sit_until(edit self, time_left: Duration) {
   if @app.raid.is_running { @press(" ") }
-  @skip(@app.raid.time_left - time_left)
+  @fast_forward(@app.raid.time_left - time_left)
 }
 
-// Touches no key until the family has finished its count.
-fn Player.report(edit self) -> Text {
-  @skip(4m)
+// Touches no key until the family has finished its count, and returns the screen.
+fn Player.wait_for_report(edit self) -> Text {
+  @fast_forward(4m)
   expect @app.screen is :judged(_)
   @screen()
 }
@@ -622,21 +624,21 @@ const dash_reversed = routes.reversed(routes.cottage_dash)
 // He dashes into the Cottage's kitchen, sits for 20 seconds, and retraces his strides.
 fn after_the_dash() -> Player {
   var player = at_the_door()
-  player.run(routes.cottage_dash)
+  player.run_nonstop(routes.cottage_dash)
   player.press("t")
-  player.skip(21200ms)
-  player.run(dash_reversed)
-  _ = player.report()
+  player.fast_forward(21200ms)
+  player.run_nonstop(dash_reversed)
+  _ = player.wait_for_report()
   player
 }
 
 // He sits at the end of a route in the Cottage, turns with this much time left, and is caught.
 fn after_a_late_turn(route: Str, time_left: Duration) -> Player {
   var player = at_the_door()
-  player.run(route)
+  player.run_nonstop(route)
   player.sit_until(time_left)
   player.press("t")
-  _ = player.report()
+  _ = player.wait_for_report()
   player
 }
 
@@ -662,14 +664,14 @@ test "the best goes by the clock at the turn, even if he's caught later" {
 test "a turn in mid-stride counts from that stride's end, whether he then sits or runs on" {
   (time_left, best) = each((3600ms, -6), (3550ms, -7))
   var player = at_the_door()
-  player.run("tm2 tm2")
+  player.run_nonstop("tm2 tm2")
   player.sit_until(time_left + 1250ms)
-  player.run("tm2")
-  player.skip(each(0ms, 1150ms))
+  player.run_nonstop("tm2")
+  player.fast_forward(each(0ms, 1150ms))
   player.press(each("t", "t "))
-  player.skip(2s)
+  player.fast_forward(2s)
   player.press("t")
-  expect player.report().contains("Best way out from your turn: {best} ")
+  expect player.wait_for_report().contains("Best way out from your turn: {best} ")
 }
 
 type NoTurn = never_turns | turns_at_the_door | is_caught_in_his_last_stride | is_caught_as_it_ends
@@ -678,14 +680,14 @@ fn without_a_turn(how: NoTurn) -> Player {
   // The raid before this one had a turn, which has to be forgotten.
   var player = after_a_short_raid()
   player.press("r")
-  if how is not :turns_at_the_door { player.run("tm2") }
+  if how is not :turns_at_the_door { player.run_nonstop("tm2") }
   if how is :is_caught_in_his_last_stride | :is_caught_as_it_ends {
     player.sit_until(if how is :is_caught_as_it_ends { 1250ms } else { 1s })
-    player.run("tm2")
+    player.run_nonstop("tm2")
   }
 
   player.press(if how is :never_turns { " " } else { "t" })
-  _ = player.report()
+  _ = player.wait_for_report()
   player
 }
 
@@ -742,7 +744,7 @@ fn Player.follow_his_nose(edit self, best: Int) -> Text {
     @press("s")
     expect @shows(["Best from here: {best} "])
     word = @scent() else return words.join(" ")
-    @run(word)
+    @run_nonstop(word)
     expect @scent() is none
     words.push(word)
   }
@@ -757,15 +759,15 @@ test "h puts him back at the turn, where he can think for as long as he likes" {
   expect raid.lane == 1 and raid.reused.is_empty() and raid.current_beat() is none
 
   picture = player.picture()
-  player.skip(5m)
+  player.fast_forward(5m)
   expect player.picture() == picture
 }
 
 test "the floor of a practice is just as it was at the turn, colors and all" {
   var real = at_the_door()
-  real.run(routes.cottage_dash)
+  real.run_nonstop(routes.cottage_dash)
   real.press("t")
-  real.skip(2s)
+  real.fast_forward(2s)
 
   // These are the map, the floor and the status line.
   var practice = practicing_the_dash()
@@ -778,29 +780,29 @@ test "in practice, each stride takes its 1.6 seconds, and sitting between them t
   var player = practicing_the_dash()
   start = player.app.current_raid().time_left
   for count, word in ["ws2", "wl3", "ws4"] {
-    player.run(word)
+    player.run_nonstop(word)
     player.press(" ")
-    player.skip(1m)
+    player.fast_forward(1m)
     expect player.app.current_raid().time_left == start - 1600ms * (count + 1)
   }
 }
 
 test "in practice, a flash goes out after its beat, though the clock has stopped" {
   var player = practicing_the_dash()
-  player.run("ws2")
+  player.run_nonstop("ws2")
   player.press(" ")
-  player.skip(1950ms)
+  player.fast_forward(1950ms)
   expect player.app.current_raid().current_beat() is not none
-  player.skip(50ms)
+  player.fast_forward(50ms)
   expect player.app.current_raid().current_beat() is none
 }
 
 test "a practice ends with the count and a report of its own, and sets no best score" {
   var player = practicing_the_dash()
   expect player.follow_his_nose(83) == best_after_the_dash
-  player.skip(1600ms)
+  player.fast_forward(1600ms)
   expect player.shows(["Practice", "prints so far"])
-  _ = player.report()
+  _ = player.wait_for_report()
   expect player.shows([
     "Practice: The perfect crime ★★★",
     "Snacks  140 ",
@@ -816,7 +818,7 @@ test "a practice that gets out sets no best score for a raid that was caught" {
   var player = after_a_late_turn(routes.cottage_dash, 25s)
   player.press("h")
   expect player.follow_his_nose(67) == "ts2 tl3 tl2 tl3 bl3 wl2 wl1 bl1 bl2 bl3 bl3 tl2 bl1 bl2 bm2"
-  _ = player.report()
+  _ = player.wait_for_report()
   expect player.shows(["Score    67 ", "Your real raid scored -36."])
   player.press("m")
   expect not player.screen().contains("best")
@@ -828,7 +830,7 @@ test "with no way out in time, there's nothing to sniff, and running on gets him
   expect player.shows(["No way out in time"]) and not player.shows(["Best"])
   expect player.scent() is none
   player.press(" ")
-  _ = player.report()
+  _ = player.wait_for_report()
   expect player.shows(["Practice: Caught in the act", "No way out in time from your turn"])
 }
 
@@ -856,7 +858,7 @@ test "h does nothing in the menu, in a real raid or its pause, or while a practi
   keys = each("m", "r t", "r tp", "h ")
   for key in keys.chars {
     player.press("{key}")
-    player.skip(500ms)
+    player.fast_forward(500ms)
   }
 
   picture = player.picture()
@@ -873,47 +875,48 @@ test "a sniff chooses nothing, and stays until the next stride begins" {
     and not player.app.current_raid().is_running
 
   player.press("3{up}pp")
-  player.skip(1m)
+  player.fast_forward(1m)
   expect player.shows(["Sniff: short walk, one lane down "])
-  player.run("ws2")
+  player.run_nonstop("ws2")
   expect player.scent() is none
 
   // One that's made in mid-stride outlasts that stride, if he sits.
   player.press("s ")
-  player.skip(1m)
+  player.fast_forward(1m)
   expect player.shows(["Sniff: long walk, one lane down "])
 }
 
 test "the best falls as soon as a poor stride begins, and the sniff goes on from there" {
   var player = practicing_the_dash()
-  player.run("wl1")
+  player.run_nonstop("wl1")
   player.press("s")
   expect player.app.current_raid().flight?.ticks == 0
   expect player.shows(["Best from here: 58  Sniff: short trot, one lane up "])
   _ = player.follow_his_nose(58)
-  expect player.report().contains("Score    58 ")
+  expect player.wait_for_report().contains("Score    58 ")
 }
 
 test "in practice too, the best way gets him out on the clock's last tick" {
   var player = after_a_late_turn("tm2 tm2 tm2", 3600ms)
   player.press("h")
   expect player.follow_his_nose(-6) == "bl3 tl2 bl2"
-  expect player.report().contains("Out with 0:00 to spare") and player.shows(["Score    -6 "])
+  expect player.wait_for_report().contains("Out with 0:00 to spare")
+    and player.shows(["Score    -6 "])
 }
 
 test "a last stride that will be too late shows no way out as it begins" {
   var player = after_a_late_turn("tm2 tm2 tm2", 3600ms)
   player.press("h")
-  player.run("bl3 tl2 bm2")
+  player.run_nonstop("bl3 tl2 bm2")
   expect player.shows(["No way out in time", "Last stride!"])
 }
 
 fn practicing_the_manor() -> Player {
   var player = Player {}
   player.press("{up}\r")
-  player.run(routes.manor_dash)
+  player.run_nonstop(routes.manor_dash)
   player.press("t")
-  expect player.report().contains("Best way out from your turn: 120 ")
+  expect player.wait_for_report().contains("Best way out from your turn: 120 ")
   player.press("h")
   player
 }
@@ -923,32 +926,33 @@ test "in the Manor, following every sniff takes 27 strides and scores 120" {
   player.press("s")
   expect player.shows(["Sniff: medium walk, one lane down "])
   expect player.follow_his_nose(120).words().count() == 27
-  _ = player.report()
+  _ = player.wait_for_report()
   expect player.shows(["Snacks  210 ", "Prints  -90 ", "Score   120 "])
 }
 
 test "b undoes the stride under way, and leaves nothing of it on the floor or in the report" {
   var player = practicing_the_dash()
   at_the_turn = player.picture()
-  player.run("wl1")
-  player.skip(800ms)
+  player.run_nonstop("wl1")
+  player.fast_forward(800ms)
   player.press("s{up}")
   expect player.app.current_raid().reused.size == 2
   player.press("b")
   expect player.picture() == at_the_turn
-  player.skip(1m)
+  player.fast_forward(1m)
   expect player.picture() == at_the_turn
 
   var flawless = practicing_the_dash()
   expect player.follow_his_nose(83) == flawless.follow_his_nose(83)
-  expect player.report() == flawless.report() and player.picture() == flawless.picture()
+  expect player.wait_for_report() == flawless.wait_for_report()
+    and player.picture() == flawless.picture()
 }
 
 test "b steps back a stride at a time, puts the snacks back, and stops at the turn" {
   var player = practicing_the_dash()
-  player.run("ws2 wl3")
+  player.run_nonstop("ws2 wl3")
   player.press(" ")
-  player.skip(2s)
+  player.fast_forward(2s)
   expect player.shows(["Snacks 110   Prints 43   Family home in 2:37"])
     and not player.shows(["ham 20"])
   map = player.row_of("Family home") + 1
@@ -970,7 +974,7 @@ test "b steps back a stride at a time, puts the snacks back, and stops at the tu
 
 test "b aims him straight ahead, and leaves the chosen gait and stride alone" {
   var player = practicing_the_dash()
-  player.run("ws2 wl3")
+  player.run_nonstop("ws2 wl3")
   player.press("2{right}{down}")
   expect routes.word_for(player.app.current_raid().next_move()) == "tm4"
   player.press("b")
@@ -979,10 +983,10 @@ test "b aims him straight ahead, and leaves the chosen gait and stride alone" {
 
 test "s, b and h change nothing on the way home in a real raid, or in its pause" {
   var player = at_the_door()
-  player.run("tm2 tm2 tm2")
+  player.run_nonstop("tm2 tm2 tm2")
   player.press("t")
-  player.run("tm2")
-  player.skip(1s)
+  player.run_nonstop("tm2")
+  player.fast_forward(1s)
   var twin = Player { app: player.app }
   pause = each("", "p")
   player.press("{pause}{each("s", "b", "h")}")
@@ -993,7 +997,7 @@ test "s, b and h change nothing on the way home in a real raid, or in its pause"
 
   player.press(pause)
   twin.press(pause)
-  expect player.picture() == twin.picture() and player.report() == twin.report()
+  expect player.picture() == twin.picture() and player.wait_for_report() == twin.wait_for_report()
 }
 
 test "s and b do nothing in a practice's pause, count or report" {
@@ -1007,13 +1011,13 @@ test "s and b do nothing in a practice's pause, count or report" {
 
 // The screen once he has sat down, and then the report, after he has followed every sniff.
 fn Player.sit_and_finish(edit self) -> List<List<Run>> {
-  @skip(2s)
+  @fast_forward(2s)
   @press("s2{left}{left}{up}{up}")
   sitting = @picture()
 
   best = @app.practice?.best() else panic("there's plenty of time")
   _ = @follow_his_nose(best.score)
-  expect @report().contains("Score {"{best.score}".pad_start(5)} ")
+  expect @wait_for_report().contains("Score {"{best.score}".pad_start(5)} ")
   expect @shows(["Your real raid scored 49."]) and @app.best.get(0)?.score == 49
   sitting + @picture()
 }
@@ -1032,7 +1036,7 @@ test "whatever he undoes, the practice goes on as if he had never made it" (
     match attempt {
       :stride(order) => {
         from = player.app.current_raid().edge
-        player.run(order.word())
+        player.run_nonstop(order.word())
         raid = player.app.current_raid()
         if raid.edge != from {
           kept.push(routes.word_for(raid.flight?.move else panic("he isn't moving")))
@@ -1050,11 +1054,11 @@ test "whatever he undoes, the practice goes on as if he had never made it" (
       }
     }
 
-    player.skip(raids.tick * Int(ticks % 48))
+    player.fast_forward(raids.tick * Int(ticks % 48))
   }
 
   _ = direct.screen()
-  direct.run(kept.join(" "))
+  direct.run_nonstop(kept.join(" "))
   if not kept.is_empty() { direct.press(" ") }
   expect player.sit_and_finish() == direct.sit_and_finish()
 }
@@ -1063,7 +1067,7 @@ test "the longest sniff fits in 80 columns, beside its keys" {
   var player = practicing_the_manor()
   player.press("s")
   while not player.shows(["medium bound, one lane down"]) {
-    player.run(player.scent() else panic("he never makes that stride"))
+    player.run_nonstop(player.scent() else panic("he never makes that stride"))
     player.press("s")
   }
 
@@ -1119,7 +1123,7 @@ const whole_house = (400, 24)
 
 // All that's written in the wall, once the family has finished its count.
 fn Player.whole_wall(edit self) -> List<Text> {
-  _ = @report()
+  _ = @wait_for_report()
   @session.resize(whole_house)
   @press(right.repeat(40))
   found = @wall()
@@ -1129,14 +1133,14 @@ fn Player.whole_wall(edit self) -> List<Text> {
 
 test "nothing is written for a real raid's poor strides, or for following every sniff" {
   var player = at_the_door()
-  player.run(routes.cottage_dash)
+  player.run_nonstop(routes.cottage_dash)
   player.press("t")
   for word in dash_reversed.words() {
-    player.run(word)
+    player.run_nonstop(word)
     expect player.wall().is_empty()
   }
 
-  player.skip(2s)
+  player.fast_forward(2s)
   expect player.shows(["Who did THIS?"]) and player.wall().is_empty()
   expect player.whole_wall().is_empty() and player.shows(["Score    49 "])
   expect not player.shows(["slip"])
@@ -1147,7 +1151,7 @@ test "nothing is written for a real raid's poor strides, or for following every 
 
 test "a slip is written under its stride before any paw lands, and is still there after a pause" {
   var player = practicing_the_dash()
-  player.run("wl1")
+  player.run_nonstop("wl1")
   expect player.app.current_raid().flight?.ticks == 0 and player.wall() == ["-25 under 147"]
   player.press("p")
   expect not player.shows(["-25"])
@@ -1161,8 +1165,9 @@ test "a slip is written under its stride before any paw lands, and is still ther
 
 test "looking along the trail shows every slip, and the next raid or practice has a bare wall" {
   var player = practicing_the_dash()
-  player.run(dash_reversed)
-  expect player.report().contains("Score    49 ") and player.shows([" 3 slips cost you 34 "])
+  player.run_nonstop(dash_reversed)
+  expect player.wait_for_report().contains("Score    49 ")
+    and player.shows([" 3 slips cost you 34 "])
   player.press(left.repeat(40))
   expect player.wall().is_empty()
   player.press(right.repeat(40))
@@ -1176,21 +1181,21 @@ test "looking along the trail shows every slip, and the next raid or practice ha
 
 test "nothing is written for a refused stride, or for one that keeps the best" {
   var player = practicing_the_dash()
-  player.run("bs1")
+  player.run_nonstop("bs1")
   expect player.shows(["A bound would skid"]) and player.wall().is_empty()
-  player.run("ws2 ts3")
+  player.run_nonstop("ws2 ts3")
   expect player.shows(["Best from here: 83 "]) and player.wall().is_empty()
   _ = player.follow_his_nose(83)
-  expect player.report().contains("No slips")
+  expect player.wait_for_report().contains("No slips")
 }
 
 // One trot out and the same one back, and then a practice.
 fn practicing_one_trot() -> Player {
   var player = at_the_door()
-  player.run("tm2")
+  player.run_nonstop("tm2")
   player.press("t")
-  player.run("tm2")
-  _ = player.report()
+  player.run_nonstop("tm2")
+  _ = player.wait_for_report()
   player.press("h")
   player
 }
@@ -1199,23 +1204,23 @@ test "slips by the back door stay in the wall while the family counts" {
   var player = practicing_one_trot()
   expect player.shows(["Best from here: 0 "])
   for (best, wall) in [(-1, "-1 under 7"), (-1, "-1 under 7"), (-3, "-2 under 1, -1 under 7")] {
-    player.run("ws2")
+    player.run_nonstop("ws2")
     expect player.shows(["Best from here: {best} "]) and player.wall().join(", ") == wall
   }
 
-  player.skip(1600ms)
+  player.fast_forward(1600ms)
   expect player.shows(["Who did THIS?"]) and player.wall() == ["-2 under 1", "-1 under 7"]
-  expect player.report().contains(" 2 slips cost you 3 ")
+  expect player.wait_for_report().contains(" 2 slips cost you 3 ")
 }
 
 test "the stride that leaves no way out is written as late, and nothing is written after it" {
   var player = after_a_late_turn("tm2 tm2 tm2", 3600ms)
   player.press("h")
-  player.run("bs3")
+  player.run_nonstop("bs3")
   expect player.wall() == ["-1 under 23"]
-  player.run("ws2")
+  player.run_nonstop("ws2")
   expect player.shows(["No way out in time"]) and player.wall() == ["late under 13"]
-  player.run("ws2")
+  player.run_nonstop("ws2")
   expect player.whole_wall() == ["late under 13", "-1 under 23"] and player.shows(["Caught"])
   expect player.shows([" 2 slips cost you the raid "]) and not player.shows(["…"])
 }
@@ -1229,16 +1234,16 @@ test "nothing is written if there was no way out from the turn" {
 test "a late stride from the doorway is written whole, though it sticks out over the garden" {
   var player = after_a_late_turn("wm2", 1750ms)
   player.press("h")
-  player.run("ws2 ws2")
+  player.run_nonstop("ws2 ws2")
   expect player.wall() == ["late under 0"]
-  expect player.report().contains(" 1 slip cost you the raid ")
+  expect player.wait_for_report().contains(" 1 slip cost you the raid ")
 }
 
 test "a slip that b undoes leaves the wall and the report, and the earlier ones stay" {
   var player = after_a_late_turn("tm2 tm2 tm2", 3600ms)
   player.press("h")
-  player.run("bs3 ws2")
-  player.skip(each(0ms, 800ms))
+  player.run_nonstop("bs3 ws2")
+  player.fast_forward(each(0ms, 800ms))
   player.press("b")
   _ = player.follow_his_nose(-7)
   expect player.whole_wall() == ["-1 under 23"] and player.shows([" 1 slip cost you 1 "])
@@ -1262,7 +1267,7 @@ fn Watched.writing(self) -> Text? {
 // Tries one stride and sits, and returns what he saw, unless it was refused.
 fn Player.watch(edit self, word: Str) -> Watched? {
   (from, before) = (@app.current_raid().edge, @best_shown())
-  @run(word)
+  @run_nonstop(word)
   raid = @app.current_raid()
   if raid.edge == from { return none }
 
@@ -1304,7 +1309,7 @@ test "the wall and the report have just the falls that he could have seen, on an
       }
     }
 
-    player.skip(raids.tick * Int(ticks % 48))
+    player.fast_forward(raids.tick * Int(ticks % 48))
   }
 
   // He makes no more slips. With no way out, any stride that's open will do until he's caught.
@@ -1312,7 +1317,7 @@ test "the wall and the report have just the falls that he could have seen, on an
   if at_the_end is some(best) {
     _ = player.follow_his_nose(best)
   } else {
-    while player.app.screen is :playing { player.run("bl2 bm2 bs2 ws2 ws1 ws3") }
+    while player.app.screen is :playing { player.run_nonstop("bl2 bm2 bs2 ws2 ws1 ws3") }
   }
 
   written = kept.filter_map(watched => watched.writing()).reversed()
@@ -1338,22 +1343,22 @@ fn Player.lane_after(edit self, keys: Str) -> Int {
 test "after a swerve, one press of the opposite key changes lane, whether he sits or runs on" {
   is_sitting = each(true, false)
   var player = at_the_door()
-  if is_sitting { player.follow("wl1") } else { player.run("wl1") }
+  if is_sitting { player.run_and_sit("wl1") } else { player.run_nonstop("wl1") }
   expect player.lane_after(up) == 1
   expect player.lane_after(down) == 2
 
   if is_sitting { player.press(" ") }
-  player.skip(1200ms)
+  player.fast_forward(1200ms)
   expect player.app.raid.flight.map(flight => routes.word_for(flight.move)) == "wl2"
 }
 
 test "one press leaves a swerve by the bottom lane too, on the way home and in practice" {
   var player = at_the_door()
-  player.run("tm2 tm3 tm3")
+  player.run_nonstop("tm2 tm3 tm3")
   player.press("t")
-  player.skip(2s)
+  player.fast_forward(2s)
   if each(false, true) {
-    _ = player.report()
+    _ = player.wait_for_report()
     player.press("h")
   }
 
@@ -1363,7 +1368,7 @@ test "one press leaves a swerve by the bottom lane too, on the way home and in p
 
 test "until the opposite key is pressed, he takes the outer lane with a stride that fits there" {
   var player = at_the_door()
-  player.follow("wl1 wl1")
+  player.run_and_sit("wl1 wl1")
   expect player.lane_after("2{up}") == 1
   expect player.lane_after(left) == 0
   expect player.lane_after(down) == 1
@@ -1387,7 +1392,7 @@ fn Player.hold(edit self, pause: Pause, per_second: Int) -> Duration {
   before = @app.current_raid().time_left
   for _ in 0..10 * per_second {
     @flip(pause)
-    @wait(1s / per_second)
+    @wait_and_draw(1s / per_second)
   }
 
   before - @app.current_raid().time_left
@@ -1396,7 +1401,7 @@ fn Player.hold(edit self, pause: Pause, per_second: Int) -> Duration {
 test "holding a pause key shows the floor for five seconds in ten, and the clock loses those" {
   (pause, per_second) = (each(Pause.all), each(25, 30, 40))
   var player = at_the_door()
-  player.follow("tm2")
+  player.run_and_sit("tm2")
   pauses = 5 * per_second
   expect 4950ms <= player.hold(pause, per_second) <= 5s + 50ms * pauses
 }
@@ -1404,7 +1409,7 @@ test "holding a pause key shows the floor for five seconds in ten, and the clock
 test "a pause of five minutes costs one tick at most" {
   pause = each(Pause.all)
   var player = at_the_door()
-  player.follow("tm2")
+  player.run_and_sit("tm2")
   before = player.app.raid.time_left
   player.flip(pause)
   player.session.advance(5m)
@@ -1422,7 +1427,7 @@ test "no pausing moves the clock before his first stride, or while he sits in pr
 test "a pause in the raid's last tick ends it" {
   pause = each(Pause.all)
   var player = at_the_door()
-  player.run("tm2")
+  player.run_nonstop("tm2")
   player.sit_until(50ms)
   player.flip(pause)
   if pause is :window { player.flip(pause) }
@@ -1431,7 +1436,7 @@ test "a pause in the raid's last tick ends it" {
 
 test "a raid that was left for the menu stays as it is, whatever the window does" {
   var player = at_the_door()
-  player.run("tm2")
+  player.run_nonstop("tm2")
   player.sit_until(1s)
   player.press("pm")
   expect player.hold(:window, 30) == 0s and player.shows(["Choose a house"])
@@ -1445,7 +1450,7 @@ test "however he pauses, the clock loses the time that the floor is shown, and t
   fidgets: [(Fidget, u8); 40],
 ) {
   var player = at_the_door()
-  player.run("wl2")
+  player.run_nonstop("wl2")
   var unpaused = copy player.app.raid, shown = 0s, pauses = 0
   start = unpaused.time_left
   for (fidget, ms) in fidgets {
@@ -1462,7 +1467,7 @@ test "however he pauses, the clock loses the time that the floor is shown, and t
 
     time = Duration.from_ms(Int(ms))
     if player.shows(["Family home"]) { shown += time } else if was_shown { pauses += 1 }
-    player.wait(time)
+    player.wait_and_draw(time)
 
     raid = player.app.raid
     expect shown - 50ms <= start - raid.time_left <= shown + 50ms * pauses
@@ -1475,7 +1480,7 @@ test "however he pauses, the clock loses the time that the floor is shown, and t
 type End = caught | home | practice_caught | practice_home
 
 // Returns just as the raid or the practice ends.
-fn at_the_end(end: End) -> Player {
+fn just_after_the_end(end: End) -> Player {
   var player = match end {
     :caught | :home => at_the_door()
     :practice_caught => after_a_late_turn("tm2 tm2 tm2", 3200ms)
@@ -1484,16 +1489,16 @@ fn at_the_end(end: End) -> Player {
 
   match end {
     :caught => {
-      player.run("tm2 tm2 tm2")
+      player.run_nonstop("tm2 tm2 tm2")
       player.press(" ")
     }
     :home => {
-      player.run("tm2")
+      player.run_nonstop("tm2")
       player.press("t")
-      player.run("tm2")
+      player.run_nonstop("tm2")
     }
     :practice_caught => player.press("h ")
-    :practice_home => player.run("tm2")
+    :practice_home => player.run_nonstop("tm2")
   }
 
   while player.app.screen is :playing { player.app.advance() }
@@ -1503,19 +1508,19 @@ fn at_the_end(end: End) -> Player {
 
 test "q does nothing just after the end, and quits once a second has passed" {
   key = each("q", "Q")
-  var player = at_the_end(each(End.all))
-  player.wait(300ms)
+  var player = just_after_the_end(each(End.all))
+  player.wait_and_draw(300ms)
   picture = player.picture()
   player.press(key)
   expect not player.session.has_quit() and player.picture() == picture
-  player.wait(1200ms)
+  player.wait_and_draw(1200ms)
   expect player.shows(["Score "])
   player.press(key)
   expect player.session.has_quit()
 }
 
 test "m works just after the end, and so does q in the menu" {
-  var player = at_the_end(each(End.all))
+  var player = just_after_the_end(each(End.all))
   player.press("mq")
   expect player.session.has_quit()
 }
@@ -1529,7 +1534,7 @@ test "one q quits just from the menu, a pause, or a count or report after its fi
 ) {
   // He has turned, and is about to be caught, so that raids and practices both end soon.
   var player = at_the_door()
-  player.run("tm2")
+  player.run_nonstop("tm2")
   player.sit_until(raids.tick * (1 + ticks_left % 16))
   player.press("t")
 
@@ -1549,7 +1554,7 @@ test "one q quits just from the menu, a pause, or a count or report after its fi
     for tick in 0..=(if stir is :wait(ticks) { Int(ticks % 32) } else { 0 }) {
       if tick > 0 {
         if player.app.screen is :counting(_) | :judged(_) { since_the_end += raids.tick }
-        player.wait(raids.tick)
+        player.wait_and_draw(raids.tick)
       }
 
       if player.app.screen is :playing { since_the_end = 0s }
@@ -1570,17 +1575,17 @@ fn Player.best_in_menu(edit self) -> Int? { @number_after("par 55   best ") }
 // From the menu and back to it, by the same strides out and home.
 fn Player.raid_and_retrace(edit self, route: Str) {
   @press("\r")
-  @run(route)
+  @run_nonstop(route)
   @press("t")
-  @run(routes.reversed(route))
-  _ = @report()
+  @run_nonstop(routes.reversed(route))
+  _ = @wait_for_report()
   @press("m")
 }
 
 test "a raid with no stride has its report, but sets no best score" {
   var player = at_the_door()
   player.press(each("t", " t"))
-  expect player.report().contains("All that way, and not so much as a biscuit.")
+  expect player.wait_for_report().contains("All that way, and not so much as a biscuit.")
   player.press("m")
   expect player.shows(["Choose a house"]) and player.best_in_menu() is none
   player.raid_and_retrace("tm2 tm2 tm2")
@@ -1595,12 +1600,12 @@ test "when he's caught, in a real raid or in practice, the report's best is the 
   expect player.screen().lines()[player.row_of("Score")] == caught and not player.shows(["…"])
 
   player.press("h ")
-  expect player.report().contains("Practice: Caught in the act")
+  expect player.wait_for_report().contains("Practice: Caught in the act")
   expect player.screen().lines()[player.row_of("Score")] == caught and not player.shows(["…"])
 
   player.press("h")
   _ = player.follow_his_nose(-8)
-  _ = player.report()
+  _ = player.wait_for_report()
   expect player.shows(["Score    -8 ", "Best from your turn: -8 "])
 }
 
@@ -1615,16 +1620,16 @@ test "no report calls a number the best if he scored more, and each names its nu
   ticks_left: u8,
 ) {
   var player = at_the_door()
-  player.run("tm2 tm2 tm2")
+  player.run_nonstop("tm2 tm2 tm2")
   player.sit_until(3s + raids.tick * Int(ticks_left % 64))
   player.press("t")
 
   // The first is the real raid's, and the second a practice's. He then runs on as he is.
   for way in ways_home {
-    for order in way.first_items(3) { player.run(order.word()) }
+    for order in way.first_items(3) { player.run_nonstop(order.word()) }
 
     if not player.app.current_raid().is_running { player.press(" ") }
-    is_caught = player.report().contains("Caught in the act")
+    is_caught = player.wait_for_report().contains("Caught in the act")
     score = player.number_after("Score ") else panic("there's no score")
     best = player.number_after("Best from your turn: ")
     if best is some(number) { expect number >= score }
