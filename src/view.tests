@@ -1,50 +1,12 @@
-// A Session runs the view with no terminal.
-import ./gait { Gait, Pace, Stride }
-import ./house { House, Lane }
+// These tests play the game by its keys, and read its screen.
 import ./houses
-import ./routes { Game, Order }
+import ./routes { Order }
 import ./test_houses { one_room, plan_of, plan_with_row }
-import ./trail { Mud }
-
-const up = "\x1b[A"
-const down = "\x1b[B"
-const right = "\x1b[C"
-const left = "\x1b[D"
-
-type Player { app: App = App.new(), session: ui.Session = ui.Session.new((80, 24)) }
-
-fn Player.screen(edit self) -> Text {
-  @session.render((edit provider) => with ui.View = edit provider { show(edit @app) }).text()
-}
-
-fn Player.press(edit self, keys: Str) {
-  @session.send_keys(keys)
-  _ = @screen()
-}
-
-// Lets time pass as it does for a real player: the view's timers run, and every tick is drawn.
-fn Player.wait_and_draw(edit self, time: Duration) {
-  var rest = time
-  while rest > 0s {
-    @session.advance(min(rest, raids.tick))
-    _ = @screen()
-    rest -= raids.tick
-  }
-}
-
-fn Player.row_of(edit self, text: Str) -> Int {
-  @screen().lines().find_where(line => line.contains(text)) else panic("{text} isn't shown")
-}
-
-fn at_the_door() -> Player {
-  var player = Player {}
-  player.press("\r")
-  player
-}
-
-// A real raid that's about to begin, in a house that needn't be on the menu.
-fn at_the_door_of(house: House) -> Player {
-  Player { app: App { screen: :playing, raid: Raid.new(house) } }
+import ./screen_tests/player { Pause, Player, Try, down, left, right, up }
+import ./screen_tests/situations {
+  Stage, after_a_late_turn, after_a_short_raid, after_the_dash, at_stage, at_the_door,
+  at_the_door_of, dash_reversed, in_the_pantry, practicing_one_trot, practicing_the_dash,
+  practicing_the_manor,
 }
 
 test "the keys choose the gait, the stride and the lane" {
@@ -139,50 +101,6 @@ test "the status line names what is in the way" {
   expect player.screen().contains(reason) and player.app.raid.edge == 0
 }
 
-// Two trots into the mudroom, and the same two back. Five of the eight steps out land on rugs.
-fn after_a_short_raid() -> Player {
-  var player = at_the_door()
-  player.press(" ")
-  player.wait_and_draw(2s)
-  player.press("t ")
-  player.wait_and_draw(3700ms)
-  player
-}
-
-type Stage =
-  | menu
-  | raid
-  | pause
-  | count
-  | verdict
-  | practice
-  | practice_pause
-  | practice_count
-  | practice_verdict
-
-fn at_stage(stage: Stage) -> Player {
-  if stage is :menu { return Player {} }
-  if stage is :practice | :practice_pause | :practice_count | :practice_verdict {
-    var player = after_a_short_raid()
-    player.press("h ")
-    player.fast_forward(if stage is :practice | :practice_pause { 2s } else { 3250ms })
-    _ = player.screen()
-    if stage is :practice_pause { player.press("p") }
-    if stage is :practice_verdict { player.press("\r") }
-    return player
-  }
-
-  var player = if stage is :count | :verdict { after_a_short_raid() } else { at_the_door() }
-  if stage is :raid | :pause {
-    player.press(" ")
-    player.wait_and_draw(1s)
-  }
-
-  if stage is :pause { player.press("p") }
-  if stage is :verdict { player.press("\r") }
-  player
-}
-
 test "the family counts the prints, and then gives its verdict" {
   var player = after_a_short_raid()
   expect player.screen().contains("0 prints so far")
@@ -191,20 +109,6 @@ test "the family counts the prints, and then gives its verdict" {
   expect screen.contains("Out with 2:55 to spare")
   expect screen.contains("Nothing missing ☆☆☆") and screen.contains("Score    -3")
   expect screen.contains("LF 1, RF 1, LH 1, RH 0; 0 made on the way home")
-}
-
-// Two trots cover this room, and take snacks worth 20. One paw lands on the rug, and the right hind
-// is clean after its first step.
-fn in_the_pantry(par: Size = 10) -> Player {
-  bare = "................\n"
-  plan = bare.repeat(4) + "#...............\n" + "..b..b.....c....\n" + bare.repeat(5)
-  mud = Mud { left_front: 20, right_front: 10, left_hind: 5, right_hind: 1 }
-  var player = at_the_door_of(one_room(plan, mud, 10s, par))
-  player.press(" ")
-  player.wait_and_draw(2s)
-  player.press(" ")
-  player.wait_and_draw(1s)
-  player
 }
 
 test "each paw has its own mud bar, which says when it's clean" {
@@ -586,62 +490,6 @@ test "after a refused stride in another lane, the promise is for the lane that h
   expect player.app.raid.next_move().lane == 1 and player.promise() == 10
 }
 
-Player is Game {
-  fn steered(self) -> read Raid { @app.current_raid() }
-  fn choose(edit self, word: Str) { routes.choose(edit @app.current_raid(), word) }
-  fn go_or_sit(edit self) { @press(" ") }
-  fn turn(edit self) { @press("t") }
-  fn tick(edit self) { @app.advance() }
-}
-
-// Plays a route in the raid or the practice, and returns as its last stride begins.
-fn Player.run_nonstop(edit self, route: Str) { routes.run_nonstop(edit self, route) }
-
-// Plays a route in the raid or the practice, and returns once its last stride is over.
-fn Player.run_and_sit(edit self, route: Str) { routes.run_and_sit(edit self, route) }
-
-// Lets the game's ticks pass without the view, which is much quicker. The view's timers stand
-// still.
-fn Player.fast_forward(edit self, time: Duration) {
-  for _ in 0..time.ms() / raids.tick.ms() { @app.advance() }
-}
-
-// Sits down, and stays until the clock reads `time_left`.
-fn Player.sit_until(edit self, time_left: Duration) {
-  if @app.raid.is_running { @press(" ") }
-  @fast_forward(@app.raid.time_left - time_left)
-}
-
-// Touches no key until the family has finished its count, and returns the screen.
-fn Player.wait_for_report(edit self) -> Text {
-  @fast_forward(4m)
-  expect @app.screen is :judged(_)
-  @screen()
-}
-
-const dash_reversed = routes.reversed(routes.cottage_dash)
-
-// He dashes into the Cottage's kitchen, sits for 20 seconds, and retraces his strides.
-fn after_the_dash() -> Player {
-  var player = at_the_door()
-  player.run_nonstop(routes.cottage_dash)
-  player.press("t")
-  player.fast_forward(21200ms)
-  player.run_nonstop(dash_reversed)
-  _ = player.wait_for_report()
-  player
-}
-
-// He sits at the end of a route in the Cottage, turns with this much time left, and is caught.
-fn after_a_late_turn(route: Str, time_left: Duration) -> Player {
-  var player = at_the_door()
-  player.run_nonstop(route)
-  player.sit_until(time_left)
-  player.press("t")
-  _ = player.wait_for_report()
-  player
-}
-
 test "the report gives the best from the turn, however long he sat after it" {
   var player = after_the_dash()
   expect player.screen().lines()[player.row_of("Score")]
@@ -699,56 +547,7 @@ test "the report of a raid without a turn says nothing about the best, and h doe
   expect player.screen() == screen
 }
 
-// The whole screen, with its colors.
-fn Player.picture(edit self) -> List<List<Run>> {
-  @session.render((edit provider) => with ui.View = edit provider { show(edit @app) }).runs()
-}
-
-fn Player.shows(edit self, texts: [Str]) -> Bool {
-  screen = @screen()
-  texts.all(text => screen.contains(text))
-}
-
-fn practicing_the_dash() -> Player {
-  var player = after_the_dash()
-  player.press("h")
-  player
-}
-
 const best_after_the_dash = "ws2 wl3 ws4 ts3 tm2 tl3 bm3 wl2 wl1 bl1 bl2 bl3 bl3 tl2 bl1 bl2 bm2"
-
-// The stride that's shown after "Sniff:", as a word of a route.
-fn Player.scent(edit self) -> Text? {
-  (_, rest) = @screen().cut_text("Sniff: ")
-  lane = Int(@app.current_raid().lane)
-  (stride, gait, next_lane) = match (try rest).words().list()[..] {
-    [stride, gait, "same", "lane", ..] => (stride, gait, lane)
-    [stride, gait, "one", "lane", "up", ..] => (stride, gait, lane - 1)
-    [stride, gait, "one", "lane", "down", ..] => (stride, gait, lane + 1)
-    else => panic("that's no stride")
-  }
-
-  pace = Pace {
-    gait: Gait.from_name(gait.trim_suffix(",")) else panic("that's no gait"),
-    stride: Stride.from_name(stride) else panic("that's no length"),
-  }
-
-  Order { pace, lane: Lane(next_lane) }.word()
-}
-
-// Makes every stride that he sniffs, and returns the route as the last one begins. The screen has
-// to give the same best all the way.
-fn Player.follow_his_nose(edit self, best: Int) -> Text {
-  var words = List<Text>()
-  loop {
-    @press("s")
-    expect @shows(["Best from here: {best} "])
-    word = @scent() else return words.join(" ")
-    @run_nonstop(word)
-    expect @scent() is none
-    words.push(word)
-  }
-}
 
 test "h puts him back at the turn, where he can think for as long as he likes" {
   var player = practicing_the_dash()
@@ -911,16 +710,6 @@ test "a last stride that will be too late shows no way out as it begins" {
   expect player.shows(["No way out in time", "Last stride!"])
 }
 
-fn practicing_the_manor() -> Player {
-  var player = Player {}
-  player.press("{up}\r")
-  player.run_nonstop(routes.manor_dash)
-  player.press("t")
-  expect player.wait_for_report().contains("Best way out from your turn: 120 ")
-  player.press("h")
-  player
-}
-
 test "in the Manor, following every sniff takes 27 strides and scores 120" {
   var player = practicing_the_manor()
   player.press("s")
@@ -1021,8 +810,6 @@ fn Player.sit_and_finish(edit self) -> List<List<Run>> {
   expect @shows(["Your real raid scored 49."]) and @app.best.get(0)?.score == 49
   sitting + @picture()
 }
-
-type Try = stride(Order) | sniff | step_back | start_over
 
 // The model is the list of strides that stand. A practice that made only those has to look the
 // same.
@@ -1187,17 +974,6 @@ test "nothing is written for a refused stride, or for one that keeps the best" {
   expect player.shows(["Best from here: 83 "]) and player.wall().is_empty()
   _ = player.follow_his_nose(83)
   expect player.wait_for_report().contains("No slips")
-}
-
-// One trot out and the same one back, and then a practice.
-fn practicing_one_trot() -> Player {
-  var player = at_the_door()
-  player.run_nonstop("tm2")
-  player.press("t")
-  player.run_nonstop("tm2")
-  _ = player.wait_for_report()
-  player.press("h")
-  player
 }
 
 test "slips by the back door stay in the wall while the family counts" {
@@ -1372,19 +1148,6 @@ test "until the opposite key is pressed, he takes the outer lane with a stride t
   expect player.lane_after("2{up}") == 1
   expect player.lane_after(left) == 0
   expect player.lane_after(down) == 1
-}
-
-type Pause = p | escape | window
-
-// Hides the floor in this way, or brings it back.
-fn Player.flip(edit self, pause: Pause) {
-  match pause {
-    :p => @session.send_keys("p")
-    :escape => @session.send_event(:key(:escape, :plain))
-    :window => @session.resize(if @shows(["Make the window"]) { (80, 24) } else { (40, 10) })
-  }
-
-  _ = @screen()
 }
 
 // Flips evenly for ten seconds, and returns how much the clock lost.
@@ -1607,12 +1370,6 @@ test "when he's caught, in a real raid or in practice, the report's best is the 
   _ = player.follow_his_nose(-8)
   _ = player.wait_for_report()
   expect player.shows(["Score    -8 ", "Best from your turn: -8 "])
-}
-
-// The number after these words on the screen, if they're there.
-fn Player.number_after(edit self, words: Str) -> Int? {
-  (_, rest) = @screen().cut_text(words)
-  (try rest).words().first()?.to_int() else panic("there's no number")
 }
 
 test "no report calls a number the best if he scored more, and each names its number rightly" (
