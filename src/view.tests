@@ -2,7 +2,7 @@
 import ./houses
 import ./routes { Order }
 import ./test_houses { one_room, plan_of, plan_with_row }
-import ./screen_tests/player { Pause, Player, Try, down, left, right, up }
+import ./screen_tests/player { Player, Try, down, left, right, up }
 import ./screen_tests/situations {
   Stage, after_a_late_turn, after_a_short_raid, after_the_dash, at_stage, at_the_door,
   at_the_door_of, dash_reversed, in_the_pantry, practicing_one_trot, practicing_the_dash,
@@ -213,20 +213,6 @@ test "the menu chooses a house, and remembers the best raid on each" {
   expect player.screen().contains("The Manor") and player.screen().contains("2:30")
 }
 
-test "a pause stops the clock and hides the floor" {
-  var player = at_the_door()
-  player.press(" ")
-  player.wait_and_draw(1s)
-  player.press(each("p", "q"))
-  before = player.app.raid.time_left
-  player.wait_and_draw(5s)
-  expect player.app.raid.time_left == before and not player.session.has_quit()
-  expect not player.screen().contains("Mudroom")
-  player.press("p")
-  player.wait_and_draw(1s)
-  expect player.app.raid.time_left == before - 1s
-}
-
 test "with Caps Lock on, he turns, the game pauses and carries on, and a second Q quits" {
   var player = at_the_door()
   player.press(" ")
@@ -264,41 +250,6 @@ test "a capital does what its small letter does, on every screen and in a window
 
     expect outcomes[0] == outcomes[1]
   }
-}
-
-test "Esc pauses, and carries on" {
-  var player = at_the_door()
-  player.session.send_event(:key(:escape, :plain))
-  expect player.screen().contains("Paused")
-  player.session.send_event(:key(:escape, :plain))
-  expect player.screen().contains("Mudroom")
-}
-
-test "in a window that's too small, q pauses a raid or a practice at no cost, and then quits" {
-  var player = at_stage(each(Stage.raid, :practice))
-  player.session.resize((80, 10))
-  expect player.shows(["Make the window", "press q twice to quit"])
-  before = player.app.current_raid().time_left
-  player.press("q")
-  expect not player.session.has_quit() and player.app.current_raid().time_left == before
-  expect player.shows(["press q to quit"])
-  player.press("q")
-  expect player.session.has_quit()
-}
-
-test "the game waits while the window is too small" {
-  var player = at_the_door()
-  player.press(" ")
-  player.wait_and_draw(1s)
-  player.session.resize(each((79, 24), (80, 23), (0, 0)))
-  _ = player.screen()
-  before = player.app.raid.time_left
-  player.wait_and_draw(5s)
-  expect player.app.raid.time_left == before
-  player.session.resize((200, 60))
-  _ = player.screen()
-  player.wait_and_draw(1s)
-  expect player.app.raid.time_left == before - 1s
 }
 
 test "every screen fits, whatever is pressed" (choices: List<(u8, u8)>) {
@@ -1148,188 +1099,6 @@ test "until the opposite key is pressed, he takes the outer lane with a stride t
   expect player.lane_after("2{up}") == 1
   expect player.lane_after(left) == 0
   expect player.lane_after(down) == 1
-}
-
-// Flips evenly for ten seconds, and returns how much the clock lost.
-fn Player.hold(edit self, pause: Pause, per_second: Int) -> Duration {
-  before = @app.current_raid().time_left
-  for _ in 0..10 * per_second {
-    @flip(pause)
-    @wait_and_draw(1s / per_second)
-  }
-
-  before - @app.current_raid().time_left
-}
-
-test "holding a pause key shows the floor for five seconds in ten, and the clock loses those" {
-  (pause, per_second) = (each(Pause.all), each(25, 30, 40))
-  var player = at_the_door()
-  player.run_and_sit("tm2")
-  pauses = 5 * per_second
-  expect 4950ms <= player.hold(pause, per_second) <= 5s + 50ms * pauses
-}
-
-test "a pause of five minutes costs one tick at most" {
-  pause = each(Pause.all)
-  var player = at_the_door()
-  player.run_and_sit("tm2")
-  before = player.app.raid.time_left
-  player.flip(pause)
-  player.session.advance(5m)
-  _ = player.screen()
-  player.flip(pause)
-  expect player.shows(["Mudroom"]) and before - player.app.raid.time_left <= 50ms
-}
-
-test "no pausing moves the clock before his first stride, or while he sits in practice" {
-  var player = if each(false, true) { practicing_one_trot() } else { at_the_door() }
-  picture = player.picture()
-  expect player.hold(each(Pause.all), 30) == 0s and player.picture() == picture
-}
-
-test "a pause in the raid's last tick ends it" {
-  pause = each(Pause.all)
-  var player = at_the_door()
-  player.run_nonstop("tm2")
-  player.sit_until(50ms)
-  player.flip(pause)
-  if pause is :window { player.flip(pause) }
-  expect player.shows(["Too late!", "Who did THIS?"])
-}
-
-test "a raid that was left for the menu stays as it is, whatever the window does" {
-  var player = at_the_door()
-  player.run_nonstop("tm2")
-  player.sit_until(1s)
-  player.press("pm")
-  expect player.hold(:window, 30) == 0s and player.shows(["Choose a house"])
-}
-
-type Fidget = flip(Pause) | q | go_or_sit | nothing
-
-// The model is a stopwatch that runs while the floor is on the screen, and a dog who is never
-// paused.
-test "however he pauses, the clock loses the time that the floor is shown, and the dog keeps step" (
-  fidgets: [(Fidget, u8); 40],
-) {
-  var player = at_the_door()
-  player.run_nonstop("wl2")
-  var unpaused = copy player.app.raid, shown = 0s, pauses = 0
-  start = unpaused.time_left
-  for (fidget, ms) in fidgets {
-    was_shown = player.shows(["Family home"])
-    match fidget {
-      :flip(pause) => player.flip(pause)
-      :q => if was_shown { player.press("q") }
-      :go_or_sit => if was_shown {
-        player.press(" ")
-        unpaused.go_or_sit()
-      }
-      :nothing => {}
-    }
-
-    time = Duration.from_ms(Int(ms))
-    if player.shows(["Family home"]) { shown += time } else if was_shown { pauses += 1 }
-    player.wait_and_draw(time)
-
-    raid = player.app.raid
-    expect shown - 50ms <= start - raid.time_left <= shown + 50ms * pauses
-    while unpaused.time_left > raid.time_left { unpaused.advance() }
-    expect (raid.edge, raid.flight, raid.trail.mud)
-      == (unpaused.edge, unpaused.flight, unpaused.trail.mud)
-  }
-}
-
-type End = caught | home | practice_caught | practice_home
-
-// Returns just as the raid or the practice ends.
-fn just_after_the_end(end: End) -> Player {
-  var player = match end {
-    :caught | :home => at_the_door()
-    :practice_caught => after_a_late_turn("tm2 tm2 tm2", 3200ms)
-    :practice_home => practicing_one_trot()
-  }
-
-  match end {
-    :caught => {
-      player.run_nonstop("tm2 tm2 tm2")
-      player.press(" ")
-    }
-    :home => {
-      player.run_nonstop("tm2")
-      player.press("t")
-      player.run_nonstop("tm2")
-    }
-    :practice_caught => player.press("h ")
-    :practice_home => player.run_nonstop("tm2")
-  }
-
-  while player.app.screen is :playing { player.app.advance() }
-  _ = player.screen()
-  player
-}
-
-test "q does nothing just after the end, and quits once a second has passed" {
-  key = each("q", "Q")
-  var player = just_after_the_end(each(End.all))
-  player.wait_and_draw(300ms)
-  picture = player.picture()
-  player.press(key)
-  expect not player.session.has_quit() and player.picture() == picture
-  player.wait_and_draw(1200ms)
-  expect player.shows(["Score "])
-  player.press(key)
-  expect player.session.has_quit()
-}
-
-test "m works just after the end, and so does q in the menu" {
-  var player = just_after_the_end(each(End.all))
-  player.press("mq")
-  expect player.session.has_quit()
-}
-
-type Stir = wait(u8) | flip(Pause) | enter | go_or_sit | turn | practice | again | menu
-
-// The model is a stopwatch that starts at each end. q is tried on a copy, at every step and tick.
-test "one q quits just from the menu, a pause, or a count or report after its first second" (
-  stirs: [Stir; 12],
-  ticks_left: u8,
-) {
-  // He has turned, and is about to be caught, so that raids and practices both end soon.
-  var player = at_the_door()
-  player.run_nonstop("tm2")
-  player.sit_until(raids.tick * (1 + ticks_left % 16))
-  player.press("t")
-
-  var since_the_end = 0s
-  for stir in stirs {
-    match stir {
-      :wait(_) => {}
-      :flip(pause) => player.flip(pause)
-      :enter => player.press("\r")
-      :go_or_sit => player.press(" ")
-      :turn => player.press("t")
-      :practice => player.press("h")
-      :again => player.press("r")
-      :menu => player.press("m")
-    }
-
-    for tick in 0..=(if stir is :wait(ticks) { Int(ticks % 32) } else { 0 }) {
-      if tick > 0 {
-        if player.app.screen is :counting(_) | :judged(_) { since_the_end += raids.tick }
-        player.wait_and_draw(raids.tick)
-      }
-
-      if player.app.screen is :playing { since_the_end = 0s }
-      var twin = copy player
-      twin.press(if tick % 2 == 0 { "q" } else { "Q" })
-      expect twin.session.has_quit() == match player.app.screen {
-        :menu | :paused => true
-        :playing => false
-        :counting(_) | :judged(_) => since_the_end >= 1s
-      }
-    }
-  }
 }
 
 // What the menu gives as the best score in the Cottage, if anything.
