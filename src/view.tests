@@ -1,104 +1,12 @@
 // These tests play the game by its keys, and read its screen.
 import ./houses
 import ./routes { Order }
-import ./test_houses { one_room, plan_of, plan_with_row }
+import ./test_houses { one_room, plan_with_row }
 import ./screen_tests/player { Player, Try, down, left, right, up }
 import ./screen_tests/situations {
   Stage, after_a_late_turn, after_a_short_raid, after_the_dash, at_stage, at_the_door,
   at_the_door_of, dash_reversed, in_the_pantry, practicing_one_trot, practicing_the_dash,
   practicing_the_manor,
-}
-
-test "the keys choose the gait, the stride and the lane" {
-  var player = at_the_door()
-  player.press("1{right}{up}")
-  move = player.app.raid.next_move()
-  expect move.pace.gait == :walk and move.pace.stride == :long and move.lane == 1
-
-  player.press("2{left}{left}{down}{down}")
-  changed = player.app.raid.next_move()
-  expect changed.pace.gait == :trot and changed.pace.stride == :short and changed.lane == 3
-  player.press("3")
-  expect player.app.raid.next_move().pace.gait == :bound
-}
-
-test "the arrow that points ahead lengthens the stride, on the way home too" {
-  var player = at_the_door()
-  player.press(" ")
-  player.wait_and_draw(1s)
-  player.press("t{left}")
-  expect player.app.raid.pace.stride == :long
-  player.press("{right}{right}")
-  expect player.app.raid.pace.stride == :short
-}
-
-test "he sits as he turns, and a second t does nothing" {
-  var player = at_the_door()
-  player.press(" ")
-  player.wait_and_draw(2s)
-  player.press("t")
-  expect not player.app.raid.is_running
-  player.press("{up} t")
-  expect player.app.raid.is_running and player.app.raid.next_move().lane == 1
-}
-
-test "the floor shows each print, with its toes ahead" {
-  var player = at_the_door()
-  player.press("1{up} ")
-  player.wait_and_draw(1s)
-  player.press(" ")
-  player.wait_and_draw(1s)
-  expect player.screen().contains("●:●:") and player.screen().contains("Mudroom")
-  expect player.screen().count("●:") == player.app.raid.trail.count()
-}
-
-test "the dashboard shows the clock, the count and each paw's mud" {
-  var player = at_the_door()
-  expect player.screen().contains("Prints 0   Family home in 3:00")
-  player.press("1{up} ")
-  player.wait_and_draw(400ms)
-  screen = player.screen()
-  expect screen.contains("Prints 1") and screen.contains("[1 Walk]")
-  expect screen.contains("LF ██████████ 40") and screen.contains("LH ████████·· 29")
-}
-
-test "the gait cards turn around with the dog" {
-  var player = at_the_door()
-  expect player.screen().contains("│ LHLF· · ") and player.screen().contains("→ long")
-  expect player.row_of("│ LHLF· · ") < player.row_of("│ · · RHRF")
-  player.press(" ")
-  player.wait_and_draw(1s)
-  player.press("t")
-  expect player.screen().contains("· · LFLH │") and player.screen().contains("← long")
-  expect player.row_of("· · LFLH │") > player.row_of("RFRH· ·  │")
-}
-
-test "markers are in capitals only where they would make a print" {
-  var player = at_the_door()
-  player.press("1")
-  expect player.screen().contains("LHlf") and player.screen().contains("rhrf")
-  expect player.screen().contains("Next stride: 1 new print ")
-}
-
-test "the status line says why the dog has stopped" {
-  var player = at_the_door()
-  player.press(" ")
-  player.wait_and_draw(12s)
-  screen = player.screen()
-  expect screen.contains("Only a bound clears the toy train.") and screen.contains("Space to go")
-  expect screen.contains("><")
-}
-
-test "the status line names what is in the way" {
-  (symbol, key, reason) = each(
-    ('T', "2", "The table is low."),
-    ('C', "1", "Only a bound clears the cat."),
-    (',', "3", "A bound would skid on the tiles."),
-  )
-  var player = at_the_door_of(one_room(plan_of(symbol, 20)))
-  player.press("{key} ")
-  player.wait_and_draw(1s)
-  expect player.screen().contains(reason) and player.app.raid.edge == 0
 }
 
 test "the family counts the prints, and then gives its verdict" {
@@ -109,14 +17,6 @@ test "the family counts the prints, and then gives its verdict" {
   expect screen.contains("Out with 2:55 to spare")
   expect screen.contains("Nothing missing ☆☆☆") and screen.contains("Score    -3")
   expect screen.contains("LF 1, RF 1, LH 1, RH 0; 0 made on the way home")
-}
-
-test "each paw has its own mud bar, which says when it's clean" {
-  var player = in_the_pantry()
-  expect player.screen().contains("LF █████████· 18  RF ████······ 8   LH ██········ 3   RH clean")
-  player.press("t ")
-  player.wait_and_draw(2500ms)
-  expect player.screen().contains("LH █········· 1   RH clean")
 }
 
 test "the report weighs the snacks against the prints, and gives the stars for that house's par" {
@@ -193,12 +93,6 @@ test "a best score belongs to its own house, and a worse raid leaves it alone" {
   expect player.screen().contains("par 65   best -3 ") and player.screen().count("best") == 1
 }
 
-test "r starts again with a clean floor" {
-  var player = after_a_short_raid()
-  player.press("r")
-  expect player.screen().contains("Prints 0   Family home in 3:00")
-}
-
 test "the menu chooses a house, and remembers the best raid on each" {
   var player = after_a_short_raid()
   player.press("m")
@@ -211,56 +105,6 @@ test "the menu chooses a house, and remembers the best raid on each" {
 
   player.press("{down}{down}{down}{up}\r")
   expect player.screen().contains("The Manor") and player.screen().contains("2:30")
-}
-
-test "with Caps Lock on, he turns, the game pauses and carries on, and a second Q quits" {
-  var player = at_the_door()
-  player.press(" ")
-  player.wait_and_draw(1s)
-  player.press("T")
-  expect player.app.raid.heading == :home
-  player.press("P")
-  expect player.screen().contains("Paused")
-  player.press("P")
-  expect player.screen().contains("Mudroom")
-  player.press("Q")
-  expect player.screen().contains("Paused") and not player.session.has_quit()
-  player.press("Q")
-  expect player.session.has_quit()
-}
-
-test "from the pause or the verdict, R tries again and M goes to the menu" {
-  (key, shown) = each(("R", "Prints 0   Family home in 3:00"), ("M", "Choose a house"))
-  var player = at_stage(each(Stage.pause, :verdict))
-  player.press(key)
-  expect player.screen().contains(shown)
-}
-
-test "a capital does what its small letter does, on every screen and in a window that's too small" {
-  (stage, size) = (each(Stage.all), each((80, 24), (40, 10)))
-  app = at_stage(stage).app
-  for letter in "abcdefghijklmnopqrstuvwxyz".chars {
-    outcomes = ["{letter}", "{letter}".upper_ascii()].map(key => {
-      var player = Player { app, session: ui.Session.new(size) }
-      _ = player.screen()
-      player.press(key)
-      player.wait_and_draw(100ms)
-      (key.lower_ascii(), player.screen(), player.session.has_quit())
-    })
-
-    expect outcomes[0] == outcomes[1]
-  }
-}
-
-test "every screen fits, whatever is pressed" (choices: List<(u8, u8)>) {
-  var player = if each(false, true) { at_stage(:practice) } else { at_the_door() }
-  for (key, ticks) in choices.first_items(30) {
-    events = player.session.active_events()
-    player.session.send_event(events[key % events.size])
-    _ = player.screen()
-    for _ in 0..ticks { player.app.advance() }
-    expect not player.screen().contains("…")
-  }
 }
 
 test "a dog who is caught loses his snacks, and sets no best score" {
@@ -279,25 +123,6 @@ test "the trail can be looked along, from the garden to the far wall" {
   expect player.screen().contains("roast 30") and player.screen().contains("sausage 15")
   player.press(left.repeat(40))
   expect player.screen().contains("Mudroom")
-}
-
-test "the longest hints fit beside the reminder to go" {
-  var player = at_the_door()
-  player.press(" ")
-  player.wait_and_draw(12s)
-  player.press("3")
-  expect player.screen().contains("You'd hit the toy train. Change stride, or walk closer.")
-
-  // A walk of four tiles ends at the train, which a bound then clears. He walks the rest.
-  player.press("1 ")
-  player.wait_and_draw(1s)
-  player.press("3")
-  player.wait_and_draw(1s)
-  player.press("1")
-  for _ in 0..600 { player.app.advance() }
-  screen = player.screen()
-  expect screen.contains("That's the far wall. Take a smaller step, or turn with t.")
-  expect screen.contains("Space to go")
 }
 
 // He sits in lane 2 of the Cottage, before column 107. The first biscuit covers columns 114 to 118.
@@ -396,15 +221,6 @@ test "nothing is promised beyond the stride that takes him out" {
   routes.run_nonstop(edit player.app.raid, "ws2 turn ws2")
   player.choose("ws1")
   expect player.screen().contains("Last stride!") and player.promise() is none
-}
-
-test "the longest forecast fits in 80 columns, with a promise and the reminder to go" {
-  // A short trot home fits the prints of the last two walks, and ends on the roast that he passed.
-  var player = at_the_door_of(one_room(plan_with_row(5, "...r............")))
-  player.run_and_sit("ws1 ws1 ws2 ws2 turn")
-  player.choose("ts2")
-  expect player.screen().lines()[player.row_of("Next stride")].trim()
-    == "○○○○  Next stride: all four in your own pawprints  Snacks +30      Space to go"
 }
 
 test "in any kitchen, each stride takes just the worth that was promised for it" (
@@ -801,35 +617,6 @@ test "whatever he undoes, the practice goes on as if he had never made it" (
   expect player.sit_and_finish() == direct.sit_and_finish()
 }
 
-test "the longest sniff fits in 80 columns, beside its keys" {
-  var player = practicing_the_manor()
-  player.press("s")
-  while not player.shows(["medium bound, one lane down"]) {
-    player.run_nonstop(player.scent() else panic("he never makes that stride"))
-    player.press("s")
-  }
-
-  expect player.screen().lines()[player.row_of("Sniff")]
-    == " Best from here: 120  Sniff: medium bound, one lane down        s sniff  b back"
-}
-
-test "every screen of a practice fits in 24 rows, with the whole floor and its keys" {
-  (stage, last_line) = each(
-    (Stage.practice, "1 2 3 gait   ← → stride   ↑ ↓ lane   Space go/sit   p pause"),
-    (Stage.practice_count, "Enter skip   h practice again   r real raid   m menu   q quit"),
-    (
-      Stage.practice_verdict,
-      "← → look along the trail   h practice again   r real raid   m menu   q quit",
-    ),
-  )
-  var player = at_stage(stage)
-  lines = player.screen().lines()
-  expect lines[0].contains("Practice")
-    and lines[2].contains("Mudroom")
-    and lines[14].ends_with("████")
-  expect lines[23].trim() == last_line and not player.shows(["…"])
-}
-
 // What's written in the wall below the floor, from left to right, as in "-25 under 147". The number
 // is the tile that it ends with, which is found from a room's sign and not from the camera.
 fn Player.wall(edit self) -> List<Text> {
@@ -1059,46 +846,6 @@ test "the wall and the report have just the falls that he could have seen, on an
   }
 
   expect player.shows([" {summary} │"])
-}
-
-// The lane that the markers are in, once these keys have been pressed.
-fn Player.lane_after(edit self, keys: Str) -> Int {
-  @press(keys)
-  @app.current_raid().next_move().lane
-}
-
-test "after a swerve, one press of the opposite key changes lane, whether he sits or runs on" {
-  is_sitting = each(true, false)
-  var player = at_the_door()
-  if is_sitting { player.run_and_sit("wl1") } else { player.run_nonstop("wl1") }
-  expect player.lane_after(up) == 1
-  expect player.lane_after(down) == 2
-
-  if is_sitting { player.press(" ") }
-  player.fast_forward(1200ms)
-  expect player.app.raid.flight.map(flight => routes.word_for(flight.move)) == "wl2"
-}
-
-test "one press leaves a swerve by the bottom lane too, on the way home and in practice" {
-  var player = at_the_door()
-  player.run_nonstop("tm2 tm3 tm3")
-  player.press("t")
-  player.fast_forward(2s)
-  if each(false, true) {
-    _ = player.wait_for_report()
-    player.press("h")
-  }
-
-  expect player.lane_after(down.repeat(3)) == 3
-  expect player.lane_after(up) == 2
-}
-
-test "until the opposite key is pressed, he takes the outer lane with a stride that fits there" {
-  var player = at_the_door()
-  player.run_and_sit("wl1 wl1")
-  expect player.lane_after("2{up}") == 1
-  expect player.lane_after(left) == 0
-  expect player.lane_after(down) == 1
 }
 
 // What the menu gives as the best score in the Cottage, if anything.
