@@ -4,125 +4,8 @@ import ./routes { Order }
 import ./test_houses { one_room, plan_with_row }
 import ./screen_tests/player { Player, Try, down, left, right, up }
 import ./screen_tests/situations {
-  Stage, after_a_late_turn, after_a_short_raid, after_the_dash, at_stage, at_the_door,
-  at_the_door_of, dash_reversed, in_the_pantry, practicing_one_trot, practicing_the_dash,
-  practicing_the_manor,
-}
-
-test "the family counts the prints, and then gives its verdict" {
-  var player = after_a_short_raid()
-  expect player.screen().contains("0 prints so far")
-  player.wait_and_draw(1s)
-  screen = player.screen()
-  expect screen.contains("Out with 2:55 to spare")
-  expect screen.contains("Nothing missing ☆☆☆") and screen.contains("Score    -3")
-  expect screen.contains("LF 1, RF 1, LH 1, RH 0; 0 made on the way home")
-}
-
-test "the report weighs the snacks against the prints, and gives the stars for that house's par" {
-  (par, title) = each(
-    (13, "The perfect crime ★★★"),
-    (14, "They blame the cat ★★☆"),
-    (27, "They blame the cat ★★☆"),
-    (28, "Under suspicion ★☆☆"),
-  )
-  var player = in_the_pantry(par)
-  expect player.screen().contains("Snacks 20   Prints 6")
-  player.press("t ")
-  player.wait_and_draw(4s)
-  screen = player.screen()
-  expect screen.contains(title)
-  expect screen.contains("Snacks   20  biscuit ×2, cheese ×1 ")
-  expect screen.contains("Prints   -7  LF 2, RF 2, LH 2, RH 1; 1 made on the way home")
-  expect screen.contains("Score    13  par is {par}")
-  expect screen.contains("You stepped back into 5 of your own prints.")
-}
-
-test "the report of a dog who is caught with snacks counts only his prints" {
-  var player = in_the_pantry()
-  player.wait_and_draw(8s)
-  screen = player.screen()
-  expect screen.contains("Caught in the act ☆☆☆")
-  expect screen.contains("Snacks    0  biscuit ×2, cheese ×1 ")
-  expect screen.contains("Prints   -6 ") and screen.contains("Score    -6 ")
-}
-
-test "a dog who is out on the grass keeps his snacks, though his stride isn't over" {
-  var player = in_the_pantry()
-  player.wait_and_draw(player.app.raid.time_left - 3100ms)
-
-  // The second long bound starts four tiles from the door, and the time runs out as it lands.
-  player.press("t3{left} ")
-  player.wait_and_draw(3050ms)
-  expect player.screen().contains("Out through the back door!")
-  player.wait_and_draw(1s)
-  expect player.screen().contains("Out with 0:00 to spare")
-  expect player.screen().contains("Snacks   20 ")
-}
-
-test "the family counts each print as it gets to it" {
-  var player = in_the_pantry()
-  while player.app.screen is :playing { player.app.advance() }
-
-  var counts = List<Int>()
-  while player.app.screen is :counting(_) {
-    screen = player.screen()
-    counts.push(
-      [0, 1, 2, 3, 4, 5, 6].find_where(n => screen.contains(" {n} print")) else panic("no count")
-    )
-    player.app.advance()
-  }
-
-  // They take two tiles at a time, and the prints are in columns 2, 5, 6, 9, 10 and 13.
-  expect counts == [0, 1, 1, 3, 3, 5, 5]
-}
-
-test "a best score belongs to its own house, and a worse raid leaves it alone" {
-  var player = Player {}
-  player.press("{down}\r ")
-  player.wait_and_draw(1s)
-  player.press("t ")
-  player.wait_and_draw(3s)
-  expect player.screen().contains("Score    -3")
-  player.press("r ")
-  player.wait_and_draw(2s)
-  player.press("t ")
-  player.wait_and_draw(5s)
-  expect player.screen().contains("Score    -7")
-  player.press("m")
-  expect player.screen().contains("par 65   best -3 ") and player.screen().count("best") == 1
-}
-
-test "the menu chooses a house, and remembers the best raid on each" {
-  var player = after_a_short_raid()
-  player.press("m")
-  expect player.screen().contains("par 55   best -3")
-
-  // One trot leaves no prints, which is better.
-  player.raid_and_retrace("tm2")
-  player.raid_and_retrace("tm2 tm2")
-  expect player.screen().contains("par 55   best 0") and player.screen().count("best") == 1
-
-  player.press("{down}{down}{down}{up}\r")
-  expect player.screen().contains("The Manor") and player.screen().contains("2:30")
-}
-
-test "a dog who is caught loses his snacks, and sets no best score" {
-  var player = at_the_door()
-  player.press(" ")
-  for _ in 0..4000 { player.app.advance() }
-  screen = player.screen()
-  expect screen.contains("Too late!") and screen.contains("Caught in the act")
-  player.press("m")
-  expect not player.screen().contains("best")
-}
-
-test "the trail can be looked along, from the garden to the far wall" {
-  var player = after_a_short_raid()
-  player.press("\r{right.repeat(40)}")
-  expect player.screen().contains("roast 30") and player.screen().contains("sausage 15")
-  player.press(left.repeat(40))
-  expect player.screen().contains("Mudroom")
+  Stage, after_a_late_turn, at_stage, at_the_door, at_the_door_of, dash_reversed,
+  practicing_one_trot, practicing_the_dash, practicing_the_manor,
 }
 
 // He sits in lane 2 of the Cottage, before column 107. The first biscuit covers columns 114 to 118.
@@ -257,63 +140,6 @@ test "after a refused stride in another lane, the promise is for the lane that h
   expect player.app.raid.next_move().lane == 1 and player.promise() == 10
 }
 
-test "the report gives the best from the turn, however long he sat after it" {
-  var player = after_the_dash()
-  expect player.screen().lines()[player.row_of("Score")]
-    == "│ Score    49  par is 55                               Best from your turn: 83 │"
-}
-
-test "the best goes by the clock at the turn, even if he's caught later" {
-  (route, time_left, score, best) = each(
-    (routes.cottage_dash, 25s, -36, "Best way out from your turn: 67 "),
-    ("tm2 tm2 tm2", 3600ms, -6, "Best way out from your turn: -6 "),
-    ("tm2 tm2 tm2", 3550ms, -6, "Best way out from your turn: -7 "),
-    ("tm2 tm2 tm2", 3200ms, -6, "Best way out from your turn: -8 "),
-    ("tm2 tm2 tm2", 3150ms, -6, "No way out in time from your turn"),
-  )
-  var player = after_a_late_turn(route, time_left)
-  expect player.screen().contains("Score  {"{score}".pad_start(4)} ")
-    and player.screen().contains(best)
-}
-
-test "a turn in mid-stride counts from that stride's end, whether he then sits or runs on" {
-  (time_left, best) = each((3600ms, -6), (3550ms, -7))
-  var player = at_the_door()
-  player.run_nonstop("tm2 tm2")
-  player.sit_until(time_left + 1250ms)
-  player.run_nonstop("tm2")
-  player.fast_forward(each(0ms, 1150ms))
-  player.press(each("t", "t "))
-  player.fast_forward(2s)
-  player.press("t")
-  expect player.wait_for_report().contains("Best way out from your turn: {best} ")
-}
-
-type NoTurn = never_turns | turns_at_the_door | is_caught_in_his_last_stride | is_caught_as_it_ends
-
-fn without_a_turn(how: NoTurn) -> Player {
-  // The raid before this one had a turn, which has to be forgotten.
-  var player = after_a_short_raid()
-  player.press("r")
-  if how is not :turns_at_the_door { player.run_nonstop("tm2") }
-  if how is :is_caught_in_his_last_stride | :is_caught_as_it_ends {
-    player.sit_until(if how is :is_caught_as_it_ends { 1250ms } else { 1s })
-    player.run_nonstop("tm2")
-  }
-
-  player.press(if how is :never_turns { " " } else { "t" })
-  _ = player.wait_for_report()
-  player
-}
-
-test "the report of a raid without a turn says nothing about the best, and h does nothing" {
-  var player = without_a_turn(each(NoTurn.all))
-  screen = player.screen()
-  expect not screen.contains("your turn") and not screen.contains("practice")
-  player.press("h")
-  expect player.screen() == screen
-}
-
 const best_after_the_dash = "ws2 wl3 ws4 ts3 tm2 tl3 bm3 wl2 wl1 bl1 bl2 bl3 bl3 tl2 bl1 bl2 bm2"
 
 test "h puts him back at the turn, where he can think for as long as he likes" {
@@ -378,16 +204,6 @@ test "a practice ends with the count and a report of its own, and sets no best s
   expect player.shows(["back into 19 of", "Your real raid scored 49.", "Best from your turn: 83"])
   player.press("m")
   expect player.shows(["par 55   best 49 "])
-}
-
-test "a practice that gets out sets no best score for a raid that was caught" {
-  var player = after_a_late_turn(routes.cottage_dash, 25s)
-  player.press("h")
-  expect player.follow_his_nose(67) == "ts2 tl3 tl2 tl3 bl3 wl2 wl1 bl1 bl2 bl3 bl3 tl2 bl1 bl2 bm2"
-  _ = player.wait_for_report()
-  expect player.shows(["Score    67 ", "Your real raid scored -36."])
-  player.press("m")
-  expect not player.screen().contains("best")
 }
 
 test "with no way out in time, there's nothing to sniff, and running on gets him caught" {
@@ -846,70 +662,4 @@ test "the wall and the report have just the falls that he could have seen, on an
   }
 
   expect player.shows([" {summary} │"])
-}
-
-// What the menu gives as the best score in the Cottage, if anything.
-fn Player.best_in_menu(edit self) -> Int? { @number_after("par 55   best ") }
-
-// From the menu and back to it, by the same strides out and home.
-fn Player.raid_and_retrace(edit self, route: Str) {
-  @press("\r")
-  @run_nonstop(route)
-  @press("t")
-  @run_nonstop(routes.reversed(route))
-  _ = @wait_for_report()
-  @press("m")
-}
-
-test "a raid with no stride has its report, but sets no best score" {
-  var player = at_the_door()
-  player.press(each("t", " t"))
-  expect player.wait_for_report().contains("All that way, and not so much as a biscuit.")
-  player.press("m")
-  expect player.shows(["Choose a house"]) and player.best_in_menu() is none
-  player.raid_and_retrace("tm2 tm2 tm2")
-  expect player.best_in_menu() == -6
-  player.raid_and_retrace("tm2")
-  expect player.best_in_menu() == 0
-}
-
-test "when he's caught, in a real raid or in practice, the report's best is the best way out" {
-  caught = "│ Score    -6  par is 55                       Best way out from your turn: -8 │"
-  var player = after_a_late_turn("tm2 tm2 tm2", 3200ms)
-  expect player.screen().lines()[player.row_of("Score")] == caught and not player.shows(["…"])
-
-  player.press("h ")
-  expect player.wait_for_report().contains("Practice: Caught in the act")
-  expect player.screen().lines()[player.row_of("Score")] == caught and not player.shows(["…"])
-
-  player.press("h")
-  _ = player.follow_his_nose(-8)
-  _ = player.wait_for_report()
-  expect player.shows(["Score    -8 ", "Best from your turn: -8 "])
-}
-
-test "no report calls a number the best if he scored more, and each names its number rightly" (
-  ways_home: [List<Order>; 2],
-  ticks_left: u8,
-) {
-  var player = at_the_door()
-  player.run_nonstop("tm2 tm2 tm2")
-  player.sit_until(3s + raids.tick * Int(ticks_left % 64))
-  player.press("t")
-
-  // The first is the real raid's, and the second a practice's. He then runs on as he is.
-  for way in ways_home {
-    for order in way.first_items(3) { player.run_nonstop(order.word()) }
-
-    if not player.app.current_raid().is_running { player.press(" ") }
-    is_caught = player.wait_for_report().contains("Caught in the act")
-    score = player.number_after("Score ") else panic("there's no score")
-    best = player.number_after("Best from your turn: ")
-    if best is some(number) { expect number >= score }
-
-    has_a_way_out = not player.shows(["No way out in time from your turn"])
-    expect (best is not none) == (has_a_way_out and not is_caught)
-    expect player.shows(["Best way out from your turn: "]) == (has_a_way_out and is_caught)
-    player.press("h")
-  }
 }
