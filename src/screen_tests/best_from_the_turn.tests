@@ -23,7 +23,7 @@ fn without_a_turn(how: NoTurn) -> Player {
 
 test "the report gives the best from the turn, however long he sat after it" {
   var player = after_the_dash()
-  expect player.screen().lines()[player.row_of("Score")]
+  expect player.line_with("Score")
     == "│ Score    49  par is 55                               Best from your turn: 83 │"
 }
 
@@ -64,11 +64,11 @@ test "the report of a raid without a turn says nothing about the best, and h doe
 test "when he's caught, in a real raid or in practice, the report's best is the best way out" {
   caught = "│ Score    -6  par is 55                       Best way out from your turn: -8 │"
   var player = after_a_late_turn("tm2 tm2 tm2", 3200ms)
-  expect player.screen().lines()[player.row_of("Score")] == caught and not player.shows(["…"])
+  expect player.line_with("Score") == caught and not player.shows(["…"])
 
   player.press("h ")
   expect player.wait_for_report().contains("Practice: Caught in the act")
-  expect player.screen().lines()[player.row_of("Score")] == caught and not player.shows(["…"])
+  expect player.line_with("Score") == caught and not player.shows(["…"])
 
   player.press("h")
   _ = player.follow_his_nose(-8)

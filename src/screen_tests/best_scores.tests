@@ -16,6 +16,19 @@ fn Player.raid_and_retrace(edit self, route: Str) {
   @press("m")
 }
 
+test "the menu lists each house, Space starts a raid in the chosen one, and it stays chosen" {
+  var player = Player {}
+  expect player.line_with("The Cottage").contains("5 rooms   3:00   par 55")
+  expect player.line_with("The Terrace").contains("5 rooms   2:30   par 65")
+  expect player.line_with("The Manor").contains("7 rooms   2:30   par 90")
+
+  player.press("{down} ")
+  expect player.shows(["The Terrace", "Family home in 2:30"])
+  expect player.shows(["LF ██████████ 52  RF █████████· 46  LH ███████··· 36  RH ████████·· 41"])
+  player.press("pm")
+  expect player.shows(["Choose a house", "► The Terrace"]) and player.screen().count("►") == 1
+}
+
 test "the menu chooses a house, and remembers the best raid on each" {
   var player = after_a_short_raid()
   player.press("m")

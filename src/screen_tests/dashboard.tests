@@ -1,4 +1,5 @@
 // What's shown on and around the floor during a raid.
+import extra/tui { Run, Style }
 import /src/test_houses { one_room, plan_of }
 import ./player { up }
 import ./situations { at_the_door, at_the_door_of, in_the_pantry }
@@ -28,6 +29,20 @@ test "the dashboard shows the clock, the count and each paw's mud" {
   screen = player.screen()
   expect screen.contains("Prints 1") and screen.contains("[1 Walk]")
   expect screen.contains("LF ██████████ 40") and screen.contains("LH ████████·· 29")
+}
+
+test "the clock is bold, and red as well for the last 20 seconds" {
+  (time_left, text, color) = each(
+    (21s, "Family home in 0:21", tui.Color.usual),
+    (20050ms, "Family home in 0:21", tui.Color.usual),
+    (20s, "Family home in 0:20", tui.Color.red),
+    (50ms, "Family home in 0:01", tui.Color.red),
+  )
+  var player = at_the_door()
+  player.run_and_sit("tm2")
+  player.sit_until(time_left)
+  header = player.picture()[player.row_of("Family home")]
+  expect header.has(Run { text, style: Style { color, bold: true } })
 }
 
 test "each paw has its own mud bar, which says when it's clean" {

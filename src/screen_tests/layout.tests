@@ -54,7 +54,7 @@ test "the longest forecast fits in 80 columns, with a promise and the reminder t
   var player = at_the_door_of(one_room(plan_with_row(5, "...r............")))
   player.run_and_sit("ws1 ws1 ws2 ws2 turn")
   player.choose("ts2")
-  expect player.screen().lines()[player.row_of("Next stride")].trim()
+  expect player.line_with("Next stride").trim()
     == "○○○○  Next stride: all four in your own pawprints  Snacks +30      Space to go"
 }
 
@@ -66,6 +66,6 @@ test "the longest sniff fits in 80 columns, beside its keys" {
     player.press("s")
   }
 
-  expect player.screen().lines()[player.row_of("Sniff")]
+  expect player.line_with("Sniff")
     == " Best from here: 120  Sniff: medium bound, one lane down        s sniff  b back"
 }

@@ -1,6 +1,6 @@
 // Pausing, by a key or by a window that's too small, and what it costs on the clock.
 import ./player { Pause, Player }
-import ./situations { at_the_door, practicing_one_trot }
+import ./situations { at_stage, at_the_door, practicing_one_trot }
 
 // Flips evenly for ten seconds, and returns how much the clock lost.
 fn Player.hold(edit self, pause: Pause, per_second: Int) -> Duration {
@@ -25,6 +25,24 @@ test "a pause stops the clock and hides the floor" {
   player.press("p")
   player.wait_and_draw(1s)
   expect player.app.raid.time_left == before - 1s
+}
+
+test "a real raid's pause explains its own keys" {
+  var player = at_stage(:pause)
+  expect player.line_with("Paused").trim() == "Paused"
+  expect player.shows([
+    "Space  Go, or sit and think while the clock runs.",
+    " t      Turn for home.",
+  ])
+  expect not player.shows(["Sniff"]) and not player.shows(["Step back"])
+}
+
+test "a practice's pause explains its own keys" {
+  var player = at_stage(:practice_pause)
+  expect player.line_with("Paused").trim() == "Practice: Paused"
+  expect player.shows(["Space  Go, or sit and think. The clock only runs during strides."])
+  expect player.shows([" s      Sniff out", " b      Step back"])
+  expect not player.shows(["Turn for home"])
 }
 
 test "Esc pauses, and carries on" {

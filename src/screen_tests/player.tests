@@ -37,6 +37,9 @@ pub fn Player.row_of(edit self, text: Str) -> Int {
   @screen().lines().find_where(line => line.contains(text)) else panic("{text} isn't shown")
 }
 
+// The first line of the screen that has this text.
+pub fn Player.line_with(edit self, text: Str) -> Text { @screen().lines()[@row_of(text)] }
+
 // The number after these words on the screen, if they're there.
 pub fn Player.number_after(edit self, words: Str) -> Int? {
   (_, rest) = @screen().cut_text(words)

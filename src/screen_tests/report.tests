@@ -1,6 +1,15 @@
 // The family's count, and its report.
-import ./player { left, right }
-import ./situations { after_a_short_raid, in_the_pantry }
+import /src/routes
+import ./player { Player, left, right }
+import ./situations { after_a_short_raid, at_the_door, in_the_pantry }
+
+// He fetches the Cottage's first biscuit and retraces his strides. The family has yet to count.
+fn home_with_a_biscuit() -> Player {
+  way_in = "ws1 bm1 bl1 bl1 bl1 bl1 bl2 bm3 bl4 wl3 wl2 tl2"
+  var player = at_the_door()
+  player.run_and_sit("{way_in} turn {routes.reversed(way_in)}")
+  player
+}
 
 test "the family counts the prints, and then gives its verdict" {
   var player = after_a_short_raid()
@@ -27,6 +36,45 @@ test "the family counts each print as it gets to it" {
 
   // They take two tiles at a time, and the prints are in columns 2, 5, 6, 9, 10 and 13.
   expect counts == [0, 1, 1, 3, 3, 5, 5]
+}
+
+test "the count waits while the window is too small, and then goes on from where it was" {
+  var player = home_with_a_biscuit()
+  player.wait_and_draw(each(0s, 1s))
+  picture = player.picture()
+  player.session.resize((60, 20))
+  expect player.screen().words().list().join(" ")
+    == "Make the window at least 80 by 24 to play, or press q to quit."
+
+  player.wait_and_draw(5s)
+  player.session.resize((80, 24))
+  expect player.picture() == picture and player.shows(["Who did THIS?"])
+  player.wait_and_draw(5s)
+  expect player.shows(["Bath time"])
+}
+
+test "a snack that wasn't worth its prints means a bath, and a raid's keys do nothing there" {
+  var player = home_with_a_biscuit()
+  _ = player.wait_for_report()
+  expect player.shows([
+    "Bath time ☆☆☆",
+    "The trail leads straight to you, and the snacks weren't worth it.",
+    "Snacks    5  biscuit ×1 ",
+    "Prints  -40 ",
+    "Score   -35 ",
+  ])
+
+  picture = player.picture()
+  player.session.send_event(:key(:escape, :plain))
+  expect player.picture() == picture
+  for key in ["p", " ", "t", "1"] {
+    player.press(key)
+    player.wait_and_draw(100ms)
+    expect player.picture() == picture
+  }
+
+  player.press("m")
+  expect player.line_with("The Cottage").contains("best -35 ☆☆☆")
 }
 
 test "the report weighs the snacks against the prints, and gives the stars for that house's par" {

@@ -74,7 +74,7 @@ test "a slip is written under its stride before any paw lands, and is still ther
   expect player.wall() == ["-25 under 147"]
   _ = player.follow_his_nose(58)
   expect player.whole_wall() == ["-25 under 147"] and player.shows(["Score    58 "])
-  expect player.screen().lines()[player.row_of("real raid scored")]
+  expect player.line_with("real raid scored")
     == "│ Your real raid scored 49.                                 1 slip cost you 25 │"
 }
 
