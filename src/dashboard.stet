@@ -7,29 +7,11 @@ import ./move { Move, Refusal }
 import ./practice { Practice }
 import ./raid { Raid }
 import ./scene
-
-pub const accent = Style { color: :yellow, bold: true }
-pub const muted = Style { dim: true }
-pub const good = Style { color: :green, bold: true }
-pub const bad = Style { color: :red, bold: true }
+import ./styles { accent, bad, good, muted, strong }
+import ./widgets { clock, key_help }
 
 // The clock turns red from here on.
 const last_moments = 20s
-
-// Keeps what's read at a glance in the middle of a wide window.
-pub fn centered(width: Size, children: fn()) {
-  ui.row(() => {
-    ui.spacer()
-    ui.column(width: :fixed(width), children)
-    ui.spacer()
-  })
-}
-
-// The clock rounds up, so that it shows 0:00 only once the family is home.
-pub fn clock(time: Duration) -> Text {
-  seconds = time.ms().ceil_div(1000)
-  "{seconds / 60}:{(seconds % 60).zero_pad(2)}"
-}
 
 pub fn header(raid: Raid) {
   ui.row(gap: 3, padding: (1, 0), () => {
@@ -42,7 +24,7 @@ pub fn header(raid: Raid) {
       some(:got_home) => ui.label("Out with {clock(raid.time_left)} to spare", style: good)
       some(:caught) => ui.label("Too late!", style: bad)
       none => {
-        style = if raid.time_left <= last_moments { bad } else { Style { bold: true } }
+        style = if raid.time_left <= last_moments { bad } else { strong }
         ui.label("Family home in {clock(raid.time_left)}", style: style)
       }
     }
@@ -134,8 +116,8 @@ pub fn outlook(practice: Practice) {
     }
 
     ui.spacer()
-    ui.styled_text(key_runs("s", "sniff"), wraps: false)
-    ui.styled_text(key_runs("b", "back"), wraps: false)
+    key_help("s", "sniff")
+    key_help("b", "back")
   })
 }
 
@@ -149,10 +131,6 @@ fn directions(move: Move, from: Lane) -> Text {
   }
 
   "{move.pace.stride.name} {move.pace.gait.name}, {lane}"
-}
-
-fn key_runs(key: Str, action: Str) -> List<Run> {
-  [Run { text: "{key} ", style: Style { bold: true } }, Run { text: action, style: muted }]
 }
 
 // A card for each gait, which shows its pattern as it would lie on the floor.
@@ -205,7 +183,7 @@ pub fn mud(raid: Raid) {
   var runs: List<Run> = [Run { text: " Mud" }]
   for paw in Paw.all {
     amount = raid.trail.mud.on(paw)
-    runs.push(Run { text: "  {paw.label} ", style: Style { bold: true } })
+    runs.push(Run { text: "  {paw.label} ", style: strong })
     if amount == 0 {
       runs.push(Run { text: "clean".pad_end(mud_bar_width + 3), style: good })
     } else {

@@ -2,10 +2,10 @@
 import extra/term_ui as ui
 import extra/tui { Run, Style }
 import ./app { App }
-import ./dashboard { accent, centered, clock, muted }
 import ./houses
-import ./report
 import ./scene
+import ./styles { accent, muted }
+import ./widgets { centered, clock, stars }
 
 const width = 78
 
@@ -19,7 +19,7 @@ pub fn menu(app: App) {
       for number, house in houses.all {
         is_chosen = number == app.house_number
         best = if app.best.get(number) is some(result) {
-          "best {result.score} {report.stars(result.rank.stars)}"
+          "best {result.score} {stars(result.rank.stars)}"
         } else {
           ""
         }

@@ -2,15 +2,18 @@
 import extra/term_ui as ui
 import extra/tui { Style }
 import ./app { App }
-import ./dashboard { accent, bad, good, muted }
 import ./gait { Paw }
 import ./guide { Guide }
 import ./house { Snack }
 import ./practice { Slip }
 import ./raid { Raid }
+import ./styles { accent, bad, good, muted }
 import ./verdict { Verdict }
+import ./widgets { stars }
 
-pub fn stars(count: Int) -> Text { "★".repeat(count) + "☆".repeat(3 - count) }
+// The lines of the sum are padded to these widths, so that their numbers line up.
+const name_width = 6
+const amount_width = 4
 
 // The family has looked as far as the column `inspected`.
 pub fn count_so_far(raid: Raid, inspected: Int) {
@@ -31,7 +34,7 @@ pub fn show(app: App, result: Verdict) {
     line("Prints", -result.prints, print_list(raid))
     ui.row(() => {
       style = if result.score > 0 { good } else { bad }
-      line("Score ", result.score, "par is {raid.house.par}", style)
+      line("Score", result.score, "par is {raid.house.par}", style)
       ui.spacer()
       if app.guide is some(guide) { ui.label(best_from_the_turn(guide, result), style: accent) }
     })
@@ -76,7 +79,7 @@ fn panel(raid: Raid, title: Str, children: fn()) {
 
 fn line(name: Str, amount: Int, detail: Str, style: Style = Style {}) {
   ui.row(gap: 2, () => {
-    ui.label("{name} {"{amount}".pad_start(4)}", style: style)
+    ui.label("{name.pad_end(name_width)} {"{amount}".pad_start(amount_width)}", style: style)
     ui.label(detail, style: muted)
   })
 }

@@ -1,12 +1,13 @@
 // What the screen shows, and what each key does.
 import extra/term_ui as ui
-import extra/tui { Run, Style }
+import extra/tui { Key }
 import ./app { App }
 import ./dashboard
 import ./pages
 import ./raid as raids { Raid }
 import ./report
 import ./scene { Camera }
+import ./widgets { centered, key_help_line }
 
 const min_columns = 80
 const min_rows = 24
@@ -17,6 +18,10 @@ const quit_delay = 1s
 
 // The view stops this many columns past the kitchen.
 const wall_shown = 4
+
+// How far across the screen the family is, in percent, at each end of the house.
+const family_at_the_door = 15
+const family_at_the_far_wall = 95
 
 // This runs again after every key or timer, so change the state only inside a handler, such as
 // `if ui.is_pressed(…)` or `if ui.every(…)`.
@@ -51,7 +56,7 @@ fn show_screen(edit app: App) {
     :playing => {
       raid = app.current_raid()
       floor(app, scene.dog_column(raid), app.lead)
-      dashboard.centered(min_columns, () => {
+      centered(min_columns, () => {
         dashboard.status(raid)
         if app.practice is some(practice) { dashboard.outlook(practice) }
         dashboard.gaits(raid)
@@ -67,13 +72,13 @@ fn show_screen(edit app: App) {
     }
     :counting(result) => {
       inspected_floor(app)
-      dashboard.centered(min_columns, () => report.count_so_far(app.current_raid(), app.inspected))
+      centered(min_columns, () => report.count_so_far(app.current_raid(), app.inspected))
       if ui.is_pressed(:enter) { app.screen = :judged(result) }
       leaving_keys(edit app, ("Enter", "skip"))
     }
     :judged(result) => {
       inspected_floor(app)
-      dashboard.centered(min_columns, () => report.show(app, result))
+      centered(min_columns, () => report.show(app, result))
       if ui.is_pressed(:left) { app.look_along(-tiles_per_look) }
       if ui.is_pressed(:right) { app.look_along(tiles_per_look) }
       leaving_keys(edit app, ("← →", "look along the trail"))
@@ -97,7 +102,9 @@ fn floor(app: App, column: Int, percent: Int) {
 
 // The family crosses the screen as it crosses the house, so the view moves the whole way.
 fn inspected_floor(app: App) {
-  floor(app, 2 * app.inspected, 15 + 80 * app.inspected / app.raid.house.length())
+  span = family_at_the_far_wall - family_at_the_door
+  percent = family_at_the_door + span * app.inspected / app.raid.house.length()
+  floor(app, 2 * app.inspected, percent)
 }
 
 // A capital does what its small letter does, since Caps Lock may be on.
@@ -123,7 +130,7 @@ fn menu_keys(edit app: App) {
   if ui.is_pressed(:up) { app.choose_house(-1) }
   if ui.is_pressed(:down) { app.choose_house(1) }
   if ui.is_pressed(:enter) or ui.is_pressed(:char(' ')) { app.start() }
-  key_help([("↑ ↓", "choose"), ("Enter", "play"), ("q", "quit")])
+  key_help_line([("↑ ↓", "choose"), ("Enter", "play"), ("q", "quit")])
 }
 
 fn raid_keys(edit app: App) {
@@ -145,11 +152,7 @@ fn raid_keys(edit app: App) {
   if ui.is_pressed(:char('3')) { raid.pace.gait = :bound }
 
   // An arrow pushes the paws its own way, so the two swap at the turn.
-  (ahead, behind): (tui.Key, tui.Key) = if raid.heading is :out {
-    (:right, :left)
-  } else {
-    (:left, :right)
-  }
+  (ahead, behind): (Key, Key) = if raid.heading is :out { (:right, :left) } else { (:left, :right) }
 
   if ui.is_pressed(ahead) { raid.pace.stride = raid.pace.stride.longer() }
   if ui.is_pressed(behind) { raid.pace.stride = raid.pace.stride.shorter() }
@@ -162,7 +165,7 @@ fn raid_keys(edit app: App) {
   ]
   if not raid.is_practice { help.push(("t", "turn")) }
   help.push(("p", "pause"))
-  key_help(help)
+  key_help_line(help)
 }
 
 // `first` is the help for the screen's own key.
@@ -179,16 +182,5 @@ fn leaving_keys(edit app: App, first: (Str, Str)) {
     [("r", "try again")]
   }
 
-  key_help([first] + again + [("m", "menu"), ("q", "quit")])
-}
-
-// Unlike `ui.key_help`, this can put several keys under one word.
-fn key_help(entries: [(Str, Str)]) {
-  var runs = List<Run>()
-  for (keys, action) in entries {
-    runs.push(Run { text: " {keys} ", style: Style { bold: true } })
-    runs.push(Run { text: "{action}  ", style: dashboard.muted })
-  }
-
-  ui.styled_text(runs, wraps: false, align: :center)
+  key_help_line([first] + again + [("m", "menu"), ("q", "quit")])
 }
