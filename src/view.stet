@@ -26,28 +26,43 @@ const family_at_the_far_wall = 95
 // This runs again after every key or timer, so change the state only inside a handler, such as
 // `if ui.is_pressed(…)` or `if ui.every(…)`.
 pub fn show(edit app: App) {
+  note_the_end(edit app)
   quit_key(edit app)
   ui.with_size((columns, rows) => {
-    is_too_small = columns < min_columns or rows < min_rows
-
-    // No time passes while the player can't see, and the tick's timer then starts afresh.
-    is_in_play = app.screen is :playing and not is_too_small
-    if ui.has_changed("in play", "{is_in_play}") and not is_in_play { app.round_up_tick() }
-
-    if is_too_small {
-      q = if app.screen is :playing { "q twice" } else { "q" }
-      ui.text("Make the window at least {min_columns} by {min_rows} to play, or press {q} to quit.")
-    } else {
+    fits = columns >= min_columns and rows >= min_rows
+    keep_time(edit app, is_in_sight: fits)
+    if fits {
       ui.spacer()
       show_screen(edit app)
       ui.spacer()
+    } else {
+      ask_for_room(app)
     }
   })
 }
 
-fn show_screen(edit app: App) {
-  if app.screen is :playing | :counting(_) and ui.every("tick", raids.tick) { app.advance() }
+// Notes when a raid or a practice ends, since q has to wait after that.
+fn note_the_end(edit app: App) {
+  is_over = app.screen is :counting(_) | :judged(_)
+  if ui.has_changed("over", "{is_over}") and is_over { app.ended_at = ui.elapsed() }
+}
 
+// Ticks pass only in play or in the count, and only while the player can see. The tick's timer
+// starts afresh after each stop, so a stop in play is charged for the tick that it cuts short.
+fn keep_time(edit app: App, is_in_sight: Bool) {
+  is_in_play = is_in_sight and app.screen is :playing
+  if ui.has_changed("in play", "{is_in_play}") and not is_in_play { app.round_up_tick() }
+
+  is_ticking = is_in_sight and app.screen is :playing | :counting(_)
+  if is_ticking and ui.every("tick", raids.tick) { app.advance() }
+}
+
+fn ask_for_room(app: App) {
+  q = if app.screen is :playing { "q twice" } else { "q" }
+  ui.text("Make the window at least {min_columns} by {min_rows} to play, or press {q} to quit.")
+}
+
+fn show_screen(edit app: App) {
   match app.screen {
     :menu => {
       pages.menu(app)
@@ -115,8 +130,6 @@ fn is_letter_pressed(letter: Char) -> Bool {
 // This is the only handler of q, on any screen and in any window. It's beside the gait keys, so it
 // takes a second press to give up a raid.
 fn quit_key(edit app: App) {
-  is_over = app.screen is :counting(_) | :judged(_)
-  if ui.has_changed("over", "{is_over}") and is_over { app.ended_at = ui.elapsed() }
   if not is_letter_pressed('q') { return }
 
   match app.screen {
