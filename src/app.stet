@@ -20,15 +20,18 @@ pub type Screen =
   | counting(Verdict)  // The family is following the trail from the back door.
   | judged(Verdict)
 
+// What's known of the real raid's turn.
+pub type Turn =
+  | missing  // He has yet to turn, or this raid has no turn.
+  | saved(Frozen<Raid>)  // The raid at its turn, which is known as soon as the player turns him.
+  | worked_out(Frozen<Guide>)  // The raid is over, so the best ways home from there are known too.
+
 pub data App {
   screen: Screen = :menu,
   house_number: Size = 0,
   // The real raid, which stays as it ended while he practices.
   raid: Raid,
-  // The raid at its turn, if it has one. That's known as soon as the player turns him.
-  turn: Frozen<Raid>? = none,
-  // The best ways home from the turn, which aren't worked out until the raid is over.
-  guide: Frozen<Guide>? = none,
+  turn: Turn = :missing,
   practice: Practice? = none,
   lead: Int = lead_out,
   // The column of tiles that the family is looking at.
@@ -54,19 +57,24 @@ pub fn App.start(edit self) {
 
   (@screen, @lead, @inspected) = (:playing, lead_out, 0)
   @raid = Raid.new(houses.all[@house_number])
-  (@turn, @guide, @practice) = (none, none, none)
+  (@turn, @practice) = (:missing, none)
+}
+
+// The best ways home, if the real raid is over and had a turn.
+pub fn App.guide(self) -> Frozen<Guide>? {
+  if @turn is :worked_out(guide) { guide } else { none }
 }
 
 // Starts a practice, or starts it over, if the real raid is over and had a turn.
 pub fn App.start_practice(edit self) {
-  claim identical((@raid, @best, @guide), (old @raid, old @best, old @guide))
-  claim if @guide is some(guide) {
+  claim identical((@raid, @best, @turn), (old @raid, old @best, old @turn))
+  claim if @guide() is some(guide) {
     @practice is some(practice) and identical(practice, Practice.new(guide))
   } else {
     identical(self, old self)
   }
 
-  guide = @guide else return
+  guide = @guide() else return
   (@screen, @lead, @inspected) = (:playing, lead_home, 0)
   @practice = Practice.new(guide)
 }
@@ -88,38 +96,28 @@ pub fn App.turn_for_home(edit self) {
   if @raid.heading is :home { return }
   @raid.turn()
   turn = @raid.at_rest()
-  if turn.has_begun and turn.ending is none { @turn = Frozen.of(turn) }
+  if turn.has_begun and turn.ending is none { @turn = :saved(Frozen.of(turn)) }
 }
 
 // Lets one tick pass.
 pub fn App.advance(edit self) {
   // Practice never changes the real raid, or sets a best score.
   claim if old @practice is not none {
-    @practice is not none and identical((@raid, @best, @guide), (old @raid, old @best, old @guide))
+    @practice is not none and identical((@raid, @best, @turn), (old @raid, old @best, old @turn))
   }
 
   // A real raid stays real, through its count and its report.
   claim if old @practice is none { @practice is none }
 
   // There's no best to give away until the real raid is over.
-  claim if old @guide is none and @raid.ending is none { @guide is none }
+  claim if (old self).guide() is none and @raid.ending is none { @guide() is none }
 
   // Being caught sets no best score, and nor does turning at the door.
   claim if not @can_set_a_best() { identical(@best, old @best) }
 
   match @screen {
-    :playing => if edit @practice is some(practice) {
-      practice.advance()
-      if verdict.of(practice.raid) is some(result) { @screen = :counting(result) }
-    } else {
-      @advance_real_raid()
-    }
-    :counting(result) => {
-      @inspected += inspected_per_tick
-      if @current_raid().trail.prints.all((spot, _) => spot.x <= @inspected) {
-        @screen = :judged(result)
-      }
-    }
+    :playing => @play_a_tick()
+    :counting(result) => @count_further(result)
     :menu | :paused | :judged(_) => {}
   }
 }
@@ -132,14 +130,15 @@ pub fn App.round_up_tick(edit self) {
   claim if not @can_set_a_best() { identical(@best, old @best) }
 
   // Unless that tick ends the raid, a pause stays a pause, and gives no best away.
-  claim if @raid.ending is none { identical((@screen, @guide), (old @screen, old @guide)) }
+  claim if @raid.ending is none { identical((@screen, @turn), (old @screen, old @turn)) }
 
-  if @practice is none and @raid.has_begun and @raid.ending is none { @advance_real_raid() }
+  if @practice is none and @raid.has_begun and @raid.ending is none { @play_a_tick() }
 }
 
-fn App.advance_real_raid(edit self) {
+// Lets one tick pass in the raid or the practice, which may end it.
+fn App.play_a_tick(edit self) {
   // His house's best becomes the higher of the two scores, and no other house's changes.
-  claim if @can_set_a_best() {
+  claim if @practice is none and @can_set_a_best() {
     @screen is :counting(given)
       and given == verdict.of(@raid)
       and @best.get(@house_number)?.score
@@ -150,17 +149,37 @@ fn App.advance_real_raid(edit self) {
     if other != @house_number { @best.get(other) == (old @best).get(other) }
   }
 
-  @raid.advance()
-  if @raid.heading is :home { @lead = min(@lead + pan_per_tick, lead_home) }
-  if verdict.of(@raid) is some(result) { @finish(result) }
+  if edit @practice is some(practice) { practice.advance() } else { @raid.advance() }
+  @pan()
+  if verdict.of(@current_raid()) is some(result) { @finish(result) }
 }
 
+// Once he has turned, the view swings around to show the way home.
+fn App.pan(edit self) {
+  if @current_raid().heading is :home { @lead = min(@lead + pan_per_tick, lead_home) }
+}
+
+// A raid and a practice both end here.
 fn App.finish(edit self, result: Verdict) {
   @screen = :counting(result)
-  if @turn is some(turn) { @guide = Frozen.of(Guide.new(turn)) }
+  if @practice is not none { return }
+
+  if @turn is :saved(turn) { @turn = :worked_out(Frozen.of(Guide.new(turn))) }
+  @keep_if_best(result)
+}
+
+fn App.keep_if_best(edit self, result: Verdict) {
   if result.rank is :caught or not @raid.has_begun { return }
   if @best.get(@house_number) is some(best) and best.score >= result.score { return }
   @best[@house_number] = result
+}
+
+// The family walks on, and gives its verdict once it has seen every print.
+fn App.count_further(edit self, result: Verdict) {
+  @inspected += inspected_per_tick
+  if @current_raid().trail.prints.all((spot, _) => spot.x <= @inspected) {
+    @screen = :judged(result)
+  }
 }
 
 // Moves the view along the trail, and stops at either end of the house.

@@ -36,7 +36,7 @@ pub fn show(app: App, result: Verdict) {
       style = if result.score > 0 { good } else { bad }
       line("Score", result.score, "par is {raid.house.par}", style)
       ui.spacer()
-      if app.guide is some(guide) { ui.label(best_from_the_turn(guide, result), style: accent) }
+      if app.guide() is some(guide) { ui.label(best_from_the_turn(guide, result), style: accent) }
     })
 
     ui.label("You stepped back into {raid.reused.size} of your own prints.", style: muted)

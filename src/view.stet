@@ -189,7 +189,7 @@ fn leaving_keys(edit app: App, first: (Str, Str)) {
 
   again: List<(Str, Str)> = if app.practice is not none {
     [("h", "practice again"), ("r", "real raid")]
-  } else if app.guide is not none {
+  } else if app.guide() is not none {
     [("h", "practice"), ("r", "try again")]
   } else {
     [("r", "try again")]
