@@ -79,6 +79,8 @@ pub fn App.start_practice(edit self) {
   @practice = Practice.new(guide)
 }
 
+pub fn App.is_practice(self) -> Bool { @practice is not none }
+
 // The raid that's on the screen, and that the keys steer.
 pub fn App.current_raid(self) -> edit Raid {
   if edit @practice is some(practice) { practice.raid } else { @raid }
@@ -132,7 +134,7 @@ pub fn App.round_up_tick(edit self) {
   // Unless that tick ends the raid, a pause stays a pause, and gives no best away.
   claim if @raid.ending is none { identical((@screen, @turn), (old @screen, old @turn)) }
 
-  if @practice is none and @raid.has_begun and @raid.ending is none { @play_a_tick() }
+  if not @is_practice() and @raid.has_begun and @raid.ending is none { @play_a_tick() }
 }
 
 // Lets one tick pass in the raid or the practice, which may end it.
@@ -162,7 +164,7 @@ fn App.pan(edit self) {
 // A raid and a practice both end here.
 fn App.finish(edit self, result: Verdict) {
   @screen = :counting(result)
-  if @practice is not none { return }
+  if @is_practice() { return }
 
   if @turn is :saved(turn) { @turn = :worked_out(Frozen.of(Guide.new(turn))) }
   @keep_if_best(result)

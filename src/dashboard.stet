@@ -13,10 +13,10 @@ import ./widgets { clock, key_help }
 // The clock turns red from here on.
 const last_moments = 20s
 
-pub fn header(raid: Raid) {
+pub fn header(raid: Raid, is_practice: Bool) {
   ui.row(gap: 3, padding: (1, 0), () => {
     ui.label(raid.house.name, style: accent)
-    if raid.is_practice { ui.label("Practice", style: good) }
+    if is_practice { ui.label("Practice", style: good) }
     ui.spacer()
     ui.label("Snacks {raid.loot_worth()}")
     ui.label("Prints {raid.trail.count()}")

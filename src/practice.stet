@@ -45,7 +45,7 @@ spec fn is_the_fall(slip: Slip?, edge: Int, was: Best?, now: Best?) -> Bool {
 
 // He sits at the turn.
 pub fn Practice.new(guide: Frozen<Guide>) -> Practice {
-  claim is_the_same_moment(result.raid, guide.turn) and result.raid.is_practice
+  claim is_the_same_moment(result.raid, guide.turn) and result.raid.clock_waits_between_strides
   claim identical(result.rest.value, result.raid) and result.strides.is_empty()
 
   raid = guide.turn.for_practice()

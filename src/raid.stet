@@ -70,8 +70,8 @@ pub type Raid {
   aim: Lane = middle_lane,
   // The clock waits for his first move.
   pub readonly has_begun: Bool = false,
-  // In practice, the clock also waits between moves.
-  pub readonly is_practice: Bool = false,
+  // A practice asks for this, so that thinking is free.
+  pub readonly clock_waits_between_strides: Bool = false,
   pub readonly ending: Ending? = none,
 }
   // He only has snacks that were in the house, and each of them once.
@@ -82,7 +82,9 @@ pub type Raid {
   claim every method {
     if old @heading is :home { @heading is :home }
   }
-  claim every method { @is_practice == old @is_practice }
+  claim every method {
+    @clock_waits_between_strides == old @clock_waits_between_strides
+  }
   // The player's keys only make choices. Only `advance` acts on them.
   claim every pub method except [advance] {
     identical((@house, @trail, @loot), (old @house, old @trail, old @loot))
@@ -96,13 +98,13 @@ pub fn Raid.new(house: House) -> Raid {
   claim result.edge == 0
     and result.flight is none
     and not result.has_begun
-    and not result.is_practice
+    and not result.clock_waits_between_strides
     and result.ending is none
 
   Raid { house: Frozen.of(house), trail: Trail.new(house.mud), time_left: house.time }
 }
 
-pub fn Raid.for_practice(self) -> Raid { Raid { ..self, is_practice: true } }
+pub fn Raid.for_practice(self) -> Raid { Raid { ..self, clock_waits_between_strides: true } }
 
 fn worth_of(loot: Map<Spot, Snack>) -> Int { loot.values().sum(snack => snack.worth) }
 
@@ -298,7 +300,7 @@ pub fn Raid.advance(edit self) {
 }
 
 fn Raid.is_clock_running(self) -> Bool {
-  if @is_practice { @flight is not none } else { @has_begun }
+  if @clock_waits_between_strides { @flight is not none } else { @has_begun }
 }
 
 // He sits down in front of a move that he can't make.

@@ -205,7 +205,7 @@ spec fn Raid.has_left_the_house(self) -> Bool {
 // last stride does, or when the time is up, and he's caught only if he's still in the house then.
 spec fn the_clock_ends_the_raid(before: Raid, after: Raid) -> Bool {
   is_out = after.has_left_the_house()
-  is_thinking = before.is_practice and before.flight is none
+  is_thinking = before.clock_waits_between_strides and before.flight is none
   after.has_begun == (before.has_begun or after.has_just_left())
     and after.time_left
       == (if before.has_begun and not is_thinking {

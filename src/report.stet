@@ -15,10 +15,9 @@ import ./widgets { stars }
 const name_width = 6
 const amount_width = 4
 
-// The family has looked as far as the column `inspected`.
-pub fn count_so_far(raid: Raid, inspected: Int) {
-  counted = raid.trail.prints.count((spot, _) => spot.x <= inspected)
-  panel(raid, "The family is home", () => {
+pub fn count_so_far(app: App) {
+  counted = app.current_raid().trail.prints.count((spot, _) => spot.x <= app.inspected)
+  panel(app, "The family is home", () => {
     ui.label("")
     ui.label("\"Who did THIS?\"", align: :center)
     ui.label("{counted.with_noun("print", "prints")} so far", style: accent, align: :center)
@@ -27,8 +26,8 @@ pub fn count_so_far(raid: Raid, inspected: Int) {
 
 pub fn show(app: App, result: Verdict) {
   raid = app.current_raid()
-  mark = if raid.is_practice { "Practice: " } else { "" }
-  panel(raid, "{mark}{result.rank.title} {stars(result.rank.stars)}", () => {
+  mark = if app.is_practice() { "Practice: " } else { "" }
+  panel(app, "{mark}{result.rank.title} {stars(result.rank.stars)}", () => {
     ui.label(result.rank.remark)
     line("Snacks", if result.rank is :caught { 0 } else { result.snacks }, snack_list(raid))
     line("Prints", -result.prints, print_list(raid))
@@ -40,7 +39,7 @@ pub fn show(app: App, result: Verdict) {
     })
 
     ui.label("You stepped back into {raid.reused.size} of your own prints.", style: muted)
-    if raid.is_practice and verdict.of(app.raid) is some(real) {
+    if app.is_practice() and verdict.of(app.raid) is some(real) {
       ui.row(() => {
         ui.label("Your real raid scored {real.score}.")
         ui.spacer()
@@ -72,8 +71,8 @@ fn slip_summary(slips: [Slip]) -> Text {
 }
 
 // As tall as the dashboard that it replaces.
-fn panel(raid: Raid, title: Str, children: fn()) {
-  height = if raid.is_practice { 8 } else { 7 }
+fn panel(app: App, title: Str, children: fn()) {
+  height = if app.is_practice() { 8 } else { 7 }
   ui.panel(title, height: :fixed(height), padding: (1, 0), border_style: accent, children)
 }
 

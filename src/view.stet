@@ -81,13 +81,13 @@ fn show_screen(edit app: App) {
       raid_keys(edit app)
     }
     :paused => {
-      pages.pause(app.practice is not none)
+      pages.pause(app.is_practice())
       if is_letter_pressed('p') or ui.is_pressed(:escape) { app.screen = :playing }
       leaving_keys(edit app, ("p", "carry on"))
     }
     :counting(result) => {
       inspected_floor(app)
-      centered(min_columns, () => report.count_so_far(app.current_raid(), app.inspected))
+      centered(min_columns, () => report.count_so_far(app))
       if ui.is_pressed(:enter) { app.screen = :judged(result) }
       leaving_keys(edit app, ("Enter", "skip"))
     }
@@ -105,7 +105,7 @@ fn show_screen(edit app: App) {
 // that would look past the far wall.
 fn floor(app: App, column: Int, percent: Int) {
   raid = app.current_raid()
-  dashboard.header(raid)
+  dashboard.header(raid, app.is_practice())
   dashboard.map(raid)
   ui.canvas(height: :fixed(scene.height), (edit frame) => {
     at_far_wall = 2 * raid.house.length() + wall_shown - frame.columns
@@ -176,7 +176,7 @@ fn raid_keys(edit app: App) {
     ("↑ ↓", "lane"),
     ("Space", "go/sit"),
   ]
-  if not raid.is_practice { help.push(("t", "turn")) }
+  if not app.is_practice() { help.push(("t", "turn")) }
   help.push(("p", "pause"))
   key_help_line(help)
 }
@@ -187,7 +187,7 @@ fn leaving_keys(edit app: App, first: (Str, Str)) {
   if is_letter_pressed('r') { app.start() }
   if is_letter_pressed('m') { app.screen = :menu }
 
-  again: List<(Str, Str)> = if app.practice is not none {
+  again: List<(Str, Str)> = if app.is_practice() {
     [("h", "practice again"), ("r", "real raid")]
   } else if app.guide() is not none {
     [("h", "practice"), ("r", "try again")]
