@@ -1,5 +1,8 @@
 // What a way home is and what it scores, a stride at a time, and what makes one the best. None of
 // this ever runs.
+//
+// A stride home takes 32 ticks. That's spelled out, and not taken from `ticks_per_stride_home`, so
+// that a mistake in the code's number can't be in the claims too.
 part of guide
 
 spec fn all_treats(house: House) -> [Treat] {

@@ -39,6 +39,7 @@ pub const ticks_per_stride_home = ticks_per_beat(:home) * beats_per_stride
 
 // Whether a stride home gets him out, if it begins with this many ticks on the clock.
 pub fn gets_out(move: Move, ticks_left: Int) -> Bool {
+  // raid_rules.stet says why the 32 is spelled out.
   claim result == (ticks_left > 0 and is_out_after(move, min(ticks_left, 32)))
 
   ticks_left > 0 and Flight { move, ticks: min(ticks_left, ticks_per_stride_home) }.is_outside()
@@ -235,54 +236,21 @@ pub fn Raid.worth_ahead(self) -> Int {
   worth_of(@loot_after_next_move()) - worth_of(@loot_to_come())
 }
 
-// Lets one tick pass.
+// Lets one tick pass. The rules that it keeps are in raid_rules.stet. Each is claimed by itself,
+// since the prover takes much longer over several at once.
 pub fn Raid.advance(edit self) {
-  claim if old @ending is not none { identical(self, old self) }
-  claim if old @ending is none { each_paw_steps_once(old self, self) }
-  claim if old @ending is none { only_landings_change_the_trail(old self, self) }
-  claim if old @ending is none { a_stride_runs_its_course(old self, self) }
-  claim if old @ending is none { the_forecast_comes_true(old self, self) }
-  claim if old @ending is none { he_takes_the_snacks_on_his_way(old self, self) }
-  claim if old @ending is none { the_snacks_to_come_are_settled(old self, self) }
-  claim if old @ending is none { the_clock_ends_the_raid(old self, self) }
-  claim if old @ending is none { getting_home_cuts_nothing_short(old self, self) }
-  claim if @time_left <= 0s { @ending is not none }
-
-  // A tick leaves the player's choices alone, except to use up a shift, or sit where he's barred.
-  claim identical(@house, old @house) and (@heading, @pace) == (old @heading, old @pace)
-  claim @aim == if old @ending is none and @has_just_left() { @lane } else { old @aim }
-  claim @is_running == old @is_running
-    or (not @is_running and @flight is none and (old self).next_move().refusal(@house) is not none)
-
-  // He goes just when he's told to and the way is open, and makes the move that was shown.
-  claim if old @ending is none and @has_just_left() {
-    old @is_running
-      and not (old self).is_at_the_end()
-      and @flight?.move == (old self).next_move()
-      and (old self).next_move().refusal(@house) is none
-  }
-
-  claim if @ending is none and @flight is none and old @is_running {
-    (old self).next_move().refusal(@house) is not none
-  }
-
-  // What his snacks will be worth grows only as a stride begins, and by just what was promised.
-  claim worth_of(@loot_to_come())
-      == worth_of((old self).loot_to_come())
-        + if old @ending is none and @has_just_left() { (old self).worth_ahead() } else { 0 } by {
-    if old @ending is none and @has_just_left() {
-      same_snacks_are_worth_the_same(@loot_to_come(), (old self).loot_after_next_move())
-    } else {
-      same_snacks_are_worth_the_same(@loot_to_come(), (old self).loot_to_come())
-    }
-  }
-
-  // By the end of a stride, he has all of that.
-  claim if old @ending is none and (@flight is none or @has_just_left()) {
-    @loot_worth() == worth_of((old self).loot_to_come())
-  } by {
-    same_snacks_are_worth_the_same(@loot, (old self).loot_to_come())
-  }
+  spec is_live = old @ending is none
+  claim if not is_live { identical(self, old self) }
+  claim if is_live { the_choices_stand(old self, self) }
+  claim if is_live { he_goes_just_when_he_may(old self, self) }
+  claim if is_live { each_paw_steps_once(old self, self) }
+  claim if is_live { only_landings_change_the_trail(old self, self) }
+  claim if is_live { a_stride_runs_its_course(old self, self) }
+  claim if is_live { the_forecast_comes_true(old self, self) }
+  claim if is_live { he_takes_the_snacks_on_his_way(old self, self) }
+  claim if is_live { the_snacks_to_come_are_settled(old self, self) }
+  claim if is_live { the_clock_ends_the_raid(old self, self) }
+  claim if is_live { getting_home_cuts_nothing_short(old self, self) }
 
   if @ending is not none { return }
 

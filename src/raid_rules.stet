@@ -1,4 +1,8 @@
 // The terms of a raid's claims, and the rules that each tick and key keeps. None of this ever runs.
+//
+// The times are spelled out here. A tick is 50ms, a beat is 6 ticks out and 8 home, and so a stride
+// is 24 ticks out and 32 home. If the claims took those from `tick`, `ticks_per_beat` or
+// `beats_per_stride`, a mistake there would change the code and its claims alike, and be proved.
 part of raid
 
 // How many ticks into the flight a paw comes down. A beat is 0.3 seconds out, and 0.4 home.
@@ -65,6 +69,32 @@ spec fn the_markers_obey(before: Raid, after: Raid, way: Int) -> Bool {
     and every pace: Pace {
       if before.can_take(asked, pace) { after.lane_shown(pace) == asked }
     }
+}
+
+// Whether his next move would be refused.
+spec fn Raid.is_barred(self) -> Bool { @next_move().refusal(@house) is not none }
+
+// A tick leaves the player's choices alone, except to use up a shift, or sit where he's barred.
+spec fn the_choices_stand(before: Raid, after: Raid) -> Bool {
+  identical(after.house, before.house)
+    and (after.heading, after.pace) == (before.heading, before.pace)
+    and after.aim == (if after.has_just_left() { after.lane } else { before.aim })
+    and (after.is_running == before.is_running
+      or (not after.is_running and after.flight is none and before.is_barred()))
+}
+
+// He goes just when he's told to and the way is open, and makes the move that was shown.
+spec fn he_goes_just_when_he_may(before: Raid, after: Raid) -> Bool {
+  if after.has_just_left() {
+    before.is_running
+      and not before.is_at_the_end()
+      and after.flight?.move == before.next_move()
+      and not before.is_barred()
+  } else if after.ending is none and after.flight is none and before.is_running {
+    before.is_barred()
+  } else {
+    true
+  }
 }
 
 // All four paws leave the floor as a stride begins, and each is in the air until its own beat. No
@@ -239,4 +269,30 @@ proof fn same_snacks_are_worth_the_same(one: Map<Spot, Snack>, other: Map<Spot, 
   claim worth_of(one) == worth_of(other)
 
   permutation_of_equal_maps(one, other)
+}
+
+// This needs only rules that `Raid.advance` claims, so it holds of every tick too. What his snacks
+// will be worth grows only as a stride begins, and by just what was promised. By the end of a
+// stride, he has all of that.
+pub proof fn the_promised_worth_comes_true(before: Raid, after: Raid) {
+  require the_choices_stand(before, after) and he_goes_just_when_he_may(before, after)
+  require a_stride_runs_its_course(before, after) and he_takes_the_snacks_on_his_way(before, after)
+  require the_snacks_to_come_are_settled(before, after)
+
+  claim worth_of(after.loot_to_come())
+    == worth_of(before.loot_to_come())
+      + if after.has_just_left() { before.worth_ahead() } else { 0 }
+  claim if after.flight is none or after.has_just_left() {
+    after.loot_worth() == worth_of(before.loot_to_come())
+  }
+
+  if after.has_just_left() {
+    same_snacks_are_worth_the_same(after.loot_to_come(), before.loot_after_next_move())
+  } else {
+    same_snacks_are_worth_the_same(after.loot_to_come(), before.loot_to_come())
+  }
+
+  if after.flight is none or after.has_just_left() {
+    same_snacks_are_worth_the_same(after.loot, before.loot_to_come())
+  }
 }

@@ -56,8 +56,6 @@ pub fn Trail.step(edit self, paw: Paw, spot: Spot, heading: Heading, is_dark: Bo
   claim every other: Paw { other == paw or @mud.on(other) == (old @mud).on(other) }
 
   claim result == mark_for((old @mud).on(paw), is_dark, (old @prints).has(spot))
-  claim (result == :new_print)
-    == ((old @mud).on(paw) > 0 and not is_dark and not (old @prints).has(spot))
   claim @count() == (old self).count() + if result == :new_print { 1 } else { 0 }
   claim if result == :new_print {
     @prints.get(spot) == Print { paw, mud: (old @mud).on(paw), heading }
