@@ -15,7 +15,7 @@ const dash = """
 // Makes one stride on the way out, and sits.
 fn make_stride(edit game: BuiltGame, word: Str, shift: Int) {
   gait = "wtb".find(word[0]) else panic("no such gait")
-  length = "sml".find(word[1]) else panic("no such stride")
+  length = "sml".find(word[1]) else panic("no such length")
   steering = if shift < 0 { "\x1b[A" } else { "\x1b[B".repeat(shift) }
   game.press("{gait + 1}\x1b[D\x1b[D{"\x1b[C".repeat(length)}{steering} ", ["●○○○"])
   game.press(" ", ["Space to go"])

@@ -1,7 +1,7 @@
 // What's drawn around the floor: the clock, a map of the house, the gaits and the mud.
 import extra/term_ui as ui
 import extra/tui { Run, Style }
-import ./gait { Gait, Pace, Paw, Stride, beats_per_stride }
+import ./gait { Gait, Pace, Paw, StrideLength, beats_per_stride }
 import ./house { Lane }
 import ./move { Move, Refusal }
 import ./practice { Practice }
@@ -130,7 +130,7 @@ fn directions(move: Move, from: Lane) -> Text {
     "one lane down"
   }
 
-  "{move.pace.stride.name} {move.pace.gait.name}, {lane}"
+  "{move.pace.length.name} {move.pace.gait.name}, {lane}"
 }
 
 // A card for each gait, which shows its pattern as it would lie on the floor.
@@ -145,8 +145,8 @@ fn gait_card(raid: Raid, gait: Gait, key: Int) {
   is_chosen = gait == raid.pace.gait
   is_out = raid.heading is :out
   style = if is_chosen { accent } else { muted }
-  pace = Pace { gait, stride: raid.pace.stride }
-  width = 2 * Pace { gait, stride: :long }.tiles() + 4
+  pace = Pace { gait, length: raid.pace.length }
+  width = 2 * Pace { gait, length: :long }.tiles() + 4
   title = if is_chosen { "[{key} {gait.title}]" } else { "{key} {gait.title}" }
   ui.panel(title, width: :fixed(width), padding: (1, 0), border_style: style, () => {
     for is_top in [true, false] {
@@ -160,10 +160,10 @@ fn gait_card(raid: Raid, gait: Gait, key: Int) {
 
 fn stride_card(raid: Raid) {
   ui.panel("Stride", width: :fill, padding: (1, 0), border_style: muted, () => {
-    for stride in Stride.all {
-      chosen = raid.pace.stride
-      is_longer = stride.extra_tiles > chosen.extra_tiles
-      key = if stride == chosen {
+    for length in StrideLength.all {
+      chosen = raid.pace.length
+      is_longer = length.extra_tiles > chosen.extra_tiles
+      key = if length == chosen {
         "●"
       } else if is_longer == (raid.heading is :out) {
         "→"
@@ -171,7 +171,7 @@ fn stride_card(raid: Raid) {
         "←"
       }
 
-      ui.label("{key} {stride.name}", style: if stride == chosen { accent } else { muted })
+      ui.label("{key} {length.name}", style: if length == chosen { accent } else { muted })
     }
   })
 }

@@ -14,18 +14,18 @@ pub table Gait | title: Str | shortest: Int {
   bound        | "Bound"    | 10
 }
 
-pub table Stride | extra_tiles: Int {
-  short          | 0
-  medium         | 1
-  long           | 2
+pub table StrideLength | extra_tiles: Int {
+  short                | 0
+  medium               | 1
+  long                 | 2
 }
 
-pub table Stride.longer(self) -> Stride {
+pub table StrideLength.longer(self) -> StrideLength {
   :short => :medium
   else   => :long
 }
 
-pub table Stride.shorter(self) -> Stride {
+pub table StrideLength.shorter(self) -> StrideLength {
   :long => :medium
   else  => :short
 }
@@ -64,16 +64,17 @@ claim every gait: Gait, one: Paw, other: Paw {
   }
 }
 
-pub data Pace { gait: Gait, stride: Stride }
+// How a stride is made. With a place and a lane, that settles where each paw lands.
+pub data Pace { gait: Gait, length: StrideLength }
 
-pub fn Pace.tiles(self) -> Int { @gait.shortest + @stride.extra_tiles }
+pub fn Pace.tiles(self) -> Int { @gait.shortest + @length.extra_tiles }
 
 // The tile of the stride that a paw lands on, counting from 1. The gait fixes the first two
 // footfalls, and a longer stride pushes the other two ahead.
 pub fn Pace.place_of(self, paw: Paw) -> Int {
   claim 1 <= result <= @tiles()
 
-  extra = @stride.extra_tiles
+  extra = @length.extra_tiles
   match (@gait, paw) {
     (:walk, :left_hind) => 1
     (:walk, :left_front) => 2

@@ -3,23 +3,23 @@ fn picture(pace: Pace) -> List<Text> {
 }
 
 test "each gait has its own pattern" {
-  expect picture(Pace { gait: :walk, stride: :medium }) == ["LH LF .. ..", ".. .. RH RF"]
-  expect picture(Pace { gait: :trot, stride: :short })
+  expect picture(Pace { gait: :walk, length: :medium }) == ["LH LF .. ..", ".. .. RH RF"]
+  expect picture(Pace { gait: :trot, length: :short })
     == [".. LH .. .. LF .. ..", ".. .. RF .. .. RH .."]
-  expect picture(Pace { gait: :bound, stride: :long })
+  expect picture(Pace { gait: :bound, length: :long })
     == [".. .. .. .. LF .. .. LH .. .. .. ..", ".. .. .. .. RF .. .. RH .. .. .. .."]
 }
 
 test "the medium strides are the ones that README.md draws" {
-  expect picture(Pace { gait: :trot, stride: :medium })
+  expect picture(Pace { gait: :trot, length: :medium })
     == [".. LH .. .. .. LF .. ..", ".. .. RF .. .. .. RH .."]
-  expect picture(Pace { gait: :bound, stride: :medium })
+  expect picture(Pace { gait: :bound, length: :medium })
     == [".. .. .. .. LF .. LH .. .. .. ..", ".. .. .. .. RF .. RH .. .. .. .."]
 }
 
 test "no two paces leave the same marks, so a trail can be read" {
-  one = Pace { gait: each(Gait.all), stride: each(Stride.all) }
-  other = Pace { gait: each(Gait.all), stride: each(Stride.all) }
+  one = Pace { gait: each(Gait.all), length: each(StrideLength.all) }
+  other = Pace { gait: each(Gait.all), length: each(StrideLength.all) }
   is_same = Paw.all.all(paw => {
     Paw.all.any(twin => twin.is_left == paw.is_left and one.place_of(paw) == other.place_of(twin))
   })
@@ -28,6 +28,6 @@ test "no two paces leave the same marks, so a trail can be read" {
 }
 
 test "the stride stops at its ends" {
-  expect Stride.short.longer().longer().longer() == :long
-  expect Stride.long.shorter() == :medium and Stride.short.shorter() == :short
+  expect StrideLength.short.longer().longer().longer() == :long
+  expect StrideLength.long.shorter() == :medium and StrideLength.short.shorter() == :short
 }

@@ -5,7 +5,7 @@
 // best way on from there is worked out just once.
 part guide_rules
 
-import ./gait { Gait, Pace, Paw, Stride }
+import ./gait { Gait, Pace, Paw, StrideLength }
 import ./house { House, Lane, Snack }
 import ./move { Move }
 import ./raid as raids { Raid, ticks_per_stride_home }
@@ -95,7 +95,7 @@ fn Step.leads_to(self, stop: Stop) -> Stop {
   Stop { edge: @move.end(), lane: @move.lane, strides: stop.strides + 1, taken }
 }
 
-const paces = Gait.all.flat_map(gait => Stride.all.map(stride => Pace { gait, stride }))
+const paces = Gait.all.flat_map(gait => StrideLength.all.map(length => Pace { gait, length }))
 
 // The strides that he can choose from here, in the order that breaks a tie. A swerve only leads to
 // a lane that he could have chosen, so it adds none.

@@ -83,13 +83,13 @@ fn words_from(lane: Lane) -> List<Text> {
 }
 
 // How a way home from this lane ranks, with ties broken as NOTES.md says. The least is the best.
-// The order of the gaits and the strides is spelled out, so that it doesn't come from the guide's.
+// The order of the gaits and the lengths is spelled out, so that it doesn't come from the guide's.
 fn Played.rank(self, lane: Lane) -> (Int, Int, Int, Int, Int) {
   first = @words[0]
   gait = "wtb".find(first[0]) else panic("no such gait")
-  stride = "sml".find(first[1]) else panic("no such stride")
+  length = "sml".find(first[1]) else panic("no such length")
   shift = [0, -1, 1].find(Int(first[2] - '0') - lane) else panic("no such lane")
-  (-@score, @words.size, gait, stride, shift)
+  (-@score, @words.size, gait, length, shift)
 }
 
 // Plays each stride that he can make next, and has `rest_of` find the way on from there.

@@ -1,8 +1,8 @@
-import ./gait { Stride }
+import ./gait { StrideLength }
 import ./houses { cottage }
 
-fn out(from: Int, lane: Lane, gait: Gait, stride: Stride = :short) -> Move {
-  Move { from, lane, heading: :out, pace: Pace { gait, stride } }
+fn out(from: Int, lane: Lane, gait: Gait, length: StrideLength = :short) -> Move {
+  Move { from, lane, heading: :out, pace: Pace { gait, length } }
 }
 
 test "left and right change sides on the way home" {
@@ -68,8 +68,8 @@ test "the dog is never stuck, wherever he stands" {
   lane = Lane(each(0..5))
   last = if heading is :out { place.length() - Gait.walk.shortest } else { place.length() }
   for from in 0..=last {
-    can_move = Gait.all.any(gait => Stride.all.any(stride => {
-      Move { from, lane, heading, pace: Pace { gait, stride } }.swerved(place).refusal(place)
+    can_move = Gait.all.any(gait => StrideLength.all.any(length => {
+      Move { from, lane, heading, pace: Pace { gait, length } }.swerved(place).refusal(place)
         is none
     }))
 
@@ -79,10 +79,10 @@ test "the dog is never stuck, wherever he stands" {
 
 test "a move that's open one way is open the other way" {
   place = houses.all[each(0..houses.all.size)]
-  (gait, stride) = (each(Gait.all), each(Stride.all))
+  (gait, length) = (each(Gait.all), each(StrideLength.all))
   for from in 0..place.length() {
     for lane in 0..=4 {
-      move = out(from, lane, gait, stride)
+      move = out(from, lane, gait, length)
       expect (move.refusal(place) is none) == (move.reversed().refusal(place) is none)
     }
   }

@@ -64,7 +64,7 @@ pub type Raid {
   pub readonly edge: Int = 0,
   pub readonly lane: Lane = middle_lane,
   // The choices for the next move.
-  pub pace: Pace = Pace { gait: :trot, stride: :medium },
+  pub pace: Pace = Pace { gait: :trot, length: :medium },
   pub readonly heading: Heading = :out,
   pub readonly is_running: Bool = false,
   // The lane that was asked for, even if he'd swerve out of it at this pace.

@@ -1,5 +1,5 @@
 import extra/tui { Frame }
-import ./gait { Gait, Paw, Stride }
+import ./gait { Gait, Paw, StrideLength }
 import ./houses { cottage }
 import ./routes { Steer }
 import ./scene
@@ -19,8 +19,8 @@ fn Raid.wait(edit self, time: Duration) {
 }
 
 // Makes one move from a standstill, and sits again.
-fn Raid.make(edit self, gait: Gait, stride: Stride) {
-  @pace = Pace { gait, stride }
+fn Raid.make(edit self, gait: Gait, length: StrideLength) {
+  @pace = Pace { gait, length }
   @go_or_sit()
   @advance()
   routes.land(edit self)
@@ -28,7 +28,7 @@ fn Raid.make(edit self, gait: Gait, stride: Stride) {
 
 test "a walk puts its paws down one at a time" {
   var raid = Raid.new(test_house())
-  raid.pace = Pace { gait: :walk, stride: :medium }
+  raid.pace = Pace { gait: :walk, length: :medium }
   raid.go_or_sit()
   raid.advance()
   for count, paw in [Paw.left_hind, :left_front, :right_hind, :right_front] {
@@ -43,8 +43,8 @@ test "a walk puts its paws down one at a time" {
 
 // Makes one move from a standstill, and says how many milliseconds into it each paw lost mud, and
 // when it ended.
-fn Raid.time_a_move(edit self, gait: Gait, stride: Stride) -> Text {
-  @pace = Pace { gait, stride }
+fn Raid.time_a_move(edit self, gait: Gait, length: StrideLength) -> Text {
+  @pace = Pace { gait, length }
   @go_or_sit()
   @advance()
   @go_or_sit()
@@ -71,11 +71,11 @@ test "each gait keeps its own rhythm, out and home, whatever the stride" {
     (Gait.trot, "RF+LH 300, LF+RH 900, end 1200", "RF+LH 400, LF+RH 1200, end 1600"),
     (Gait.bound, "LF+RF 600, LH+RH 900, end 1200", "LF+RF 800, LH+RH 1200, end 1600"),
   )
-  stride = each(Stride.all)
+  length = each(StrideLength.all)
   var raid = Raid.new(test_house())
-  expect raid.time_a_move(gait, stride) == out
+  expect raid.time_a_move(gait, length) == out
   raid.turn()
-  expect raid.time_a_move(gait, stride) == home
+  expect raid.time_a_move(gait, length) == home
 }
 
 test "a change of gait waits for the next stride" {
@@ -163,11 +163,11 @@ test "a stride takes a snack just when it carries him over part of the name that
 
   (start.heading, start.lane) = (each(Heading.all), Lane(each(1, 2, 3)))
   start.aim = start.lane
-  pace = Pace { gait: each(Gait.all), stride: each(Stride.all) }
+  pace = Pace { gait: each(Gait.all), length: each(StrideLength.all) }
   for from in 10..=38 {
     var raid = copy start
     raid.edge = from
-    raid.make(pace.gait, pace.stride)
+    raid.make(pace.gait, pace.length)
     is_crossed =
       raid.lane == 2 and columns.any(x => min(from, raid.edge) <= x < max(from, raid.edge))
     expect (from, raid.loot_worth()) == (from, if is_crossed { snack.worth } else { 0 })
@@ -203,12 +203,12 @@ test "getting out on the last tick is in time" {
 }
 
 test "if the time runs out in the last stride, he's caught only if he's still in the house" {
-  pace = Pace { gait: each(Gait.all), stride: each(Stride.all) }
+  pace = Pace { gait: each(Gait.all), length: each(StrideLength.all) }
   for from in 1..=pace.tiles() {
     for ticks in 1..=32 {
       var raid = Raid.new(test_house(time: tick * ticks))
       (raid.edge, raid.heading, raid.pace) = (from, :home, pace)
-      raid.make(pace.gait, pace.stride)
+      raid.make(pace.gait, pace.length)
 
       // The floor is bare, so each paw that lands in the house makes a print.
       prints_due = Paw.all.count(paw => pace.place_of(paw) <= from)
@@ -243,7 +243,7 @@ test "retracing a trail marks only the gaps that a clean paw left" (
     steer.apply(edit raid)
     raid.pace = pace
     (move, mud) = (raid.next_move(), raid.trail.mud)
-    raid.make(pace.gait, pace.stride)
+    raid.make(pace.gait, pace.length)
     if raid.edge == move.from { continue }
 
     moves.push(move)
@@ -256,7 +256,7 @@ test "retracing a trail marks only the gaps that a clean paw left" (
   for move in moves.reversed() {
     if move.lane < raid.lane { raid.steer_up() }
     if move.lane > raid.lane { raid.steer_down() }
-    raid.make(move.pace.gait, move.pace.stride)
+    raid.make(move.pace.gait, move.pace.length)
   }
 
   raid.advance()
@@ -264,12 +264,12 @@ test "retracing a trail marks only the gaps that a clean paw left" (
   expect raid.trail.prints.all((spot, print) => print.heading is :out or gaps.has(spot))
 }
 
-type Input = gait(Gait) | stride(Stride) | steer_up | steer_down | go_or_sit | turn | wait(u8)
+type Input = gait(Gait) | length(StrideLength) | steer_up | steer_down | go_or_sit | turn | wait(u8)
 
 fn Raid.apply(edit self, input: Input) {
   match input {
     :gait(gait) => @pace.gait = gait
-    :stride(stride) => @pace.stride = stride
+    :length(length) => @pace.length = length
     :steer_up => @steer_up()
     :steer_down => @steer_down()
     :go_or_sit => @go_or_sit()
@@ -289,7 +289,7 @@ test "the forecast comes true, whenever it's made" (inputs: List<Input>, mud: u8
   routes.land(edit raid)
 
   before = raid.trail
-  raid.make(raid.pace.gait, raid.pace.stride)
+  raid.make(raid.pace.gait, raid.pace.length)
   expect forecast.size == 4
   expect raid.trail.prints.keys()[before.count()..]
     == forecast.filter(landing => landing.mark is :new_print).map(landing => landing.spot)

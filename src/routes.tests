@@ -1,6 +1,6 @@
 // Plays routes for the tests. Each word of a route is "turn" or a move: the first letters of its
-// gait and its stride, and then its lane, from 0 at the top.
-import ./gait { Gait, Pace, Stride }
+// gait and its length, and then its lane, from 0 at the top.
+import ./gait { Gait, Pace, StrideLength }
 import ./house { Lane }
 import ./move { Move }
 import ./practice { Practice }
@@ -14,12 +14,13 @@ pub const manor_dash = """
   """
 
 // From the shortest to the longest.
-pub const all_paces = Gait.all.flat_map(gait => Stride.all.map(stride => Pace { gait, stride }))
+pub const all_paces =
+  Gait.all.flat_map(gait => StrideLength.all.map(length => Pace { gait, length }))
 
 // What one word of a route asks for.
 pub data Order { pace: Pace, lane: Lane }
 
-pub fn Order.word(self) -> Text { "{@pace.gait.name[..1]}{@pace.stride.name[..1]}{@lane}" }
+pub fn Order.word(self) -> Text { "{@pace.gait.name[..1]}{@pace.length.name[..1]}{@lane}" }
 
 pub fn Order.from_word(word: Str) -> Order {
   lane = Lane(word[2..].to_int() else panic("no such lane"))

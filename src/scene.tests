@@ -4,7 +4,7 @@
 import colors { ColorSupport }
 import extra/term_ui as ui
 import ./app { App }
-import ./gait { Gait, Pace, Stride }
+import ./gait { Gait, Pace, StrideLength }
 import ./houses
 import ./practice { Cost }
 import ./routes { Game, Order, Steer, all_paces }
@@ -284,11 +284,11 @@ test "there are no rings in the garden, since the stride before them ends the ra
 
 test "a ring counts on a print that the stride under way has yet to make" {
   var app = in_the_workshop(muddy)
-  app.raid.pace = Pace { gait: :bound, stride: :long }
+  app.raid.pace = Pace { gait: :bound, length: :long }
   app.raid.go_or_sit()
   app.wait(1)
   app.raid.turn()
-  app.raid.pace = Pace { gait: :walk, stride: :short }
+  app.raid.pace = Pace { gait: :walk, length: :short }
   expect app.raid.trail.count() == 0
   expect app.picture().rings()
     == ["◉ green at 7,4", "◉ green at 7,6", "○ gray at 6,4", "○ gray at 8,6"]
@@ -299,7 +299,7 @@ test "the status line says 'all four' only if all four paws land in prints" {
   (strides, in_prints, advice) =
     each((3, 4, "all four in your own pawprints"), (2, 1, "no new prints"))
   var app = in_the_workshop(muddy)
-  app.raid.pace = Pace { gait: :walk, stride: :short }
+  app.raid.pace = Pace { gait: :walk, length: :short }
   app.raid.go_or_sit()
   app.wait(24 * strides)
   app.raid.turn()
@@ -438,7 +438,7 @@ Watcher is Game {
   // At the same pace, the markers would cover every flash.
   fn turn(edit self) {
     @raid.turn()
-    @raid.pace = Pace { gait: :bound, stride: :long }
+    @raid.pace = Pace { gait: :bound, length: :long }
   }
 }
 
@@ -625,7 +625,7 @@ test "each snack is shown whole until he takes it, and never after" {
 test "all four markers stay in view in the smallest window" {
   hall = one_room(plan_of('.', 80), muddy, 1h)
   var app = App { screen: :playing, raid: Raid.new(hall) }, session = ui.Session.new((80, 24))
-  app.raid.pace = Pace { gait: :bound, stride: :long }
+  app.raid.pace = Pace { gait: :bound, length: :long }
   for ticks in [4 * 24, 3 * 32] {
     app.raid.go_or_sit()
     for _ in 0..ticks {
@@ -646,14 +646,14 @@ test "all four markers stay in view in the smallest window" {
 test "the screen tells the truth after a turn from any pace to any other" {
   (mud, ticks) = (each(muddy, drying), each(25, 38, 48))
   var app = in_the_workshop(mud)
-  app.raid.pace = Pace { gait: each(Gait.all), stride: each(Stride.all) }
+  app.raid.pace = Pace { gait: each(Gait.all), length: each(StrideLength.all) }
   app.raid.go_or_sit()
   app.wait(ticks)
   app.expect_the_truth()
   app.raid.turn()
   for gait in Gait.all {
-    for stride in Stride.all {
-      app.raid.pace = Pace { gait, stride }
+    for length in StrideLength.all {
+      app.raid.pace = Pace { gait, length }
       app.expect_the_truth()
     }
   }
@@ -661,11 +661,11 @@ test "the screen tells the truth after a turn from any pace to any other" {
 
 test "the status line says that he's out only once he is" {
   var app = in_the_workshop(muddy)
-  app.raid.pace = Pace { gait: :walk, stride: :short }
+  app.raid.pace = Pace { gait: :walk, length: :short }
   app.raid.go_or_sit()
   app.wait(1)
   app.raid.turn()
-  app.raid.pace = Pace { gait: each(Gait.all), stride: each(Stride.all) }
+  app.raid.pace = Pace { gait: each(Gait.all), length: each(StrideLength.all) }
   app.raid.go_or_sit()
   app.wait(24)
   while app.screen is :playing {

@@ -167,8 +167,8 @@ fn raid_keys(edit app: App) {
   // An arrow pushes the paws its own way, so the two swap at the turn.
   (ahead, behind): (Key, Key) = if raid.heading is :out { (:right, :left) } else { (:left, :right) }
 
-  if ui.is_pressed(ahead) { raid.pace.stride = raid.pace.stride.longer() }
-  if ui.is_pressed(behind) { raid.pace.stride = raid.pace.stride.shorter() }
+  if ui.is_pressed(ahead) { raid.pace.length = raid.pace.length.longer() }
+  if ui.is_pressed(behind) { raid.pace.length = raid.pace.length.shorter() }
 
   var help: List<(Str, Str)> = [
     ("1 2 3", "gait"),

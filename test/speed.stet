@@ -1,7 +1,7 @@
 // Times the search for the best way home, as it's built, from the farthest turn in every house.
 //
 // slow/manor.stet measures what a player feels, through the whole program.
-import /src/gait { Gait, Pace, Stride }
+import /src/gait { Gait, Pace, StrideLength }
 import /src/guide { Guide }
 import /src/house { House }
 import /src/houses
@@ -28,9 +28,9 @@ fn farthest_turn(house: House) -> Raid {
   var queue: List<Raid> = [start], seen = Set<(Int, Int)>(), at = 0
   while queue[at].edge < house.length() {
     for gait in Gait.all {
-      for stride in Stride.all {
+      for length in StrideLength.all {
         for shift in -1..=1 {
-          next = after(queue[at], Pace { gait, stride }, shift) else continue
+          next = after(queue[at], Pace { gait, length }, shift) else continue
           if seen.has((next.edge, next.lane)) { continue }
           seen.add((next.edge, next.lane))
           queue.push(next)

@@ -14,11 +14,11 @@ test "the keys choose the gait, the stride and the lane" {
   var player = at_the_door()
   player.press("1{right}{up}")
   move = player.app.raid.next_move()
-  expect move.pace.gait == :walk and move.pace.stride == :long and move.lane == 1
+  expect move.pace.gait == :walk and move.pace.length == :long and move.lane == 1
 
   player.press("2{left}{left}{down}{down}")
   changed = player.app.raid.next_move()
-  expect changed.pace.gait == :trot and changed.pace.stride == :short and changed.lane == 3
+  expect changed.pace.gait == :trot and changed.pace.length == :short and changed.lane == 3
   player.press("3")
   expect player.app.raid.next_move().pace.gait == :bound
 }
@@ -28,9 +28,9 @@ test "the arrow that points ahead lengthens the stride, on the way home too" {
   player.press(" ")
   player.wait_and_draw(1s)
   player.press("t{left}")
-  expect player.app.raid.pace.stride == :long
+  expect player.app.raid.pace.length == :long
   player.press("{right}{right}")
-  expect player.app.raid.pace.stride == :short
+  expect player.app.raid.pace.length == :short
 }
 
 test "he sits as he turns, and a second t does nothing" {

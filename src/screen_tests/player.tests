@@ -3,7 +3,7 @@
 import extra/term_ui as ui
 import extra/tui { Run }
 import /src/app { App }
-import /src/gait { Gait, Pace, Stride }
+import /src/gait { Gait, Pace, StrideLength }
 import /src/house { Lane }
 import /src/raid as raids { Raid }
 import /src/routes { Game, Order }
@@ -50,16 +50,16 @@ pub fn Player.number_after(edit self, words: Str) -> Int? {
 pub fn Player.scent(edit self) -> Text? {
   (_, rest) = @screen().cut_text("Sniff: ")
   lane = Int(@app.current_raid().lane)
-  (stride, gait, next_lane) = match (try rest).words().list()[..] {
-    [stride, gait, "same", "lane", ..] => (stride, gait, lane)
-    [stride, gait, "one", "lane", "up", ..] => (stride, gait, lane - 1)
-    [stride, gait, "one", "lane", "down", ..] => (stride, gait, lane + 1)
+  (length, gait, next_lane) = match (try rest).words().list()[..] {
+    [length, gait, "same", "lane", ..] => (length, gait, lane)
+    [length, gait, "one", "lane", "up", ..] => (length, gait, lane - 1)
+    [length, gait, "one", "lane", "down", ..] => (length, gait, lane + 1)
     else => panic("that's no stride")
   }
 
   pace = Pace {
     gait: Gait.from_name(gait.trim_suffix(",")) else panic("that's no gait"),
-    stride: Stride.from_name(stride) else panic("that's no length"),
+    length: StrideLength.from_name(length) else panic("that's no length"),
   }
 
   Order { pace, lane: Lane(next_lane) }.word()

@@ -30,9 +30,9 @@ test "a stride onto part of a snack's name takes it, and the next one finds noth
 }
 
 test "a snack begins on the first tile of its name" {
-  (stride, snacks, names_left) = each(("tm2", 5, 1), ("ts2", 0, 2))
+  (word, snacks, names_left) = each(("tm2", 5, 1), ("ts2", 0, 2))
   var player = near_the_kitchen()
-  player.run_and_sit(stride)
+  player.run_and_sit(word)
   expect player.screen().contains("Snacks {snacks} ")
   expect player.middle_lane().count("biscuit 5") == names_left
 }
@@ -57,7 +57,7 @@ test "one stride can take two snacks" {
 }
 
 test "the status line promises the worth of the snacks that the next stride will take" {
-  (route, stride, promise): (Str, Str, Int?) = each(
+  (route, word, promise): (Str, Str, Int?) = each(
     ("", "tl2", some(5)),
     ("", "tm2", some(5)),
     ("", "ts2", none),
@@ -67,7 +67,7 @@ test "the status line promises the worth of the snacks that the next stride will
   )
   var player = near_the_kitchen()
   player.run_and_sit(route)
-  player.choose(stride)
+  player.choose(word)
   expect player.promise() == promise
 }
 
