@@ -3,7 +3,7 @@ import extra/term_ui as ui
 import extra/tui { Run, Style }
 import ./gait { Gait, Pace, Paw, StrideLength, beats_per_stride }
 import ./house { Lane }
-import ./move { Move, Refusal }
+import ./stride { Stride, Refusal }
 import ./practice { Practice }
 import ./raid { Raid }
 import ./scene
@@ -74,7 +74,7 @@ fn advice_for(raid: Raid) -> Run {
 
   if raid.is_at_the_end() { return Run { text: "Last stride!", style: accent } }
 
-  if raid.next_move().refusal(raid.house) is some(refusal) {
+  if raid.next_stride().refusal(raid.house) is some(refusal) {
     return Run { text: reason_for(refusal), style: bad }
   }
 
@@ -111,8 +111,8 @@ pub fn outlook(practice: Practice) {
       ui.label("No way out in time", style: bad)
     }
 
-    if practice.scent() is some(move) {
-      ui.label("Sniff: {directions(move, practice.raid.lane)}", style: good)
+    if practice.scent() is some(stride) {
+      ui.label("Sniff: {directions(stride, practice.raid.lane)}", style: good)
     }
 
     ui.spacer()
@@ -121,16 +121,16 @@ pub fn outlook(practice: Practice) {
   })
 }
 
-fn directions(move: Move, from: Lane) -> Text {
-  lane = if move.lane == from {
+fn directions(stride: Stride, from: Lane) -> Text {
+  lane = if stride.lane == from {
     "same lane"
-  } else if move.lane < from {
+  } else if stride.lane < from {
     "one lane up"
   } else {
     "one lane down"
   }
 
-  "{move.pace.length.name} {move.pace.gait.name}, {lane}"
+  "{stride.pace.length.name} {stride.pace.gait.name}, {lane}"
 }
 
 // A card for each gait, which shows its pattern as it would lie on the floor.

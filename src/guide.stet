@@ -7,7 +7,7 @@ part guide_rules
 
 import ./gait { Gait, Pace, Paw, StrideLength }
 import ./house { House, Lane, Snack }
-import ./move { Move }
+import ./stride { Stride }
 import ./raid as raids { Raid, ticks_per_stride_home }
 import ./trail { Spot }
 
@@ -22,10 +22,10 @@ fn Treat.is_astride(self, edge: Int) -> Bool {
   first < edge < first + @snack.tiles
 }
 
-fn Treat.is_crossed_by(self, move: Move) -> Bool {
-  claim result == raids.crosses(move, @spot, @snack)
+fn Treat.is_crossed_by(self, stride: Stride) -> Bool {
+  claim result == raids.crosses(stride, @spot, @snack)
 
-  raids.reaches(move, move.pace.tiles(), @spot, @snack)
+  raids.reaches(stride, stride.pace.tiles(), @spot, @snack)
 }
 
 fn treats_left(turn: Raid) -> List<Treat> {
@@ -43,7 +43,7 @@ data Stop { edge: Int, lane: Lane, strides: Int, taken: List<Treat> }
 
 // A way home: what it adds to the score, how many strides it takes, and the first of them.
 // Only the proof keeps the whole route.
-data Way { gain: Int, strides: Int, next: Move, route: ProofOnly<List<Move>> }
+data Way { gain: Int, strides: Int, next: Stride, route: ProofOnly<List<Stride>> }
 
 fn Way.beats(self, other: Way) -> Bool {
   @gain > other.gain or (@gain == other.gain and @strides < other.strides)
@@ -51,78 +51,78 @@ fn Way.beats(self, other: Way) -> Bool {
 
 // A stride that he can make. `marking` has the paws that will make a print if they're still muddy,
 // `crossed` has the snacks on its way, and `astride` has those that lie on both sides of its end.
-data Step { move: Move, marking: List<Paw>, crossed: List<Treat>, astride: List<Treat> }
+data Step { stride: Stride, marking: List<Paw>, crossed: List<Treat>, astride: List<Treat> }
 
-fn would_mark(turn: Raid, move: Move, paw: Paw) -> Bool {
-  claim result == lands_on_bare_floor(turn, move, paw)
+fn would_mark(turn: Raid, stride: Stride, paw: Paw) -> Bool {
+  claim result == lands_on_bare_floor(turn, stride, paw)
 
-  spot = move.spot_of(paw)
+  spot = stride.spot_of(paw)
   not turn.house.ground(spot).is_dark and not turn.trail.prints.has(spot)
 }
 
-fn Step.new(turn: Raid, treats: [Treat], move: Move) -> Step {
-  proved require treats == treats_at(turn) and move.heading is :home
-  claim result.move == move and result.is_right(turn)
+fn Step.new(turn: Raid, treats: [Treat], stride: Stride) -> Step {
+  proved require treats == treats_at(turn) and stride.heading is :home
+  claim result.stride == stride and result.is_right(turn)
 
-  marking = Paw.all.filter(paw => would_mark(turn, move, paw))
-  crossed = treats.filter(treat => treat.is_crossed_by(move))
-  end = move.end()
+  marking = Paw.all.filter(paw => would_mark(turn, stride, paw))
+  crossed = treats.filter(treat => treat.is_crossed_by(stride))
+  end = stride.end()
   astride = treats.filter(treat => treat.is_astride(end))
-  prove marking == Paw.all.filter(paw => lands_on_bare_floor(turn, move, paw))
-  prove crossed == treats_at(turn).filter(treat => raids.crosses(move, treat.spot, treat.snack))
-  prove astride == treats_at(turn).filter(treat => lies_astride(treat, end_of(move)))
-  Step { move, marking, crossed, astride }
+  prove marking == Paw.all.filter(paw => lands_on_bare_floor(turn, stride, paw))
+  prove crossed == treats_at(turn).filter(treat => raids.crosses(stride, treat.spot, treat.snack))
+  prove astride == treats_at(turn).filter(treat => lies_astride(treat, end_of(stride)))
+  Step { stride, marking, crossed, astride }
 }
 
 // What this stride adds to the score.
 fn Step.gain(self, turn: Raid, stop: Stop) -> Int {
   proved require @is_right(turn)
-  claim result == gain_by(turn, stop, [@move])
+  claim result == gain_by(turn, stop, [@stride])
 
   worth = @crossed.sum(treat => if stop.taken.has(treat) { 0 } else { treat.snack.worth })
   prints = @marking.count(paw => turn.trail.mud.on(paw) > stop.strides)
   prove every treat: Treat {
-    passes_over([@move], treat) == raids.crosses(@move, treat.spot, treat.snack)
+    passes_over([@stride], treat) == raids.crosses(@stride, treat.spot, treat.snack)
   }
 
-  prove worth == treats_at(turn).sum(treat => worth_to(stop, [@move], treat))
-  prove prints == prints_of(turn, stop.strides, @move)
+  prove worth == treats_at(turn).sum(treat => worth_to(stop, [@stride], treat))
+  prove prints == prints_of(turn, stop.strides, @stride)
   worth - prints
 }
 
 fn Step.leads_to(self, stop: Stop) -> Stop {
   taken = @astride.filter(treat => stop.taken.has(treat) or @crossed.has(treat))
-  Stop { edge: @move.end(), lane: @move.lane, strides: stop.strides + 1, taken }
+  Stop { edge: @stride.end(), lane: @stride.lane, strides: stop.strides + 1, taken }
 }
 
 const paces = Gait.all.flat_map(gait => StrideLength.all.map(length => Pace { gait, length }))
 
 // The strides that he can choose from here, in the order that breaks a tie. A swerve only leads to
 // a lane that he could have chosen, so it adds none.
-fn choices(edge: Int, lane: Lane) -> List<Move> {
-  claim every move: Move { result.has(move) == is_next(edge, lane, move) }
+fn choices(edge: Int, lane: Lane) -> List<Stride> {
+  claim every stride: Stride { result.has(stride) == is_next(edge, lane, stride) }
 
-  var moves = List<Move>()
+  var strides = List<Stride>()
   for at, pace in paces {
-    invariant every move: Move {
-      moves.has(move) == (is_next(edge, lane, move) and paces[..at].has(move.pace))
+    invariant every stride: Stride {
+      strides.has(stride) == (is_next(edge, lane, stride) and paces[..at].has(stride.pace))
     }
 
-    straight = Move { from: edge, lane, heading: :home, pace }
-    moves.push(straight)
-    if lane > 0 { moves.push(Move { ..straight, lane: lane - 1 }) }
-    if lane < 4 { moves.push(Move { ..straight, lane: lane + 1 }) }
+    straight = Stride { from: edge, lane, heading: :home, pace }
+    strides.push(straight)
+    if lane > 0 { strides.push(Stride { ..straight, lane: lane - 1 }) }
+    if lane < 4 { strides.push(Stride { ..straight, lane: lane + 1 }) }
   }
 
-  moves
+  strides
 }
 
 fn steps_from(turn: Raid, edge: Int, lane: Lane) -> List<Step> {
   claim are_all_steps(turn, edge, lane, result)
 
   treats = treats_left(turn)
-  open = choices(edge, lane).filter(move => move.refusal(turn.house) is none)
-  open.map(move => Step(turn, treats, move))
+  open = choices(edge, lane).filter(stride => stride.refusal(turn.house) is none)
+  open.map(stride => Step(turn, treats, stride))
 }
 
 // `steps` is by edge, and then by lane.
@@ -155,7 +155,7 @@ fn Course.search(self, stop: Stop, edit ways: Map<Stop, Way?>) -> Way? {
   for at, step in steps {
     invariant are_all_best(@turn, ways)
     invariant if best is some(way) { way.is_real(@turn, stop) }
-    invariant every done in steps[..at] { beats_all_by(@turn, stop, done.move, best) }
+    invariant every done in steps[..at] { beats_all_by(@turn, stop, done.stride, best) }
 
     way = @search_by(step, stop, edit ways) else continue
     if best is some(other) and not way.beats(other) { continue }
@@ -170,12 +170,12 @@ fn Course.search(self, stop: Stop, edit ways: Map<Stop, Way?>) -> Way? {
 fn Course.search_by(self, step: Step, stop: Stop, edit ways: Map<Stop, Way?>) -> Way? {
   proved require stop.is_sound() and are_all_best(@turn, ways)
   proved require 0 < stop.edge < @steps.size
-  proved require step.is_right(@turn) and can_make(@turn, stop.edge, stop.lane, step.move)
+  proved require step.is_right(@turn) and can_make(@turn, stop.edge, stop.lane, step.stride)
   claim are_all_best(@turn, ways)
   claim if result is some(way) { way.is_real(@turn, stop) }
-  claim beats_all_by(@turn, stop, step.move, result)
+  claim beats_all_by(@turn, stop, step.stride, result)
 
-  next = step.move
+  next = step.stride
   ticks_left = @turn.ticks_left() - ticks_per_stride_home * stop.strides
   if next.leaves_the_house() {
     if not raids.gets_out(next, ticks_left) { return none }
@@ -220,7 +220,7 @@ pub fn Guide.new(turn: Raid) -> Guide {
 }
 
 // The final score by the best way home, and its next stride, unless he's out already.
-pub data Best { score: Int, next: Move? }
+pub data Best { score: Int, next: Stride? }
 
 // There's none if no way is in time. The raid has to be between two strides, or over, and to have
 // spent no time sitting since the turn.
@@ -233,7 +233,7 @@ pub fn Guide.best_from(self, raid: Raid) -> Best? {
     some(:got_home) => Best { score: so_far, next: none }
     none => {
       stop = stop_of(@turn, raid)
-      prove every route: [Move] {
+      prove every route: [Stride] {
         if goes_on_from(@turn, raid) {
           is_way_home(raid, route) == leads_home(@turn, stop.edge, stop.lane, stop.strides, route)
             and if is_way_home(raid, route) {

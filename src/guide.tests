@@ -96,7 +96,7 @@ fn Played.rank(self, lane: Lane) -> (Int, Int, Int, Int, Int) {
 fn best_of_all_strides(raid: Raid, rest_of: fn(Raid) -> Played?) -> Played? {
   ways = words_from(raid.lane).filter_map(word => {
     next = try raid.then(word)
-    taken = routes.word_for(try next.flight?.move)
+    taken = routes.word_for(try next.flight?.stride)
     rest = try rest_of(next)
     some(Played { score: rest.score, words: [taken] + rest.words })
   })

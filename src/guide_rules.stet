@@ -14,58 +14,58 @@ spec fn treats_at(raid: Raid) -> [Treat] {
   all_treats(raid.house).filter(treat => not raid.loot.has(treat.spot))
 }
 
-spec fn end_of(move: Move) -> Int { move.from - move.pace.tiles() }
+spec fn end_of(stride: Stride) -> Int { stride.from - stride.pace.tiles() }
 
-spec fn is_next(edge: Int, lane: Int, move: Move) -> Bool {
-  move.heading is :home and move.from == edge and lane - 1 <= move.lane <= lane + 1
+spec fn is_next(edge: Int, lane: Int, stride: Stride) -> Bool {
+  stride.heading is :home and stride.from == edge and lane - 1 <= stride.lane <= lane + 1
 }
 
-spec fn can_make(turn: Raid, edge: Int, lane: Int, move: Move) -> Bool {
-  is_next(edge, lane, move) and move.is_open(turn.house)
+spec fn can_make(turn: Raid, edge: Int, lane: Int, stride: Stride) -> Bool {
+  is_next(edge, lane, stride) and stride.is_open(turn.house)
 }
 
 // Whether a route gets him out in time, after he has made this many strides since the turn.
-spec fn leads_home(turn: Raid, edge: Int, lane: Int, strides: Int, route: [Move]) -> Bool {
-  move = route.first() else return false
+spec fn leads_home(turn: Raid, edge: Int, lane: Int, strides: Int, route: [Stride]) -> Bool {
+  stride = route.first() else return false
   ticks_left = turn.ticks_left() - 32 * strides
-  can_make(turn, edge, lane, move)
-    and if end_of(move) <= 0 {
-      route.size == 1 and ticks_left > 0 and raids.is_out_after(move, min(ticks_left, 32))
+  can_make(turn, edge, lane, stride)
+    and if end_of(stride) <= 0 {
+      route.size == 1 and ticks_left > 0 and raids.is_out_after(stride, min(ticks_left, 32))
     } else {
-      ticks_left > 32 and leads_home(turn, end_of(move), move.lane, strides + 1, route[1..])
+      ticks_left > 32 and leads_home(turn, end_of(stride), stride.lane, strides + 1, route[1..])
     }
 }
 
 // Whether this paw will make a new print, if it's muddy.
-spec fn lands_on_bare_floor(turn: Raid, move: Move, paw: Paw) -> Bool {
+spec fn lands_on_bare_floor(turn: Raid, stride: Stride, paw: Paw) -> Bool {
   any spot: Spot {
-    move.lands_on(paw, spot)
+    stride.lands_on(paw, spot)
       and not turn.house.ground(spot).is_dark
       and not turn.trail.prints.has(spot)
   }
 }
 
 // How many prints a stride makes, after he has made this many since the turn.
-spec fn prints_of(turn: Raid, strides: Int, move: Move) -> Int {
-  Paw.all.count(paw => lands_on_bare_floor(turn, move, paw) and turn.trail.mud.on(paw) > strides)
+spec fn prints_of(turn: Raid, strides: Int, stride: Stride) -> Int {
+  Paw.all.count(paw => lands_on_bare_floor(turn, stride, paw) and turn.trail.mud.on(paw) > strides)
 }
 
-spec fn prints_by(turn: Raid, strides: Int, route: [Move]) -> Int {
-  move = route.first() else return 0
-  prints_of(turn, strides, move) + prints_by(turn, strides + 1, route[1..])
+spec fn prints_by(turn: Raid, strides: Int, route: [Stride]) -> Int {
+  stride = route.first() else return 0
+  prints_of(turn, strides, stride) + prints_by(turn, strides + 1, route[1..])
 }
 
-spec fn passes_over(route: [Move], treat: Treat) -> Bool {
-  any move in route { raids.crosses(move, treat.spot, treat.snack) }
+spec fn passes_over(route: [Stride], treat: Treat) -> Bool {
+  any stride in route { raids.crosses(stride, treat.spot, treat.snack) }
 }
 
 // A snack counts once, however many strides cross it.
-spec fn worth_to(stop: Stop, route: [Move], treat: Treat) -> Int {
+spec fn worth_to(stop: Stop, route: [Stride], treat: Treat) -> Int {
   if passes_over(route, treat) and not stop.taken.has(treat) { treat.snack.worth } else { 0 }
 }
 
 // What a route adds to the score.
-spec fn gain_by(turn: Raid, stop: Stop, route: [Move]) -> Int {
+spec fn gain_by(turn: Raid, stop: Stop, route: [Stride]) -> Int {
   treats_at(turn).sum(treat => worth_to(stop, route, treat)) - prints_by(turn, stop.strides, route)
 }
 
@@ -78,13 +78,13 @@ spec fn Way.is_real(self, turn: Raid, stop: Stop) -> Bool {
 }
 
 // Whether there is a way, and it scores more than this route, or as much in no more strides.
-spec fn is_as_good(turn: Raid, stop: Stop, best: Way?, route: [Move]) -> Bool {
+spec fn is_as_good(turn: Raid, stop: Stop, best: Way?, route: [Stride]) -> Bool {
   gain = gain_by(turn, stop, route)
   best is some(way) and (way.gain > gain or (way.gain == gain and way.strides <= route.size))
 }
 
 spec fn is_best(turn: Raid, stop: Stop, best: Way?) -> Bool {
-  (if best is some(way) { way.is_real(turn, stop) } else { true }) and every route: [Move] {
+  (if best is some(way) { way.is_real(turn, stop) } else { true }) and every route: [Stride] {
     if leads_home(turn, stop.edge, stop.lane, stop.strides, route) {
       is_as_good(turn, stop, best, route)
     }
@@ -96,8 +96,8 @@ spec fn are_all_best(turn: Raid, ways: Map<Stop, Way?>) -> Bool {
 }
 
 // Whether no way home that begins with this stride is better.
-spec fn beats_all_by(turn: Raid, stop: Stop, next: Move, best: Way?) -> Bool {
-  every route: [Move] {
+spec fn beats_all_by(turn: Raid, stop: Stop, next: Stride, best: Way?) -> Bool {
+  every route: [Stride] {
     if leads_home(turn, stop.edge, stop.lane, stop.strides, route) and route[0] == next {
       is_as_good(turn, stop, best, route)
     }
@@ -114,42 +114,42 @@ spec fn Stop.is_sound(self) -> Bool {
 }
 
 spec fn Step.is_right(self, turn: Raid) -> Bool {
-  @marking == Paw.all.filter(paw => lands_on_bare_floor(turn, @move, paw))
-    and @crossed == treats_at(turn).filter(treat => raids.crosses(@move, treat.spot, treat.snack))
-    and @astride == treats_at(turn).filter(treat => lies_astride(treat, end_of(@move)))
+  @marking == Paw.all.filter(paw => lands_on_bare_floor(turn, @stride, paw))
+    and @crossed == treats_at(turn).filter(treat => raids.crosses(@stride, treat.spot, treat.snack))
+    and @astride == treats_at(turn).filter(treat => lies_astride(treat, end_of(@stride)))
 }
 
 spec fn are_all_steps(turn: Raid, edge: Int, lane: Int, steps: [Step]) -> Bool {
   every step in steps {
-    step.is_right(turn) and can_make(turn, edge, lane, step.move)
+    step.is_right(turn) and can_make(turn, edge, lane, step.stride)
   }
-    and every move: Move {
-      if can_make(turn, edge, lane, move) {
-        any step in steps { step.move == move }
+    and every stride: Stride {
+      if can_make(turn, edge, lane, stride) {
+        any step in steps { step.stride == stride }
       }
     }
 }
 
 // A way home never reaches back past where it began.
-proof fn stays_ahead(turn: Raid, edge: Int, lane: Int, strides: Int, route: [Move]) {
+proof fn stays_ahead(turn: Raid, edge: Int, lane: Int, strides: Int, route: [Stride]) {
   require leads_home(turn, edge, lane, strides, route)
-  claim every move in route { move.heading is :home and move.from <= edge }
+  claim every stride in route { stride.heading is :home and stride.from <= edge }
 }
 
 // Whether a stride leads from one stop to the other.
-spec fn comes_after(turn: Raid, stop: Stop, move: Move, after: Stop) -> Bool {
-  after.edge == end_of(move)
-    and after.lane == move.lane
+spec fn comes_after(turn: Raid, stop: Stop, stride: Stride, after: Stop) -> Bool {
+  after.edge == end_of(stride)
+    and after.lane == stride.lane
     and after.strides == stop.strides + 1
     and every treat in treats_at(turn) {
       after.taken.has(treat)
         == (lies_astride(treat, after.edge)
-          and (stop.taken.has(treat) or raids.crosses(move, treat.spot, treat.snack)))
+          and (stop.taken.has(treat) or raids.crosses(stride, treat.spot, treat.snack)))
     }
 }
 
 // A stop forgets the snacks that are wholly behind him, and no later stride can cross those.
-proof fn gains_add_up(turn: Raid, stop: Stop, after: Stop, route: [Move]) {
+proof fn gains_add_up(turn: Raid, stop: Stop, after: Stop, route: [Stride]) {
   require stop.is_sound() and leads_home(turn, stop.edge, stop.lane, stop.strides, route)
   require comes_after(turn, stop, route[0], after) and after.edge > 0
 
@@ -164,19 +164,19 @@ proof fn gains_add_up(turn: Raid, stop: Stop, after: Stop, route: [Move]) {
 }
 
 // The ways home that begin with a stride are just that stride and then a way home from its end.
-proof fn ways_join(turn: Raid, stop: Stop, next: Move, after: Stop) {
+proof fn ways_join(turn: Raid, stop: Stop, next: Stride, after: Stop) {
   require stop.is_sound() and can_make(turn, stop.edge, stop.lane, next)
   require comes_after(turn, stop, next, after) and after.edge > 0
   require turn.ticks_left() - 32 * stop.strides > 32
 
-  claim every route: [Move] {
+  claim every route: [Stride] {
     if route.size > 0 and route[0] == next {
       leads_home(turn, stop.edge, stop.lane, stop.strides, route)
         == leads_home(turn, after.edge, after.lane, after.strides, route[1..])
     }
   }
 
-  claim every route: [Move] {
+  claim every route: [Stride] {
     if leads_home(turn, stop.edge, stop.lane, stop.strides, route) and route[0] == next {
       gain_by(turn, stop, route) == gain_by(turn, stop, [next]) + gain_by(turn, after, route[1..])
     }
@@ -186,16 +186,16 @@ proof fn ways_join(turn: Raid, stop: Stop, next: Move, after: Stop) {
 }
 
 // Whether a route gets him out in time, from where he is now.
-spec fn is_way_home(raid: Raid, route: [Move]) -> Bool {
+spec fn is_way_home(raid: Raid, route: [Stride]) -> Bool {
   leads_home(raid, raid.edge, raid.lane, 0, route)
 }
 
-spec fn worth_by(raid: Raid, route: [Move]) -> Int {
+spec fn worth_by(raid: Raid, route: [Stride]) -> Int {
   treats_at(raid).sum(treat => if passes_over(route, treat) { treat.snack.worth } else { 0 })
 }
 
 // The final score by that route, going by the snacks, the prints and the mud as they are now.
-spec fn score_by(raid: Raid, route: [Move]) -> Int {
+spec fn score_by(raid: Raid, route: [Stride]) -> Int {
   snacks = raid.loot.values().sum(snack => snack.worth) + worth_by(raid, route)
   snacks - raid.trail.prints.size - prints_by(raid, 0, route)
 }
@@ -203,11 +203,11 @@ spec fn score_by(raid: Raid, route: [Move]) -> Int {
 // No way home scores more, and one that begins with the next stride scores just as much. There's no
 // best only if there's no way.
 spec fn is_best_from(raid: Raid, best: Best?) -> Bool {
-  every route: [Move] {
+  every route: [Stride] {
     if is_way_home(raid, route) { best is some(given) and score_by(raid, route) <= given.score }
   }
     and if best is some(given) {
-      any route: [Move] {
+      any route: [Stride] {
         is_way_home(raid, route) and given.next == route[0] and score_by(raid, route) == given.score
       }
     }
@@ -250,7 +250,7 @@ spec fn is_stop_of(turn: Raid, raid: Raid, stop: Stop) -> Bool {
     }
 }
 
-proof fn same_ways(turn: Raid, raid: Raid, edge: Int, lane: Int, strides: Int, route: [Move]) {
+proof fn same_ways(turn: Raid, raid: Raid, edge: Int, lane: Int, strides: Int, route: [Stride]) {
   require goes_on_from(turn, raid) and edge <= raid.edge and strides >= 0
 
   claim leads_home(raid, edge, lane, strides, route)
@@ -259,18 +259,18 @@ proof fn same_ways(turn: Raid, raid: Raid, edge: Int, lane: Int, strides: Int, r
     prints_by(raid, strides, route) == prints_by(turn, strides_since(turn, raid) + strides, route)
   }
 
-  if route.first() is some(move) and is_next(edge, lane, move) {
+  if route.first() is some(stride) and is_next(edge, lane, stride) {
     prove every paw: Paw {
-      lands_on_bare_floor(raid, move, paw) == lands_on_bare_floor(turn, move, paw)
+      lands_on_bare_floor(raid, stride, paw) == lands_on_bare_floor(turn, stride, paw)
     }
 
-    prove prints_of(raid, strides, move)
-      == prints_of(turn, strides_since(turn, raid) + strides, move)
-    same_ways(turn, raid, end_of(move), move.lane, strides + 1, route[1..])
+    prove prints_of(raid, strides, stride)
+      == prints_of(turn, strides_since(turn, raid) + strides, stride)
+    same_ways(turn, raid, end_of(stride), stride.lane, strides + 1, route[1..])
   }
 }
 
-proof fn the_stop_has_all_that_matters(turn: Raid, raid: Raid, stop: Stop, route: [Move]) {
+proof fn the_stop_has_all_that_matters(turn: Raid, raid: Raid, stop: Stop, route: [Stride]) {
   require goes_on_from(turn, raid) and is_stop_of(turn, raid, stop)
 
   claim is_way_home(raid, route) == leads_home(turn, stop.edge, stop.lane, stop.strides, route)

@@ -1,6 +1,6 @@
 // A practice of the way home. It has a raid of its own, and leaves the real one alone.
 import ./guide { Best, Guide }
-import ./move { Move }
+import ./stride { Stride }
 import ./raid { Raid }
 
 pub type Practice {
@@ -126,6 +126,6 @@ pub fn Practice.sniff(edit self) {
 }
 
 // The best next stride, if he has sniffed for it and there is one.
-pub fn Practice.scent(self) -> Move? {
+pub fn Practice.scent(self) -> Stride? {
   if @has_sniffed { @best()?.next } else { none }
 }

@@ -23,7 +23,7 @@ test "a refused stride is no slip, and nor is one that keeps the best without be
   routes.run_nonstop(edit practice, "bs1")
   expect practice.raid.flight is none and practice.slips().is_empty()
   routes.run_nonstop(edit practice, "ws2")
-  expect practice.best()?.next.map(move => routes.word_for(move)) == "wl3"
+  expect practice.best()?.next.map(stride => routes.word_for(stride)) == "wl3"
   routes.run_nonstop(edit practice, "ts3")
   expect practice.best()?.score == 83 and practice.slips().is_empty()
 }

@@ -1,11 +1,11 @@
 // One raid on one house, from the back door to the kitchen and back, a tick at a time.
 //
-// The player's choices are always about the next move. One that has begun is finished as it is.
+// The player's choices are always about the next stride. One that has begun is finished as it is.
 part raid_rules
 
 import ./gait { Pace, Paw, beats_per_stride }
 import ./house { House, Lane, Snack, middle_lane, spine_row }
-import ./move { Landing, Move }
+import ./stride { Landing, Stride }
 import ./trail { Heading, Spot, Trail, mark_for }
 
 pub const tick = 50ms
@@ -16,36 +16,36 @@ table ticks_per_beat(heading: Heading) -> Int {
   :home => 8
 }
 
-// A move that's under way.
-pub data Flight { move: Move, ticks: Size = 0 }
+// A stride that's under way.
+pub data Flight { stride: Stride, ticks: Size = 0 }
 
-pub fn Flight.total_ticks(self) -> Int { ticks_per_beat(@move.heading) * beats_per_stride }
+pub fn Flight.total_ticks(self) -> Int { ticks_per_beat(@stride.heading) * beats_per_stride }
 
-pub fn Flight.beats_done(self) -> Int { @ticks / ticks_per_beat(@move.heading) }
+pub fn Flight.beats_done(self) -> Int { @ticks / ticks_per_beat(@stride.heading) }
 
-// How many tiles of the move he has covered.
-fn Flight.reach(self) -> Int { @move.pace.tiles() * @ticks / @total_ticks() }
+// How many tiles of the stride he has covered.
+fn Flight.reach(self) -> Int { @stride.pace.tiles() * @ticks / @total_ticks() }
 
 // Whether he's through the back door already, with no paw still to land in the house.
 fn Flight.is_outside(self) -> Bool {
-  @move.heading is :home
-    and @reach() >= @move.from
+  @stride.heading is :home
+    and @reach() >= @stride.from
     and Paw.all.all(
-      paw => @move.pace.gait.beat_of(paw) <= @beats_done() or @move.spot_of(paw).x < 0
+      paw => @stride.pace.gait.beat_of(paw) <= @beats_done() or @stride.spot_of(paw).x < 0
     )
 }
 
 pub const ticks_per_stride_home = ticks_per_beat(:home) * beats_per_stride
 
 // Whether a stride home gets him out, if it begins with this many ticks on the clock.
-pub fn gets_out(move: Move, ticks_left: Int) -> Bool {
+pub fn gets_out(stride: Stride, ticks_left: Int) -> Bool {
   // raid_rules.stet says why the 32 is spelled out.
-  claim result == (ticks_left > 0 and is_out_after(move, min(ticks_left, 32)))
+  claim result == (ticks_left > 0 and is_out_after(stride, min(ticks_left, 32)))
 
-  ticks_left > 0 and Flight { move, ticks: min(ticks_left, ticks_per_stride_home) }.is_outside()
+  ticks_left > 0 and Flight { stride, ticks: min(ticks_left, ticks_per_stride_home) }.is_outside()
 }
 
-// The paws that landed on one beat. It can outlast its move, and counts its own ticks, since the
+// The paws that landed on one beat. It can outlast its stride, and counts its own ticks, since the
 // clock needn't be running then.
 pub data Beat { landings: List<Landing>, heading: Heading, ticks_left: Int }
 
@@ -63,13 +63,13 @@ pub type Raid {
   // Where the dog stands, or will once the flight is over.
   pub readonly edge: Int = 0,
   pub readonly lane: Lane = middle_lane,
-  // The choices for the next move.
+  // The choices for the next stride.
   pub pace: Pace = Pace { gait: :trot, length: :medium },
   pub readonly heading: Heading = :out,
   pub readonly is_running: Bool = false,
   // The lane that was asked for, even if he'd swerve out of it at this pace.
   aim: Lane = middle_lane,
-  // The clock waits for his first move.
+  // The clock waits for his first stride.
   pub readonly has_begun: Bool = false,
   // A practice asks for this, so that thinking is free.
   pub readonly clock_waits_between_strides: Bool = false,
@@ -128,13 +128,13 @@ pub fn Raid.current_beat(self) -> Beat? {
 pub fn Raid.steer_up(edit self) {
   claim the_markers_obey(old self, self, -1)
 
-  @aim = max(@next_move().lane - 1, max(@lane - 1, 0))
+  @aim = max(@next_stride().lane - 1, max(@lane - 1, 0))
 }
 
 pub fn Raid.steer_down(edit self) {
   claim the_markers_obey(old self, self, 1)
 
-  @aim = min(@next_move().lane + 1, min(@lane + 1, 4))
+  @aim = min(@next_stride().lane + 1, min(@lane + 1, 4))
 }
 
 pub fn Raid.go_or_sit(edit self) { @is_running = not @is_running }
@@ -145,11 +145,11 @@ pub fn Raid.turn(edit self) {
   (@heading, @is_running, @aim) = (:home, false, @lane)
 }
 
-pub fn Raid.next_move(self) -> Move {
+pub fn Raid.next_stride(self) -> Stride {
   claim (result.from, result.heading, result.pace) == (@edge, @heading, @pace)
   claim result.lane == @lane_shown(@pace) and (result.lane - @lane).abs() <= 1
 
-  Move { from: @edge, lane: @aim, heading: @heading, pace: @pace }.swerved(@house)
+  Stride { from: @edge, lane: @aim, heading: @heading, pace: @pace }.swerved(@house)
 }
 
 // Whether he's outside again, or will be once the flight is over.
@@ -177,17 +177,17 @@ pub fn Raid.trail_to_come(self) -> Trail {
 
   var trail = copy @trail
   if @flight is some(flight) {
-    _ = flight.move.finish(flight.beats_done(), @house, edit trail)
+    _ = flight.stride.finish(flight.beats_done(), @house, edit trail)
   }
 
   trail
 }
 
-// What each paw will do in the next move, once the flight is over.
+// What each paw will do in the next stride, once the flight is over.
 pub fn Raid.forecast(self) -> List<Landing> {
   claim every paw: Paw { result.count(landing => landing.paw == paw) == 1 }
   claim every landing in result {
-    @next_move().lands_on(landing.paw, landing.spot)
+    @next_stride().lands_on(landing.paw, landing.spot)
       and landing.mark == mark_for(
         @mud_to_come(landing.paw),
         @house.ground(landing.spot).is_dark,
@@ -196,7 +196,7 @@ pub fn Raid.forecast(self) -> List<Landing> {
   }
 
   var trail = @trail_to_come()
-  @next_move().finish(0, @house, edit trail)
+  @next_stride().finish(0, @house, edit trail)
 }
 
 // The snacks that he'll have once the flight is over.
@@ -205,25 +205,25 @@ fn Raid.loot_to_come(self) -> Map<Spot, Snack> {
 
   var loot = copy @loot
   if @flight is some(flight) {
-    snap_up(edit loot, @house, flight.move, flight.move.pace.tiles())
+    snap_up(edit loot, @house, flight.stride, flight.stride.pace.tiles())
   }
 
   loot
 }
 
-// The snacks that he'll have once the next move is over too, if he makes one.
-fn Raid.loot_after_next_move(self) -> Map<Spot, Snack> {
+// The snacks that he'll have once the next stride is over too, if he makes one.
+fn Raid.loot_after_next_stride(self) -> Map<Spot, Snack> {
   claim every spot: Spot {
     result.get(spot)
-      == if not @is_at_the_end() and @next_move().refusal(@house) is none {
-        @snack_after(@next_move(), spot)
+      == if not @is_at_the_end() and @next_stride().refusal(@house) is none {
+        @snack_after(@next_stride(), spot)
       } else {
         @snack_to_come(spot)
       }
   }
 
   var loot = @loot_to_come()
-  next = @next_move()
+  next = @next_stride()
   if not @is_at_the_end() and next.refusal(@house) is none {
     snap_up(edit loot, @house, next, next.pace.tiles())
   }
@@ -231,9 +231,9 @@ fn Raid.loot_after_next_move(self) -> Map<Spot, Snack> {
   loot
 }
 
-// What the next move will add to the worth of his snacks.
+// What the next stride will add to the worth of his snacks.
 pub fn Raid.worth_ahead(self) -> Int {
-  worth_of(@loot_after_next_move()) - worth_of(@loot_to_come())
+  worth_of(@loot_after_next_stride()) - worth_of(@loot_to_come())
 }
 
 // Lets one tick pass. The rules that it keeps are in raid_rules.stet. Each is claimed by itself,
@@ -271,41 +271,45 @@ fn Raid.is_clock_running(self) -> Bool {
   if @clock_waits_between_strides { @flight is not none } else { @has_begun }
 }
 
-// He sits down in front of a move that he can't make.
+// He sits down in front of a stride that he can't make.
 fn Raid.take_off(edit self) {
-  move = @next_move()
-  if move.refusal(@house) is not none {
+  stride = @next_stride()
+  if stride.refusal(@house) is not none {
     @is_running = false
     return
   }
 
-  @flight = Flight { move }
-  (@edge, @lane, @aim, @has_begun) = (move.end(), move.lane, move.lane, true)
+  @flight = Flight { stride }
+  (@edge, @lane, @aim, @has_begun) = (stride.end(), stride.lane, stride.lane, true)
 }
 
 fn Raid.fly(edit self) {
   edit flight = @flight else return
-  move = flight.move
+  stride = flight.stride
   flight.ticks += 1
-  if flight.ticks % ticks_per_beat(move.heading) == 0 {
-    landings = move.land(flight.beats_done(), @house, edit @trail)
+  if flight.ticks % ticks_per_beat(stride.heading) == 0 {
+    landings = stride.land(flight.beats_done(), @house, edit @trail)
     for landing in landings {
       if landing.mark is :reused { @reused.add(landing.spot) }
     }
 
-    @last_beat = Beat { landings, heading: move.heading, ticks_left: ticks_per_beat(move.heading) }
+    @last_beat = Beat {
+      landings,
+      heading: stride.heading,
+      ticks_left: ticks_per_beat(stride.heading),
+    }
   }
 
-  snap_up(edit @loot, @house, move, flight.reach())
+  snap_up(edit @loot, @house, stride, flight.reach())
   if flight.ticks >= flight.total_ticks() { @flight = none }
 }
 
-// He snaps up whatever his nose has reached, which is the first `reach` tiles of the move.
-fn snap_up(edit loot: Map<Spot, Snack>, house: House, move: Move, reach: Int) {
-  proved require reach <= move.pace.tiles()
+// He snaps up whatever his nose has reached, which is the first `reach` tiles of the stride.
+fn snap_up(edit loot: Map<Spot, Snack>, house: House, stride: Stride, reach: Int) {
+  proved require reach <= stride.pace.tiles()
   claim every spot: Spot {
     loot.get(spot)
-      == if house.snacks.get(spot) is some(snack) and comes_to(move, reach, spot, snack) {
+      == if house.snacks.get(spot) is some(snack) and comes_to(stride, reach, spot, snack) {
         house.snacks.get(spot)
       } else {
         (old loot).get(spot)
@@ -313,17 +317,18 @@ fn snap_up(edit loot: Map<Spot, Snack>, house: House, move: Move, reach: Int) {
   }
 
   for spot, snack in house.snacks {
-    if reaches(move, reach, spot, snack) { loot[spot] = snack }
+    if reaches(stride, reach, spot, snack) { loot[spot] = snack }
   }
 }
 
-// Whether any of a snack's tiles is among the first `reach` of the move, in the middle of its lane.
-pub fn reaches(move: Move, reach: Int, spot: Spot, snack: Snack) -> Bool {
-  proved require reach <= move.pace.tiles()
-  claim result == comes_to(move, reach, spot, snack)
+// Whether any of a snack's tiles is among the first `reach` of the stride, in the middle of its
+// lane.
+pub fn reaches(stride: Stride, reach: Int, spot: Spot, snack: Snack) -> Bool {
+  proved require reach <= stride.pace.tiles()
+  claim result == comes_to(stride, reach, spot, snack)
 
   first = snack.first_column(spot)
-  start = if move.heading is :out { move.from } else { move.from - reach }
-  tile = Spot { x: max(start, first), y: spine_row(move.lane) }
+  start = if stride.heading is :out { stride.from } else { stride.from - reach }
+  tile = Spot { x: max(start, first), y: spine_row(stride.lane) }
   tile.y == spot.y and tile.x < min(start + reach, first + snack.tiles)
 }

@@ -18,7 +18,7 @@ fn Raid.wait(edit self, time: Duration) {
   for _ in 0..time.ms() / tick.ms() { @advance() }
 }
 
-// Makes one move from a standstill, and sits again.
+// Makes one stride from a standstill, and sits again.
 fn Raid.make(edit self, gait: Gait, length: StrideLength) {
   @pace = Pace { gait, length }
   @go_or_sit()
@@ -41,9 +41,9 @@ test "a walk puts its paws down one at a time" {
     == [(0, 4, "LH"), (1, 4, "LF"), (2, 6, "RH"), (3, 6, "RF")]
 }
 
-// Makes one move from a standstill, and says how many milliseconds into it each paw lost mud, and
+// Makes one stride from a standstill, and says how many milliseconds into it each paw lost mud, and
 // when it ended.
-fn Raid.time_a_move(edit self, gait: Gait, length: StrideLength) -> Text {
+fn Raid.time_a_stride(edit self, gait: Gait, length: StrideLength) -> Text {
   @pace = Pace { gait, length }
   @go_or_sit()
   @advance()
@@ -73,9 +73,9 @@ test "each gait keeps its own rhythm, out and home, whatever the stride" {
   )
   length = each(StrideLength.all)
   var raid = Raid.new(test_house())
-  expect raid.time_a_move(gait, length) == out
+  expect raid.time_a_stride(gait, length) == out
   raid.turn()
-  expect raid.time_a_move(gait, length) == home
+  expect raid.time_a_stride(gait, length) == home
 }
 
 test "a change of gait waits for the next stride" {
@@ -83,17 +83,17 @@ test "a change of gait waits for the next stride" {
   raid.go_or_sit()
   raid.wait(200ms)
   raid.pace.gait = :bound
-  expect raid.flight?.move.pace.gait == :trot and raid.edge == 8
+  expect raid.flight?.stride.pace.gait == :trot and raid.edge == 8
   raid.wait(1200ms)
-  expect raid.flight?.move.pace.gait == :bound and raid.edge == 19
+  expect raid.flight?.stride.pace.gait == :bound and raid.edge == 19
 }
 
 test "he shifts by one lane in a stride, however often he's steered" {
   var raid = Raid.new(test_house())
   for _ in 0..3 { raid.steer_up() }
-  expect raid.next_move().lane == 1
+  expect raid.next_stride().lane == 1
   for _ in 0..5 { raid.steer_down() }
-  expect raid.next_move().lane == 3
+  expect raid.next_stride().lane == 3
 }
 
 test "the rug takes no prints, and clean paws leave none" {
@@ -179,10 +179,10 @@ test "he sits down in front of what he can't cross" {
   raid.go_or_sit()
   raid.wait(30s)
   expect raid.edge == 64 and not raid.is_running
-  expect raid.next_move().refusal(cottage) == :must_bound(:toy_train)
+  expect raid.next_stride().refusal(cottage) == :must_bound(:toy_train)
 }
 
-test "the clock starts with his first move, and runs while he sits" {
+test "the clock starts with his first stride, and runs while he sits" {
   var raid = Raid.new(test_house())
   raid.wait(5m)
   expect raid.time_left == 1m
@@ -233,7 +233,7 @@ test "retracing a trail marks only the gaps that a clean paw left" (
   little_mud: [LittleMud; 4]?,
 ) {
   var raid = Raid.new(houses.all[each(0..houses.all.size)])
-  var moves = List<Move>()
+  var strides = List<Stride>()
   var gaps = Set<Spot>()
 
   // With the house's own mud, only a very long trail would have a gap.
@@ -242,21 +242,21 @@ test "retracing a trail marks only the gaps that a clean paw left" (
   for (pace, steer) in choices.first_items(35) {
     steer.apply(edit raid)
     raid.pace = pace
-    (move, mud) = (raid.next_move(), raid.trail.mud)
+    (stride, mud) = (raid.next_stride(), raid.trail.mud)
     raid.make(pace.gait, pace.length)
-    if raid.edge == move.from { continue }
+    if raid.edge == stride.from { continue }
 
-    moves.push(move)
+    strides.push(stride)
     for paw in Paw.all {
-      if mud.on(paw) == 0 { gaps.add(move.spot_of(paw)) }
+      if mud.on(paw) == 0 { gaps.add(stride.spot_of(paw)) }
     }
   }
 
   raid.turn()
-  for move in moves.reversed() {
-    if move.lane < raid.lane { raid.steer_up() }
-    if move.lane > raid.lane { raid.steer_down() }
-    raid.make(move.pace.gait, move.pace.length)
+  for stride in strides.reversed() {
+    if stride.lane < raid.lane { raid.steer_up() }
+    if stride.lane > raid.lane { raid.steer_down() }
+    raid.make(stride.pace.gait, stride.pace.length)
   }
 
   raid.advance()
@@ -283,7 +283,7 @@ test "the forecast comes true, whenever it's made" (inputs: List<Input>, mud: u8
   raid.go_or_sit()
   raid.wait(tick * Int(ticks % 50))
   for input in inputs.first_items(40) { raid.apply(input) }
-  if raid.is_at_the_end() or raid.next_move().refusal(raid.house) is not none { return }
+  if raid.is_at_the_end() or raid.next_stride().refusal(raid.house) is not none { return }
 
   forecast = raid.forecast()
   routes.land(edit raid)

@@ -7,11 +7,11 @@ part of raid
 
 // How many ticks into the flight a paw comes down. A beat is 0.3 seconds out, and 0.4 home.
 spec fn Flight.landing_tick(self, paw: Paw) -> Int {
-  @move.pace.gait.beat_of(paw) * if @move.heading is :out { 6 } else { 8 }
+  @stride.pace.gait.beat_of(paw) * if @stride.heading is :out { 6 } else { 8 }
 }
 
 spec fn Flight.is_on_its_last_tick(self) -> Bool {
-  @ticks + 1 == if @move.heading is :out { 24 } else { 32 }
+  @ticks + 1 == if @stride.heading is :out { 24 } else { 32 }
 }
 
 // Whether the next tick is this paw's beat.
@@ -23,7 +23,7 @@ spec fn Raid.is_about_to_land(self, paw: Paw) -> Bool {
 spec fn Raid.is_about_to_mark(self, paw: Paw, spot: Spot) -> Bool {
   @is_about_to_land(paw)
     and @flight is some(flight)
-    and flight.move.muddies(paw, spot, @house, @trail)
+    and flight.stride.muddies(paw, spot, @house, @trail)
 }
 
 // Whether this paw has yet to land in the stride that's under way.
@@ -44,20 +44,20 @@ spec fn Raid.has_print_to_come(self, spot: Spot) -> Bool {
   @trail.prints.has(spot) or any paw: Paw {
     @is_in_the_air(paw)
       and @flight is some(flight)
-      and flight.move.muddies(paw, spot, @house, @trail)
+      and flight.stride.muddies(paw, spot, @house, @trail)
   }
 }
 
 // The lane that the markers are in, if this pace is chosen.
 spec fn Raid.lane_shown(self, pace: Pace) -> Int {
-  Move { from: @edge, lane: @aim, heading: @heading, pace }.lane_taken(@house)
+  Stride { from: @edge, lane: @aim, heading: @heading, pace }.lane_taken(@house)
 }
 
 // Whether this lane is within one of his own, and he wouldn't swerve out of it at this pace.
 spec fn Raid.can_take(self, lane: Int, pace: Pace) -> Bool {
   0 <= lane <= 4
     and (lane - @lane).abs() <= 1
-    and Move { from: @edge, lane, heading: @heading, pace }.lane_taken(@house) == lane
+    and Stride { from: @edge, lane, heading: @heading, pace }.lane_taken(@house) == lane
 }
 
 // A lane key asks for the lane beside the markers, where `way` is -1 for up and 1 for down. They go
@@ -71,8 +71,8 @@ spec fn the_markers_obey(before: Raid, after: Raid, way: Int) -> Bool {
     }
 }
 
-// Whether his next move would be refused.
-spec fn Raid.is_barred(self) -> Bool { @next_move().refusal(@house) is not none }
+// Whether his next stride would be refused.
+spec fn Raid.is_barred(self) -> Bool { @next_stride().refusal(@house) is not none }
 
 // A tick leaves the player's choices alone, except to use up a shift, or sit where he's barred.
 spec fn the_choices_stand(before: Raid, after: Raid) -> Bool {
@@ -83,12 +83,12 @@ spec fn the_choices_stand(before: Raid, after: Raid) -> Bool {
       or (not after.is_running and after.flight is none and before.is_barred()))
 }
 
-// He goes just when he's told to and the way is open, and makes the move that was shown.
+// He goes just when he's told to and the way is open, and makes the stride that was shown.
 spec fn he_goes_just_when_he_may(before: Raid, after: Raid) -> Bool {
   if after.has_just_left() {
     before.is_running
       and not before.is_at_the_end()
-      and after.flight?.move == before.next_move()
+      and after.flight?.stride == before.next_stride()
       and not before.is_barred()
   } else if after.ending is none and after.flight is none and before.is_running {
     before.is_barred()
@@ -132,10 +132,10 @@ spec fn a_stride_runs_its_course(before: Raid, after: Raid) -> Bool {
   if before.flight is some(flight) and not flight.is_on_its_last_tick() {
     stays_put
       and after.flight is some(later)
-      and later.move == flight.move
+      and later.stride == flight.stride
       and later.ticks == flight.ticks + 1
   } else if after.flight is some(next) {
-    next.ticks == 0 and (after.edge, after.lane) == (next.move.end(), next.move.lane)
+    next.ticks == 0 and (after.edge, after.lane) == (next.stride.end(), next.stride.lane)
   } else {
     stays_put
   }
@@ -164,27 +164,28 @@ spec fn is_under_name(tile: Spot, spot: Spot, snack: Snack) -> Bool {
   }
 }
 
-// Whether the first `reach` tiles of a move carry him onto any part of a snack's name.
-spec fn comes_to(move: Move, reach: Int, spot: Spot, snack: Snack) -> Bool {
+// Whether the first `reach` tiles of a stride carry him onto any part of a snack's name.
+spec fn comes_to(stride: Stride, reach: Int, spot: Spot, snack: Snack) -> Bool {
   any tile: Spot {
-    is_under_name(tile, spot, snack) and move.runs_over(tile) and move.tile_at(tile.x) <= reach
+    is_under_name(tile, spot, snack) and stride.runs_over(tile) and stride.tile_at(tile.x) <= reach
   }
 }
 
-// Whether a move carries him over any part of a snack's name.
-pub spec fn crosses(move: Move, spot: Spot, snack: Snack) -> Bool {
-  any tile: Spot { is_under_name(tile, spot, snack) and move.runs_over(tile) }
+// Whether a stride carries him over any part of a snack's name.
+pub spec fn crosses(stride: Stride, spot: Spot, snack: Snack) -> Bool {
+  any tile: Spot { is_under_name(tile, spot, snack) and stride.runs_over(tile) }
 }
 
 // He keeps each snack, takes only those that his stride crosses, and has all of those by its end.
 spec fn he_takes_the_snacks_on_his_way(before: Raid, after: Raid) -> Bool {
   every spot, _ in before.loot { after.loot.has(spot) }
     and every spot, snack in after.loot {
-      before.loot.has(spot) or (before.flight is some(flight) and crosses(flight.move, spot, snack))
+      before.loot.has(spot)
+        or (before.flight is some(flight) and crosses(flight.stride, spot, snack))
     }
     and if before.flight is some(flight) and flight.is_on_its_last_tick() {
       every spot, snack in before.house.snacks {
-        if crosses(flight.move, spot, snack) { after.loot.has(spot) }
+        if crosses(flight.stride, spot, snack) { after.loot.has(spot) }
       }
     }
 }
@@ -192,17 +193,17 @@ spec fn he_takes_the_snacks_on_his_way(before: Raid, after: Raid) -> Bool {
 // The snack that he'll have from this spot, once the flight is over.
 spec fn Raid.snack_to_come(self, spot: Spot) -> Snack? {
   snack = try @house.snacks.get(spot)
-  if @loot.has(spot) or (@flight is some(flight) and crosses(flight.move, spot, snack)) {
+  if @loot.has(spot) or (@flight is some(flight) and crosses(flight.stride, spot, snack)) {
     snack
   } else {
     none
   }
 }
 
-// The snack that he'll have from this spot, if he then makes one more move.
-spec fn Raid.snack_after(self, move: Move, spot: Spot) -> Snack? {
+// The snack that he'll have from this spot, if he then makes one more stride.
+spec fn Raid.snack_after(self, stride: Stride, spot: Spot) -> Snack? {
   snack = try @house.snacks.get(spot)
-  if crosses(move, spot, snack) { snack } else { @snack_to_come(spot) }
+  if crosses(stride, spot, snack) { snack } else { @snack_to_come(spot) }
 }
 
 // The promise rests on the snacks that are to come. They hold still until the next stride begins,
@@ -211,7 +212,7 @@ spec fn the_snacks_to_come_are_settled(before: Raid, after: Raid) -> Bool {
   every spot: Spot {
     if after.has_just_left() and after.flight is some(flight) {
       after.loot.get(spot) == before.snack_to_come(spot)
-        and after.snack_to_come(spot) == before.snack_after(flight.move, spot)
+        and after.snack_to_come(spot) == before.snack_after(flight.stride, spot)
     } else {
       after.snack_to_come(spot) == before.snack_to_come(spot)
     }
@@ -219,16 +220,16 @@ spec fn the_snacks_to_come_are_settled(before: Raid, after: Raid) -> Bool {
 }
 
 // Whether his shoulders are through the back door, and no paw has yet to land in the house, this
-// many ticks into a move.
-pub spec fn is_out_after(move: Move, ticks: Int) -> Bool {
-  move.heading is :home and move.pace.tiles() * ticks >= move.from * 32 and every paw: Paw {
-    if ticks < 8 * move.pace.gait.beat_of(paw) { move.pace.place_of(paw) > move.from }
+// many ticks into a stride.
+pub spec fn is_out_after(stride: Stride, ticks: Int) -> Bool {
+  stride.heading is :home and stride.pace.tiles() * ticks >= stride.from * 32 and every paw: Paw {
+    if ticks < 8 * stride.pace.gait.beat_of(paw) { stride.pace.place_of(paw) > stride.from }
   }
 }
 
 spec fn Raid.has_left_the_house(self) -> Bool {
   flight = @flight else return @heading is :home and @edge <= 0
-  is_out_after(flight.move, flight.ticks)
+  is_out_after(flight.stride, flight.ticks)
 }
 
 // The clock runs from his first stride, and in practice only during strides. The raid ends when his
@@ -256,7 +257,7 @@ spec fn getting_home_cuts_nothing_short(before: Raid, after: Raid) -> Bool {
       and every spot, snack in before.house.snacks {
         every tile: Spot {
           if tile.x >= 0 and is_under_name(tile, spot, snack) and before.flight is some(flight) {
-            if flight.move.runs_over(tile) { after.loot.has(spot) }
+            if flight.stride.runs_over(tile) { after.loot.has(spot) }
           }
         }
       }
@@ -287,7 +288,7 @@ pub proof fn the_promised_worth_comes_true(before: Raid, after: Raid) {
   }
 
   if after.has_just_left() {
-    same_snacks_are_worth_the_same(after.loot_to_come(), before.loot_after_next_move())
+    same_snacks_are_worth_the_same(after.loot_to_come(), before.loot_after_next_stride())
   } else {
     same_snacks_are_worth_the_same(after.loot_to_come(), before.loot_to_come())
   }

@@ -1,8 +1,8 @@
-// Plays routes for the tests. Each word of a route is "turn" or a move: the first letters of its
+// Plays routes for the tests. Each word of a route is "turn" or a stride: the first letters of its
 // gait and its length, and then its lane, from 0 at the top.
 import ./gait { Gait, Pace, StrideLength }
 import ./house { Lane }
-import ./move { Move }
+import ./stride { Stride }
 import ./practice { Practice }
 import ./raid as raids { Raid }
 
@@ -28,7 +28,7 @@ pub fn Order.from_word(word: Str) -> Order {
   orders.first_where(order => order.word() == word) else panic("no such pace")
 }
 
-pub fn word_for(move: Move) -> Text { Order { pace: move.pace, lane: move.lane }.word() }
+pub fn word_for(stride: Stride) -> Text { Order { pace: stride.pace, lane: stride.lane }.word() }
 
 // The same strides, in the opposite order.
 pub fn reversed(route: Str) -> Text { route.words().list().reversed().join(" ") }
@@ -44,14 +44,14 @@ pub fn Steer.apply(self, edit raid: Raid) {
   }
 }
 
-// Makes the choices for one move, without telling him to go.
+// Makes the choices for one stride, without telling him to go.
 pub fn choose(edit raid: Raid, word: Str) {
   order = Order.from_word(word)
   raid.pace = order.pace
 
   // An earlier choice may have left the markers two lanes away.
   for _ in 0..2 {
-    shown = raid.next_move().lane
+    shown = raid.next_stride().lane
     if order.lane < shown { raid.steer_up() }
     if order.lane > shown { raid.steer_down() }
   }
@@ -83,7 +83,7 @@ pub Practice is Game {
   fn tick(edit self) { @advance() }
 }
 
-// Runs without sitting but to turn, and returns as the last move begins. He skips a move that's
+// Runs without sitting but to turn, and returns as the last stride begins. He skips a stride that's
 // refused.
 pub fn run_nonstop(edit game: any Game, route: Str) {
   for word in route.words() {

@@ -4,7 +4,7 @@
 import extra/tui { Color, Frame, Style }
 import ./gait { Paw }
 import ./house as plans { Ground, House, Snack }
-import ./move { Move }
+import ./stride { Stride }
 import ./practice { Slip }
 import ./raid { Beat, Raid }
 import ./trail { Heading, Mark, Print, Spot }
@@ -26,8 +26,8 @@ pub data Camera { left: Int }
 // The column of the dog's shoulders.
 pub fn dog_column(raid: Raid) -> Int {
   flight = raid.flight else return 2 * raid.edge
-  move = flight.move
-  2 * move.from + 2 * (move.end() - move.from) * flight.ticks / flight.total_ticks()
+  stride = flight.stride
+  2 * stride.from + 2 * (stride.end() - stride.from) * flight.ticks / flight.total_ticks()
 }
 
 pub fn draw(edit frame: Frame, raid: Raid, camera: Camera) {
@@ -216,9 +216,9 @@ fn draw_splashes(edit frame: Frame, beat: Beat, camera: Camera) {
   }
 }
 
-// Shows where each paw will land in the next move, in capitals if that makes a new print.
+// Shows where each paw will land in the next stride, in capitals if that makes a new print.
 fn draw_markers(edit frame: Frame, raid: Raid, camera: Camera) {
-  next = raid.next_move()
+  next = raid.next_stride()
   if next.refusal(raid.house) is not none {
     for paw in Paw.all {
       camera.put(edit frame, next.spot_of(paw), "><", Style {
@@ -244,9 +244,10 @@ fn draw_markers(edit frame: Frame, raid: Raid, camera: Camera) {
   if not next.leaves_the_house() { draw_rings(edit frame, raid, next, camera) }
 }
 
-// Shows the move after `next`, if nothing is changed. A ring is filled where there will be a print.
-fn draw_rings(edit frame: Frame, raid: Raid, next: Move, camera: Camera) {
-  after = Move { ..next, from: next.end() }.swerved(raid.house)
+// Shows the stride after `next`, if nothing is changed. A ring is filled where there will be a
+// print.
+fn draw_rings(edit frame: Frame, raid: Raid, next: Stride, camera: Camera) {
+  after = Stride { ..next, from: next.end() }.swerved(raid.house)
   if after.refusal(raid.house) is not none { return }
 
   // `next` covers other columns, so only the flight can still make a print under a ring.
@@ -292,7 +293,7 @@ table mirrored(char: Char) -> Char {
 fn pose_of(raid: Raid) -> Pose {
   flight = raid.flight else return :sitting
   beat = flight.beats_done()
-  match flight.move.pace.gait {
+  match flight.stride.pace.gait {
     :walk => if beat % 2 == 0 { :left_lead } else { :right_lead }
     :trot => if 1 <= beat <= 2 { :right_lead } else { :left_lead }
     :bound => if beat < 2 { :stretched } else { :gathered }
@@ -300,7 +301,7 @@ fn pose_of(raid: Raid) -> Pose {
 }
 
 fn draw_dog(edit frame: Frame, raid: Raid, camera: Camera) {
-  is_out = (raid.flight?.move.heading else raid.heading) is :out
+  is_out = (raid.flight?.stride.heading else raid.heading) is :out
   for line_number, line in pose_of(raid).lines {
     y = plans.spine_row(raid.lane) + line_number - 1
     for at, char in line.char_list() {

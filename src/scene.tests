@@ -119,32 +119,32 @@ fn Picture.advice(self) -> Text {
 }
 
 // The raid after one more stride, and that stride, or none if he doesn't make one.
-fn Raid.after_a_stride(self) -> (Raid, Move)? {
+fn Raid.after_a_stride(self) -> (Raid, Stride)? {
   var later = routes.landed(self)
   later.go_or_sit()
   later.advance()
-  move = try later.flight?.move
-  (routes.landed(later), move)
+  stride = try later.flight?.stride
+  (routes.landed(later), stride)
 }
 
 // The markers that would have told the truth, judging by what the next stride really does.
 fn true_markers(raid: Raid) -> List<Text> {
   before = routes.landed(raid)
-  (after, move) = before.after_a_stride() else {
+  (after, stride) = before.after_a_stride() else {
     if before.ending is not none { return [] }
 
     // The view ends two tiles into the far wall, and so do the crosses.
-    spots = Paw.all.map(paw => before.next_move().spot_of(paw))
+    spots = Paw.all.map(paw => before.next_stride().spot_of(paw))
     shown = spots.filter(spot => spot.x < raid.house.length() + 2)
     return shown.map(spot => ">< gray at {spot.x},{spot.y}").sorted()
   }
 
   Paw.all
     .map(paw => {
-      spot = move.spot_of(paw)
+      spot = stride.spot_of(paw)
       had_print = before.trail.prints.has(spot)
       look = if after.trail.prints.has(spot) and not had_print {
-        "{paw.label} {if move.heading is :out { "brown" } else { "red" }}"
+        "{paw.label} {if stride.heading is :out { "brown" } else { "red" }}"
       } else if had_print and before.trail.mud.on(paw) > 0 {
         "{paw.label.lower_ascii()} green"
       } else {
@@ -159,9 +159,9 @@ fn true_markers(raid: Raid) -> List<Text> {
 // The rings that would have told the truth, judging by the second stride if he just runs on.
 fn true_rings(raid: Raid) -> List<Text> {
   (before, _) = raid.after_a_stride() else return []
-  (_, move) = before.after_a_stride() else return []
+  (_, stride) = before.after_a_stride() else return []
   rings = Paw.all.map(paw => {
-    spot = move.spot_of(paw)
+    spot = stride.spot_of(paw)
     "{if before.trail.prints.has(spot) { "◉ green" } else { "○ gray" }} at {spot.x},{spot.y}"
   })
 
@@ -171,9 +171,9 @@ fn true_rings(raid: Raid) -> List<Text> {
 // Whether he's drawn past the back door, with all his steps in the house behind him.
 fn Raid.is_in_the_garden(self) -> Bool {
   flight = @flight else return @edge <= 0
-  indoors = Paw.all.filter(paw => flight.move.spot_of(paw).x >= 0)
+  indoors = Paw.all.filter(paw => flight.stride.spot_of(paw).x >= 0)
   dog_column(self) <= 0
-    and indoors.all(paw => flight.ticks >= 8 * flight.move.pace.gait.beat_of(paw))
+    and indoors.all(paw => flight.ticks >= 8 * flight.stride.pace.gait.beat_of(paw))
 }
 
 // What the status line should say, or none if it should be giving a reason to stop.
@@ -183,9 +183,10 @@ fn true_advice(raid: Raid) -> Text? {
     return if raid.is_in_the_garden() { "Out through the back door!" } else { "Last stride!" }
   }
 
-  (after, move) = try before.after_a_stride()
-  is_retraced =
-    Paw.all.all(paw => before.trail.prints.has(move.spot_of(paw)) and before.trail.mud.on(paw) > 0)
+  (after, stride) = try before.after_a_stride()
+  is_retraced = Paw.all.all(
+    paw => before.trail.prints.has(stride.spot_of(paw)) and before.trail.mud.on(paw) > 0
+  )
   prints = match after.trail.count() - before.trail.count() {
     0 => if is_retraced {
       "Next stride: all four in your own pawprints"
@@ -406,12 +407,12 @@ fn Watcher.advance(edit self) {
   @raid.advance()
   if @raid.flight is some(flight) and flight.ticks == 0 {
     marked = floor_by_the_door(before)
-    beat = if flight.move.heading is :out { 300ms } else { 400ms }
+    beat = if flight.stride.heading is :out { 300ms } else { 400ms }
     for paw in Paw.all {
-      spot = flight.move.spot_of(paw)
-      from = @raid.time_left - beat * flight.move.pace.gait.beat_of(paw)
+      spot = flight.stride.spot_of(paw)
+      from = @raid.time_left - beat * flight.stride.pace.gait.beat_of(paw)
       color = hue(marked.cell(spot).style.background)
-      @due.push(Due { spot, color, heading: flight.move.heading, from, until: from - beat })
+      @due.push(Due { spot, color, heading: flight.stride.heading, from, until: from - beat })
     }
   }
 
@@ -562,10 +563,10 @@ fn tour(house: House, lane: Int, paces: [Pace]) -> List<Raid> {
     if lane > raid.lane { raid.steer_down() }
     for pace in paces {
       raid.pace = pace
-      if raid.next_move().refusal(house) is none { break }
+      if raid.next_stride().refusal(house) is none { break }
     }
 
-    if raid.next_move().refusal(house) is not none { raid.turn() }
+    if raid.next_stride().refusal(house) is not none { raid.turn() }
     if not raid.is_running { raid.go_or_sit() }
     raid.advance()
     raid.go_or_sit()

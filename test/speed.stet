@@ -14,7 +14,7 @@ fn after(take raid: Raid, pace: Pace, shift: Int) -> Raid? {
   raid.pace = pace
   if shift < 0 { raid.steer_up() }
   if shift > 0 { raid.steer_down() }
-  if raid.next_move().refusal(raid.house) is not none { return none }
+  if raid.next_stride().refusal(raid.house) is not none { return none }
 
   from = raid.edge
   while raid.edge == from { raid.advance() }

@@ -7,20 +7,20 @@ import ./situations { Stage, after_a_short_raid, at_stage, at_the_door }
 // The lane that the markers are in, once these keys have been pressed.
 fn Player.lane_after(edit self, keys: Str) -> Int {
   @press(keys)
-  @app.current_raid().next_move().lane
+  @app.current_raid().next_stride().lane
 }
 
 test "the keys choose the gait, the stride and the lane" {
   var player = at_the_door()
   player.press("1{right}{up}")
-  move = player.app.raid.next_move()
-  expect move.pace.gait == :walk and move.pace.length == :long and move.lane == 1
+  stride = player.app.raid.next_stride()
+  expect stride.pace.gait == :walk and stride.pace.length == :long and stride.lane == 1
 
   player.press("2{left}{left}{down}{down}")
-  changed = player.app.raid.next_move()
+  changed = player.app.raid.next_stride()
   expect changed.pace.gait == :trot and changed.pace.length == :short and changed.lane == 3
   player.press("3")
-  expect player.app.raid.next_move().pace.gait == :bound
+  expect player.app.raid.next_stride().pace.gait == :bound
 }
 
 test "the arrow that points ahead lengthens the stride, on the way home too" {
@@ -40,7 +40,7 @@ test "he sits as he turns, and a second t does nothing" {
   player.press("t")
   expect not player.app.raid.is_running
   player.press("{up} t")
-  expect player.app.raid.is_running and player.app.raid.next_move().lane == 1
+  expect player.app.raid.is_running and player.app.raid.next_stride().lane == 1
 }
 
 test "after a swerve, one press of the opposite key changes lane, whether he sits or runs on" {
@@ -52,7 +52,7 @@ test "after a swerve, one press of the opposite key changes lane, whether he sit
 
   if is_sitting { player.press(" ") }
   player.fast_forward(1200ms)
-  expect player.app.raid.flight.map(flight => routes.word_for(flight.move)) == "wl2"
+  expect player.app.raid.flight.map(flight => routes.word_for(flight.stride)) == "wl2"
 }
 
 test "one press leaves a swerve by the bottom lane too, on the way home and in practice" {

@@ -175,7 +175,7 @@ fn Player.watch(edit self, word: Str) -> Watched? {
   raid = @app.current_raid()
   if raid.edge == from { return none }
 
-  tile = raid.flight?.move.column(1) else panic("he isn't moving")
+  tile = raid.flight?.stride.column(1) else panic("he isn't moving")
   watched = Watched { tile, before, after: @best_shown() }
   expect @wall().first_where(text => text.ends_with(" under {tile}")) == watched.writing()
   @press(" ")

@@ -106,9 +106,9 @@ test "nothing is promised beyond the stride that takes him out" {
 test "after a refused stride in another lane, the promise is for the lane that he now aims at" {
   var player = at_the_door()
   player.run_and_sit("bm2 bl2 bl1 tl2 bl3 bl3 bl2 bl1 wl1 wl2 bs3 ts2 bs3")
-  expect (player.app.raid.lane, player.app.raid.next_move().lane) == (2, 3)
+  expect (player.app.raid.lane, player.app.raid.next_stride().lane) == (2, 3)
   player.choose("wm1")
-  expect player.app.raid.next_move().lane == 1 and player.promise() == 10
+  expect player.app.raid.next_stride().lane == 1 and player.promise() == 10
 }
 
 test "in any kitchen, each stride takes just the worth that was promised for it" (

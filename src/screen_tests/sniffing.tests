@@ -4,10 +4,10 @@ import ./situations { after_a_late_turn, practicing_the_dash, practicing_the_man
 
 test "a sniff chooses nothing, and stays until the next stride begins" {
   var player = practicing_the_dash()
-  chosen = player.app.current_raid().next_move()
+  chosen = player.app.current_raid().next_stride()
   player.press("s")
   expect player.shows(["Best from here: 83  Sniff: short walk, one lane down "])
-  expect player.app.current_raid().next_move() == chosen
+  expect player.app.current_raid().next_stride() == chosen
     and not player.app.current_raid().is_running
 
   player.press("3{up}pp")

@@ -51,9 +51,9 @@ test "b aims him straight ahead, and leaves the chosen gait and stride alone" {
   var player = practicing_the_dash()
   player.run_nonstop("ws2 wl3")
   player.press("2{right}{down}")
-  expect routes.word_for(player.app.current_raid().next_move()) == "tm4"
+  expect routes.word_for(player.app.current_raid().next_stride()) == "tm4"
   player.press("b")
-  expect routes.word_for(player.app.current_raid().next_move()) == "tm2"
+  expect routes.word_for(player.app.current_raid().next_stride()) == "tm2"
 }
 
 // The screen once he has sat down, and then the report, after he has followed every sniff.
@@ -84,7 +84,7 @@ test "whatever he undoes, the practice goes on as if he had never made it" (
         player.run_nonstop(order.word())
         raid = player.app.current_raid()
         if raid.edge != from {
-          kept.push(routes.word_for(raid.flight?.move else panic("he isn't moving")))
+          kept.push(routes.word_for(raid.flight?.stride else panic("he isn't moving")))
           player.press(" ")
         }
       }

@@ -1,36 +1,36 @@
-// A move is one stride, placed on the floor of a house.
+// One stride, placed on the floor of a house. Each of the four paws takes one step in it.
 import ./gait { Gait, Pace, Paw, beats_per_stride }
 import ./house { Ground, House, Lane, middle_lane, spine_row }
 import ./trail { Heading, Mark, Spot, Trail, mark_for }
 
-// `from` is the edge between two columns: a move out starts in column `from`, and a move home
+// `from` is the edge between two columns: a stride out starts in column `from`, and a stride home
 // starts in the column before it.
-pub data Move { from: Int, lane: Lane, heading: Heading, pace: Pace }
+pub data Stride { from: Int, lane: Lane, heading: Heading, pace: Pace }
 
 // The column of the stride's nth tile, counting from 1.
-pub fn Move.column(self, tile: Int) -> Int {
+pub fn Stride.column(self, tile: Int) -> Int {
   if @heading is :out { @from + tile - 1 } else { @from - tile }
 }
 
 // Which tile of the stride is in column x, counting from 1.
-pub spec fn Move.tile_at(self, x: Int) -> Int {
+pub spec fn Stride.tile_at(self, x: Int) -> Int {
   if @heading is :out { x - @from + 1 } else { @from - x }
 }
 
-// The edge where the next move starts.
-pub fn Move.end(self) -> Int {
+// The edge where the next stride starts.
+pub fn Stride.end(self) -> Int {
   if @heading is :out { @from + @pace.tiles() } else { @from - @pace.tiles() }
 }
 
-pub fn Move.leaves_the_house(self) -> Bool { @heading is :home and @end() <= 0 }
+pub fn Stride.leaves_the_house(self) -> Bool { @heading is :home and @end() <= 0 }
 
 // The dog's left is up the screen on the way out, and down it on the way home.
-pub spec fn Move.lands_on(self, paw: Paw, spot: Spot) -> Bool {
+pub spec fn Stride.lands_on(self, paw: Paw, spot: Spot) -> Bool {
   @tile_at(spot.x) == @pace.place_of(paw)
     and spot.y == 2 * @lane + if paw.is_left == (@heading is :out) { 0 } else { 2 }
 }
 
-pub fn Move.spot_of(self, paw: Paw) -> Spot {
+pub fn Stride.spot_of(self, paw: Paw) -> Spot {
   claim @lands_on(paw, result)
 
   side = if paw.is_left == (@heading is :out) { -1 } else { 1 }
@@ -38,8 +38,8 @@ pub fn Move.spot_of(self, paw: Paw) -> Spot {
 }
 
 // The same stretch of floor at the same pace, the other way.
-pub fn Move.reversed(self) -> Move {
-  Move { ..self, from: @end(), heading: if @heading is :out { :home } else { :out } }
+pub fn Stride.reversed(self) -> Stride {
+  Stride { ..self, from: @end(), heading: if @heading is :out { :home } else { :out } }
 }
 
 pub type Refusal = no_room | must_walk | must_bound(Ground) | would_tread(Ground) | would_skid
@@ -65,13 +65,15 @@ spec fn can_land(gait: Gait, ground: Ground) -> Bool {
   }
 }
 
-spec fn Move.covers(self, x: Int) -> Bool { 1 <= @tile_at(x) <= @pace.tiles() }
+spec fn Stride.covers(self, x: Int) -> Bool { 1 <= @tile_at(x) <= @pace.tiles() }
 
 // Whether his nose and his spine pass over this spot.
-pub spec fn Move.runs_over(self, spot: Spot) -> Bool { @covers(spot.x) and spot.y == 2 * @lane + 1 }
+pub spec fn Stride.runs_over(self, spot: Spot) -> Bool {
+  @covers(spot.x) and spot.y == 2 * @lane + 1
+}
 
 // He's three tiles wide.
-spec fn Move.has_room(self, house: House) -> Bool {
+spec fn Stride.has_room(self, house: House) -> Bool {
   every spot: Spot {
     if @covers(spot.x) and 2 * @lane <= spot.y <= 2 * @lane + 2 {
       not is_furniture(house.ground(spot))
@@ -79,22 +81,22 @@ spec fn Move.has_room(self, house: House) -> Bool {
   }
 }
 
-spec fn Move.passes_safely(self, house: House) -> Bool {
+spec fn Stride.passes_safely(self, house: House) -> Bool {
   every spot: Spot {
     if @runs_over(spot) { can_pass(@pace.gait, house.ground(spot)) }
   }
 }
 
-spec fn Move.lands_safely(self, house: House) -> Bool {
+spec fn Stride.lands_safely(self, house: House) -> Bool {
   every paw: Paw { can_land(@pace.gait, house.ground(@spot_of(paw))) }
 }
 
-pub spec fn Move.is_open(self, house: House) -> Bool {
+pub spec fn Stride.is_open(self, house: House) -> Bool {
   @has_room(house) and @passes_safely(house) and @lands_safely(house)
 }
 
-// Why the dog won't make this move, if he won't.
-pub fn Move.refusal(self, house: House) -> Refusal? {
+// Why the dog won't make this stride, if he won't.
+pub fn Stride.refusal(self, house: House) -> Refusal? {
   claim (result is none) == @is_open(house)
 
   if @is_obstructed(house) { return :no_room }
@@ -118,7 +120,7 @@ pub fn Move.refusal(self, house: House) -> Refusal? {
   none
 }
 
-fn Move.is_obstructed(self, house: House) -> Bool {
+fn Stride.is_obstructed(self, house: House) -> Bool {
   claim result == not @has_room(house)
 
   for tile in 1..=@pace.tiles() {
@@ -136,8 +138,8 @@ fn Move.is_obstructed(self, house: House) -> Bool {
   false
 }
 
-// The lane that he really takes, if this move is asked for.
-pub spec fn Move.lane_taken(self, house: House) -> Int {
+// The lane that he really takes, if this stride is asked for.
+pub spec fn Stride.lane_taken(self, house: House) -> Int {
   if not @has_room(house) and @lane == 0 {
     1
   } else if not @has_room(house) and @lane == 4 {
@@ -148,18 +150,18 @@ pub spec fn Move.lane_taken(self, house: House) -> Int {
 }
 
 // The dog swerves by himself, if furniture or a doorpost stands in an outer lane.
-pub fn Move.swerved(self, house: House) -> Move {
-  claim result == Move { ..self, lane: result.lane }
+pub fn Stride.swerved(self, house: House) -> Stride {
+  claim result == Stride { ..self, lane: result.lane }
   claim result.lane == @lane_taken(house)
 
   if (@lane - middle_lane).abs() < 2 or not @is_obstructed(house) { return self }
-  Move { ..self, lane: if @lane < middle_lane { @lane + 1 } else { @lane - 1 } }
+  Stride { ..self, lane: if @lane < middle_lane { @lane + 1 } else { @lane - 1 } }
 }
 
 pub data Landing { paw: Paw, spot: Spot, mark: Mark }
 
 // Puts down the paws that land on this beat.
-pub fn Move.land(self, beat: Int, house: House, edit trail: Trail) -> List<Landing> {
+pub fn Stride.land(self, beat: Int, house: House, edit trail: Trail) -> List<Landing> {
   // Only those paws lose mud.
   claim every paw: Paw {
     trail.mud.on(paw)
@@ -210,12 +212,12 @@ pub fn Move.land(self, beat: Int, house: House, edit trail: Trail) -> List<Landi
 }
 
 // Whether this paw would leave mud that shows on this spot.
-pub spec fn Move.muddies(self, paw: Paw, spot: Spot, house: House, trail: Trail) -> Bool {
+pub spec fn Stride.muddies(self, paw: Paw, spot: Spot, house: House, trail: Trail) -> Bool {
   @lands_on(paw, spot) and trail.mud.on(paw) > 0 and not house.ground(spot).is_dark
 }
 
-// Whether a landing is right for this move, if it's made on this trail.
-pub spec fn Move.leads_to(self, landing: Landing, house: House, trail: Trail) -> Bool {
+// Whether a landing is right for this stride, if it's made on this trail.
+pub spec fn Stride.leads_to(self, landing: Landing, house: House, trail: Trail) -> Bool {
   @lands_on(landing.paw, landing.spot)
     and landing.mark == mark_for(
       trail.mud.on(landing.paw),
@@ -225,7 +227,7 @@ pub spec fn Move.leads_to(self, landing: Landing, house: House, trail: Trail) ->
 }
 
 // Puts down the paws that land after the first `beats_done` beats.
-pub fn Move.finish(self, beats_done: Int, house: House, edit trail: Trail) -> List<Landing> {
+pub fn Stride.finish(self, beats_done: Int, house: House, edit trail: Trail) -> List<Landing> {
   require 0 <= beats_done <= beats_per_stride
   claim every paw: Paw {
     trail.mud.on(paw)
@@ -286,15 +288,17 @@ spec fn twin(gait: Gait, paw: Paw) -> Paw {
 }
 
 // Every pattern looks the same when it's turned around, which is what lets a trail be retraced.
-pub proof fn reverse_lands_in_the_same_spots(move: Move, paw: Paw) {
-  claim move.reversed().spot_of(paw) == move.spot_of(twin(move.pace.gait, paw))
+pub proof fn reverse_lands_in_the_same_spots(stride: Stride, paw: Paw) {
+  claim stride.reversed().spot_of(paw) == stride.spot_of(twin(stride.pace.gait, paw))
 }
 
 // Nothing in a house is one-way, so the way that he came is always open.
-pub proof fn reverse_is_open_too(move: Move, back: Move, house: House) {
-  require back == move.reversed()
+pub proof fn reverse_is_open_too(stride: Stride, back: Stride, house: House) {
+  require back == stride.reversed()
 
-  claim (back.refusal(house) is none) == (move.refusal(house) is none)
+  claim (back.refusal(house) is none) == (stride.refusal(house) is none)
 
-  prove every paw: Paw { back.spot_of(paw) == move.spot_of(twin(move.pace.gait, paw)) }
+  prove every paw: Paw {
+    back.spot_of(paw) == stride.spot_of(twin(stride.pace.gait, paw))
+  }
 }

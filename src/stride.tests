@@ -1,17 +1,17 @@
 import ./gait { StrideLength }
 import ./houses { cottage }
 
-fn out(from: Int, lane: Lane, gait: Gait, length: StrideLength = :short) -> Move {
-  Move { from, lane, heading: :out, pace: Pace { gait, length } }
+fn out(from: Int, lane: Lane, gait: Gait, length: StrideLength = :short) -> Stride {
+  Stride { from, lane, heading: :out, pace: Pace { gait, length } }
 }
 
 test "left and right change sides on the way home" {
-  move = out(10, 2, :trot)
-  expect move.spot_of(:left_hind) == Spot { x: 11, y: 4 }
-  expect move.spot_of(:right_hind) == Spot { x: 15, y: 6 }
-  expect move.end() == 17
-  expect move.reversed().spot_of(:left_hind) == Spot { x: 15, y: 6 }
-  expect move.reversed().end() == 10
+  stride = out(10, 2, :trot)
+  expect stride.spot_of(:left_hind) == Spot { x: 11, y: 4 }
+  expect stride.spot_of(:right_hind) == Spot { x: 15, y: 6 }
+  expect stride.end() == 17
+  expect stride.reversed().spot_of(:left_hind) == Spot { x: 15, y: 6 }
+  expect stride.reversed().end() == 10
 }
 
 test "only a bound clears the toy train, and only if no paw lands on it" {
@@ -28,9 +28,9 @@ test "only a bound clears a cat, and the next lane goes past it" {
   // The cat lies along lane 1, in columns 42 to 44.
   expect out(39, 1, :walk).refusal(cottage) is none
   for from in 40..=44 {
-    for move in [out(from, 1, :walk), out(from, 1, :trot)] {
-      expect move.refusal(cottage) == :must_bound(:cat)
-      expect move.reversed().refusal(cottage) == :must_bound(:cat)
+    for stride in [out(from, 1, :walk), out(from, 1, :trot)] {
+      expect stride.refusal(cottage) == :must_bound(:cat)
+      expect stride.reversed().refusal(cottage) == :must_bound(:cat)
     }
 
     expect out(from, 1, :bound).refusal(cottage) is none
@@ -61,29 +61,29 @@ test "the dog swerves through a doorway, but can't pass the far wall" {
   expect out(cottage.length() - 2, 2, :walk).refusal(cottage) == :no_room
 }
 
-// Every move goes forward, so one open move from each place is enough to get him to either end.
+// Every stride goes forward, so one open stride from each place is enough to get him to either end.
 test "the dog is never stuck, wherever he stands" {
   place = houses.all[each(0..houses.all.size)]
   heading = each(Heading.out, Heading.home)
   lane = Lane(each(0..5))
   last = if heading is :out { place.length() - Gait.walk.shortest } else { place.length() }
   for from in 0..=last {
-    can_move = Gait.all.any(gait => StrideLength.all.any(length => {
-      Move { from, lane, heading, pace: Pace { gait, length } }.swerved(place).refusal(place)
+    can_go_on = Gait.all.any(gait => StrideLength.all.any(length => {
+      Stride { from, lane, heading, pace: Pace { gait, length } }.swerved(place).refusal(place)
         is none
     }))
 
-    expect (from, can_move) == (from, true)
+    expect (from, can_go_on) == (from, true)
   }
 }
 
-test "a move that's open one way is open the other way" {
+test "a stride that's open one way is open the other way" {
   place = houses.all[each(0..houses.all.size)]
   (gait, length) = (each(Gait.all), each(StrideLength.all))
   for from in 0..place.length() {
     for lane in 0..=4 {
-      move = out(from, lane, gait, length)
-      expect (move.refusal(place) is none) == (move.reversed().refusal(place) is none)
+      stride = out(from, lane, gait, length)
+      expect (stride.refusal(place) is none) == (stride.reversed().refusal(place) is none)
     }
   }
 }
