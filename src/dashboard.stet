@@ -51,8 +51,8 @@ pub fn map(raid: Raid) {
 // The beats of this stride, and what the next one will do. Choices count until the last beat.
 pub fn status(raid: Raid) {
   ui.row(gap: 2, padding: (1, 0), () => {
-    if raid.flight is some(flight) {
-      beats = flight.beats_done() + 1
+    if raid.under_way is some(under_way) {
+      beats = under_way.beats_done() + 1
       ui.label("●".repeat(beats) + "○".repeat(beats_per_stride - beats), style: accent)
     } else {
       ui.label("○".repeat(beats_per_stride), style: muted)

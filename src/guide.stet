@@ -51,7 +51,7 @@ fn Way.beats(self, other: Way) -> Bool {
 
 // A stride that he can make. `marking` has the paws that will make a print if they're still muddy,
 // `crossed` has the snacks on its way, and `astride` has those that lie on both sides of its end.
-data Step { stride: Stride, marking: List<Paw>, crossed: List<Treat>, astride: List<Treat> }
+data OpenStride { stride: Stride, marking: List<Paw>, crossed: List<Treat>, astride: List<Treat> }
 
 fn would_mark(turn: Raid, stride: Stride, paw: Paw) -> Bool {
   claim result == lands_on_bare_floor(turn, stride, paw)
@@ -60,7 +60,7 @@ fn would_mark(turn: Raid, stride: Stride, paw: Paw) -> Bool {
   not turn.house.ground(spot).is_dark and not turn.trail.prints.has(spot)
 }
 
-fn Step.new(turn: Raid, treats: [Treat], stride: Stride) -> Step {
+fn OpenStride.new(turn: Raid, treats: [Treat], stride: Stride) -> OpenStride {
   proved require treats == treats_at(turn) and stride.heading is :home
   claim result.stride == stride and result.is_right(turn)
 
@@ -71,11 +71,11 @@ fn Step.new(turn: Raid, treats: [Treat], stride: Stride) -> Step {
   prove marking == Paw.all.filter(paw => lands_on_bare_floor(turn, stride, paw))
   prove crossed == treats_at(turn).filter(treat => raids.crosses(stride, treat.spot, treat.snack))
   prove astride == treats_at(turn).filter(treat => lies_astride(treat, end_of(stride)))
-  Step { stride, marking, crossed, astride }
+  OpenStride { stride, marking, crossed, astride }
 }
 
 // What this stride adds to the score.
-fn Step.gain(self, turn: Raid, stop: Stop) -> Int {
+fn OpenStride.gain(self, turn: Raid, stop: Stop) -> Int {
   proved require @is_right(turn)
   claim result == gain_by(turn, stop, [@stride])
 
@@ -90,7 +90,7 @@ fn Step.gain(self, turn: Raid, stop: Stop) -> Int {
   worth - prints
 }
 
-fn Step.leads_to(self, stop: Stop) -> Stop {
+fn OpenStride.leads_to(self, stop: Stop) -> Stop {
   taken = @astride.filter(treat => stop.taken.has(treat) or @crossed.has(treat))
   Stop { edge: @stride.end(), lane: @stride.lane, strides: stop.strides + 1, taken }
 }
@@ -117,28 +117,28 @@ fn choices(edge: Int, lane: Lane) -> List<Stride> {
   strides
 }
 
-fn steps_from(turn: Raid, edge: Int, lane: Lane) -> List<Step> {
-  claim are_all_steps(turn, edge, lane, result)
+fn open_strides_from(turn: Raid, edge: Int, lane: Lane) -> List<OpenStride> {
+  claim are_all_open_strides(turn, edge, lane, result)
 
   treats = treats_left(turn)
-  open = choices(edge, lane).filter(stride => stride.refusal(turn.house) is none)
-  open.map(stride => Step(turn, treats, stride))
+  allowed = choices(edge, lane).filter(stride => stride.refusal(turn.house) is none)
+  allowed.map(stride => OpenStride(turn, treats, stride))
 }
 
-// `steps` is by edge, and then by lane.
-type Course { turn: Raid, steps: List<List<List<Step>>> }
-  claim every edge, by_lane in @steps {
-    every lane, steps in by_lane { are_all_steps(@turn, edge, lane, steps) }
+// `open_strides` is by edge, and then by lane.
+type Course { turn: Raid, open_strides: List<List<List<OpenStride>>> }
+  claim every edge, by_lane in @open_strides {
+    every lane, open_strides in by_lane { are_all_open_strides(@turn, edge, lane, open_strides) }
   }
 
 fn Course.new(turn: Raid) -> Course {
   claim identical(result.turn, turn)
 
-  steps = List.filled_by(turn.edge + 1, edge => {
-    List.filled_by(5, lane => steps_from(turn, edge, Lane(lane)))
+  open_strides = List.filled_by(turn.edge + 1, edge => {
+    List.filled_by(5, lane => open_strides_from(turn, edge, Lane(lane)))
   })
 
-  Course { turn, steps }
+  Course { turn, open_strides }
 }
 
 // The best way home from a stop, if any is in time. It's kept in `ways`, with those of all the
@@ -151,13 +151,13 @@ fn Course.search(self, stop: Stop, edit ways: Map<Stop, Way?>) -> Way? {
   if ways.get(stop) is some(known) { return known }
 
   var best: Way? = none
-  steps = @steps[stop.edge][stop.lane]
-  for at, step in steps {
+  open_strides = @open_strides[stop.edge][stop.lane]
+  for at, open in open_strides {
     invariant are_all_best(@turn, ways)
     invariant if best is some(way) { way.is_real(@turn, stop) }
-    invariant every done in steps[..at] { beats_all_by(@turn, stop, done.stride, best) }
+    invariant every done in open_strides[..at] { beats_all_by(@turn, stop, done.stride, best) }
 
-    way = @search_by(step, stop, edit ways) else continue
+    way = @search_by(open, stop, edit ways) else continue
     if best is some(other) and not way.beats(other) { continue }
     best = way
   }
@@ -166,27 +166,27 @@ fn Course.search(self, stop: Stop, edit ways: Map<Stop, Way?>) -> Way? {
   best
 }
 
-// The best of the ways home that begin with this step, if any is in time.
-fn Course.search_by(self, step: Step, stop: Stop, edit ways: Map<Stop, Way?>) -> Way? {
+// The best of the ways home that begin with this stride, if any is in time.
+fn Course.search_by(self, open: OpenStride, stop: Stop, edit ways: Map<Stop, Way?>) -> Way? {
   proved require stop.is_sound() and are_all_best(@turn, ways)
-  proved require 0 < stop.edge < @steps.size
-  proved require step.is_right(@turn) and can_make(@turn, stop.edge, stop.lane, step.stride)
+  proved require 0 < stop.edge < @open_strides.size
+  proved require open.is_right(@turn) and can_make(@turn, stop.edge, stop.lane, open.stride)
   claim are_all_best(@turn, ways)
   claim if result is some(way) { way.is_real(@turn, stop) }
-  claim beats_all_by(@turn, stop, step.stride, result)
+  claim beats_all_by(@turn, stop, open.stride, result)
 
-  next = step.stride
+  next = open.stride
   ticks_left = @turn.ticks_left() - ticks_per_stride_home * stop.strides
   if next.leaves_the_house() {
     if not raids.gets_out(next, ticks_left) { return none }
-    return Way { gain: step.gain(@turn, stop), strides: 1, next, route: proof_only([next]) }
+    return Way { gain: open.gain(@turn, stop), strides: 1, next, route: proof_only([next]) }
   }
 
   if ticks_left <= ticks_per_stride_home { return none }
-  after = step.leads_to(stop)
+  after = open.leads_to(stop)
   proof ways_join(@turn, stop, next, after)
   rest = try @search(after, edit ways)
-  gain = step.gain(@turn, stop) + rest.gain
+  gain = open.gain(@turn, stop) + rest.gain
   spec route = [next] + rest.route
   prove route[0] == next and route[1..] == rest.route
   prove leads_home(@turn, stop.edge, stop.lane, stop.strides, route)
@@ -211,7 +211,7 @@ pub type Guide { pub readonly turn: Raid, ways: Map<Stop, Way?> }
   claim are_all_best(@turn, @ways)
 
 pub fn Guide.new(turn: Raid) -> Guide {
-  require turn.flight is none and turn.ending is none and turn.edge > 0
+  require turn.under_way is none and turn.ending is none and turn.edge > 0
   claim identical(result.turn, turn)
 
   var ways = Map<Stop, Way?>()

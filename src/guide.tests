@@ -8,7 +8,7 @@ import ./verdict
 // The raid at the moment when his next stride could begin, which is what the guide goes by. If he's
 // sitting, that's a tick from now, since getting up takes one.
 fn Raid.when_ready(take self) -> Raid {
-  if @flight is none { @advance() }
+  if @under_way is none { @advance() }
   routes.landed(self)
 }
 
@@ -17,7 +17,7 @@ fn Raid.when_ready(take self) -> Raid {
 fn before_the_turn(house: House, route: Str, time_left: Duration = 1h) -> Raid {
   var raid = Raid.new(house)
   routes.run_nonstop(edit raid, "{route} turn")
-  while raid.flight is some(flight) and flight.ticks < 23 { raid.advance() }
+  while raid.under_way is some(under_way) and under_way.ticks < 23 { raid.advance() }
   while raid.time_left > time_left + raids.tick { raid.advance() }
   raid
 }
@@ -96,7 +96,7 @@ fn Played.rank(self, lane: Lane) -> (Int, Int, Int, Int, Int) {
 fn best_of_all_strides(raid: Raid, rest_of: fn(Raid) -> Played?) -> Played? {
   ways = words_from(raid.lane).filter_map(word => {
     next = try raid.then(word)
-    taken = routes.word_for(try next.flight?.stride)
+    taken = routes.word_for(try next.under_way?.stride)
     rest = try rest_of(next)
     some(Played { score: rest.score, words: [taken] + rest.words })
   })

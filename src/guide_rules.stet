@@ -113,19 +113,19 @@ spec fn Stop.is_sound(self) -> Bool {
   every treat in @taken { lies_astride(treat, @edge) }
 }
 
-spec fn Step.is_right(self, turn: Raid) -> Bool {
+spec fn OpenStride.is_right(self, turn: Raid) -> Bool {
   @marking == Paw.all.filter(paw => lands_on_bare_floor(turn, @stride, paw))
     and @crossed == treats_at(turn).filter(treat => raids.crosses(@stride, treat.spot, treat.snack))
     and @astride == treats_at(turn).filter(treat => lies_astride(treat, end_of(@stride)))
 }
 
-spec fn are_all_steps(turn: Raid, edge: Int, lane: Int, steps: [Step]) -> Bool {
-  every step in steps {
-    step.is_right(turn) and can_make(turn, edge, lane, step.stride)
+spec fn are_all_open_strides(turn: Raid, edge: Int, lane: Int, open_strides: [OpenStride]) -> Bool {
+  every open in open_strides {
+    open.is_right(turn) and can_make(turn, edge, lane, open.stride)
   }
     and every stride: Stride {
       if can_make(turn, edge, lane, stride) {
-        any step in steps { step.stride == stride }
+        any open in open_strides { open.stride == stride }
       }
     }
 }

@@ -9,7 +9,7 @@ pub type Practice {
   // The raid as it will be once the stride under way is made.
   rest: Frozen<Raid>,
   // The strides that stand, from the turn on.
-  strides: List<Made> = [],
+  strides: List<BegunStride> = [],
   has_sniffed: Bool = false,
 }
 
@@ -20,7 +20,7 @@ pub type Cost = points(Int) | late
 pub data Slip { tile: Int, cost: Cost }
 
 // A stride that he has begun: the raid as it was before it, and its slip, if it's one.
-data Made { before: Frozen<Raid>, slip: Slip? }
+data BegunStride { before: Frozen<Raid>, slip: Slip? }
 
 // Whether he, the floor, the snacks and the clock are the same in both.
 spec fn is_the_same_moment(one: Raid, other: Raid) -> Bool {
@@ -28,7 +28,7 @@ spec fn is_the_same_moment(one: Raid, other: Raid) -> Bool {
     (one.house, one.trail, one.reused, one.loot),
     (other.house, other.trail, other.reused, other.loot),
   )
-    and (one.edge, one.lane, one.flight) == (other.edge, other.lane, other.flight)
+    and (one.edge, one.lane, one.under_way) == (other.edge, other.lane, other.under_way)
     and (one.time_left, one.ending) == (other.time_left, other.ending)
 }
 
@@ -58,17 +58,17 @@ pub fn Practice.advance(edit self) {
   claim if @raid.edge == old @raid.edge {
     identical((@strides, @rest), (old @strides, old @rest))
   } else {
-    @strides.last() is some(made)
-      and identical(made.before, old @rest)
-      and identical(@strides, old @strides + [made])
+    @strides.last() is some(begun)
+      and identical(begun.before, old @rest)
+      and identical(@strides, old @strides + [begun])
   }
 
   // The best changes only as a stride begins, and that stride's slip is just what it fell by.
   claim if @raid.edge == old @raid.edge {
     @best() == (old self).best()
   } else {
-    @strides.last() is some(made)
-      and is_the_fall(made.slip, (old @rest).edge, (old self).best(), @best())
+    @strides.last() is some(begun)
+      and is_the_fall(begun.slip, (old @rest).edge, (old self).best(), @best())
   }
 
   edge = @raid.edge
@@ -78,14 +78,14 @@ pub fn Practice.advance(edit self) {
   // A stride has begun.
   (before, was) = (@rest, @best())
   (@rest, @has_sniffed) = (Frozen.of(@raid.at_rest()), false)
-  @strides.push(Made { before, slip: slip_from(before.edge, was, @best()) })
+  @strides.push(BegunStride { before, slip: slip_from(before.edge, was, @best()) })
 }
 
 // Undoes the stride under way, or else the last one. The player's gait and stride stay chosen.
 pub fn Practice.step_back(edit self) {
-  claim if (old @strides).last() is some(made) {
-    is_the_same_moment(@raid, made.before)
-      and identical(@rest, made.before)
+  claim if (old @strides).last() is some(begun) {
+    is_the_same_moment(@raid, begun.before)
+      and identical(@rest, begun.before)
       and identical(@strides, (old @strides)[..(old @strides).size - 1])
   } else {
     identical(self, old self)
@@ -103,10 +103,13 @@ pub fn Practice.best(self) -> Best? { @guide.best_from(@rest) }
 
 // The slips among the strides that stand, in order. One that he undoes takes its slip with it.
 pub fn Practice.slips(self) -> List<Slip> {
-  claim every slip: Slip { result.has(slip) == @strides.any(made => made.slip == slip) }
-  claim result.size == @strides.count(made => made.slip is not none)
+  claim every slip: Slip {
+    result.has(slip) == @strides.any(begun => begun.slip == slip)
+  }
 
-  @strides.filter_map(made => made.slip)
+  claim result.size == @strides.count(begun => begun.slip is not none)
+
+  @strides.filter_map(begun => begun.slip)
 }
 
 // The slip, if it is one, of a stride home from `edge` that takes the best from `was` to `now`.

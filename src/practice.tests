@@ -21,7 +21,7 @@ test "a stride that makes the best fall is a slip, at its first tile" {
 test "a refused stride is no slip, and nor is one that keeps the best without being the sniff's" {
   var practice = practicing(routes.cottage_dash)
   routes.run_nonstop(edit practice, "bs1")
-  expect practice.raid.flight is none and practice.slips().is_empty()
+  expect practice.raid.under_way is none and practice.slips().is_empty()
   routes.run_nonstop(edit practice, "ws2")
   expect practice.best()?.next.map(stride => routes.word_for(stride)) == "wl3"
   routes.run_nonstop(edit practice, "ts3")

@@ -16,18 +16,20 @@ table ticks_per_beat(heading: Heading) -> Int {
   :home => 8
 }
 
-// A stride that's under way.
-pub data Flight { stride: Stride, ticks: Size = 0 }
+// `ticks` is how many have passed since it began.
+pub data StrideUnderWay { stride: Stride, ticks: Size = 0 }
 
-pub fn Flight.total_ticks(self) -> Int { ticks_per_beat(@stride.heading) * beats_per_stride }
+pub fn StrideUnderWay.total_ticks(self) -> Int {
+  ticks_per_beat(@stride.heading) * beats_per_stride
+}
 
-pub fn Flight.beats_done(self) -> Int { @ticks / ticks_per_beat(@stride.heading) }
+pub fn StrideUnderWay.beats_done(self) -> Int { @ticks / ticks_per_beat(@stride.heading) }
 
 // How many tiles of the stride he has covered.
-fn Flight.reach(self) -> Int { @stride.pace.tiles() * @ticks / @total_ticks() }
+fn StrideUnderWay.reach(self) -> Int { @stride.pace.tiles() * @ticks / @total_ticks() }
 
 // Whether he's through the back door already, with no paw still to land in the house.
-fn Flight.is_outside(self) -> Bool {
+fn StrideUnderWay.is_outside(self) -> Bool {
   @stride.heading is :home
     and @reach() >= @stride.from
     and Paw.all.all(
@@ -42,7 +44,8 @@ pub fn gets_out(stride: Stride, ticks_left: Int) -> Bool {
   // raid_rules.stet says why the 32 is spelled out.
   claim result == (ticks_left > 0 and is_out_after(stride, min(ticks_left, 32)))
 
-  ticks_left > 0 and Flight { stride, ticks: min(ticks_left, ticks_per_stride_home) }.is_outside()
+  ticks_left > 0
+    and StrideUnderWay { stride, ticks: min(ticks_left, ticks_per_stride_home) }.is_outside()
 }
 
 // The paws that landed on one beat. It can outlast its stride, and counts its own ticks, since the
@@ -58,9 +61,9 @@ pub type Raid {
   // The prints that a muddy paw has landed in again.
   pub readonly reused: Set<Spot> = Set(),
   pub readonly time_left: Duration,
-  pub readonly flight: Flight? = none,
+  pub readonly under_way: StrideUnderWay? = none,
   last_beat: Beat? = none,
-  // Where the dog stands, or will once the flight is over.
+  // Where the dog stands, or will once the stride under way is over.
   pub readonly edge: Int = 0,
   pub readonly lane: Lane = middle_lane,
   // The choices for the next stride.
@@ -77,7 +80,9 @@ pub type Raid {
 }
   // He only has snacks that were in the house, and each of them once.
   claim every spot, snack in @loot { @house.snacks.get(spot) == snack }
-  claim if @flight is some(flight) { flight.ticks < flight.total_ticks() and @has_begun }
+  claim if @under_way is some(under_way) {
+    under_way.ticks < under_way.total_ticks() and @has_begun
+  }
   claim (@aim - @lane).abs() <= 1
   // He only turns once.
   claim every method {
@@ -89,7 +94,7 @@ pub type Raid {
   // The player's keys only make choices. Only `advance` acts on them.
   claim every pub method except [advance] {
     identical((@house, @trail, @loot), (old @house, old @trail, old @loot))
-      and (@flight, @edge, @lane) == (old @flight, old @edge, old @lane)
+      and (@under_way, @edge, @lane) == (old @under_way, old @edge, old @lane)
       and (@time_left, @has_begun, @ending) == (old @time_left, old @has_begun, old @ending)
   }
 
@@ -97,7 +102,7 @@ pub fn Raid.new(house: House) -> Raid {
   claim identical(result.house, Frozen.of(house)) and result.time_left == house.time
   claim result.trail.mud == house.mud and result.trail.prints.is_empty() and result.loot.is_empty()
   claim result.edge == 0
-    and result.flight is none
+    and result.under_way is none
     and not result.has_begun
     and not result.clock_waits_between_strides
     and result.ending is none
@@ -152,38 +157,39 @@ pub fn Raid.next_stride(self) -> Stride {
   Stride { from: @edge, lane: @aim, heading: @heading, pace: @pace }.swerved(@house)
 }
 
-// Whether he's outside again, or will be once the flight is over.
+// Whether he's outside again, or will be once the stride under way is over.
 pub fn Raid.is_at_the_end(self) -> Bool { @heading is :home and @edge <= 0 }
 
 pub fn Raid.is_outside(self) -> Bool {
   claim result == @has_left_the_house()
 
-  flight = @flight else return @is_at_the_end()
-  flight.is_outside()
+  under_way = @under_way else return @is_at_the_end()
+  under_way.is_outside()
 }
 
-// The raid as it will be if he sits down once the flight is over, with no flash left on the floor.
+// The raid as it will be if he sits down once the stride under way is over, with no flash left on
+// the floor.
 pub fn Raid.at_rest(self) -> Raid {
   var raid = Raid { ..self, is_running: false, aim: @lane }
-  while raid.flight is not none and raid.ending is none { raid.advance() }
+  while raid.under_way is not none and raid.ending is none { raid.advance() }
   raid.last_beat = none
   raid
 }
 
-// The trail as it will be once the flight is over.
+// The trail as it will be once the stride under way is over.
 pub fn Raid.trail_to_come(self) -> Trail {
   claim every paw: Paw { result.mud.on(paw) == @mud_to_come(paw) }
   claim every spot: Spot { result.prints.has(spot) == @has_print_to_come(spot) }
 
   var trail = copy @trail
-  if @flight is some(flight) {
-    _ = flight.stride.finish(flight.beats_done(), @house, edit trail)
+  if @under_way is some(under_way) {
+    _ = under_way.stride.finish(under_way.beats_done(), @house, edit trail)
   }
 
   trail
 }
 
-// What each paw will do in the next stride, once the flight is over.
+// What each paw will do in the next stride, once the stride under way is over.
 pub fn Raid.forecast(self) -> List<Landing> {
   claim every paw: Paw { result.count(landing => landing.paw == paw) == 1 }
   claim every landing in result {
@@ -199,13 +205,13 @@ pub fn Raid.forecast(self) -> List<Landing> {
   @next_stride().finish(0, @house, edit trail)
 }
 
-// The snacks that he'll have once the flight is over.
+// The snacks that he'll have once the stride under way is over.
 fn Raid.loot_to_come(self) -> Map<Spot, Snack> {
   claim every spot: Spot { result.get(spot) == @snack_to_come(spot) }
 
   var loot = copy @loot
-  if @flight is some(flight) {
-    snap_up(edit loot, @house, flight.stride, flight.stride.pace.tiles())
+  if @under_way is some(under_way) {
+    snap_up(edit loot, @house, under_way.stride, under_way.stride.pace.tiles())
   }
 
   loot
@@ -256,39 +262,39 @@ pub fn Raid.advance(edit self) {
 
   if @is_clock_running() { @time_left -= tick }
   if edit @last_beat is some(beat) and beat.ticks_left > 0 { beat.ticks_left -= 1 }
-  @fly()
+  @carry_on_the_stride()
 
-  if @flight is none and @is_at_the_end() {
+  if @under_way is none and @is_at_the_end() {
     @ending = :got_home
   } else if @time_left <= 0s {
     @ending = if @is_outside() { :got_home } else { :caught }
-  } else if @flight is none and @is_running {
-    @take_off()
+  } else if @under_way is none and @is_running {
+    @begin_a_stride()
   }
 }
 
 fn Raid.is_clock_running(self) -> Bool {
-  if @clock_waits_between_strides { @flight is not none } else { @has_begun }
+  if @clock_waits_between_strides { @under_way is not none } else { @has_begun }
 }
 
 // He sits down in front of a stride that he can't make.
-fn Raid.take_off(edit self) {
+fn Raid.begin_a_stride(edit self) {
   stride = @next_stride()
   if stride.refusal(@house) is not none {
     @is_running = false
     return
   }
 
-  @flight = Flight { stride }
+  @under_way = StrideUnderWay { stride }
   (@edge, @lane, @aim, @has_begun) = (stride.end(), stride.lane, stride.lane, true)
 }
 
-fn Raid.fly(edit self) {
-  edit flight = @flight else return
-  stride = flight.stride
-  flight.ticks += 1
-  if flight.ticks % ticks_per_beat(stride.heading) == 0 {
-    landings = stride.land(flight.beats_done(), @house, edit @trail)
+fn Raid.carry_on_the_stride(edit self) {
+  edit under_way = @under_way else return
+  stride = under_way.stride
+  under_way.ticks += 1
+  if under_way.ticks % ticks_per_beat(stride.heading) == 0 {
+    landings = stride.land(under_way.beats_done(), @house, edit @trail)
     for landing in landings {
       if landing.mark is :reused { @reused.add(landing.spot) }
     }
@@ -300,8 +306,8 @@ fn Raid.fly(edit self) {
     }
   }
 
-  snap_up(edit @loot, @house, stride, flight.reach())
-  if flight.ticks >= flight.total_ticks() { @flight = none }
+  snap_up(edit @loot, @house, stride, under_way.reach())
+  if under_way.ticks >= under_way.total_ticks() { @under_way = none }
 }
 
 // He snaps up whatever his nose has reached, which is the first `reach` tiles of the stride.

@@ -50,7 +50,7 @@ fn Raid.time_a_stride(edit self, gait: Gait, length: StrideLength) -> Text {
   @go_or_sit()
 
   var events = List<Text>(), elapsed = 0s
-  while @flight is not none and @ending is none {
+  while @under_way is not none and @ending is none {
     mud = @trail.mud
     @advance()
     elapsed += tick
@@ -83,9 +83,9 @@ test "a change of gait waits for the next stride" {
   raid.go_or_sit()
   raid.wait(200ms)
   raid.pace.gait = :bound
-  expect raid.flight?.stride.pace.gait == :trot and raid.edge == 8
+  expect raid.under_way?.stride.pace.gait == :trot and raid.edge == 8
   raid.wait(1200ms)
-  expect raid.flight?.stride.pace.gait == :bound and raid.edge == 19
+  expect raid.under_way?.stride.pace.gait == :bound and raid.edge == 19
 }
 
 test "he shifts by one lane in a stride, however often he's steered" {

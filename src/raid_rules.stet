@@ -5,46 +5,48 @@
 // `beats_per_stride`, a mistake there would change the code and its claims alike, and be proved.
 part of raid
 
-// How many ticks into the flight a paw comes down. A beat is 0.3 seconds out, and 0.4 home.
-spec fn Flight.landing_tick(self, paw: Paw) -> Int {
+// How many ticks into the stride a paw comes down. A beat is 0.3 seconds out, and 0.4 home.
+spec fn StrideUnderWay.landing_tick(self, paw: Paw) -> Int {
   @stride.pace.gait.beat_of(paw) * if @stride.heading is :out { 6 } else { 8 }
 }
 
-spec fn Flight.is_on_its_last_tick(self) -> Bool {
+spec fn StrideUnderWay.is_on_its_last_tick(self) -> Bool {
   @ticks + 1 == if @stride.heading is :out { 24 } else { 32 }
 }
 
 // Whether the next tick is this paw's beat.
 spec fn Raid.is_about_to_land(self, paw: Paw) -> Bool {
-  @ending is none and @flight is some(flight) and flight.ticks + 1 == flight.landing_tick(paw)
+  @ending is none
+    and @under_way is some(under_way)
+    and under_way.ticks + 1 == under_way.landing_tick(paw)
 }
 
 // Whether the next tick brings this paw down, muddy, on that spot, and the mud will show there.
 spec fn Raid.is_about_to_mark(self, paw: Paw, spot: Spot) -> Bool {
   @is_about_to_land(paw)
-    and @flight is some(flight)
-    and flight.stride.muddies(paw, spot, @house, @trail)
+    and @under_way is some(under_way)
+    and under_way.stride.muddies(paw, spot, @house, @trail)
 }
 
 // Whether this paw has yet to land in the stride that's under way.
 spec fn Raid.is_in_the_air(self, paw: Paw) -> Bool {
-  @flight is some(flight) and flight.ticks < flight.landing_tick(paw)
+  @under_way is some(under_way) and under_way.ticks < under_way.landing_tick(paw)
 }
 
 // Whether a stride began on the last tick.
-spec fn Raid.has_just_left(self) -> Bool { @flight is some(flight) and flight.ticks == 0 }
+spec fn Raid.has_just_left(self) -> Bool { @under_way is some(under_way) and under_way.ticks == 0 }
 
-// A paw's mud, once the flight is over.
+// A paw's mud, once the stride under way is over.
 spec fn Raid.mud_to_come(self, paw: Paw) -> Int {
   max(@trail.mud.on(paw) - if @is_in_the_air(paw) { 1 } else { 0 }, 0)
 }
 
-// Whether a spot has a print, once the flight is over.
+// Whether a spot has a print, once the stride under way is over.
 spec fn Raid.has_print_to_come(self, spot: Spot) -> Bool {
   @trail.prints.has(spot) or any paw: Paw {
     @is_in_the_air(paw)
-      and @flight is some(flight)
-      and flight.stride.muddies(paw, spot, @house, @trail)
+      and @under_way is some(under_way)
+      and under_way.stride.muddies(paw, spot, @house, @trail)
   }
 }
 
@@ -80,7 +82,7 @@ spec fn the_choices_stand(before: Raid, after: Raid) -> Bool {
     and (after.heading, after.pace) == (before.heading, before.pace)
     and after.aim == (if after.has_just_left() { after.lane } else { before.aim })
     and (after.is_running == before.is_running
-      or (not after.is_running and after.flight is none and before.is_barred()))
+      or (not after.is_running and after.under_way is none and before.is_barred()))
 }
 
 // He goes just when he's told to and the way is open, and makes the stride that was shown.
@@ -88,9 +90,9 @@ spec fn he_goes_just_when_he_may(before: Raid, after: Raid) -> Bool {
   if after.has_just_left() {
     before.is_running
       and not before.is_at_the_end()
-      and after.flight?.stride == before.next_stride()
+      and after.under_way?.stride == before.next_stride()
       and not before.is_barred()
-  } else if after.ending is none and after.flight is none and before.is_running {
+  } else if after.ending is none and after.under_way is none and before.is_running {
     before.is_barred()
   } else {
     true
@@ -129,12 +131,12 @@ spec fn only_landings_change_the_trail(before: Raid, after: Raid) -> Bool {
 // A stride takes its full time, unchanged, and nothing else moves him.
 spec fn a_stride_runs_its_course(before: Raid, after: Raid) -> Bool {
   stays_put = (after.edge, after.lane) == (before.edge, before.lane)
-  if before.flight is some(flight) and not flight.is_on_its_last_tick() {
+  if before.under_way is some(under_way) and not under_way.is_on_its_last_tick() {
     stays_put
-      and after.flight is some(later)
-      and later.stride == flight.stride
-      and later.ticks == flight.ticks + 1
-  } else if after.flight is some(next) {
+      and after.under_way is some(later)
+      and later.stride == under_way.stride
+      and later.ticks == under_way.ticks + 1
+  } else if after.under_way is some(next) {
     next.ticks == 0 and (after.edge, after.lane) == (next.stride.end(), next.stride.lane)
   } else {
     stays_put
@@ -181,19 +183,19 @@ spec fn he_takes_the_snacks_on_his_way(before: Raid, after: Raid) -> Bool {
   every spot, _ in before.loot { after.loot.has(spot) }
     and every spot, snack in after.loot {
       before.loot.has(spot)
-        or (before.flight is some(flight) and crosses(flight.stride, spot, snack))
+        or (before.under_way is some(under_way) and crosses(under_way.stride, spot, snack))
     }
-    and if before.flight is some(flight) and flight.is_on_its_last_tick() {
+    and if before.under_way is some(under_way) and under_way.is_on_its_last_tick() {
       every spot, snack in before.house.snacks {
-        if crosses(flight.stride, spot, snack) { after.loot.has(spot) }
+        if crosses(under_way.stride, spot, snack) { after.loot.has(spot) }
       }
     }
 }
 
-// The snack that he'll have from this spot, once the flight is over.
+// The snack that he'll have from this spot, once the stride under way is over.
 spec fn Raid.snack_to_come(self, spot: Spot) -> Snack? {
   snack = try @house.snacks.get(spot)
-  if @loot.has(spot) or (@flight is some(flight) and crosses(flight.stride, spot, snack)) {
+  if @loot.has(spot) or (@under_way is some(under_way) and crosses(under_way.stride, spot, snack)) {
     snack
   } else {
     none
@@ -210,9 +212,9 @@ spec fn Raid.snack_after(self, stride: Stride, spot: Spot) -> Snack? {
 // and are just what he has then. That stride adds those that it crosses.
 spec fn the_snacks_to_come_are_settled(before: Raid, after: Raid) -> Bool {
   every spot: Spot {
-    if after.has_just_left() and after.flight is some(flight) {
+    if after.has_just_left() and after.under_way is some(under_way) {
       after.loot.get(spot) == before.snack_to_come(spot)
-        and after.snack_to_come(spot) == before.snack_after(flight.stride, spot)
+        and after.snack_to_come(spot) == before.snack_after(under_way.stride, spot)
     } else {
       after.snack_to_come(spot) == before.snack_to_come(spot)
     }
@@ -228,15 +230,15 @@ pub spec fn is_out_after(stride: Stride, ticks: Int) -> Bool {
 }
 
 spec fn Raid.has_left_the_house(self) -> Bool {
-  flight = @flight else return @heading is :home and @edge <= 0
-  is_out_after(flight.stride, flight.ticks)
+  under_way = @under_way else return @heading is :home and @edge <= 0
+  is_out_after(under_way.stride, under_way.ticks)
 }
 
 // The clock runs from his first stride, and in practice only during strides. The raid ends when his
 // last stride does, or when the time is up, and he's caught only if he's still in the house then.
 spec fn the_clock_ends_the_raid(before: Raid, after: Raid) -> Bool {
   is_out = after.has_left_the_house()
-  is_thinking = before.clock_waits_between_strides and before.flight is none
+  is_thinking = before.clock_waits_between_strides and before.under_way is none
   after.has_begun == (before.has_begun or after.has_just_left())
     and after.time_left
       == (if before.has_begun and not is_thinking {
@@ -244,7 +246,8 @@ spec fn the_clock_ends_the_raid(before: Raid, after: Raid) -> Bool {
       } else {
         before.time_left
       })
-    and (after.ending == :got_home) == (is_out and (after.flight is none or after.time_left <= 0s))
+    and (after.ending == :got_home)
+      == (is_out and (after.under_way is none or after.time_left <= 0s))
     and (after.ending == :caught) == (after.time_left <= 0s and not is_out)
 }
 
@@ -256,8 +259,10 @@ spec fn getting_home_cuts_nothing_short(before: Raid, after: Raid) -> Bool {
     }
       and every spot, snack in before.house.snacks {
         every tile: Spot {
-          if tile.x >= 0 and is_under_name(tile, spot, snack) and before.flight is some(flight) {
-            if flight.stride.runs_over(tile) { after.loot.has(spot) }
+          if tile.x >= 0
+              and is_under_name(tile, spot, snack)
+              and before.under_way is some(under_way) {
+            if under_way.stride.runs_over(tile) { after.loot.has(spot) }
           }
         }
       }
@@ -283,7 +288,7 @@ pub proof fn the_promised_worth_comes_true(before: Raid, after: Raid) {
   claim worth_of(after.loot_to_come())
     == worth_of(before.loot_to_come())
       + if after.has_just_left() { before.worth_ahead() } else { 0 }
-  claim if after.flight is none or after.has_just_left() {
+  claim if after.under_way is none or after.has_just_left() {
     after.loot_worth() == worth_of(before.loot_to_come())
   }
 
@@ -293,7 +298,7 @@ pub proof fn the_promised_worth_comes_true(before: Raid, after: Raid) {
     same_snacks_are_worth_the_same(after.loot_to_come(), before.loot_to_come())
   }
 
-  if after.flight is none or after.has_just_left() {
+  if after.under_way is none or after.has_just_left() {
     same_snacks_are_worth_the_same(after.loot, before.loot_to_come())
   }
 }

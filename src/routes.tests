@@ -108,7 +108,7 @@ fn is_about_to_leave(raid: Raid, edge: Int) -> Bool {
 // they check the game's, which is `Raid.at_rest`.
 pub fn land(edit game: any Game) {
   if game.steered().is_running { game.go_or_sit() }
-  while game.steered().flight is not none and game.steered().ending is none { game.tick() }
+  while game.steered().under_way is not none and game.steered().ending is none { game.tick() }
 }
 
 // The raid as it will be once he has done so.

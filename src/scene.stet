@@ -25,9 +25,9 @@ pub data Camera { left: Int }
 
 // The column of the dog's shoulders.
 pub fn dog_column(raid: Raid) -> Int {
-  flight = raid.flight else return 2 * raid.edge
-  stride = flight.stride
-  2 * stride.from + 2 * (stride.end() - stride.from) * flight.ticks / flight.total_ticks()
+  under_way = raid.under_way else return 2 * raid.edge
+  stride = under_way.stride
+  2 * stride.from + 2 * (stride.end() - stride.from) * under_way.ticks / under_way.total_ticks()
 }
 
 pub fn draw(edit frame: Frame, raid: Raid, camera: Camera) {
@@ -250,7 +250,7 @@ fn draw_rings(edit frame: Frame, raid: Raid, next: Stride, camera: Camera) {
   after = Stride { ..next, from: next.end() }.swerved(raid.house)
   if after.refusal(raid.house) is not none { return }
 
-  // `next` covers other columns, so only the flight can still make a print under a ring.
+  // `next` covers other columns, so only the stride under way can still make a print under a ring.
   trail = raid.trail_to_come()
   for paw in Paw.all {
     spot = after.spot_of(paw)
@@ -291,9 +291,9 @@ table mirrored(char: Char) -> Char {
 }
 
 fn pose_of(raid: Raid) -> Pose {
-  flight = raid.flight else return :sitting
-  beat = flight.beats_done()
-  match flight.stride.pace.gait {
+  under_way = raid.under_way else return :sitting
+  beat = under_way.beats_done()
+  match under_way.stride.pace.gait {
     :walk => if beat % 2 == 0 { :left_lead } else { :right_lead }
     :trot => if 1 <= beat <= 2 { :right_lead } else { :left_lead }
     :bound => if beat < 2 { :stretched } else { :gathered }
@@ -301,7 +301,7 @@ fn pose_of(raid: Raid) -> Pose {
 }
 
 fn draw_dog(edit frame: Frame, raid: Raid, camera: Camera) {
-  is_out = (raid.flight?.stride.heading else raid.heading) is :out
+  is_out = (raid.under_way?.stride.heading else raid.heading) is :out
   for line_number, line in pose_of(raid).lines {
     y = plans.spine_row(raid.lane) + line_number - 1
     for at, char in line.char_list() {

@@ -123,7 +123,7 @@ fn Raid.after_a_stride(self) -> (Raid, Stride)? {
   var later = routes.landed(self)
   later.go_or_sit()
   later.advance()
-  stride = try later.flight?.stride
+  stride = try later.under_way?.stride
   (routes.landed(later), stride)
 }
 
@@ -170,10 +170,10 @@ fn true_rings(raid: Raid) -> List<Text> {
 
 // Whether he's drawn past the back door, with all his steps in the house behind him.
 fn Raid.is_in_the_garden(self) -> Bool {
-  flight = @flight else return @edge <= 0
-  indoors = Paw.all.filter(paw => flight.stride.spot_of(paw).x >= 0)
+  under_way = @under_way else return @edge <= 0
+  indoors = Paw.all.filter(paw => under_way.stride.spot_of(paw).x >= 0)
   dog_column(self) <= 0
-    and indoors.all(paw => flight.ticks >= 8 * flight.stride.pace.gait.beat_of(paw))
+    and indoors.all(paw => under_way.ticks >= 8 * under_way.stride.pace.gait.beat_of(paw))
 }
 
 // What the status line should say, or none if it should be giving a reason to stop.
@@ -405,14 +405,14 @@ type Watcher { raid: Raid, due: List<Due> = [] }
 fn Watcher.advance(edit self) {
   before = copy @raid
   @raid.advance()
-  if @raid.flight is some(flight) and flight.ticks == 0 {
+  if @raid.under_way is some(under_way) and under_way.ticks == 0 {
     marked = floor_by_the_door(before)
-    beat = if flight.stride.heading is :out { 300ms } else { 400ms }
+    beat = if under_way.stride.heading is :out { 300ms } else { 400ms }
     for paw in Paw.all {
-      spot = flight.stride.spot_of(paw)
-      from = @raid.time_left - beat * flight.stride.pace.gait.beat_of(paw)
+      spot = under_way.stride.spot_of(paw)
+      from = @raid.time_left - beat * under_way.stride.pace.gait.beat_of(paw)
       color = hue(marked.cell(spot).style.background)
-      @due.push(Due { spot, color, heading: flight.stride.heading, from, until: from - beat })
+      @due.push(Due { spot, color, heading: under_way.stride.heading, from, until: from - beat })
     }
   }
 

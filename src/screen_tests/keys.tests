@@ -52,7 +52,7 @@ test "after a swerve, one press of the opposite key changes lane, whether he sit
 
   if is_sitting { player.press(" ") }
   player.fast_forward(1200ms)
-  expect player.app.raid.flight.map(flight => routes.word_for(flight.stride)) == "wl2"
+  expect player.app.raid.under_way.map(under_way => routes.word_for(under_way.stride)) == "wl2"
 }
 
 test "one press leaves a swerve by the bottom lane too, on the way home and in practice" {

@@ -142,7 +142,7 @@ test "however he pauses, the clock loses the time that the floor is shown, and t
     raid = player.app.raid
     expect shown - 50ms <= start - raid.time_left <= shown + 50ms * pauses
     while unpaused.time_left > raid.time_left { unpaused.advance() }
-    expect (raid.edge, raid.flight, raid.trail.mud)
-      == (unpaused.edge, unpaused.flight, unpaused.trail.mud)
+    expect (raid.edge, raid.under_way, raid.trail.mud)
+      == (unpaused.edge, unpaused.under_way, unpaused.trail.mud)
   }
 }

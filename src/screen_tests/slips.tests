@@ -67,7 +67,7 @@ test "nothing is written for a real raid's poor strides, or for following every 
 test "a slip is written under its stride before any paw lands, and is still there after a pause" {
   var player = practicing_the_dash()
   player.run_nonstop("wl1")
-  expect player.app.current_raid().flight?.ticks == 0 and player.wall() == ["-25 under 147"]
+  expect player.app.current_raid().under_way?.ticks == 0 and player.wall() == ["-25 under 147"]
   player.press("p")
   expect not player.shows(["-25"])
   player.press("p")
@@ -175,7 +175,7 @@ fn Player.watch(edit self, word: Str) -> Watched? {
   raid = @app.current_raid()
   if raid.edge == from { return none }
 
-  tile = raid.flight?.stride.column(1) else panic("he isn't moving")
+  tile = raid.under_way?.stride.column(1) else panic("he isn't moving")
   watched = Watched { tile, before, after: @best_shown() }
   expect @wall().first_where(text => text.ends_with(" under {tile}")) == watched.writing()
   @press(" ")

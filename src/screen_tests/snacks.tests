@@ -80,7 +80,7 @@ test "the promise stands beside the count of prints" {
 test "a snack that the stride under way will take isn't promised again" {
   var player = near_the_kitchen()
   routes.run_nonstop(edit player.app.raid, "tl2")
-  expect player.app.raid.flight?.ticks == 0
+  expect player.app.raid.under_way?.ticks == 0
   if each(false, true) { player.press("t") }
   for _ in 0..24 {
     expect player.promise() is none

@@ -26,7 +26,7 @@ test "the best falls as soon as a poor stride begins, and the sniff goes on from
   var player = practicing_the_dash()
   player.run_nonstop("wl1")
   player.press("s")
-  expect player.app.current_raid().flight?.ticks == 0
+  expect player.app.current_raid().under_way?.ticks == 0
   expect player.shows(["Best from here: 58  Sniff: short trot, one lane up "])
   _ = player.follow_his_nose(58)
   expect player.wait_for_report().contains("Score    58 ")

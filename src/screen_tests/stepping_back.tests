@@ -84,7 +84,7 @@ test "whatever he undoes, the practice goes on as if he had never made it" (
         player.run_nonstop(order.word())
         raid = player.app.current_raid()
         if raid.edge != from {
-          kept.push(routes.word_for(raid.flight?.stride else panic("he isn't moving")))
+          kept.push(routes.word_for(raid.under_way?.stride else panic("he isn't moving")))
           player.press(" ")
         }
       }
