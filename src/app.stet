@@ -39,7 +39,7 @@ pub data App {
   // How long the program had been running when the last raid or practice ended.
   ended_at: Duration = 0s,
   // The best raid in which he made a stride and got home, by the house's number.
-  best: Map<Size, Verdict> = Map(),
+  best_scores: Map<Size, Verdict> = Map(),
 }
 
 // Whether the real raid is one that can set a best score: he made a stride, and got home.
@@ -67,7 +67,7 @@ pub fn App.guide(self) -> Frozen<Guide>? {
 
 // Starts a practice, or starts it over, if the real raid is over and had a turn.
 pub fn App.start_practice(edit self) {
-  claim identical((@raid, @best, @turn), (old @raid, old @best, old @turn))
+  claim identical((@raid, @best_scores, @turn), (old @raid, old @best_scores, old @turn))
   claim if @guide() is some(guide) {
     @practice is some(practice) and identical(practice, Practice.new(guide))
   } else {
@@ -105,7 +105,8 @@ pub fn App.turn_for_home(edit self) {
 pub fn App.advance(edit self) {
   // Practice never changes the real raid, or sets a best score.
   claim if old @practice is not none {
-    @practice is not none and identical((@raid, @best, @turn), (old @raid, old @best, old @turn))
+    @practice is not none
+      and identical((@raid, @best_scores, @turn), (old @raid, old @best_scores, old @turn))
   }
 
   // A real raid stays real, through its count and its report.
@@ -115,7 +116,7 @@ pub fn App.advance(edit self) {
   claim if (old self).guide() is none and @raid.ending is none { @guide() is none }
 
   // Being caught sets no best score, and nor does turning at the door.
-  claim if not @can_set_a_best() { identical(@best, old @best) }
+  claim if not @can_set_a_best() { identical(@best_scores, old @best_scores) }
 
   match @screen {
     :playing => @play_a_tick()
@@ -129,7 +130,7 @@ pub fn App.advance(edit self) {
 pub fn App.round_up_tick(edit self) {
   claim if old @practice is not none or not old @raid.has_begun { identical(self, old self) }
   claim identical(@practice, old @practice)
-  claim if not @can_set_a_best() { identical(@best, old @best) }
+  claim if not @can_set_a_best() { identical(@best_scores, old @best_scores) }
 
   // Unless that tick ends the raid, a pause stays a pause, and gives no best away.
   claim if @raid.ending is none { identical((@screen, @turn), (old @screen, old @turn)) }
@@ -143,12 +144,12 @@ fn App.play_a_tick(edit self) {
   claim if @practice is none and @can_set_a_best() {
     @screen is :counting(given)
       and given == verdict.of(@raid)
-      and @best.get(@house_number)?.score
-        == max(given.score, (old @best).get(@house_number)?.score else given.score)
+      and @best_scores.get(@house_number)?.score
+        == max(given.score, (old @best_scores).get(@house_number)?.score else given.score)
   }
 
   claim every other: Size {
-    if other != @house_number { @best.get(other) == (old @best).get(other) }
+    if other != @house_number { @best_scores.get(other) == (old @best_scores).get(other) }
   }
 
   if edit @practice is some(practice) { practice.advance() } else { @raid.advance() }
@@ -172,8 +173,8 @@ fn App.finish(edit self, result: Verdict) {
 
 fn App.keep_if_best(edit self, result: Verdict) {
   if result.rank is :caught or not @raid.has_begun { return }
-  if @best.get(@house_number) is some(best) and best.score >= result.score { return }
-  @best[@house_number] = result
+  if @best_scores.get(@house_number) is some(best) and best.score >= result.score { return }
+  @best_scores[@house_number] = result
 }
 
 // The family walks on, and gives its verdict once it has seen every print.

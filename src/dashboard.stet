@@ -3,10 +3,10 @@ import extra/term_ui as ui
 import extra/tui { Run, Style }
 import ./gait { Gait, Pace, Paw, StrideLength, beats_per_stride }
 import ./house { Lane }
-import ./stride { Stride, Refusal }
 import ./practice { Practice }
 import ./raid { Raid }
 import ./scene
+import ./stride { Refusal, Stride }
 import ./styles { accent, bad, good, muted, strong }
 import ./widgets { clock, key_help }
 
@@ -72,7 +72,7 @@ fn advice_for(raid: Raid) -> Run {
     return Run { text: "Out through the back door!", style: good }
   }
 
-  if raid.is_at_the_end() { return Run { text: "Last stride!", style: accent } }
+  if raid.has_no_stride_left() { return Run { text: "Last stride!", style: accent } }
 
   if raid.next_stride().refusal(raid.house) is some(refusal) {
     return Run { text: reason_for(refusal), style: bad }
@@ -105,7 +105,7 @@ fn reason_for(refusal: Refusal) -> Text {
 // too, since the last line has no room for them.
 pub fn outlook(practice: Practice) {
   ui.row(gap: 2, padding: (1, 0), () => {
-    if practice.best() is some(best) {
+    if practice.best_way() is some(best) {
       ui.label("Best from here: {best.score}", style: accent)
     } else {
       ui.label("No way out in time", style: bad)

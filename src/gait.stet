@@ -64,13 +64,13 @@ claim every gait: Gait, one: Paw, other: Paw {
   }
 }
 
-// How a stride is made. With a place and a lane, that settles where each paw lands.
+// How a stride is made. With a starting edge and a lane, that settles where each paw lands.
 pub data Pace { gait: Gait, length: StrideLength }
 
 pub fn Pace.tiles(self) -> Int { @gait.shortest + @length.extra_tiles }
 
-// The tile of the stride that a paw lands on, counting from 1. The gait fixes the first two
-// footfalls, and a longer stride pushes the other two ahead.
+// The place where a paw lands. A place is one of the stride's own tiles, counting from 1. The gait
+// fixes the first two footfalls, and a longer stride pushes the other two ahead.
 pub fn Pace.place_of(self, paw: Paw) -> Int {
   claim 1 <= result <= @tiles()
 
@@ -98,7 +98,7 @@ claim every pace: Pace, one: Paw, other: Paw {
 
 // One side of the pattern, tile by tile, with the paw that lands on each.
 pub fn Pace.track(self, is_left: Bool) -> List<Paw?> {
-  List.filled_by(@tiles(), tile => {
-    Paw.all.first_where(paw => paw.is_left == is_left and @place_of(paw) == tile + 1)
+  List.filled_by(@tiles(), at => {
+    Paw.all.first_where(paw => paw.is_left == is_left and @place_of(paw) == at + 1)
   })
 }

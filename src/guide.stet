@@ -7,8 +7,8 @@ part guide_rules
 
 import ./gait { Gait, Pace, Paw, StrideLength }
 import ./house { House, Lane, Snack }
-import ./stride { Stride }
 import ./raid as raids { Raid, ticks_per_stride_home }
+import ./stride { Stride }
 import ./trail { Spot }
 
 // A snack in its place.
@@ -220,17 +220,17 @@ pub fn Guide.new(turn: Raid) -> Guide {
 }
 
 // The final score by the best way home, and its next stride, unless he's out already.
-pub data Best { score: Int, next: Stride? }
+pub data BestWay { score: Int, next: Stride? }
 
 // There's none if no way is in time. The raid has to be between two strides, or over, and to have
 // spent no time sitting since the turn.
-pub fn Guide.best_from(self, raid: Raid) -> Best? {
+pub fn Guide.best_way_from(self, raid: Raid) -> BestWay? {
   claim if raid.ending is none and goes_on_from(@turn, raid) { is_best_from(raid, result) }
 
   so_far = raid.loot_worth() - raid.trail.count()
   match raid.ending {
     some(:caught) => none
-    some(:got_home) => Best { score: so_far, next: none }
+    some(:got_home) => BestWay { score: so_far, next: none }
     none => {
       stop = stop_of(@turn, raid)
       prove every route: [Stride] {
@@ -252,7 +252,7 @@ pub fn Guide.best_from(self, raid: Raid) -> Best? {
         is_way_home(raid, way.route) and score_by(raid, way.route) == so_far + way.gain
       }
 
-      Best { score: so_far + way.gain, next: way.next }
+      BestWay { score: so_far + way.gain, next: way.next }
     }
   }
 }

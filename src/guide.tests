@@ -34,10 +34,10 @@ data Played { score: Int, words: List<Text> }
 
 // Takes every stride that the guide gives. The best has to hold still all the way.
 fn Guide.follow(self, take raid: Raid) -> Played? {
-  promised = try @best_from(raid.when_ready())
+  promised = try @best_way_from(raid.when_ready())
   var words = List<Text>()
   loop {
-    best = @best_from(raid.when_ready()) else panic("the way ran out of time")
+    best = @best_way_from(raid.when_ready()) else panic("the way ran out of time")
     expect best.score == promised.score
     word = routes.word_for(best.next else break)
     raid = raid.then(word) else panic("he didn't make {word}")
@@ -49,25 +49,26 @@ fn Guide.follow(self, take raid: Raid) -> Played? {
   Played { score: result.score, words }
 }
 
-fn best_way(raid: Raid) -> Text {
+fn best_way_in_words(raid: Raid) -> Text {
   played = Guide.new(raid.when_ready()).follow(raid) else return "none"
   "{played.score} by {played.words.join(" ")}"
 }
 
 test "the best way from the Cottage's kitchen leaves the trail for more snacks" {
-  expect best_way(before_the_turn(houses.cottage, routes.cottage_dash))
+  expect best_way_in_words(before_the_turn(houses.cottage, routes.cottage_dash))
     == "83 by ws2 wl3 ws4 ts3 tm2 tl3 bm3 wl2 wl1 bl1 bl2 bl3 bl3 tl2 bl1 bl2 bm2"
 }
 
 test "with less time, the best way is shorter and scores less" {
-  expect best_way(before_the_turn(houses.cottage, routes.cottage_dash, 25s))
+  expect best_way_in_words(before_the_turn(houses.cottage, routes.cottage_dash, 25s))
     == "67 by ts2 tl3 tl2 tl3 bl3 wl2 wl1 bl1 bl2 bl3 bl3 tl2 bl1 bl2 bm2"
 }
 
 test "the best way may get out in mid-stride, on the clock's last tick" {
   (time_left, start) =
     each((3600ms, "-6 by bl3 tl2 bl2"), (3550ms, "-7 "), (3200ms, "-8 "), (3150ms, "none"))
-  expect best_way(before_the_turn(houses.cottage, "tm2 tm2 tm2", time_left)).starts_with(start)
+  expect best_way_in_words(before_the_turn(houses.cottage, "tm2 tm2 tm2", time_left))
+    .starts_with(start)
 }
 
 test "the best way from the far end of the Manor takes 27 strides" {
@@ -106,7 +107,7 @@ fn best_of_all_strides(raid: Raid, rest_of: fn(Raid) -> Played?) -> Played? {
 
 // The slow model, which plays every way home to its end.
 fn best_of_all_ways(raid: Raid) -> Played? {
-  if not raid.is_at_the_end() {
+  if not raid.has_no_stride_left() {
     return best_of_all_strides(raid, next => best_of_all_ways(next))
   }
 

@@ -202,7 +202,7 @@ spec fn score_by(raid: Raid, route: [Stride]) -> Int {
 
 // No way home scores more, and one that begins with the next stride scores just as much. There's no
 // best only if there's no way.
-spec fn is_best_from(raid: Raid, best: Best?) -> Bool {
+spec fn is_best_from(raid: Raid, best: BestWay?) -> Bool {
   every route: [Stride] {
     if is_way_home(raid, route) { best is some(given) and score_by(raid, route) <= given.score }
   }
@@ -238,7 +238,7 @@ spec fn goes_on_from(turn: Raid, raid: Raid) -> Bool {
     }
 }
 
-// So the claim on `best_from` covers the report's best, which is from the turn.
+// So the claim on `best_way_from` covers the report's best, which is from the turn.
 pub proof fn the_turn_goes_on_from_itself(turn: Raid) { claim goes_on_from(turn, turn) }
 
 spec fn is_stop_of(turn: Raid, raid: Raid, stop: Stop) -> Bool {

@@ -18,7 +18,7 @@ pub fn menu(app: App) {
     ui.panel("Choose a house", padding: (1, 0), border_style: accent, () => {
       for number, house in houses.all {
         is_chosen = number == app.house_number
-        best = if app.best.get(number) is some(result) {
+        best = if app.best_scores.get(number) is some(result) {
           "best {result.score} {stars(result.rank.stars)}"
         } else {
           ""

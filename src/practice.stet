@@ -1,7 +1,7 @@
 // A practice of the way home. It has a raid of its own, and leaves the real one alone.
-import ./guide { Best, Guide }
-import ./stride { Stride }
+import ./guide { BestWay, Guide }
 import ./raid { Raid }
+import ./stride { Stride }
 
 pub type Practice {
   pub raid: Raid,
@@ -16,8 +16,8 @@ pub type Practice {
 // What a slip takes off the best. One that leaves no way out in time has no number.
 pub type Cost = points(Int) | late
 
-// A stride that made the best fall. `tile` is the column of its first tile.
-pub data Slip { tile: Int, cost: Cost }
+// A stride that made the best fall. `x` is the column of its first tile.
+pub data Slip { x: Int, cost: Cost }
 
 // A stride that he has begun: the raid as it was before it, and its slip, if it's one.
 data BegunStride { before: Frozen<Raid>, slip: Slip? }
@@ -34,10 +34,10 @@ spec fn is_the_same_moment(one: Raid, other: Raid) -> Bool {
 
 // Whether this is the right slip, or rightly none, for a stride home from `edge` that took the best
 // from `was` to `now`.
-spec fn is_the_fall(slip: Slip?, edge: Int, was: Best?, now: Best?) -> Bool {
+spec fn is_the_fall(slip: Slip?, edge: Int, was: BestWay?, now: BestWay?) -> Bool {
   before = was else return slip is none
   given = slip else return now is some(after) and after.score >= before.score
-  given.tile == edge - 1 and match given.cost {
+  given.x == edge - 1 and match given.cost {
     :points(points) => points > 0 and now is some(after) and after.score == before.score - points
     :late => now is none
   }
@@ -65,10 +65,10 @@ pub fn Practice.advance(edit self) {
 
   // The best changes only as a stride begins, and that stride's slip is just what it fell by.
   claim if @raid.edge == old @raid.edge {
-    @best() == (old self).best()
+    @best_way() == (old self).best_way()
   } else {
     @strides.last() is some(begun)
-      and is_the_fall(begun.slip, (old @rest).edge, (old self).best(), @best())
+      and is_the_fall(begun.slip, (old @rest).edge, (old self).best_way(), @best_way())
   }
 
   edge = @raid.edge
@@ -76,13 +76,13 @@ pub fn Practice.advance(edit self) {
   if @raid.edge == edge { return }
 
   // A stride has begun.
-  (before, was) = (@rest, @best())
+  (before, was) = (@rest, @best_way())
   (@rest, @has_sniffed) = (Frozen.of(@raid.at_rest()), false)
-  @strides.push(BegunStride { before, slip: slip_from(before.edge, was, @best()) })
+  @strides.push(BegunStride { before, slip: slip_from(before.edge, was, @best_way()) })
 }
 
 // Undoes the stride under way, or else the last one. The player's gait and stride stay chosen.
-pub fn Practice.step_back(edit self) {
+pub fn Practice.undo_stride(edit self) {
   claim if (old @strides).last() is some(begun) {
     is_the_same_moment(@raid, begun.before)
       and identical(@rest, begun.before)
@@ -99,7 +99,7 @@ pub fn Practice.step_back(edit self) {
 }
 
 // This counts the stride under way as made. There's none if no way is in time.
-pub fn Practice.best(self) -> Best? { @guide.best_from(@rest) }
+pub fn Practice.best_way(self) -> BestWay? { @guide.best_way_from(@rest) }
 
 // The slips among the strides that stand, in order. One that he undoes takes its slip with it.
 pub fn Practice.slips(self) -> List<Slip> {
@@ -113,12 +113,12 @@ pub fn Practice.slips(self) -> List<Slip> {
 }
 
 // The slip, if it is one, of a stride home from `edge` that takes the best from `was` to `now`.
-fn slip_from(edge: Int, was: Best?, now: Best?) -> Slip? {
+fn slip_from(edge: Int, was: BestWay?, now: BestWay?) -> Slip? {
   before = try was
-  tile = edge - 1
-  after = now else return Slip { tile, cost: :late }
+  x = edge - 1
+  after = now else return Slip { x, cost: :late }
   fall = before.score - after.score
-  if fall > 0 { Slip { tile, cost: :points(fall) } } else { none }
+  if fall > 0 { Slip { x, cost: :points(fall) } } else { none }
 }
 
 pub fn Practice.sniff(edit self) {
@@ -130,5 +130,5 @@ pub fn Practice.sniff(edit self) {
 
 // The best next stride, if he has sniffed for it and there is one.
 pub fn Practice.scent(self) -> Stride? {
-  if @has_sniffed { @best()?.next } else { none }
+  if @has_sniffed { @best_way()?.next } else { none }
 }

@@ -14,8 +14,7 @@ fn practicing(route: Str, time_left: Duration = 1h) -> Practice {
 test "a stride that makes the best fall is a slip, at its first tile" {
   var practice = practicing("tm2")
   routes.run_nonstop(edit practice, "ws2 ws2 ws2")
-  expect practice.slips()
-    == [Slip { tile: 7, cost: :points(1) }, Slip { tile: 1, cost: :points(2) }]
+  expect practice.slips() == [Slip { x: 7, cost: :points(1) }, Slip { x: 1, cost: :points(2) }]
 }
 
 test "a refused stride is no slip, and nor is one that keeps the best without being the sniff's" {
@@ -23,16 +22,16 @@ test "a refused stride is no slip, and nor is one that keeps the best without be
   routes.run_nonstop(edit practice, "bs1")
   expect practice.raid.under_way is none and practice.slips().is_empty()
   routes.run_nonstop(edit practice, "ws2")
-  expect practice.best()?.next.map(stride => routes.word_for(stride)) == "wl3"
+  expect practice.best_way()?.next.map(stride => routes.word_for(stride)) == "wl3"
   routes.run_nonstop(edit practice, "ts3")
-  expect practice.best()?.score == 83 and practice.slips().is_empty()
+  expect practice.best_way()?.score == 83 and practice.slips().is_empty()
 }
 
 test "the stride that leaves no way out is late, and those after it aren't slips" {
   var practice = practicing("tm2 tm2 tm2", 3600ms)
   routes.run_nonstop(edit practice, "bs3 ws2 ws2")
   expect practice.raid.edge == 8
-  expect practice.slips() == [Slip { tile: 23, cost: :points(1) }, Slip { tile: 13, cost: :late }]
+  expect practice.slips() == [Slip { x: 23, cost: :points(1) }, Slip { x: 13, cost: :late }]
 }
 
 test "stepping back takes a slip away with its stride, and he can make it again" {
@@ -40,7 +39,7 @@ test "stepping back takes a slip away with its stride, and he can make it again"
   routes.run_nonstop(edit practice, "bs3 ws2 ws2")
   slips = practice.slips()
   for count in [2, 1, 0, 0] {
-    practice.step_back()
+    practice.undo_stride()
     expect practice.slips() == slips[..count]
   }
 

@@ -158,12 +158,12 @@ pub fn Raid.next_stride(self) -> Stride {
 }
 
 // Whether he's outside again, or will be once the stride under way is over.
-pub fn Raid.is_at_the_end(self) -> Bool { @heading is :home and @edge <= 0 }
+pub fn Raid.has_no_stride_left(self) -> Bool { @heading is :home and @edge <= 0 }
 
 pub fn Raid.is_outside(self) -> Bool {
   claim result == @has_left_the_house()
 
-  under_way = @under_way else return @is_at_the_end()
+  under_way = @under_way else return @has_no_stride_left()
   under_way.is_outside()
 }
 
@@ -221,7 +221,7 @@ fn Raid.loot_to_come(self) -> Map<Spot, Snack> {
 fn Raid.loot_after_next_stride(self) -> Map<Spot, Snack> {
   claim every spot: Spot {
     result.get(spot)
-      == if not @is_at_the_end() and @next_stride().refusal(@house) is none {
+      == if not @has_no_stride_left() and @next_stride().refusal(@house) is none {
         @snack_after(@next_stride(), spot)
       } else {
         @snack_to_come(spot)
@@ -230,7 +230,7 @@ fn Raid.loot_after_next_stride(self) -> Map<Spot, Snack> {
 
   var loot = @loot_to_come()
   next = @next_stride()
-  if not @is_at_the_end() and next.refusal(@house) is none {
+  if not @has_no_stride_left() and next.refusal(@house) is none {
     snap_up(edit loot, @house, next, next.pace.tiles())
   }
 
@@ -264,7 +264,7 @@ pub fn Raid.advance(edit self) {
   if edit @last_beat is some(beat) and beat.ticks_left > 0 { beat.ticks_left -= 1 }
   @carry_on_the_stride()
 
-  if @under_way is none and @is_at_the_end() {
+  if @under_way is none and @has_no_stride_left() {
     @ending = :got_home
   } else if @time_left <= 0s {
     @ending = if @is_outside() { :got_home } else { :caught }

@@ -283,7 +283,7 @@ test "the forecast comes true, whenever it's made" (inputs: List<Input>, mud: u8
   raid.go_or_sit()
   raid.wait(tick * Int(ticks % 50))
   for input in inputs.first_items(40) { raid.apply(input) }
-  if raid.is_at_the_end() or raid.next_stride().refusal(raid.house) is not none { return }
+  if raid.has_no_stride_left() or raid.next_stride().refusal(raid.house) is not none { return }
 
   forecast = raid.forecast()
   routes.land(edit raid)

@@ -89,7 +89,7 @@ spec fn the_choices_stand(before: Raid, after: Raid) -> Bool {
 spec fn he_goes_just_when_he_may(before: Raid, after: Raid) -> Bool {
   if after.has_just_left() {
     before.is_running
-      and not before.is_at_the_end()
+      and not before.has_no_stride_left()
       and after.under_way?.stride == before.next_stride()
       and not before.is_barred()
   } else if after.ending is none and after.under_way is none and before.is_running {
@@ -169,7 +169,7 @@ spec fn is_under_name(tile: Spot, spot: Spot, snack: Snack) -> Bool {
 // Whether the first `reach` tiles of a stride carry him onto any part of a snack's name.
 spec fn comes_to(stride: Stride, reach: Int, spot: Spot, snack: Snack) -> Bool {
   any tile: Spot {
-    is_under_name(tile, spot, snack) and stride.runs_over(tile) and stride.tile_at(tile.x) <= reach
+    is_under_name(tile, spot, snack) and stride.runs_over(tile) and stride.place_at(tile.x) <= reach
   }
 }
 

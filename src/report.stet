@@ -52,7 +52,7 @@ pub fn show(app: App, result: Verdict) {
 
 // The best only counts ways that get him out, so a dog who's caught may have scored more.
 fn best_from_the_turn(guide: Guide, result: Verdict) -> Text {
-  best = guide.best_from(guide.turn) else return "No way out in time from your turn"
+  best = guide.best_way_from(guide.turn) else return "No way out in time from your turn"
   name = if result.rank is :caught { "Best way out" } else { "Best" }
   "{name} from your turn: {best.score}"
 }

@@ -2,9 +2,9 @@
 // gait and its length, and then its lane, from 0 at the top.
 import ./gait { Gait, Pace, StrideLength }
 import ./house { Lane }
-import ./stride { Stride }
 import ./practice { Practice }
 import ./raid as raids { Raid }
+import ./stride { Stride }
 
 // Quick ways into the kitchens of the Cottage and the Manor.
 pub const cottage_dash = "bm2 bl2 bl1 tl2 bl3 bl3 bl2 bl1 wl1 wl2 bs3 ts2 tl1 ws0 wl1 ts0 wl1"

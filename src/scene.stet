@@ -4,9 +4,9 @@
 import extra/tui { Color, Frame, Style }
 import ./gait { Paw }
 import ./house as plans { Ground, House, Snack }
-import ./stride { Stride }
 import ./practice { Slip }
 import ./raid { Beat, Raid }
+import ./stride { Stride }
 import ./trail { Heading, Mark, Print, Spot }
 
 // The floor, with a wall above and below it.
@@ -45,7 +45,9 @@ pub fn draw(edit frame: Frame, raid: Raid, camera: Camera) {
   }
 
   if raid.current_beat() is some(beat) { draw_splashes(edit frame, beat, camera) }
-  if raid.ending is none and not raid.is_at_the_end() { draw_markers(edit frame, raid, camera) }
+  if raid.ending is none and not raid.has_no_stride_left() {
+    draw_markers(edit frame, raid, camera)
+  }
 }
 
 // Writes each cost in the wall below the floor, so that it ends with its stride's first tile. It
@@ -57,7 +59,7 @@ pub fn draw_slips(edit frame: Frame, house: House, slips: [Slip], camera: Camera
       :late => "late"
     }
 
-    spot = Spot { x: slip.tile, y: plans.rows }
+    spot = Spot { x: slip.x, y: plans.rows }
     style = Style { color: white, background: look_of(house, spot).background, bold: true }
     frame.put(2 * (spot.x + 1) - text.size - camera.left, spot.y + 1, text, style)
   }

@@ -702,14 +702,14 @@ test "the screen tells the truth throughout a raid" (
 
 test "a slip can be read against the wall with any colors, or none, even by the garden" {
   (cost, text) = each((Cost.points(1), "-1"), (Cost.points(125), "-125"), (Cost.late, "late"))
-  (tile, camera) = (each(0, 1, 7), Camera { left: -24 })
+  (x, camera) = (each(0, 1, 7), Camera { left: -24 })
   var frame = Frame.new((88, height))
   draw(edit frame, Raid.new(houses.cottage), camera)
   wall = cells_of(frame)[height - 1][24]
-  draw_slips(edit frame, houses.cottage, [Slip { tile, cost }], camera)
+  draw_slips(edit frame, houses.cottage, [Slip { x, cost }], camera)
 
   // Without colors, only the characters are left.
-  end = 24 + 2 * (tile + 1)
+  end = 24 + 2 * (x + 1)
   written = cells_of(frame)[height - 1][end - text.size..end]
   expect written.map(cell => "{cell.char}").join("") == text
   for palette in [ColorSupport.ansi16, :ansi256, :true_color] {

@@ -7,13 +7,14 @@ import ./trail { Heading, Mark, Spot, Trail, mark_for }
 // starts in the column before it.
 pub data Stride { from: Int, lane: Lane, heading: Heading, pace: Pace }
 
-// The column of the stride's nth tile, counting from 1.
-pub fn Stride.column(self, tile: Int) -> Int {
-  if @heading is :out { @from + tile - 1 } else { @from - tile }
+// The house's column that has this place. A place is one of the stride's own tiles, counting from
+// 1.
+pub fn Stride.x_of(self, place: Int) -> Int {
+  if @heading is :out { @from + place - 1 } else { @from - place }
 }
 
-// Which tile of the stride is in column x, counting from 1.
-pub spec fn Stride.tile_at(self, x: Int) -> Int {
+// Which of the stride's places is in the house's column x.
+pub spec fn Stride.place_at(self, x: Int) -> Int {
   if @heading is :out { x - @from + 1 } else { @from - x }
 }
 
@@ -26,7 +27,7 @@ pub fn Stride.leaves_the_house(self) -> Bool { @heading is :home and @end() <= 0
 
 // The dog's left is up the screen on the way out, and down it on the way home.
 pub spec fn Stride.lands_on(self, paw: Paw, spot: Spot) -> Bool {
-  @tile_at(spot.x) == @pace.place_of(paw)
+  @place_at(spot.x) == @pace.place_of(paw)
     and spot.y == 2 * @lane + if paw.is_left == (@heading is :out) { 0 } else { 2 }
 }
 
@@ -34,7 +35,7 @@ pub fn Stride.spot_of(self, paw: Paw) -> Spot {
   claim @lands_on(paw, result)
 
   side = if paw.is_left == (@heading is :out) { -1 } else { 1 }
-  Spot { x: @column(@pace.place_of(paw)), y: spine_row(@lane) + side }
+  Spot { x: @x_of(@pace.place_of(paw)), y: spine_row(@lane) + side }
 }
 
 // The same stretch of floor at the same pace, the other way.
@@ -65,7 +66,7 @@ spec fn can_land(gait: Gait, ground: Ground) -> Bool {
   }
 }
 
-spec fn Stride.covers(self, x: Int) -> Bool { 1 <= @tile_at(x) <= @pace.tiles() }
+spec fn Stride.covers(self, x: Int) -> Bool { 1 <= @place_at(x) <= @pace.tiles() }
 
 // Whether his nose and his spine pass over this spot.
 pub spec fn Stride.runs_over(self, spot: Spot) -> Bool {
@@ -101,12 +102,12 @@ pub fn Stride.refusal(self, house: House) -> Refusal? {
 
   if @is_obstructed(house) { return :no_room }
 
-  for tile in 1..=@pace.tiles() {
+  for place in 1..=@pace.tiles() {
     invariant every spot: Spot {
-      if @runs_over(spot) and @tile_at(spot.x) < tile { can_pass(@pace.gait, house.ground(spot)) }
+      if @runs_over(spot) and @place_at(spot.x) < place { can_pass(@pace.gait, house.ground(spot)) }
     }
 
-    ground = house.ground(Spot { x: @column(tile), y: spine_row(@lane) })
+    ground = house.ground(Spot { x: @x_of(place), y: spine_row(@lane) })
     if ground.passage is :low and @pace.gait is not :walk { return :must_walk }
     if ground.passage is :hurdle and @pace.gait is not :bound { return :must_bound(ground) }
   }
@@ -123,15 +124,15 @@ pub fn Stride.refusal(self, house: House) -> Refusal? {
 fn Stride.is_obstructed(self, house: House) -> Bool {
   claim result == not @has_room(house)
 
-  for tile in 1..=@pace.tiles() {
+  for place in 1..=@pace.tiles() {
     invariant every spot: Spot {
-      if 1 <= @tile_at(spot.x) < tile and 2 * @lane <= spot.y <= 2 * @lane + 2 {
+      if 1 <= @place_at(spot.x) < place and 2 * @lane <= spot.y <= 2 * @lane + 2 {
         not is_furniture(house.ground(spot))
       }
     }
 
     for y in spine_row(@lane) - 1..=spine_row(@lane) + 1 {
-      if house.ground(Spot { x: @column(tile), y }).passage is :solid { return true }
+      if house.ground(Spot { x: @x_of(place), y }).passage is :solid { return true }
     }
   }
 

@@ -151,7 +151,7 @@ fn raid_keys(edit app: App) {
 
   if edit app.practice is some(practice) {
     if is_letter_pressed('s') { practice.sniff() }
-    if is_letter_pressed('b') { practice.step_back() }
+    if is_letter_pressed('b') { practice.undo_stride() }
   } else if is_letter_pressed('t') {
     app.turn_for_home()
   }

@@ -53,7 +53,7 @@ fn main() {
     // The quickest of three is the one that other programs disturbed least.
     times = [1, 2, 3].map(_ => {
       start = Clock.monotonic()
-      if Guide.new(turn).best_from(turn) is none { panic("there's no way out of {house.name}") }
+      if Guide.new(turn).best_way_from(turn) is none { panic("there's no way out of {house.name}") }
       Clock.monotonic() - start
     })
 

@@ -156,14 +156,14 @@ test "a slip that b undoes leaves the wall and the report, and the earlier ones 
 // The number after "Best from here:", if there's a way out in time.
 fn Player.best_shown(edit self) -> Int? { @number_after("Best from here: ") }
 
-// A stride as the player saw it begin: its first tile, and the best before and after.
-data Watched { tile: Int, before: Int?, after: Int? }
+// A stride as the player saw it begin: the column of its first tile, and the best before and after.
+data Watched { x: Int, before: Int?, after: Int? }
 
 // What the wall should say for it.
 fn Watched.writing(self) -> Text? {
   match (@before, @after) {
-    (some(_), none) => "late under {@tile}"
-    (some(before), some(after)) if after != before => "{after - before} under {@tile}"
+    (some(_), none) => "late under {@x}"
+    (some(before), some(after)) if after != before => "{after - before} under {@x}"
     else => none
   }
 }
@@ -175,9 +175,9 @@ fn Player.watch(edit self, word: Str) -> Watched? {
   raid = @app.current_raid()
   if raid.edge == from { return none }
 
-  tile = raid.under_way?.stride.column(1) else panic("he isn't moving")
-  watched = Watched { tile, before, after: @best_shown() }
-  expect @wall().first_where(text => text.ends_with(" under {tile}")) == watched.writing()
+  x = raid.under_way?.stride.x_of(1) else panic("he isn't moving")
+  watched = Watched { x, before, after: @best_shown() }
+  expect @wall().first_where(text => text.ends_with(" under {x}")) == watched.writing()
   @press(" ")
   watched
 }

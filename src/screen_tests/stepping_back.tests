@@ -62,10 +62,10 @@ fn Player.sit_and_finish(edit self) -> List<List<Run>> {
   @press("s2{left}{left}{up}{up}")
   sitting = @picture()
 
-  best = @app.practice?.best() else panic("there's plenty of time")
+  best = @app.practice?.best_way() else panic("there's plenty of time")
   _ = @follow_his_nose(best.score)
   expect @wait_for_report().contains("Score {"{best.score}".pad_start(5)} ")
-  expect @shows(["Your real raid scored 49."]) and @app.best.get(0)?.score == 49
+  expect @shows(["Your real raid scored 49."]) and @app.best_scores.get(0)?.score == 49
   sitting + @picture()
 }
 
