@@ -68,7 +68,7 @@ pub fn App.guide(self) -> Frozen<Guide>? {
 // Starts a practice, or starts it over, if the real raid is over and had a turn.
 pub fn App.start_practice(edit self) {
   claim identical((@raid, @best_scores, @turn), (old @raid, old @best_scores, old @turn))
-  claim if @guide() is some(guide) {
+  claim if @turn is :worked_out(guide) {
     @practice is some(practice) and identical(practice, Practice.new(guide))
   } else {
     identical(self, old self)
@@ -113,7 +113,7 @@ pub fn App.advance(edit self) {
   claim if old @practice is none { @practice is none }
 
   // There's no best to give away until the real raid is over.
-  claim if (old self).guide() is none and @raid.ending is none { @guide() is none }
+  claim if old @turn is not :worked_out(_) and @raid.ending is none { @turn is not :worked_out(_) }
 
   // Being caught sets no best score, and nor does turning at the door.
   claim if not @can_set_a_best() { identical(@best_scores, old @best_scores) }
