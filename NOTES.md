@@ -40,13 +40,11 @@
 **Strides**
 
 - Every stride takes four beats. He can't step sideways or on the spot.
-- He may turn anywhere, not only in the kitchen.
-- He sits down after turning, and in front of a stride that he can't make.
-- He swerves by himself around doorposts and furniture along the walls.
+- He swerves by himself around doorposts and furniture along the walls. If that kept him out of an
+  outer lane that I asked for, the request stands for the next stride, until I press the opposite key.
 - Only the middle of his lane counts for a cat, so in any gait his paws may land beside one.
 - He's out once his shoulders are through the back door and no paw has yet to land indoors, even in
   the middle of a stride. Getting out on the clock's last tick is in time.
-- Esc pauses and carries on, as p does.
 
 **What the floor shows**
 
