@@ -103,6 +103,7 @@ pub fn Stride.refusal(self, house: House) -> Refusal? {
   if @is_obstructed(house) { return :no_room }
 
   for place in 1..=@pace.tiles() {
+    // He can pass over all the places before this one.
     invariant every spot: Spot {
       if @runs_over(spot) and @place_at(spot.x) < place { can_pass(@pace.gait, house.ground(spot)) }
     }
