@@ -9,7 +9,7 @@ import ./verdict
 // sitting, that's a tick from now, since getting up takes one.
 fn Raid.when_ready(take self) -> Raid {
   if @under_way is none { @advance() }
-  routes.landed(self)
+  routes.seated(self)
 }
 
 // The raid one tick before its turn, so that he can still set off without sitting. He waits at the
@@ -44,7 +44,7 @@ fn Guide.follow(self, take raid: Raid) -> Played? {
     words.push(word)
   }
 
-  result = verdict.of(routes.landed(raid)) else panic("he isn't home")
+  result = verdict.of(routes.seated(raid)) else panic("he isn't home")
   expect result.rank != :caught and result.score == promised.score
   Played { score: result.score, words }
 }
@@ -111,7 +111,7 @@ fn best_of_all_ways(raid: Raid) -> Played? {
     return best_of_all_strides(raid, next => best_of_all_ways(next))
   }
 
-  result = verdict.of(routes.landed(raid)) else panic("the raid isn't over")
+  result = verdict.of(routes.seated(raid)) else panic("the raid isn't over")
   if result.rank is :caught { none } else { Played { score: result.score, words: [] } }
 }
 

@@ -23,7 +23,7 @@ fn Raid.make(edit self, gait: Gait, length: StrideLength) {
   @pace = Pace { gait, length }
   @go_or_sit()
   @advance()
-  routes.land(edit self)
+  routes.sit_down(edit self)
 }
 
 test "a walk puts its paws down one at a time" {
@@ -286,7 +286,7 @@ test "the forecast comes true, whenever it's made" (inputs: List<Input>, mud: u8
   if raid.has_no_stride_left() or raid.next_stride().refusal(raid.house) is not none { return }
 
   forecast = raid.forecast()
-  routes.land(edit raid)
+  routes.sit_down(edit raid)
 
   before = raid.trail
   raid.make(raid.pace.gait, raid.pace.length)

@@ -106,18 +106,18 @@ fn is_about_to_leave(raid: Raid, edge: Int) -> Bool {
 
 // Lets him finish the stride under way, and sit. This is the tests' own way of doing that, since
 // they check the game's, which is `Raid.at_rest`.
-pub fn land(edit game: any Game) {
+pub fn sit_down(edit game: any Game) {
   if game.steered().is_running { game.go_or_sit() }
   while game.steered().under_way is not none and game.steered().ending is none { game.tick() }
 }
 
 // The raid as it will be once he has done so.
-pub fn landed(take raid: Raid) -> Raid {
-  land(edit raid)
+pub fn seated(take raid: Raid) -> Raid {
+  sit_down(edit raid)
   raid
 }
 
 pub fn run_and_sit(edit game: any Game, route: Str) {
   run_nonstop(edit game, route)
-  land(edit game)
+  sit_down(edit game)
 }

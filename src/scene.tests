@@ -120,16 +120,16 @@ fn Picture.advice(self) -> Text {
 
 // The raid after one more stride, and that stride, or none if he doesn't make one.
 fn Raid.after_a_stride(self) -> (Raid, Stride)? {
-  var later = routes.landed(self)
+  var later = routes.seated(self)
   later.go_or_sit()
   later.advance()
   stride = try later.under_way?.stride
-  (routes.landed(later), stride)
+  (routes.seated(later), stride)
 }
 
 // The markers that would have told the truth, judging by what the next stride really does.
 fn true_markers(raid: Raid) -> List<Text> {
-  before = routes.landed(raid)
+  before = routes.seated(raid)
   (after, stride) = before.after_a_stride() else {
     if before.ending is not none { return [] }
 
@@ -178,7 +178,7 @@ fn Raid.is_in_the_garden(self) -> Bool {
 
 // What the status line should say, or none if it should be giving a reason to stop.
 fn true_advice(raid: Raid) -> Text? {
-  before = routes.landed(raid)
+  before = routes.seated(raid)
   if before.ending is not none {
     return if raid.is_in_the_garden() { "Out through the back door!" } else { "Last stride!" }
   }
@@ -572,7 +572,7 @@ fn tour(house: House, lane: Int, paces: [Pace]) -> List<Raid> {
     raid.go_or_sit()
     for _ in 0..20 { raid.advance() }
     sights.push(raid)
-    routes.land(edit raid)
+    routes.sit_down(edit raid)
   }
 
   sights

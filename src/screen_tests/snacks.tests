@@ -130,9 +130,9 @@ test "in any kitchen, each stride takes just the worth that was promised for it"
     player.choose(word)
     promise = player.promise()
 
-    before = routes.landed(player.app.raid)
+    before = routes.seated(player.app.raid)
     routes.run_nonstop(edit player.app.raid, word)
-    taken = routes.landed(player.app.raid).loot_worth() - before.loot_worth()
+    taken = routes.seated(player.app.raid).loot_worth() - before.loot_worth()
     expect promise == if taken > 0 { some(taken) } else { none }
   }
 }
