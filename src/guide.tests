@@ -17,6 +17,7 @@ fn Raid.when_ready(take self) -> Raid {
 fn before_the_turn(house: House, route: Str, time_left: Duration = 1h) -> Raid {
   var raid = Raid.new(house)
   routes.run_nonstop(edit raid, "{route} turn")
+  expect raid.has_begun  // Otherwise the clock would never run down.
   while raid.under_way is some(under_way) and under_way.ticks < 23 { raid.advance() }
   while raid.time_left > time_left + raids.tick { raid.advance() }
   raid

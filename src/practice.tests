@@ -6,6 +6,7 @@ import ./routes
 fn practicing(route: Str, time_left: Duration = 1h) -> Practice {
   var raid = Raid.new(houses.cottage)
   routes.run_and_sit(edit raid, route)
+  expect raid.has_begun  // Otherwise the clock would never run down.
   while raid.time_left > time_left { raid.advance() }
   raid.turn()
   Practice.new(Frozen.of(Guide.new(raid.at_rest())))

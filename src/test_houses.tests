@@ -5,7 +5,7 @@ import ./trail { Mud }
 
 // `name` is on the room's sign.
 pub fn one_room(
-  plan: Str,
+  take plan: Text,
   mud: Mud = cottage.mud,
   time: Duration = 1m,
   par: Size = 10,
